@@ -5,8 +5,10 @@ import json { Json }
 import keys
 import sql { Row }
 import server/auth
-import server/http { SignedIn }
+import server/http { MaybeStaff, SignedIn, Staff }
+import server/row_ids
 import server/tables
+import server/verbs
 
 // ## Callers
 
@@ -14,6 +16,9 @@ import server/tables
 pub type Role = tenant | manager | owner
 pub Role is Json
 pub Role is Row
+
+pub type Owner = verbs.HasRole<Text, 2>
+expect Int(Role.owner) == 2
 
 // The first migration adds this account.
 const owner_id: Str = "1"
@@ -40,10 +45,38 @@ pub fn sign_in(request: http.SignInRequest, owner_token: keys.Key) -> auth.SignI
 
 pub type Accounts {}
 
-Accounts is tables.OfMember {
+Accounts is tables.Shared {
   name = "account"
-  member_column = "id"
   fixed = ["role"]
 }
 
-pub fn own_account(user: SignedIn<Text>) -> sql.Rows<Accounts> { Accounts.readable(user.owner()) }
+pub Accounts is row_ids.Table {
+  Key = Int
+  fn column() -> row_ids.Column { Accounts.whole().ids_in("id") }
+}
+
+type AllRows<T> = sql.Writable<T, sql.Everyone>
+
+fn account_id(user: SignedIn<Text>) -> Int {
+  user.id.to_int() else panic("sign_in only gives out the ids of accounts")
+}
+
+pub fn own_account(user: SignedIn<Text>) -> sql.Rows<Accounts> {
+  Accounts.rows().where("id = {account_id(user)}").read_only()
+}
+
+pub fn managers(_: Owner) -> AllRows<Accounts> { Accounts.rows().restrict_to("role = 'manager'") }
+
+pub fn tenants(_: Staff<Text>) -> AllRows<Accounts> {
+  Accounts.rows().restrict_to("role = 'tenant'")
+}
+
+pub fn visible_tenants(user: MaybeStaff<Text>) -> sql.Rows<Accounts> {
+  if user.staff is some(staff) { tenants(staff).read_only() } else { own_account(user.caller) }
+}
+
+// Whoever hands out a token can sign in with it, so nobody does that for their own rank or above.
+pub fn accounts_below(staff: Staff<Text>) -> AllRows<Accounts> {
+  below = Role.all.filter(role => Int(role) < staff.role)
+  Accounts.rows().where("role = any({below}::text[])")
+}

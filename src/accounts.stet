@@ -1,16 +1,53 @@
-// The routes for everyone who signs in.
+// The owner adds managers, and staff hand out tokens.
 import json { Json }
 import sql { Row }
-import server/db
-import server/http { SignedIn }
+import server/auth
+import server/db { Page, Tx }
+import server/http { Created, SignedIn, Staff }
 import server/row
+import server/row_ids { Id }
 import server/verbs { Verbs }
-import ./access { Role }
+import ./access { Accounts, Owner, Role }
+import ./fields { Name, Paging }
 
-pub fn add_routes(edit router: http.Router<Text>) { router.read("GET /me", show_me) }
+pub fn add_routes(edit router: http.Router<Text>) {
+  router.read("GET /me", show_me)
+  router.read("GET /managers", list_managers)
+  router.change("POST /managers", add_manager)
 
-data Me is Json, Row { id: Int, name: Text, role: Role }
+  // A token is never stored, so a retry can't be sent the same one. It gets a new one.
+  router.change("POST /accounts/:id/token", replace_token, key: :ignored)
+  router.change("DELETE /accounts/:id/token", revoke_token)
+}
 
-fn show_me(user: SignedIn<Text>) -> Me {
-  row.required(db.one<Me>("select id, name, role from {access.own_account(user)}"))
+data Account is Json, Row { id: Id<Accounts>, name: Text, role: Role }
+
+fn show_me(user: SignedIn<Text>) -> Account {
+  row.required(db.one<Account>("select id, name, role from {access.own_account(user)}"))
+}
+
+fn list_managers(owner: Owner, paging: Paging) -> Page<Account> {
+  db.page<Account>(access.managers(owner), "id", paging.page())
+}
+
+data NewManager is Json { name: Name }
+
+fn add_manager(owner: Owner, edit tx: Tx, new: NewManager) -> Created<Account> {
+  Created(row.required(tx.execute_one<Account>("""
+    insert into {access.managers(owner)} (name, role) values ({new.name}, {Role.manager})
+    returning id, name, role
+    """)))
+}
+
+// The account's last token stops working.
+fn replace_token(staff: Staff<Text>, edit tx: Tx, id: Int) -> http.Response {
+  token = auth.new_token()
+  tx.must_change(
+    "update {access.accounts_below(staff)} set token_hash = {token.hash} where id = {id}"
+  )
+  http.json_with_token(201, "token", token)
+}
+
+fn revoke_token(staff: Staff<Text>, edit tx: Tx, id: Int) {
+  tx.must_change("update {access.accounts_below(staff)} set token_hash = null where id = {id}")
 }

@@ -21,5 +21,12 @@ pub Migrations is db.Schema {
         insert into account (name, role) values ('Owner', 'owner')
         """,
     ),
+    db.step(
+      "add_tenant_address",
+      """
+        alter table account add address text not null default '',
+          add constraint tenant_has_address check ((role = 'tenant') = (address <> ''))
+        """,
+    ),
   ]
 }

@@ -1,0 +1,8 @@
+// The kinds of value that several routes read from a request.
+import server/owned
+
+// A list's `after` and `limit`, from the query string.
+pub type Paging = owned.Wanted<200>
+
+pub type Name = Text
+  where not it.is_blank() and it.char_count() <= 200, "has to be 1 to 200 characters"

@@ -1,0 +1,40 @@
+// What the tests of the routes share. They run the real server beside an empty database, on a
+// simulated network and clock. The clock starts on 2027-03-01, just after 09:00 UTC.
+import json
+import keys { FakeKeys }
+import server/db { Schema }
+import server/scenarios { Reply, TestClient, as_user }
+import server/test_db
+import ./database
+import ./main
+
+const owner_token: Str = "the owner's token for tests"
+
+// The test database accepts any client, so its password is empty.
+pub fn server_keys() -> FakeKeys {
+  FakeKeys.with_keys([("DATABASE_URL", "".bytes), ("OWNER_TOKEN", owner_token.bytes)])
+}
+
+pub fn with_server(scene: fn()) { test_db.run(main.main, database.Migrations.steps, scene) }
+
+pub fn with_token(name: Str, token: Str) -> TestClient {
+  as_user(name).with_header("authorization", "Bearer {token}")
+}
+
+pub fn owner() -> TestClient { with_token("owner", owner_token) }
+
+pub data Person { id: Int, client: TestClient }
+
+fn signed_in(name: Str, added: Reply) -> Person {
+  id = added.int_at("id")
+  Person { id, client: with_token(name, owner().post("/accounts/{id}/token", "").text_at("token")) }
+}
+
+pub fn new_manager(name: Str) -> Person {
+  signed_in(name, owner().post("/managers", json.object().put("name", name).finish()))
+}
+
+pub fn new_tenant(name: Str) -> Person {
+  body = json.object().put("name", name).put("address", "1 {name} Street").finish()
+  signed_in(name, owner().post("/tenants", body))
+}

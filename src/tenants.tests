@@ -1,0 +1,28 @@
+import keys
+import server/scenarios
+import ./scenes { new_manager, new_tenant, with_server }
+
+with scenarios
+with Keys, keys.KeyChecks = scenes.server_keys()
+
+test "staff see every tenant, and a tenant only themselves" {
+  with_server(() => {
+    (meg, ann, bo) = (new_manager("meg").client, new_tenant("ann"), new_tenant("bo"))
+    expect meg.get("/tenants").int_at("items.size") == 2
+    expect ann.client.get("/tenants").int_at("items.size") == 1
+    expect ann.client.get("/tenants/{ann.id}").text_at("address") == "1 ann Street"
+    expect ann.client.get("/tenants/{bo.id}").status() == 404
+  })
+}
+
+test "staff change a tenant's details, and nobody else's" {
+  with_server(() => {
+    (meg, ann) = (new_manager("meg"), new_tenant("ann"))
+    moved = `{"name":"Ann Lee","address":"2 Elm Road"}`
+    expect ann.client.put("/tenants/{ann.id}", moved).status() == 403
+    expect meg.client.put("/tenants/1", moved).status() == 404
+    expect meg.client.put("/tenants/{ann.id}", `{"name":"Ann","address":" "}`).status() == 400
+    expect meg.client.put("/tenants/{ann.id}", moved).status() == 200
+    expect ann.client.get("/tenants/{ann.id}").text_at("address") == "2 Elm Road"
+  })
+}
