@@ -80,3 +80,15 @@ pub fn accounts_below(staff: Staff<Text>) -> AllRows<Accounts> {
   below = Role.all.filter(role => Int(role) < staff.role)
   Accounts.rows().where("role = any({below}::text[])")
 }
+
+// ## Units
+
+pub type Units {}
+Units is tables.Shared { name = "unit" }
+
+pub Units is row_ids.Table {
+  Key = Int
+  fn column() -> row_ids.Column { Units.whole().ids_in("id") }
+}
+
+pub fn units(_: Staff<Text>) -> AllRows<Units> { Units.rows() }

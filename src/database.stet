@@ -28,5 +28,14 @@ pub Migrations is db.Schema {
           add constraint tenant_has_address check ((role = 'tenant') = (address <> ''))
         """,
     ),
+    db.step(
+      "create_unit",
+      """
+        create table unit (
+          id bigserial primary key,
+          label text not null unique,
+          rent_cents bigint not null check (rent_cents > 0))
+        """,
+    ),
   ]
 }

@@ -12,10 +12,12 @@ import ./access { Role }
 import ./accounts
 import ./database
 import ./tenants
+import ./units
 
 fn add_routes(edit router: http.Router<Text>) {
   accounts.add_routes(edit router)
   tenants.add_routes(edit router)
+  units.add_routes(edit router)
   router.health("/healthz", () => true)
 }
 

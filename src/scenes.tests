@@ -38,3 +38,9 @@ pub fn new_tenant(name: Str) -> Person {
   body = json.object().put("name", name).put("address", "1 {name} Street").finish()
   signed_in(name, owner().post("/tenants", body))
 }
+
+// It rents for $100 a month.
+pub fn new_unit(label: Str) -> Int {
+  body = json.object().put("label", label).put("rent_cents", 10_000).finish()
+  owner().post("/units", body).int_at("id")
+}

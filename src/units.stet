@@ -1,0 +1,33 @@
+// The storage units, and what each rents for.
+import error
+import json { Json }
+import sql { Row }
+import server/db { Page, Tx }
+import server/http { Created, Staff }
+import server/row_ids { Id }
+import server/verbs { Verbs }
+import ./access { Units }
+import ./fields { Cents, Name, Paging }
+
+pub fn add_routes(edit router: http.Router<Text>) {
+  router.read("GET /units", list_units)
+  router.change("POST /units", add_unit)
+}
+
+pub data Unit is Json, Row { id: Id<Units>, label: Text, rent_cents: Cents }
+
+fn list_units(staff: Staff<Text>, paging: Paging) -> Page<Unit> {
+  db.page<Unit>(access.units(staff), "id", paging.page())
+}
+
+data NewUnit is Json { label: Name, rent_cents: Cents }
+
+fn add_unit(staff: Staff<Text>, edit tx: Tx, new: NewUnit) -> Created<Unit> {
+  added = tx.execute_one<Unit>("""
+    insert into {access.units(staff)} (label, rent_cents) values ({new.label}, {new.rent_cents})
+    on conflict (label) do nothing returning *
+    """)
+    else fail error.conflict("Another unit has that label.", code: "label_taken")
+
+  Created(added)
+}

@@ -1,0 +1,26 @@
+import keys
+import server/scenarios
+import ./scenes { new_manager, new_tenant, new_unit, owner, with_server }
+
+with scenarios
+with Keys, keys.KeyChecks = scenes.server_keys()
+
+test "staff add and list units, each with a label of its own" {
+  with_server(() => {
+    (meg, ann) = (new_manager("meg").client, new_tenant("ann").client)
+    _ = new_unit("A1")
+    expect meg.post("/units", `{"label":"A1","rent_cents":500}`).text_at("code") == "label_taken"
+    expect meg.get("/units").json_at("items") == `[{"id":1,"label":"A1","rent_cents":10000}]`
+    expect ann.get("/units").status() == 403
+  })
+}
+
+test "an amount is a whole number of cents, from one cent to ten million dollars" {
+  with_server(() => {
+    for rent in ["0", "-5", "10.5", "1000000001"] {
+      expect owner().post("/units", "\{\"label\":\"A1\",\"rent_cents\":{rent}}").status() == 400
+    }
+
+    expect owner().post("/units", `{"label":"A1","rent_cents":1000000000}`).status() == 201
+  })
+}
