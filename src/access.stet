@@ -92,3 +92,17 @@ pub Units is row_ids.Table {
 }
 
 pub fn units(_: Staff<Text>) -> AllRows<Units> { Units.rows() }
+
+// ## The policy
+// It's nobody's private data, and a tenant's own lease is shown by it.
+
+pub type Policies {}
+Policies is tables.Shared { name = "policy" }
+
+pub type PolicySteps {}
+PolicySteps is tables.Shared { name = "policy_step" }
+
+pub fn policies() -> sql.Rows<Policies> { Policies.rows().read_only() }
+pub fn policy_steps() -> sql.Rows<PolicySteps> { PolicySteps.rows().read_only() }
+pub fn policies_to_add(_: Owner) -> AllRows<Policies> { Policies.rows() }
+pub fn policy_steps_to_add(_: Owner) -> AllRows<PolicySteps> { PolicySteps.rows() }

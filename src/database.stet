@@ -1,5 +1,6 @@
 // The tables, and the rules that Postgres itself checks before each commit.
 import server/db
+import server/db_rules
 import server/idempotency_sql
 
 pub type Migrations {}
@@ -37,5 +38,23 @@ pub Migrations is db.Schema {
           rent_cents bigint not null check (rent_cents > 0))
         """,
     ),
+    db.step(
+      "create_policy",
+      """
+        create table policy (
+          id bigserial primary key,
+          grace_days integer not null check (grace_days >= 0),
+          payment_order text[] not null,
+          set_at timestamptz not null default now());
+        create table policy_step (
+          policy_id bigint not null references policy,
+          number integer not null check (number >= 1),
+          kind text not null check (kind in ('notice', 'lockout', 'lien', 'sale')),
+          name text not null,
+          wait_days integer not null check (wait_days >= 0),
+          primary key (policy_id, number))
+        """,
+    ),
+    db_rules.on_update("policy_step_is_final", "policy_step", "false"),
   ]
 }

@@ -11,6 +11,7 @@ import server/http
 import ./access { Role }
 import ./accounts
 import ./database
+import ./policies
 import ./tenants
 import ./units
 
@@ -18,6 +19,7 @@ fn add_routes(edit router: http.Router<Text>) {
   accounts.add_routes(edit router)
   tenants.add_routes(edit router)
   units.add_routes(edit router)
+  policies.add_routes(edit router)
   router.health("/healthz", () => true)
 }
 

@@ -7,6 +7,7 @@ import server/scenarios { Reply, TestClient, as_user }
 import server/test_db
 import ./database
 import ./main
+import ./policy { NamedWait, Policy }
 
 const owner_token: Str = "the owner's token for tests"
 
@@ -43,4 +44,22 @@ pub fn new_tenant(name: Str) -> Person {
 pub fn new_unit(label: Str) -> Int {
   body = json.object().put("label", label).put("rent_cents", 10_000).finish()
   owner().post("/units", body).int_at("id")
+}
+
+// For rent due on March 1, its steps can be taken on March 7, March 18, April 2, April 10, May 11
+// and, for the sale, May 27.
+pub fn usual_policy() -> Policy {
+  Policy {
+    grace_days: 5,
+    notices: [
+      NamedWait { name: "Late notice", wait_days: 10 },
+      NamedWait { name: "Final notice", wait_days: 14 },
+    ],
+    lockout_wait_days: 7,
+    lien_steps: [
+      NamedWait { name: "Lien filed", wait_days: 30 },
+      NamedWait { name: "Sale advertised", wait_days: 15 },
+    ],
+    payment_order: [:late_fee, :rent, :lien_fee, :other],
+  }
 }
