@@ -106,3 +106,34 @@ pub fn policies() -> sql.Rows<Policies> { Policies.rows().read_only() }
 pub fn policy_steps() -> sql.Rows<PolicySteps> { PolicySteps.rows().read_only() }
 pub fn policies_to_add(_: Owner) -> AllRows<Policies> { Policies.rows() }
 pub fn policy_steps_to_add(_: Owner) -> AllRows<PolicySteps> { PolicySteps.rows() }
+
+// ## Leases
+
+pub type Leases {}
+
+Leases is tables.Shared {
+  name = "lease"
+  fixed = ["unit_id", "tenant_id", "starts_on"]
+}
+
+pub Leases is row_ids.Table {
+  Key = Int
+  fn column() -> row_ids.Column { Leases.whole().ids_in("id") }
+}
+
+// Staff see every lease, and a tenant only their own.
+pub fn visible_leases(user: MaybeStaff<Text>) -> sql.Rows<Leases> {
+  if user.staff is not none { return Leases.rows().read_only() }
+  Leases.rows().where("tenant_id = {account_id(user.caller)}").read_only()
+}
+
+pub fn leases_to_add(_: Staff<Text>) -> AllRows<Leases> { Leases.rows() }
+
+// Whoever may see a lease may see its unit and its tenant.
+pub fn units_of(leases: sql.Rows<Leases>) -> sql.Rows<Units> {
+  Units.rows().where("id in (select lease.unit_id from {leases})").read_only()
+}
+
+pub fn tenants_of(leases: sql.Rows<Leases>) -> sql.Rows<Accounts> {
+  Accounts.rows().where("id in (select lease.tenant_id from {leases})").read_only()
+}

@@ -56,5 +56,20 @@ pub Migrations is db.Schema {
         """,
     ),
     db_rules.on_update("policy_step_is_final", "policy_step", "false"),
+    db.step(
+      "create_lease",
+      """
+        create table lease (
+          id bigserial primary key,
+          unit_id bigint not null references unit,
+          tenant_id bigint not null references account,
+          rent_cents bigint not null check (rent_cents > 0),
+          starts_on date not null,
+          ended_on date);
+        create unique index unit_is_rented_once on lease (unit_id) where ended_on is null;
+        create index lease_by_unit on lease (unit_id, id);
+        create index lease_by_tenant on lease (tenant_id, id)
+        """,
+    ),
   ]
 }

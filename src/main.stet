@@ -5,12 +5,14 @@ import cores
 import keys
 import settings
 import system
+import tzdata
 import server/config
 import server/db { Db }
 import server/http
 import ./access { Role }
 import ./accounts
 import ./database
+import ./leases
 import ./policies
 import ./tenants
 import ./units
@@ -20,6 +22,7 @@ fn add_routes(edit router: http.Router<Text>) {
   tenants.add_routes(edit router)
   units.add_routes(edit router)
   policies.add_routes(edit router)
+  leases.add_routes(edit router)
   router.health("/healthz", () => true)
 }
 
@@ -33,6 +36,9 @@ pub fn main() {
     fail config.invalid("OWNER_TOKEN", "it's under 16 bytes, so it could be guessed")
   }
 
+  local_zone = tzdata.load(Env.get("TIME_ZONE") else "UTC")
+    else fail config.invalid("TIME_ZONE", "it isn't a name such as America/Chicago")
+
   http_config = http.Config { max_body: 65_536, staff_role: Int(Role.manager) }
 
   // Check the settings first, since a migration can't be undone.
@@ -42,7 +48,7 @@ pub fn main() {
   opened.migrate<database.Migrations>()
 
   cores.each(config.core_count(port), _ => {
-    with Db = opened {
+    with Db = opened, settings.Given = settings.give(local_zone) {
       http.serve(
         host,
         port,

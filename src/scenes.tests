@@ -63,3 +63,21 @@ pub fn usual_policy() -> Policy {
     payment_order: [:late_fee, :rent, :lien_fee, :other],
   }
 }
+
+pub fn set_policy(wanted: Policy) {
+  expect owner().put("/policy", json.encode(wanted)).status() == 204
+}
+
+// Like `with_server`, once the owner has set the usual policy.
+pub fn with_desk(scene: fn()) {
+  with_server(() => {
+    set_policy(usual_policy())
+    scene()
+  })
+}
+
+// Rents a new unit, and returns the lease's path.
+pub fn new_lease(tenant: Person, label: Str, starts_on: Str = "2027-03-01") -> Text {
+  body = json.object().put("unit_id", new_unit(label)).put("tenant_id", tenant.id)
+  "/leases/{owner().post("/leases", body.put("starts_on", starts_on).finish()).int_at("id")}"
+}

@@ -1,0 +1,75 @@
+// Staff rent units to tenants.
+import error
+import json { Json }
+import time { Date }
+import server/db { Page, Tx }
+import server/http { Created, MaybeStaff, Staff }
+import server/row
+import server/verbs { Verbs }
+import ./access
+import ./calendar
+import ./fields { Cents, Paging }
+import ./policies
+import ./standing { Standing }
+import ./tenants { Tenant }
+import ./units { Unit }
+
+pub fn add_routes(edit router: http.Router<Text>) {
+  router.read("GET /leases", list_leases)
+  router.query("GET /leases/:id", show_lease)
+  router.change("POST /leases", rent_unit)
+}
+
+data Filter is http.Query { tenant_id: Int? = none, unit_id: Int? = none }
+
+fn list_leases(user: MaybeStaff<Text>, filter: Filter, paging: Paging) -> Page<Standing> {
+  var rows = standing.of(access.visible_leases(user))
+  if filter.tenant_id is some(id) { rows = rows.where("tenant_id = {id}") }
+  if filter.unit_id is some(id) { rows = rows.where("unit_id = {id}") }
+  db.page<Standing>(rows, "id", paging.page())
+}
+
+fn show_lease(user: MaybeStaff<Text>, edit tx: Tx, id: Int) -> Standing {
+  error.found(tx.find<Standing>(standing.of(access.visible_leases(user)), id))
+}
+
+// A lease may start in the past, so that a tenant who is already there can be entered. This limit
+// catches a mistyped year, which would otherwise be charged as rent.
+const max_days_from_start = 366
+
+data NewLease is Json {
+  unit_id: Int,
+  tenant_id: Int,
+  starts_on: Date? = none,
+  rent_cents: Cents? = none,
+}
+
+fn rent_unit(staff: Staff<Text>, edit tx: Tx, new: NewLease) -> Created<Standing> {
+  today = calendar.today()
+  starts_on = new.starts_on else today
+  if time.days_between(today, starts_on).abs() > max_days_from_start {
+    fail error.bad_request("A lease has to start within a year of today.", code: "bad_start")
+  }
+
+  _ = policies.latest(edit tx)  // No payment could be split without one.
+  tenant = error.found(tx.find<Tenant>(access.tenants(staff), new.tenant_id))
+
+  // Locking the unit has those who rent it take turns.
+  unit = error.found(tx.find_for_update<Unit>(access.units(staff), new.unit_id))
+  leases = access.leases_to_add(staff)
+  in_the_way = tx.one<Int>("""
+    select id from {leases}
+    where unit_id = {unit.id} and (ended_on is null or ended_on > {starts_on}) limit 1
+    """)
+
+  if in_the_way is not none {
+    fail error.conflict("That unit is rented to someone for that time.", code: "unit_taken")
+  }
+
+  id = row.required(tx.execute_one<Int>("""
+    insert into {leases} (unit_id, tenant_id, rent_cents, starts_on)
+    values ({unit.id}, {tenant.id}, {new.rent_cents else unit.rent_cents}, {starts_on}) returning id
+    """))
+
+  Created(row.required(tx.find<Standing>(standing.of(leases.read_only()), id)))
+}

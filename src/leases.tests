@@ -1,0 +1,62 @@
+import json
+import keys
+import tasks
+import server/scenarios { Reply, TestClient }
+import ./scenes { new_lease, new_manager, new_tenant, new_unit, owner, with_desk, with_server }
+
+with scenarios
+with Keys, keys.KeyChecks = scenes.server_keys()
+
+fn rent(client: TestClient, unit_id: Int, tenant_id: Int, starts_on: Str = "2027-03-01") -> Reply {
+  body = json.object().put("unit_id", unit_id).put("tenant_id", tenant_id)
+  client.post("/leases", body.put("starts_on", starts_on).finish())
+}
+
+test "a lease starts today at the unit's rent, unless it says otherwise" {
+  with_desk(() => {
+    (ann, _, _) = (new_tenant("ann"), new_unit("A1"), new_unit("A2"))
+    plain = owner().post("/leases", `{"unit_id":1,"tenant_id":2}`)
+    expect plain.text_at("starts_on") == "2027-03-01" and plain.int_at("rent_cents") == 10_000
+    expect plain.text_at("unit") == "A1" and plain.text_at("tenant") == "ann"
+
+    _ = owner().post("/leases", `{"unit_id":2,"tenant_id":2,"rent_cents":750}`)
+    expect ann.client.get("/leases?unit_id=2").int_at("items.0.rent_cents") == 750
+  })
+}
+
+test "a lease needs a policy, a unit, a tenant and a start within a year" {
+  with_server(() => {
+    (meg, ann, unit_id) = (new_manager("meg"), new_tenant("ann"), new_unit("A1"))
+    expect rent(meg.client, unit_id, ann.id).text_at("code") == "no_policy"
+    scenes.set_policy(scenes.usual_policy())
+
+    expect rent(ann.client, unit_id, ann.id).status() == 403
+    expect rent(meg.client, 99, ann.id).status() == 404
+    expect rent(meg.client, unit_id, meg.id).status() == 404
+    for starts_on in ["2026-02-27", "2028-03-02", "9999-12-31"] {
+      expect rent(meg.client, unit_id, ann.id, starts_on).text_at("code") == "bad_start"
+    }
+
+    expect rent(meg.client, unit_id, ann.id, "2026-02-28").status() == 201
+  })
+}
+
+test "when two managers rent a unit at once, only one tenant gets it" {
+  with_desk(() => {
+    managers = [new_manager("meg").client, new_manager("max").client]
+    (tenant_ids, unit_id) = ([new_tenant("ann").id, new_tenant("bo").id], new_unit("A1"))
+    statuses = tasks.map_index(2, i => rent(managers[i], unit_id, tenant_ids[i]).status())
+    expect statuses.sorted() == [201, 409]
+  })
+}
+
+test "a tenant sees only their own leases" {
+  with_desk(() => {
+    (ann, bo) = (new_tenant("ann"), new_tenant("bo"))
+    (anns, bos) = (new_lease(ann, "A1"), new_lease(bo, "B1"))
+    expect owner().get("/leases").int_at("items.size") == 2
+    expect ann.client.get("/leases").int_at("items.size") == 1
+    expect ann.client.get("/leases?tenant_id={bo.id}").int_at("items.size") == 0
+    expect ann.client.get(anns).status() == 200 and ann.client.get(bos).status() == 404
+  })
+}
