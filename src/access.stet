@@ -1,14 +1,19 @@
 // Who is calling, and which rows they may reach. A statement takes each table from one of these
 // functions, so a handler can't forget whose the rows are.
 
+import error
 import json { Json }
 import keys
 import sql { Row }
+import time { Date }
 import server/auth
+import server/db { Tx }
 import server/http { MaybeStaff, SignedIn, Staff }
+import server/owned
 import server/row_ids
 import server/tables
 import server/verbs
+import ./calendar
 
 // ## Callers
 
@@ -127,6 +132,13 @@ pub fn visible_leases(user: MaybeStaff<Text>) -> sql.Rows<Leases> {
   Leases.rows().where("tenant_id = {account_id(user.caller)}").read_only()
 }
 
+// One lease, or a 404 if the caller may not see it.
+pub fn visible_lease(edit tx: Tx, user: MaybeStaff<Text>, id: Int) -> sql.Rows<Leases> {
+  lease = visible_leases(user).where("id = {id}")
+  _ = error.found(tx.one<Int>("select id from {lease}"))
+  lease
+}
+
 pub fn leases_to_add(_: Staff<Text>) -> AllRows<Leases> { Leases.rows() }
 
 // Whoever may see a lease may see its unit and its tenant.
@@ -136,4 +148,65 @@ pub fn units_of(leases: sql.Rows<Leases>) -> sql.Rows<Units> {
 
 pub fn tenants_of(leases: sql.Rows<Leases>) -> sql.Rows<Accounts> {
   Accounts.rows().where("id in (select lease.tenant_id from {leases})").read_only()
+}
+
+// ## The rows under a lease
+// Whoever may see a lease may read these. Only a LockedLease can write them.
+
+pub type Charges {}
+
+Charges is tables.Shared {
+  name = "charge"
+  fixed = ["lease_id", "kind", "cents", "due_on"]
+}
+
+pub Charges is row_ids.Table {
+  Key = Int
+  fn column() -> row_ids.Column { Charges.whole().ids_in("id") }
+}
+
+pub fn charges_of(leases: sql.Rows<Leases>) -> sql.Rows<Charges> {
+  Charges.rows().where("lease_id in (select lease.id from {leases})").read_only()
+}
+
+// A lease whose row this transaction has locked, with its terms as they were then. All of a lease's
+// changes take turns at that lock, so what one has read is still true when it commits.
+pub type LockedLease {
+  pub readonly id: Int,
+  pub readonly rent_cents: Int,
+  pub readonly starts_on: Date,
+  pub readonly months_charged: Int,
+  pub readonly is_active: Bool,
+  pub readonly today: Date,
+}
+
+data Terms is Row {
+  id: Int,
+  rent_cents: Int,
+  starts_on: Date,
+  months_charged: Int,
+  ended_on: Date?,
+}
+
+fn lock(edit tx: Tx, id: Int) -> LockedLease {
+  terms = error.found(tx.find_for_update<Terms>(Leases.rows(), id))
+  LockedLease {
+    id,
+    rent_cents: terms.rent_cents,
+    starts_on: terms.starts_on,
+    months_charged: terms.months_charged,
+    is_active: terms.ended_on is none,
+    today: calendar.today(),  // This is read after the wait for the lock, which may pass midnight.
+  }
+}
+
+// package.stet says which modules may call these three.
+pub fn lock_lease(edit tx: Tx, _: Staff<Text>, id: Int) -> LockedLease { lock(edit tx, id) }
+pub fn lock_lease_for_job(edit tx: Tx, id: Int) -> LockedLease { lock(edit tx, id) }
+pub fn leases_for_job() -> owned.Whole<Leases, tables.Nobody> { Leases.whole() }
+
+pub fn LockedLease.row(self) -> AllRows<Leases> { Leases.rows().where("id = {@id}") }
+
+pub fn LockedLease.charges(self) -> AllRows<Charges> {
+  Charges.rows().restrict_to("lease_id = {@id}")
 }

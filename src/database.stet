@@ -2,6 +2,7 @@
 import server/db
 import server/db_rules
 import server/idempotency_sql
+import server/jobs_sql
 
 pub type Migrations {}
 
@@ -69,6 +70,28 @@ pub Migrations is db.Schema {
         create unique index unit_is_rented_once on lease (unit_id) where ended_on is null;
         create index lease_by_unit on lease (unit_id, id);
         create index lease_by_tenant on lease (tenant_id, id)
+        """,
+    ),
+    jobs_sql.create_calls_table,
+    db.step(
+      "create_charge",
+      """
+        alter table lease
+          add months_charged integer not null default 0,
+          add next_rent_at timestamptz;
+        create index lease_by_next_rent on lease (next_rent_at, id) where next_rent_at is not null;
+        create table charge (
+          id bigserial primary key,
+          lease_id bigint not null references lease,
+          kind text not null,
+          cents bigint not null check (cents > 0),
+          unpaid_cents bigint not null check (unpaid_cents between 0 and cents),
+          due_on date not null,
+          memo text not null default '',
+          rent_month integer check ((kind = 'rent') = (rent_month is not null)),
+          unique (lease_id, id),
+          constraint rent_is_charged_once unique (lease_id, rent_month));
+        create index unpaid_charges on charge (lease_id) where unpaid_cents > 0
         """,
     ),
   ]

@@ -9,3 +9,5 @@ pub type Name = Text
 
 // An amount that's charged or paid. The limit keeps any lease's totals far from overflowing.
 pub type Cents = Int where 1 <= it <= 1_000_000_000
+
+pub type Memo = Text where it.char_count() <= 1000, "has to be at most 1000 characters"

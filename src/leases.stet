@@ -9,6 +9,7 @@ import server/verbs { Verbs }
 import ./access
 import ./calendar
 import ./fields { Cents, Paging }
+import ./ledger
 import ./policies
 import ./standing { Standing }
 import ./tenants { Tenant }
@@ -67,9 +68,12 @@ fn rent_unit(staff: Staff<Text>, edit tx: Tx, new: NewLease) -> Created<Standing
   }
 
   id = row.required(tx.execute_one<Int>("""
-    insert into {leases} (unit_id, tenant_id, rent_cents, starts_on)
-    values ({unit.id}, {tenant.id}, {new.rent_cents else unit.rent_cents}, {starts_on}) returning id
+    insert into {leases} (unit_id, tenant_id, rent_cents, starts_on, next_rent_at)
+    values ({unit.id}, {tenant.id}, {new.rent_cents else unit.rent_cents}, {starts_on},
+      {calendar.start_of(starts_on)})
+    returning id
     """))
 
-  Created(row.required(tx.find<Standing>(standing.of(leases.read_only()), id)))
+  lease = ledger.open(edit tx, staff, id)
+  Created(standing.of_locked(edit tx, lease))
 }

@@ -11,9 +11,11 @@ import server/db { Db }
 import server/http
 import ./access { Role }
 import ./accounts
+import ./charges
 import ./database
 import ./leases
 import ./policies
+import ./rent_job
 import ./tenants
 import ./units
 
@@ -23,6 +25,8 @@ fn add_routes(edit router: http.Router<Text>) {
   units.add_routes(edit router)
   policies.add_routes(edit router)
   leases.add_routes(edit router)
+  charges.add_routes(edit router)
+  router.background(rent_job.run)
   router.health("/healthz", () => true)
 }
 

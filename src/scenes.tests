@@ -2,8 +2,9 @@
 // simulated network and clock. The clock starts on 2027-03-01, just after 09:00 UTC.
 import json
 import keys { FakeKeys }
+import time { Date }
 import server/db { Schema }
-import server/scenarios { Reply, TestClient, as_user }
+import server/scenarios { Reply, TestClient, as_user, kill, start, wait }
 import server/test_db
 import ./database
 import ./main
@@ -80,4 +81,18 @@ pub fn with_desk(scene: fn()) {
 pub fn new_lease(tenant: Person, label: Str, starts_on: Str = "2027-03-01") -> Text {
   body = json.object().put("unit_id", new_unit(label)).put("tenant_id", tenant.id)
   "/leases/{owner().post("/leases", body.put("starts_on", starts_on).finish()).int_at("id")}"
+}
+
+pub fn charge(client: TestClient, lease: Str, kind: Str, cents: Int) -> Reply {
+  client.post("{lease}/charges", json.object().put("kind", kind).put("cents", cents).finish())
+}
+
+// Moves the clock to noon on a later day, and gives the rent job its turn. Time passes quickest
+// while the server is off.
+pub fn skip_to(day: Str) {
+  date = Date.parse(day) else panic("that isn't a date")
+  kill()
+  wait(date.start_of_day() + 12h - Clock.now())
+  start([])
+  wait(2s)
 }
