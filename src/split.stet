@@ -1,0 +1,76 @@
+// How a payment is shared among a lease's unpaid charges.
+import sql { Row }
+import time { Date }
+import ./fields { Cents }
+import ./policy { ChargeKind, PaymentOrder }
+
+// A charge that isn't fully paid.
+pub data Debt is Row { id: Int, kind: ChargeKind, due_on: Date, unpaid_cents: Cents }
+
+pub data Share { debt: Debt, cents: Int }
+
+// Each debt has a share, which may be zero. What no debt needs is the tenant's credit.
+pub data Split { shares: List<Share>, credit_cents: Int }
+
+// The owner's order decides between kinds. Within a kind, the oldest goes first.
+spec fn goes_before(a: Debt, b: Debt, order: [ChargeKind]) -> Bool {
+  if a.kind == b.kind {
+    a.due_on.day_number() < b.due_on.day_number()
+      or (a.due_on.day_number() == b.due_on.day_number() and a.id < b.id)
+  } else {
+    any at in 0..order.size { order[at] == a.kind and not order[..at].has(b.kind) }
+  }
+}
+
+spec fn is_paid_off(share: Share) -> Bool { share.cents == share.debt.unpaid_cents }
+
+pub fn split(cents: Cents, debts: [Debt], order: PaymentOrder) -> Split {
+  claim is_permutation(result.shares.map(share => share.debt), debts)
+
+  // Every cent is accounted for, and no charge takes more than is owed on it.
+  claim result.shares.sum(share => share.cents) + result.credit_cents == cents
+  claim result.credit_cents >= 0
+  claim every share in result.shares { 0 <= share.cents <= share.debt.unpaid_cents }
+
+  // A charge gets nothing until all that go before it are paid off.
+  claim every first in result.shares {
+    every later in result.shares {
+      if goes_before(first.debt, later.debt, order) and later.cents > 0 { is_paid_off(first) }
+    }
+  }
+
+  // Money never sits as credit while a charge is unpaid, and paying the balance leaves no debt.
+  claim if result.credit_cents > 0 {
+    every share in result.shares { is_paid_off(share) }
+  }
+
+  claim if cents >= debts.sum(debt => debt.unpaid_cents) {
+    every share in result.shares { is_paid_off(share) }
+  }
+
+  queue = debts.sorted_by(debt => (rank(debt.kind, order), debt.due_on.day_number(), debt.id))
+  var shares = List<Share>(), left: Int = cents
+  for at, debt in queue {
+    invariant shares.map(share => share.debt) == queue[..at]
+    invariant left == max(cents - queue[..at].sum(each => each.unpaid_cents), 0)
+    invariant if cents >= queue[..at].sum(each => each.unpaid_cents) {
+      every share in shares { is_paid_off(share) }
+    }
+
+    invariant every i in 0..at {
+      every j in i + 1..at {
+        if shares[j].cents > 0 { is_paid_off(shares[i]) }
+      }
+    }
+
+    paid = min(left, debt.unpaid_cents)
+    shares.push(Share { debt, cents: paid })
+    left -= paid
+  }
+
+  Split { shares, credit_cents: left }
+}
+
+fn rank(kind: ChargeKind, order: PaymentOrder) -> Int {
+  order.find(kind) else panic("a payment order has every kind")
+}
