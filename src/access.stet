@@ -62,12 +62,14 @@ pub Accounts is row_ids.Table {
 
 type AllRows<T> = sql.Writable<T, sql.Everyone>
 
-fn account_id(user: SignedIn<Text>) -> Int {
-  user.id.to_int() else panic("sign_in only gives out the ids of accounts")
+fn account_id(caller_id: Str) -> Int {
+  caller_id.to_int() else panic("sign_in only gives out the ids of accounts")
 }
 
+pub fn staff_id(staff: Staff<Text>) -> Int { account_id(staff.id) }
+
 pub fn own_account(user: SignedIn<Text>) -> sql.Rows<Accounts> {
-  Accounts.rows().where("id = {account_id(user)}").read_only()
+  Accounts.rows().where("id = {account_id(user.id)}").read_only()
 }
 
 pub fn managers(_: Owner) -> AllRows<Accounts> { Accounts.rows().restrict_to("role = 'manager'") }
@@ -129,7 +131,7 @@ pub Leases is row_ids.Table {
 // Staff see every lease, and a tenant only their own.
 pub fn visible_leases(user: MaybeStaff<Text>) -> sql.Rows<Leases> {
   if user.staff is not none { return Leases.rows().read_only() }
-  Leases.rows().where("tenant_id = {account_id(user.caller)}").read_only()
+  Leases.rows().where("tenant_id = {account_id(user.caller.id)}").read_only()
 }
 
 // One lease, or a 404 if the caller may not see it.
@@ -168,6 +170,31 @@ pub Charges is row_ids.Table {
 pub fn charges_of(leases: sql.Rows<Leases>) -> sql.Rows<Charges> {
   Charges.rows().where("lease_id in (select lease.id from {leases})").read_only()
 }
+
+pub type Payments {}
+
+Payments is tables.Shared {
+  name = "payment"
+  fixed = ["lease_id", "cents", "received_on"]
+}
+
+pub Payments is row_ids.Table {
+  Key = Int
+  fn column() -> row_ids.Column { Payments.whole().ids_in("id") }
+}
+
+pub fn payments_of(leases: sql.Rows<Leases>) -> sql.Rows<Payments> {
+  Payments.rows().where("lease_id in (select lease.id from {leases})").read_only()
+}
+
+pub type Allocations {}
+Allocations is tables.Shared { name = "allocation" }
+
+pub fn allocations_of(leases: sql.Rows<Leases>) -> sql.Rows<Allocations> {
+  Allocations.rows().where("lease_id in (select lease.id from {leases})").read_only()
+}
+
+// ## Changing a lease
 
 // A lease whose row this transaction has locked, with its terms as they were then. All of a lease's
 // changes take turns at that lock, so what one has read is still true when it commits.
@@ -209,4 +236,12 @@ pub fn LockedLease.row(self) -> AllRows<Leases> { Leases.rows().where("id = {@id
 
 pub fn LockedLease.charges(self) -> AllRows<Charges> {
   Charges.rows().restrict_to("lease_id = {@id}")
+}
+
+pub fn LockedLease.payments(self) -> AllRows<Payments> {
+  Payments.rows().restrict_to("lease_id = {@id}")
+}
+
+pub fn LockedLease.allocations(self) -> AllRows<Allocations> {
+  Allocations.rows().restrict_to("lease_id = {@id}")
 }

@@ -94,5 +94,54 @@ pub Migrations is db.Schema {
         create index unpaid_charges on charge (lease_id) where unpaid_cents > 0
         """,
     ),
+    db.step(
+      "create_payment",
+      """
+        create table payment (
+          id bigserial primary key,
+          lease_id bigint not null references lease,
+          cents bigint not null check (cents > 0),
+          credit_cents bigint not null check (credit_cents between 0 and cents),
+          received_on date not null,
+          memo text not null,
+          recorded_by bigint not null references account,
+          unique (lease_id, id));
+        create index payments_with_credit on payment (lease_id) where credit_cents > 0;
+        create table allocation (
+          id bigserial primary key,
+          lease_id bigint not null,
+          payment_id bigint not null,
+          charge_id bigint not null,
+          cents bigint not null check (cents > 0),
+          foreign key (lease_id, payment_id) references payment (lease_id, id),
+          foreign key (lease_id, charge_id) references charge (lease_id, id));
+        create index allocation_by_payment on allocation (payment_id);
+        create index allocation_by_charge on allocation (charge_id)
+        """,
+    ),
+    db_rules.always(
+      "payment_adds_up",
+      "payment",
+      """
+        cents = credit_cents
+          + (select coalesce(sum(cents), 0) from allocation where payment_id = payment.id)
+        """,
+    ),
+    db_rules.always(
+      "charge_adds_up",
+      "charge",
+      """
+        cents = unpaid_cents
+          + (select coalesce(sum(cents), 0) from allocation where charge_id = charge.id)
+        """,
+    ),
+    db_rules.always(
+      "credit_is_used",
+      "lease",
+      """
+        not exists (select 1 from payment where lease_id = lease.id and credit_cents > 0)
+          or not exists (select 1 from charge where lease_id = lease.id and unpaid_cents > 0)
+        """,
+    ),
   ]
 }

@@ -9,7 +9,9 @@ import server/row_ids { Id }
 import ./access { Charges, LockedLease }
 import ./calendar
 import ./fields { Cents }
+import ./policies
 import ./policy { ChargeKind }
+import ./split { Debt }
 
 // Locks a lease for a change, and first charges any rent that has fallen due. So what a change
 // decides never depends on how far the rent job has got.
@@ -39,6 +41,8 @@ pub fn charge_rent(edit tx: Tx, lease: LockedLease) {
     month += 1
   }
 
+  settle(edit tx, lease)
+
   next_rent_at = calendar.start_of(rent_day(lease.starts_on, month))
   tx.must_change("""
     update {lease.row()} set months_charged = {month}, next_rent_at = {next_rent_at}
@@ -63,8 +67,68 @@ pub fn add_charge(
   cents: Cents,
   memo: Str,
 ) -> Charge {
-  row.required(tx.execute_one<Charge>("""
+  id = row.required(tx.execute_one<Int>("""
     insert into {lease.charges()} (lease_id, kind, cents, unpaid_cents, due_on, memo)
-    values ({lease.id}, {kind}, {cents}, {cents}, {lease.today}, {memo}) returning *
+    values ({lease.id}, {kind}, {cents}, {cents}, {lease.today}, {memo}) returning id
     """))
+
+  settle(edit tx, lease)
+  row.required(tx.find<Charge>(lease.charges(), id))
+}
+
+// Returns the payment's id. It starts as credit, and is then spent like any other.
+pub fn add_payment(
+  edit tx: Tx,
+  lease: LockedLease,
+  cents: Cents,
+  memo: Str,
+  recorded_by: Int,
+) -> Int {
+  id = row.required(tx.execute_one<Int>("""
+    insert into {lease.payments()} (lease_id, cents, credit_cents, received_on, memo, recorded_by)
+    values ({lease.id}, {cents}, {cents}, {lease.today}, {memo}, {recorded_by}) returning id
+    """))
+
+  settle(edit tx, lease)
+  id
+}
+
+data Credit is Row { id: Int, credit_cents: Cents }
+data NewAllocation is Row { lease_id: Int, payment_id: Int, charge_id: Int, cents: Int }
+
+// Spends the lease's credit on its unpaid charges, the oldest payment's first, until one of the two
+// runs out.
+fn settle(edit tx: Tx, lease: LockedLease) {
+  credits = tx.all<Credit>(
+    "select id, credit_cents from {lease.payments()} where credit_cents > 0 order by id"
+  )
+  if credits.is_empty() { return }
+
+  order = policies.latest(edit tx).payment_order
+  var debts = tx.all<Debt>(
+    "select id, kind, due_on, unpaid_cents from {lease.charges()} where unpaid_cents > 0"
+  )
+
+  for credit in credits {
+    if debts.is_empty() { break }
+    shared = split.split(credit.credit_cents, debts, order)
+    save_split(edit tx, lease, credit.id, shared)
+    debts = shared.debts_left()
+  }
+}
+
+fn save_split(edit tx: Tx, lease: LockedLease, payment_id: Int, shared: split.Split) {
+  var allocations = List<NewAllocation>()
+  for share in shared.shares.filter(each => each.cents > 0) {
+    (charge_id, cents) = (share.debt.id, share.cents)
+    allocations.push(NewAllocation { lease_id: lease.id, payment_id, charge_id, cents })
+    tx.must_change(
+      "update {lease.charges()} set unpaid_cents = unpaid_cents - {cents} where id = {charge_id}"
+    )
+  }
+
+  _ = tx.insert_all(lease.allocations(), allocations)
+  tx.must_change(
+    "update {lease.payments()} set credit_cents = {shared.credit_cents} where id = {payment_id}"
+  )
 }

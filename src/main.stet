@@ -14,6 +14,7 @@ import ./accounts
 import ./charges
 import ./database
 import ./leases
+import ./payments
 import ./policies
 import ./rent_job
 import ./tenants
@@ -27,6 +28,7 @@ fn add_routes(edit router: http.Router<Text>) {
   leases.add_routes(edit router)
   charges.add_routes(edit router)
   router.background(rent_job.run)
+  payments.add_routes(edit router)
   router.health("/healthz", () => true)
 }
 

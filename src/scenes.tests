@@ -87,6 +87,10 @@ pub fn charge(client: TestClient, lease: Str, kind: Str, cents: Int) -> Reply {
   client.post("{lease}/charges", json.object().put("kind", kind).put("cents", cents).finish())
 }
 
+pub fn pay(client: TestClient, lease: Str, cents: Int) -> Reply {
+  client.post("{lease}/payments", json.object().put("cents", cents).finish())
+}
+
 // Moves the clock to noon on a later day, and gives the rent job its turn. Time passes quickest
 // while the server is off.
 pub fn skip_to(day: Str) {

@@ -12,6 +12,12 @@ pub data Share { debt: Debt, cents: Int }
 // Each debt has a share, which may be zero. What no debt needs is the tenant's credit.
 pub data Split { shares: List<Share>, credit_cents: Int }
 
+pub fn Split.debts_left(self) -> List<Debt> {
+  @shares
+    .filter(share => share.cents < share.debt.unpaid_cents)
+    .map(share => Debt { ..share.debt, unpaid_cents: share.debt.unpaid_cents - share.cents })
+}
+
 // The owner's order decides between kinds. Within a kind, the oldest goes first.
 spec fn goes_before(a: Debt, b: Debt, order: [ChargeKind]) -> Bool {
   if a.kind == b.kind {

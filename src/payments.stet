@@ -1,0 +1,62 @@
+// Staff record payments. Each has a receipt that says where every cent of it went.
+import error
+import json { Json }
+import sql { Row }
+import time { Date }
+import server/db { Page, Tx }
+import server/http { Created, MaybeStaff, Staff }
+import server/row_ids { Id }
+import server/verbs { Verbs }
+import ./access { Leases, Payments }
+import ./fields { Cents, Memo, Paging }
+import ./ledger
+import ./policy { ChargeKind }
+
+pub fn add_routes(edit router: http.Router<Text>) {
+  router.query("GET /leases/:id/payments", list_payments)
+  router.query("GET /leases/:id/payments/:payment_id", show_payment)
+  router.change("POST /leases/:id/payments", record_payment)
+}
+
+// `credit_cents` is the part that no charge has needed yet.
+data Payment is Json, Row {
+  id: Id<Payments>,
+  cents: Int,
+  credit_cents: Int,
+  received_on: Date,
+  memo: Text,
+  recorded_by: Int,
+}
+
+data Allocation is Json, Row { charge_id: Int, kind: ChargeKind, cents: Int }
+data Receipt is Json { payment: Payment, allocations: List<Allocation> }
+
+fn receipt(edit tx: Tx, lease: sql.Rows<Leases>, payment_id: Int) -> Receipt {
+  payment = error.found(tx.find<Payment>(access.payments_of(lease), payment_id))
+  allocations = tx.all<Allocation>("""
+    select allocation.charge_id, charge.kind, allocation.cents
+    from {access.allocations_of(lease)}
+    join {access.charges_of(lease)} on charge.id = allocation.charge_id
+    where allocation.payment_id = {payment_id} order by allocation.id
+    """)
+
+  Receipt { payment, allocations }
+}
+
+fn list_payments(user: MaybeStaff<Text>, edit tx: Tx, id: Int, paging: Paging) -> Page<Payment> {
+  lease = access.visible_lease(edit tx, user, id)
+  tx.page<Payment>(access.payments_of(lease), "id", paging.page())
+}
+
+fn show_payment(user: MaybeStaff<Text>, edit tx: Tx, id: Int, payment_id: Int) -> Receipt {
+  lease = access.visible_lease(edit tx, user, id)
+  receipt(edit tx, lease, payment_id)
+}
+
+data NewPayment is Json { cents: Cents, memo: Memo = "" }
+
+fn record_payment(staff: Staff<Text>, edit tx: Tx, id: Int, new: NewPayment) -> Created<Receipt> {
+  lease = ledger.open(edit tx, staff, id)
+  payment_id = ledger.add_payment(edit tx, lease, new.cents, new.memo, access.staff_id(staff))
+  Created(receipt(edit tx, lease.row().read_only(), payment_id))
+}

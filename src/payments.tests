@@ -1,0 +1,91 @@
+import keys
+import tasks
+import server/scenarios { Reply }
+import ./policy { Policy }
+import ./scenes { charge, new_lease, new_manager, new_tenant, owner, pay, skip_to, with_desk }
+
+with scenarios
+with Keys, keys.KeyChecks = scenes.server_keys()
+
+// Each charge that the receipt names, with what it got.
+fn shares(reply: Reply) -> List<(Int, Int)> {
+  List.filled_by(reply.int_at("allocations.size"), i => {
+    (reply.int_at("allocations.{i}.charge_id"), reply.int_at("allocations.{i}.cents"))
+  })
+}
+
+fn balance_and_credit(lease: Str) -> (Int, Int) {
+  reply = owner().get(lease)
+  (reply.int_at("balance_cents"), reply.int_at("credit_cents"))
+}
+
+test "a partial payment is split in the order that the owner has set by then" {
+  with_desk(() => {
+    // Charges 1 and 2 are rent.
+    lease = new_lease(new_tenant("ann"), "A1", starts_on: "2027-02-01")
+    other = charge(owner(), lease, "other", 700).int_at("id")
+    late_fee = charge(owner(), lease, "late_fee", 2_000).int_at("id")
+    expect shares(pay(owner(), lease, 12_501)) == [(late_fee, 2_000), (1, 10_000), (2, 501)]
+
+    scenes.set_policy(Policy {
+      ..scenes.usual_policy(),
+      payment_order: [:other, :late_fee, :lien_fee, :rent],
+    })
+
+    expect shares(pay(owner(), lease, 701)) == [(other, 700), (2, 1)]
+    expect balance_and_credit(lease) == (9_498, 0)
+  })
+}
+
+test "an overpayment is credit, and later charges use the oldest credit first" {
+  with_desk(() => {
+    lease = new_lease(new_tenant("ann"), "A1")
+    expect pay(owner(), lease, 13_000).int_at("payment.credit_cents") == 3_000
+    expect shares(pay(owner(), lease, 9_000)).is_empty()
+    expect charge(owner(), lease, "other", 500).int_at("unpaid_cents") == 0
+    expect balance_and_credit(lease) == (0, 11_500)
+
+    skip_to("2027-04-01")
+    expect shares(owner().get("{lease}/payments/1")) == [(1, 10_000), (2, 500), (3, 2_500)]
+    expect shares(owner().get("{lease}/payments/2")) == [(3, 7_500)]
+    skip_to("2027-05-01")
+    expect balance_and_credit(lease) == (8_500, 0)
+  })
+}
+
+test "only staff record a payment, and only that tenant sees it" {
+  with_desk(() => {
+    (meg, ann, bo) = (new_manager("meg"), new_tenant("ann"), new_tenant("bo"))
+    (anns, bos) = (new_lease(ann, "A1"), new_lease(bo, "B1"))
+    expect pay(ann.client, anns, 100).status() == 403
+    expect pay(meg.client, anns, -100).status() == 400
+    expect pay(meg.client, anns, 100).status() == 201
+
+    expect ann.client.get("{anns}/payments").int_at("items.0.recorded_by") == meg.id
+    expect bo.client.get("{anns}/payments").status() == 404
+    expect bo.client.get("{bos}/payments/1").status() == 404
+  })
+}
+
+test "payments and a fee that arrive at once lose no cent" {
+  with_desk(() => {
+    lease = new_lease(new_tenant("ann"), "A1")
+    statuses = simulate(only: [], () => tasks.map_index(4, i => {
+      if i == 0 { return charge(owner(), lease, "late_fee", 1_500).status() }
+      pay(owner(), lease, 4_000).status()
+    }))
+
+    expect statuses.all(status => status == 201)
+    expect balance_and_credit(lease) == (0, 500)
+  })
+}
+
+test "a payment that's sent again under its key is recorded once, even if a reply is lost" {
+  with_desk(() => {
+    lease = new_lease(new_tenant("ann"), "A1")
+    client = owner().with_header("idempotency-key", "check 1041")
+    _ = simulate(only: [:lost_reply], () => pay(client, lease, 4_000))
+    expect pay(client, lease, 4_000).status() == 201
+    expect balance_and_credit(lease) == (6_000, 0)
+  })
+}
