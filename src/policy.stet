@@ -38,6 +38,17 @@ pub fn Policy.step_count(self) -> Int { @notices.size + 1 + @lien_steps.size + 1
 // The step that comes once `taken` others have been taken.
 pub fn Policy.step_after(self, taken: Int) -> Step {
   require 0 <= taken < @step_count()
+  claim every i, notice in @notices {
+    if taken == i { is_step(result, :notice, notice) }
+  }
+
+  claim (result.kind == :lockout) == (taken == @notices.size)
+  claim if result.kind == :lockout { result.wait_days == @lockout_wait_days }
+  claim every i, lien in @lien_steps {
+    if taken == @notices.size + 1 + i { is_step(result, :lien, lien) }
+  }
+
+  claim (result.kind == :sale) == (taken == @step_count() - 1)
 
   if taken < @notices.size { return @notices[taken].as_step(:notice) }
   if taken == @notices.size {
@@ -51,4 +62,8 @@ pub fn Policy.step_after(self, taken: Int) -> Step {
 
 fn NamedWait.as_step(self, kind: StepKind) -> Step {
   Step { kind, name: @name, wait_days: @wait_days }
+}
+
+spec fn is_step(step: Step, kind: StepKind, wanted: NamedWait) -> Bool {
+  step.kind == kind and step.name == wanted.name and step.wait_days == wanted.wait_days
 }

@@ -1,0 +1,24 @@
+import ./scenes
+
+fn on(day: Str) -> Date { Date.parse(day) else panic("that isn't a date") }
+
+// Asks for a step of the usual policy, on a lease whose rent of March 1 is unpaid.
+fn step_name(taken_on: [Str], number: Int, today: Str) -> Text {
+  case = Case { policy: scenes.usual_policy(), taken_on: taken_on.map(on) }
+  case.allowed_step(number, on("2027-03-01"), on(today)).name
+}
+
+expect step_name([], 1, "2027-03-06") fails :not_overdue
+expect step_name([], 1, "2027-03-07") == "Late notice"
+expect step_name(["2027-03-07"], 2, "2027-03-17") fails :still_waiting
+expect step_name(["2027-03-07"], 2, "2027-03-18") == "Final notice"
+expect step_name(["2027-03-07", "2027-03-18"], 3, "2027-04-02") == "Lockout"
+
+// However late the account is, no step is skipped or repeated, and a late notice gets its whole
+// wait.
+expect step_name([], 3, "9999-12-31") fails :not_next
+expect step_name(["2027-03-07"], 1, "9999-12-31") fails :not_next
+expect step_name(["9999-12-30"], 2, "9999-12-31") fails :still_waiting
+
+// The clock has been set back.
+expect step_name(["2027-06-01"], 2, "2027-05-01") fails :still_waiting
