@@ -194,6 +194,29 @@ pub fn allocations_of(leases: sql.Rows<Leases>) -> sql.Rows<Allocations> {
   Allocations.rows().where("lease_id in (select lease.id from {leases})").read_only()
 }
 
+pub type Cases {}
+
+Cases is tables.Shared {
+  name = "arrears_case"
+  fixed = ["lease_id", "policy_id"]
+}
+
+pub fn cases_of(leases: sql.Rows<Leases>) -> sql.Rows<Cases> {
+  Cases.rows().where("lease_id in (select lease.id from {leases})").read_only()
+}
+
+pub type StepsTaken {}
+StepsTaken is tables.Shared { name = "step_taken" }
+
+pub StepsTaken is row_ids.Table {
+  Key = Int
+  fn column() -> row_ids.Column { StepsTaken.whole().ids_in("id") }
+}
+
+pub fn steps_of(leases: sql.Rows<Leases>) -> sql.Rows<StepsTaken> {
+  StepsTaken.rows().where("lease_id in (select lease.id from {leases})").read_only()
+}
+
 // ## Changing a lease
 
 // A lease whose row this transaction has locked, with its terms as they were then. All of a lease's
@@ -244,4 +267,10 @@ pub fn LockedLease.payments(self) -> AllRows<Payments> {
 
 pub fn LockedLease.allocations(self) -> AllRows<Allocations> {
   Allocations.rows().restrict_to("lease_id = {@id}")
+}
+
+pub fn LockedLease.cases(self) -> AllRows<Cases> { Cases.rows().restrict_to("lease_id = {@id}") }
+
+pub fn LockedLease.steps(self) -> AllRows<StepsTaken> {
+  StepsTaken.rows().restrict_to("lease_id = {@id}")
 }

@@ -143,5 +143,64 @@ pub Migrations is db.Schema {
           or not exists (select 1 from charge where lease_id = lease.id and unpaid_cents > 0)
         """,
     ),
+    db.step(
+      "create_case",
+      """
+        create table arrears_case (
+          id bigserial primary key,
+          lease_id bigint not null references lease,
+          policy_id bigint not null references policy,
+          status text not null default 'open'
+            check (status in ('open', 'paid', 'moved_out', 'sold')),
+          closed_on date check ((status = 'open') = (closed_on is null)),
+          unique (lease_id, id, policy_id));
+        create unique index one_open_case on arrears_case (lease_id) where status = 'open';
+        create table step_taken (
+          id bigserial primary key,
+          lease_id bigint not null,
+          case_id bigint not null,
+          policy_id bigint not null,
+          number integer not null,
+          taken_on date not null,
+          balance_cents bigint not null check (balance_cents > 0),
+          address text not null,
+          taken_by bigint not null references account,
+          constraint step_is_taken_once unique (case_id, number),
+          foreign key (lease_id, case_id, policy_id)
+            references arrears_case (lease_id, id, policy_id),
+          foreign key (policy_id, number) references policy_step);
+        create index step_by_lease on step_taken (lease_id, id)
+        """,
+    ),
+    db_rules.on_insert(
+      "step_follows_its_wait",
+      "step_taken",
+      """
+        new.number = 1 or exists (
+          select 1 from step_taken last
+          join policy_step on policy_step.policy_id = last.policy_id
+            and policy_step.number = last.number
+          where last.case_id = new.case_id and last.number = new.number - 1
+            and last.taken_on + policy_step.wait_days < new.taken_on)
+        """,
+    ),
+    // A sale closes its own case before the commit.
+    db_rules.on_insert(
+      "step_needs_an_open_case",
+      "step_taken",
+      """
+        exists (select 1 from arrears_case where id = new.case_id and status in ('open', 'sold'))
+        """,
+    ),
+    db_rules.always(
+      "open_case_needs_a_debt",
+      "arrears_case",
+      """
+        status <> 'open'
+          or exists (select 1 from charge where lease_id = arrears_case.lease_id and unpaid_cents > 0)
+        """,
+    ),
+    db_rules.on_update("closed_case_is_final", "arrears_case", "old.status = 'open'"),
+    db_rules.on_update("step_is_final", "step_taken", "false"),
   ]
 }

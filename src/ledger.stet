@@ -1,4 +1,5 @@
 // Every change to what a lease owes goes through here, under the lease's lock.
+import error
 import json { Json }
 import sql { Row }
 import time { Date }
@@ -115,6 +116,10 @@ fn settle(edit tx: Tx, lease: LockedLease) {
     save_split(edit tx, lease, credit.id, shared)
     debts = shared.debts_left()
   }
+
+  // A step that hasn't been taken has no row, and only an open case locks a tenant out. So this
+  // cancels them all, in the payment's own transaction.
+  if debts.is_empty() { close_case(edit tx, lease, :paid) }
 }
 
 fn save_split(edit tx: Tx, lease: LockedLease, payment_id: Int, shared: split.Split) {
@@ -131,4 +136,28 @@ fn save_split(edit tx: Tx, lease: LockedLease, payment_id: Int, shared: split.Sp
   tx.must_change(
     "update {lease.payments()} set credit_cents = {shared.credit_cents} where id = {payment_id}"
   )
+}
+
+pub type CaseStatus = open | paid | moved_out | sold
+pub CaseStatus is Json
+pub CaseStatus is Row
+
+fn close_case(edit tx: Tx, lease: LockedLease, status: CaseStatus) {
+  tx.execute("""
+    update {lease.cases()} set status = {status}, closed_on = {lease.today} where status = 'open'
+    """)
+}
+
+pub fn check_active(lease: LockedLease) {
+  if not lease.is_active {
+    fail error.conflict("This lease has ended.", code: "lease_ended")
+  }
+}
+
+// Stops the rent, frees the unit and closes any open case. The balance or the credit stays.
+pub fn end_lease(edit tx: Tx, lease: LockedLease, reason: CaseStatus) {
+  tx.must_change(
+    "update {lease.row()} set ended_on = {lease.today}, next_rent_at = null where id = {lease.id}"
+  )
+  close_case(edit tx, lease, reason)
 }

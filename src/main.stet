@@ -17,6 +17,7 @@ import ./leases
 import ./payments
 import ./policies
 import ./rent_job
+import ./steps
 import ./tenants
 import ./units
 
@@ -29,6 +30,7 @@ fn add_routes(edit router: http.Router<Text>) {
   charges.add_routes(edit router)
   router.background(rent_job.run)
   payments.add_routes(edit router)
+  steps.add_routes(edit router)
   router.health("/healthz", () => true)
 }
 

@@ -47,8 +47,6 @@ pub fn new_unit(label: Str) -> Int {
   owner().post("/units", body).int_at("id")
 }
 
-// For rent due on March 1, its steps can be taken on March 7, March 18, April 2, April 10, May 11
-// and, for the sale, May 27.
 pub fn usual_policy() -> Policy {
   Policy {
     grace_days: 5,
@@ -99,4 +97,21 @@ pub fn skip_to(day: Str) {
   wait(date.start_of_day() + 12h - Clock.now())
   start([])
   wait(2s)
+}
+
+pub fn advance(client: TestClient, lease: Str, number: Int) -> Reply {
+  client.post("{lease}/steps", json.object().put("number", number).finish())
+}
+
+// The first day of each of the usual policy's steps, if the rent of March 1 isn't paid.
+pub const step_days: [Str; 6] = [
+  "2027-03-07", "2027-03-18", "2027-04-02", "2027-04-10", "2027-05-11", "2027-05-27",
+]
+
+// Takes a lease's first steps, each on its first day.
+pub fn advance_through(lease: Str, last_number: Int) {
+  for number in 1..=last_number {
+    skip_to(step_days[number - 1])
+    expect advance(owner(), lease, number).status() == 201
+  }
 }

@@ -1,0 +1,115 @@
+// Staff take an overdue lease through its notices, the lockout, the lien steps and the sale. The
+// first notice opens a case, and ledger.stet closes it when the lease is paid in full.
+import error
+import json { Json }
+import sql { Row }
+import time { Date }
+import server/db { Page, Tx }
+import server/http { Created, MaybeStaff, Staff }
+import server/row
+import server/row_ids { Id }
+import server/verbs { Verbs }
+import ./access { Leases, LockedLease, StepsTaken }
+import ./arrears { Case, Refusal }
+import ./fields { Paging }
+import ./ledger { CaseStatus }
+import ./policies
+import ./policy { StepKind }
+
+pub fn add_routes(edit router: http.Router<Text>) {
+  router.query("GET /leases/:id/steps", list_steps)
+  router.change("POST /leases/:id/steps", take_step)
+}
+
+// The balance and the address are as they were that day.
+data StepTaken is Json, Row {
+  id: Id<StepsTaken>,
+  case_id: Int,
+  case_status: CaseStatus,
+  number: Int,
+  kind: StepKind,
+  name: Text,
+  taken_on: Date,
+  wait_days: Int,
+  balance_cents: Int,
+  address: Text,
+  taken_by: Int,
+}
+
+fn history(lease: sql.Rows<Leases>) -> sql.Rows<StepTaken> {
+  """
+    select taken.id, taken.case_id, arrears_case.status as case_status, taken.number, step.kind,
+      step.name, taken.taken_on, step.wait_days, taken.balance_cents, taken.address, taken.taken_by
+    from {access.steps_of(lease)} taken
+    join {access.cases_of(lease)} on arrears_case.id = taken.case_id
+    join {access.policy_steps()} step
+      on step.policy_id = taken.policy_id and step.number = taken.number
+    """
+}
+
+fn list_steps(user: MaybeStaff<Text>, edit tx: Tx, id: Int, paging: Paging) -> Page<StepTaken> {
+  lease = access.visible_lease(edit tx, user, id)
+  tx.page<StepTaken>(history(lease), "id", paging.page())
+}
+
+// The request names the step, so that a manager with an old list can't take one by surprise.
+data WantedStep is Json { number: Int }
+
+data OpenCase is Row { id: Int, policy_id: Int }
+data Owed is Row { cents: Int, since: Date? }
+
+fn take_step(staff: Staff<Text>, edit tx: Tx, id: Int, wanted: WantedStep) -> Created<StepTaken> {
+  lease = ledger.open(edit tx, staff, id)
+  ledger.check_active(lease)
+  owed = row.required(tx.one<Owed>("""
+    select coalesce(sum(unpaid_cents), 0)::bigint as cents, min(due_on) as since
+    from {lease.charges()} where unpaid_cents > 0
+    """))
+
+  // If the step is refused, a case that was opened here is rolled back.
+  opened = find_or_open_case(edit tx, lease)
+  case = load_case(edit tx, lease, opened)
+  step = case.allowed_step(wanted.number, owed.since, lease.today) catch refusal {
+    fail explain(refusal)
+  }
+
+  address =
+    row.required(tx.one<Text>("select address from {access.tenants_of(lease.row().read_only())}"))
+  step_id = row.required(tx.execute_one<Int>("""
+    insert into {lease.steps()}
+      (lease_id, case_id, policy_id, number, taken_on, balance_cents, address, taken_by)
+    values ({lease.id}, {opened.id}, {opened.policy_id}, {wanted.number}, {lease.today},
+      {owed.cents}, {address}, {access.staff_id(staff)})
+    returning id
+    """))
+
+  if step.kind == :sale { ledger.end_lease(edit tx, lease, :sold) }
+  Created(row.required(tx.find<StepTaken>(history(lease.row().read_only()), step_id)))
+}
+
+// A case keeps the policy that it was opened under, so a deadline that was given never moves.
+fn find_or_open_case(edit tx: Tx, lease: LockedLease) -> OpenCase {
+  found = tx.one<OpenCase>("select id, policy_id from {lease.cases()} where status = 'open'")
+  if found is some(opened) { return opened }
+
+  policy_id = policies.latest(edit tx).id
+  row.required(tx.execute_one<OpenCase>("""
+    insert into {lease.cases()} (lease_id, policy_id) values ({lease.id}, {policy_id})
+    returning id, policy_id
+    """))
+}
+
+fn load_case(edit tx: Tx, lease: LockedLease, opened: OpenCase) -> Case {
+  taken_on =
+    tx.all<Date>("select taken_on from {lease.steps()} where case_id = {opened.id} order by number")
+  Case { policy: policies.load(edit tx, opened.policy_id), taken_on }
+}
+
+fn explain(refusal: Refusal) -> error.Error {
+  match refusal {
+    :nothing_owed => error.conflict("Nothing is owed on this lease.", code: "nothing_owed")
+    :not_next => error.conflict("That isn't this lease's next step.", code: "not_next")
+    :not_overdue => error.conflict("No charge is past its grace period.", code: "not_overdue")
+    :still_waiting => error.conflict("The last step's wait isn't over.", code: "still_waiting")
+  }
+}
