@@ -141,7 +141,7 @@ pub fn visible_lease(edit tx: Tx, user: MaybeStaff<Text>, id: Int) -> sql.Rows<L
   lease
 }
 
-pub fn leases_to_add(_: Staff<Text>) -> AllRows<Leases> { Leases.rows() }
+pub fn leases(_: Staff<Text>) -> AllRows<Leases> { Leases.rows() }
 
 // Whoever may see a lease may see its unit and its tenant.
 pub fn units_of(leases: sql.Rows<Leases>) -> sql.Rows<Units> {

@@ -1,4 +1,4 @@
-// Staff rent units to tenants.
+// Staff rent units to tenants, and see where each lease stands.
 import error
 import json { Json }
 import time { Date }
@@ -19,6 +19,7 @@ pub fn add_routes(edit router: http.Router<Text>) {
   router.read("GET /leases", list_leases)
   router.query("GET /leases/:id", show_lease)
   router.change("POST /leases", rent_unit)
+  router.read("GET /due", list_due)
 }
 
 data Filter is http.Query { tenant_id: Int? = none, unit_id: Int? = none }
@@ -32,6 +33,13 @@ fn list_leases(user: MaybeStaff<Text>, filter: Filter, paging: Paging) -> Page<S
 
 fn show_lease(user: MaybeStaff<Text>, edit tx: Tx, id: Int) -> Standing {
   error.found(tx.find<Standing>(standing.of(access.visible_leases(user)), id))
+}
+
+// The leases whose next step may be taken today, including those that have waited longer.
+fn list_due(staff: Staff<Text>, paging: Paging) -> Page<Standing> {
+  active = access.leases(staff).read_only().where("ended_on is null")
+  due = standing.of(active).where("next_step_on <= {calendar.today()}")
+  db.page<Standing>(due, "id", paging.page())
 }
 
 // A lease may start in the past, so that a tenant who is already there can be entered. This limit
@@ -57,7 +65,7 @@ fn rent_unit(staff: Staff<Text>, edit tx: Tx, new: NewLease) -> Created<Standing
 
   // Locking the unit has those who rent it take turns.
   unit = error.found(tx.find_for_update<Unit>(access.units(staff), new.unit_id))
-  leases = access.leases_to_add(staff)
+  leases = access.leases(staff)
   in_the_way = tx.one<Int>("""
     select id from {leases}
     where unit_id = {unit.id} and (ended_on is null or ended_on > {starts_on}) limit 1
