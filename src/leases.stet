@@ -19,6 +19,7 @@ pub fn add_routes(edit router: http.Router<Text>) {
   router.read("GET /leases", list_leases)
   router.query("GET /leases/:id", show_lease)
   router.change("POST /leases", rent_unit)
+  router.change("POST /leases/:id/move-out", move_out)
   router.read("GET /due", list_due)
 }
 
@@ -84,4 +85,13 @@ fn rent_unit(staff: Staff<Text>, edit tx: Tx, new: NewLease) -> Created<Standing
 
   lease = ledger.open(edit tx, staff, id)
   Created(standing.of_locked(edit tx, lease))
+}
+
+// Records that the tenant has emptied the unit. With no goods left, there's nothing to take a lien
+// on, so any case is closed.
+fn move_out(staff: Staff<Text>, edit tx: Tx, id: Int) -> Standing {
+  lease = ledger.open(edit tx, staff, id)
+  ledger.check_active(lease)
+  ledger.end_lease(edit tx, lease, :moved_out)
+  standing.of_locked(edit tx, lease)
 }

@@ -60,3 +60,36 @@ test "a tenant sees only their own leases" {
     expect ann.client.get(anns).status() == 200 and ann.client.get(bos).status() == 404
   })
 }
+
+test "moving out stops the rent and the case, keeps the debt and frees the unit" {
+  with_desk(() => {
+    (ann, bo) = (new_tenant("ann"), new_tenant("bo"))
+    lease = new_lease(ann, "A1")
+    scenes.advance_through(lease, 1)
+    expect owner().get("/units?vacant=true").int_at("items.size") == 0
+    expect owner().get("/units?vacant=false").int_at("items.size") == 1
+    expect ann.client.post("{lease}/move-out", "").status() == 403
+    expect owner().post("{lease}/move-out", "").text_at("ended_on") == "2027-03-07"
+    expect owner().post("{lease}/move-out", "").text_at("code") == "lease_ended"
+
+    scenes.skip_to("2027-04-20")
+    expect owner().get(lease).int_at("balance_cents") == 10_000
+    expect owner().get("/due").int_at("items.size") == 0
+    expect scenes.advance(owner(), lease, 2).text_at("code") == "lease_ended"
+    expect owner().get("{lease}/steps").text_at("items.0.case_status") == "moved_out"
+
+    expect owner().get("/units?vacant=true").text_at("items.0.label") == "A1"
+    expect rent(owner(), 1, bo.id, "2027-03-06").text_at("code") == "unit_taken"
+    expect rent(owner(), 1, bo.id, "2027-03-07").status() == 201
+    expect bo.client.get(lease).status() == 404
+  })
+}
+
+test "a lease that's ended before it starts is never charged" {
+  with_desk(() => {
+    lease = new_lease(new_tenant("ann"), "A1", starts_on: "2027-03-10")
+    expect owner().post("{lease}/move-out", "").status() == 200
+    scenes.skip_to("2027-03-11")
+    expect scenes.pay(owner(), lease, 1).int_at("payment.credit_cents") == 1
+  })
+}

@@ -16,8 +16,18 @@ pub fn add_routes(edit router: http.Router<Text>) {
 
 pub data Unit is Json, Row { id: Id<Units>, label: Text, rent_cents: Cents }
 
-fn list_units(staff: Staff<Text>, paging: Paging) -> Page<Unit> {
-  db.page<Unit>(access.units(staff), "id", paging.page())
+data Filter is http.Query { vacant: Bool? = none }
+
+fn list_units(staff: Staff<Text>, filter: Filter, paging: Paging) -> Page<Unit> {
+  var rows = access.units(staff)
+  if filter.vacant is some(vacant) {
+    rows = rows.where("""
+      {vacant} = not exists (
+        select 1 from {access.leases(staff)} where lease.unit_id = unit.id and lease.ended_on is null)
+      """)
+  }
+
+  db.page<Unit>(rows, "id", paging.page())
 }
 
 data NewUnit is Json { label: Name, rent_cents: Cents }
