@@ -202,5 +202,23 @@ pub Migrations is db.Schema {
     ),
     db_rules.on_update("closed_case_is_final", "arrears_case", "old.status = 'open'"),
     db_rules.on_update("step_is_final", "step_taken", "false"),
+    db.step(
+      "add_refunds",
+      """
+        alter table payment
+          add refunded_cents bigint not null default 0 check (refunded_cents >= 0),
+          add refunded_on date,
+          add refunded_by bigint references account
+        """,
+    ),
+    db_rules.drop("payment_adds_up"),
+    db_rules.always(
+      "payment_adds_up_with_refund",
+      "payment",
+      """
+        cents = credit_cents + refunded_cents
+          + (select coalesce(sum(cents), 0) from allocation where payment_id = payment.id)
+        """,
+    ),
   ]
 }

@@ -94,6 +94,27 @@ pub fn add_payment(
   id
 }
 
+// Gives back all that's left of a payment. Credit never grows, so that can only happen once.
+pub fn refund_credit(
+  edit tx: Tx,
+  lease: LockedLease,
+  payment_id: Int,
+  cents: Cents,
+  refunded_by: Int,
+) {
+  credit_cents =
+    error.found(tx.one<Int>("select credit_cents from {lease.payments()} where id = {payment_id}"))
+  if cents != credit_cents {
+    fail error.conflict("That isn't the credit that's left of this payment.", code: "wrong_amount")
+  }
+
+  tx.must_change("""
+    update {lease.payments()} set credit_cents = 0, refunded_cents = {cents},
+      refunded_on = {lease.today}, refunded_by = {refunded_by}
+    where id = {payment_id}
+    """)
+}
+
 data Credit is Row { id: Int, credit_cents: Cents }
 data NewAllocation is Row { lease_id: Int, payment_id: Int, charge_id: Int, cents: Int }
 

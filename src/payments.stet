@@ -16,17 +16,23 @@ pub fn add_routes(edit router: http.Router<Text>) {
   router.query("GET /leases/:id/payments", list_payments)
   router.query("GET /leases/:id/payments/:payment_id", show_payment)
   router.change("POST /leases/:id/payments", record_payment)
+  router.change("POST /leases/:id/payments/:payment_id/refund", record_refund)
 }
 
 // `credit_cents` is the part that no charge has needed yet.
-data Payment is Json, Row {
+data Payment is Row {
   id: Id<Payments>,
   cents: Int,
   credit_cents: Int,
   received_on: Date,
   memo: Text,
   recorded_by: Int,
+  refunded_cents: Int,
+  refunded_on: Date?,
+  refunded_by: Int?,
 }
+
+Payment is Json { writes_null = true }
 
 data Allocation is Json, Row { charge_id: Int, kind: ChargeKind, cents: Int }
 data Receipt is Json { payment: Payment, allocations: List<Allocation> }
@@ -59,4 +65,19 @@ fn record_payment(staff: Staff<Text>, edit tx: Tx, id: Int, new: NewPayment) -> 
   lease = ledger.open(edit tx, staff, id)
   payment_id = ledger.add_payment(edit tx, lease, new.cents, new.memo, access.staff_id(staff))
   Created(receipt(edit tx, lease.row().read_only(), payment_id))
+}
+
+// The request names the amount, in case rent has used some of the credit since the manager looked.
+data Refund is Json { cents: Cents }
+
+fn record_refund(
+  staff: Staff<Text>,
+  edit tx: Tx,
+  id: Int,
+  payment_id: Int,
+  refund: Refund,
+) -> Receipt {
+  lease = ledger.open(edit tx, staff, id)
+  ledger.refund_credit(edit tx, lease, payment_id, refund.cents, access.staff_id(staff))
+  receipt(edit tx, lease.row().read_only(), payment_id)
 }

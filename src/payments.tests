@@ -89,3 +89,20 @@ test "a payment that's sent again under its key is recorded once, even if a repl
     expect balance_and_credit(lease) == (6_000, 0)
   })
 }
+
+test "what's left of a payment is refunded once, even if two managers ask at once" {
+  with_desk(() => {
+    ann = new_tenant("ann")
+    (lease, other_lease) = (new_lease(ann, "A1"), new_lease(ann, "A2"))
+    _ = pay(owner(), lease, 13_000)
+    (path, body) = ("{lease}/payments/1/refund", `{"cents":3000}`)
+    expect ann.client.post(path, body).status() == 403
+    expect owner().post("{other_lease}/payments/1/refund", body).status() == 404
+    expect owner().post(path, `{"cents":3001}`).text_at("code") == "wrong_amount"
+
+    statuses = simulate(only: [], () => tasks.map_index(2, _ => owner().post(path, body).status()))
+    expect statuses.sorted() == [200, 409]
+    expect owner().get("{lease}/payments/1").int_at("payment.refunded_cents") == 3_000
+    expect balance_and_credit(lease) == (0, 0)
+  })
+}
