@@ -220,5 +220,12 @@ pub Migrations is db.Schema {
           + (select coalesce(sum(cents), 0) from allocation where payment_id = payment.id)
         """,
     ),
+    db.step(
+      "end_rent_with_lease",
+      """
+        alter table lease
+          add constraint rent_ends_with_lease check (ended_on is null or next_rent_at is null)
+        """,
+    ),
   ]
 }

@@ -1,0 +1,78 @@
+// No route should be able to break the database's own rules, so these tests write past the routes.
+import keys
+import sql
+import server/scenarios
+import server/test_db
+import ./scenes { advance_through, new_lease, new_tenant, owner, pay, with_desk }
+
+with scenarios
+with Keys, keys.KeyChecks = scenes.server_keys()
+
+// Expects the statements to be refused by the rule or the constraint with this name.
+fn expect_refusal(rule: Str, statements: [sql.Statement]) {
+  with db.Pool = db.new_pool(), db.Db = test_db.of_scene() {
+    db.transaction(tx => for statement in statements { tx.execute(statement) }) catch e {
+      expect e.operator_message().contains(rule)
+      return
+    }
+  }
+
+  panic("{rule} allowed the write")
+}
+
+fn insert_step(number: Int, taken_on: Str) -> sql.Statement {
+  """
+    insert into step_taken
+      (lease_id, case_id, policy_id, number, taken_on, balance_cents, address, taken_by)
+    values (1, 1, 1, {number}, {taken_on}::text::date, 1, 'x', 1)
+    """
+}
+
+test "the database refuses a step that's early, out of order, repeated or after payment" {
+  with_desk(() => {
+    lease = new_lease(new_tenant("ann"), "A1")
+    advance_through(lease, 1)
+    expect_refusal("step_follows_its_wait", [insert_step(2, "2027-03-17")])
+    expect_refusal("step_follows_its_wait", [insert_step(3, "2028-01-01")])
+    expect_refusal("step_is_taken_once", [insert_step(1, "2028-01-01")])
+    expect_refusal("step_is_final", ["update step_taken set taken_on = '2027-01-01'"])
+    expect_refusal("policy_step_is_final", ["update policy_step set wait_days = 0"])
+
+    _ = pay(owner(), lease, 10_000)
+    expect_refusal("step_needs_an_open_case", [insert_step(2, "2027-03-18")])
+    expect_refusal("open_case_needs_a_debt", [
+      "insert into arrears_case (lease_id, policy_id) values (1, 1)",
+    ])
+
+    _ = scenes.charge(owner(), lease, "other", 1)
+    expect_refusal("closed_case_is_final", [
+      "update arrears_case set status = 'open', closed_on = null",
+    ])
+  })
+}
+
+test "the database refuses a cent that's lost, made up or left unused" {
+  with_desk(() => {
+    _ = pay(owner(), new_lease(new_tenant("ann"), "A1"), 4_000)
+    expect_refusal("payment_adds_up", ["update payment set cents = cents + 1"])
+    expect_refusal("payment_adds_up", ["update payment set refunded_cents = 1"])
+    expect_refusal("charge_adds_up", ["update charge set unpaid_cents = unpaid_cents - 1"])
+    expect_refusal("credit_is_used", ["update payment set cents = cents + 1, credit_cents = 1"])
+  })
+}
+
+test "the database refuses a second lease on a unit, and rent that's repeated or outlasts a lease" {
+  with_desk(() => {
+    _ = new_lease(new_tenant("ann"), "A1")
+    expect_refusal("unit_is_rented_once", [
+      "insert into lease (unit_id, tenant_id, rent_cents, starts_on) values (1, 2, 1, '2027-03-01')",
+    ])
+    expect_refusal("rent_is_charged_once", [
+      """
+        insert into charge (lease_id, kind, cents, unpaid_cents, due_on, rent_month)
+        values (1, 'rent', 1, 1, '2027-03-02', 0)
+        """,
+    ])
+    expect_refusal("rent_ends_with_lease", ["update lease set ended_on = '2027-03-01'"])
+  })
+}
