@@ -34,6 +34,9 @@ pub Standing is Json { writes_null = true }
 
 // `next_step_on` is the first day on which `Case.allowed_step` allows that step. It's worked out
 // again here so that the database can pick out the leases that are due, and it decides nothing.
+//
+// Each subquery names the lease, even where the case would do. Otherwise Postgres may search all of
+// `leases` for each row, to see whether the caller may read it.
 pub fn of(leases: sql.Rows<Leases>) -> sql.Rows<Standing> {
   steps: sql.Rows<StepOfCase> = """
     select taken.id, taken.lease_id, taken.case_id, taken.number, taken.taken_on, step.kind,
@@ -66,7 +69,8 @@ pub fn of(leases: sql.Rows<Leases>) -> sql.Rows<Standing> {
     left join {access.cases_of(leases)} open_case
       on open_case.lease_id = lease.id and open_case.status = 'open'
     left join lateral (
-      select * from {steps} step where step.case_id = open_case.id order by step.number desc limit 1
+      select * from {steps} step where step.lease_id = lease.id and step.case_id = open_case.id
+      order by step.number desc limit 1
     ) last_step on true
     left join lateral (
       select * from {steps} step where step.lease_id = lease.id and step.kind = 'notice'

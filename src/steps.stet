@@ -102,6 +102,8 @@ fn find_or_open_case(edit tx: Tx, lease: LockedLease) -> OpenCase {
 fn load_case(edit tx: Tx, lease: LockedLease, opened: OpenCase) -> Case {
   taken_on =
     tx.all<Date>("select taken_on from {lease.steps()} where case_id = {opened.id} order by number")
+
+  // allow(slow-guard): It checks the saved history, which has about a hundred steps at most.
   Case { policy: policies.load(edit tx, opened.policy_id), taken_on }
 }
 

@@ -1,0 +1,68 @@
+#!/usr/bin/env python3
+"""Runs the largest policy, a business of 10,000 leases, and a lease with thousands of entries."""
+import sys
+import time
+
+sys.dont_write_bytecode = True
+import desk
+
+LEASES = 10_000
+ENTRIES = 2_000
+
+
+def timed(server, method, path, body=None):
+    started = time.monotonic()
+    reply = server.call(method, path, body)
+    print(f"{time.monotonic() - started:6.3f} s  {method} {path[:50]}")
+    return reply
+
+
+with desk.running() as server:
+    steps = [{"name": "n" * 200, "wait_days": 3650}] * 50
+    largest = {**desk.POLICY, "notices": steps, "lien_steps": steps}
+    timed(server, "PUT", "/policy", largest)
+    assert timed(server, "GET", "/policy") == largest
+
+    many_fees, many_credits = server.new_lease("A", days_ago=0), server.new_lease("B", days_ago=0)
+    server.call("POST", f"/leases/{many_credits}/payments", {"cents": 10000})
+
+    # Every lease owes a fee. One in twenty is due its first notice, and the rest have just had it.
+    # The tables aren't analyzed, since the due list has to be quick even then.
+    desk.sql(f"""
+        insert into unit (label, rent_cents) select n, 100 from generate_series(1, {LEASES}) n;
+        insert into account (name, role, address)
+        select n, 'tenant', '1 Elm' from generate_series(1, {LEASES}) n;
+        insert into lease (unit_id, tenant_id, rent_cents, starts_on)
+        select id, id + 1, 100, current_date + 30 from unit where id > 2;
+        insert into charge (lease_id, kind, cents, unpaid_cents, due_on)
+        select id, 'other', 100, 100, current_date - case when id % 20 = 0 then 20 else 0 end
+        from lease where id > 2;
+        insert into charge (lease_id, kind, cents, unpaid_cents, due_on)
+        select {many_fees}, 'late_fee', 1000, 1000, current_date from generate_series(1, {ENTRIES});
+        insert into payment (lease_id, cents, credit_cents, received_on, memo, recorded_by)
+        select {many_credits}, 1000, 1000, current_date, '', 1 from generate_series(1, {ENTRIES});
+        insert into arrears_case (lease_id, policy_id)
+        select id, 1 from lease where id > 2 and id % 20 <> 0;
+        insert into step_taken
+          (lease_id, case_id, policy_id, number, taken_on, balance_cents, address, taken_by)
+        select lease_id, id, 1, 1, current_date, 100, '1 Elm', 1 from arrears_case
+    """)
+
+    due, after = [], ""
+    while after is not None:
+        page = timed(server, "GET", f"/due?after={after}")
+        due += page["items"]
+        after = page.get("next")
+    assert len(due) == LEASES // 20
+
+    timed(server, "POST", f"/leases/{due[0]['id']}/steps", {"number": 1})
+    for path in ["/leases", "/leases?tenant_id=9000", "/leases/9000", "/tenants", "/units?vacant=true"]:
+        timed(server, "GET", path)
+
+    receipt = timed(server, "POST", f"/leases/{many_fees}/payments", {"cents": 1_000_000_000})
+    assert len(receipt["allocations"]) == ENTRIES + 1
+    assert receipt["payment"]["credit_cents"] == 1_000_000_000 - ENTRIES * 1000 - 10000
+
+    fee = {"kind": "other", "cents": 1_000_000_000}
+    charge = timed(server, "POST", f"/leases/{many_credits}/charges", fee)
+    assert charge["unpaid_cents"] == 1_000_000_000 - ENTRIES * 1000
