@@ -14,3 +14,19 @@
 4. Once I've paid in full, my lockout is lifted and no further step is taken, even if a manager was taking one at that moment.
 5. I'm charged each month's rent once, and my unit isn't rented to anyone else.
 6. No other tenant sees my account. Only staff change it, and only the owner sets the policy.
+
+## Other rules
+- There's no policy until the owner sets one, and no unit can be rented until then. It needs 1 to 50 notices and 1 to 50 lien steps, and each wait is 0 to 3,650 days. Nothing checks it against the law.
+- Among charges of one kind, the oldest is paid first.
+- An overpayment is credit on that lease alone. It pays later charges as they come, the oldest payment's first, until staff record its refund.
+- Rent is due monthly on the day that the lease started, or on the last day of a shorter month. It's fixed for the lease, and isn't prorated. A fee is due on the day that it's added.
+- A lease may start up to 366 days before or after today, but not before the unit's last lease ended. Past months are charged at once.
+- Payments and steps are dated the day that they're recorded, and can't be backdated.
+- No step is taken unless some unpaid charge is past the grace period, even in an open case. That pause doesn't lift a lockout.
+- A step adds no fee, so a manager who takes one can't make a payment in full fall short. Staff add fees separately.
+- When a step and a payment in full arrive together, whichever locks the lease first goes first. If that's the step, it stays in the history, and the payment closes the case right after. A sale that came first stands.
+- After a case is closed, a new debt starts again from the first notice.
+- The sale ends the lease. Staff record its proceeds as a payment, and any surplus is the tenant's credit.
+- A move-out is a manager's word that the unit is empty, so it needs no notices. It closes any case, and the debt stays. An ended lease still takes payments and fees, but no steps.
+- A lease's "last notice" is the last of the policy's notices that it was sent, even in an earlier case. The lockout and the lien steps are in its history.
+- An amount is from one cent to $10,000,000.

@@ -1,3 +1,65 @@
 # Storage unit arrears desk
 
-An HTTP service on Postgres where self-storage managers rent out units, record payments, and take overdue accounts through notices, lockout and lien steps.
+An HTTP service on Postgres where self-storage managers rent out units, record payments, and take overdue accounts through notices, lockout and lien steps. NOTES.md has the open questions and the finer rules.
+
+## Running it
+Build it with `stet build`, which writes tmp/main. It needs Postgres 14 or later, and makes its own tables. Any number of copies can share the database.
+
+    export OWNER_TOKEN=$(openssl rand -hex 16)
+    DATABASE_URL=postgres://user@localhost/desk TIME_ZONE=America/Chicago tmp/main
+
+Days are counted in TIME_ZONE, which is UTC if it isn't set. It listens on HOST and PORT (127.0.0.1 and 8080), and HOSTS lists any names that it should answer to. To try it on a development database, run `kit/bin/with-database tmp/main`.
+
+    api() { curl -s "127.0.0.1:8080$1" -H "Authorization: Bearer $OWNER_TOKEN" "${@:2}"; echo; }
+
+    api /policy -X PUT --json '{
+      "grace_days": 5,
+      "notices": [{"name": "Late notice", "wait_days": 10}, {"name": "Final notice", "wait_days": 14}],
+      "lockout_wait_days": 7,
+      "lien_steps": [{"name": "Lien filed", "wait_days": 30}],
+      "payment_order": ["late_fee", "rent", "lien_fee", "other"]}'
+    api /units --json '{"label": "A1", "rent_cents": 10000}'
+    api /tenants --json '{"name": "Ann Lee", "address": "2 Elm Road"}'
+    api /leases --json '{"unit_id": 1, "tenant_id": 2, "starts_on": "'$(date -d '10 days ago' +%F)'"}'
+    api /due                                         # A1 is due its late notice.
+    api /leases/1/steps --json '{"number": 1}'       # It went out today.
+    api /leases/1/steps --json '{"number": 2}'       # 409 still_waiting
+    api /leases/1/payments --json '{"cents": 12000}' # This closes the case, and leaves $20 of credit.
+
+A policy's steps are numbered from 1: its notices, the lockout, its lien steps, and last the sale. Each `wait_days` is how long the tenant has *after* that step.
+
+## Routes
+Send a token as `Authorization: Bearer …`. Staff are the managers and the owner. "Own" means staff, or the tenant whose it is, and another tenant gets 404.
+
+| Route | Who | Body or result |
+|-|-|-|
+| `GET /me` | Anyone signed in | Their id, name and role |
+| `GET, POST /managers` | Owner | `name` |
+| `POST, DELETE /accounts/:id/token` | Staff, for someone of a lower rank | Replaces or revokes a token. A new one is shown once |
+| `PUT /policy`, `GET /policy` | Owner, staff | As above |
+| `POST /tenants`, `PUT /tenants/:id` | Staff | `name`, `address` |
+| `GET /tenants`, `/tenants/:id` | Own | |
+| `POST /units`, `GET /units?vacant=` | Staff | `label`, `rent_cents` |
+| `POST /leases` | Staff | `unit_id`, `tenant_id`, and optionally `starts_on` and `rent_cents` |
+| `GET /leases?tenant_id=&unit_id=`, `/leases/:id` | Own | Balance, credit, `is_locked_out`, last notice, and the next step with its first day |
+| `GET /due` | Staff | The same, for each lease whose next step may be taken today |
+| `POST /leases/:id/charges` | Staff | `kind` (`late_fee`, `lien_fee` or `other`), `cents`, and optionally `memo`. Rent is charged by itself |
+| `POST /leases/:id/payments` | Staff | `cents`, and optionally `memo`. Returns a receipt with each charge's share |
+| `POST /leases/:id/payments/:payment_id/refund` | Staff | `cents`, which has to be that payment's `credit_cents` |
+| `POST /leases/:id/steps` | Staff | `number`, which has to be the lease's `next_step_number` |
+| `POST /leases/:id/move-out` | Staff | Ends the lease |
+| `GET /leases/:id/charges`, `/payments`, `/payments/:payment_id`, `/steps` | Own | The lease's history |
+| `GET /healthz` | Anyone | |
+
+A list is `{"items": […], "next": …}`, with up to 200 items. Pass `next` as `?after=` for more, or `?limit=` for fewer. An error is `{"error": …, "code": …}`. **Send an `idempotency-key` header with a payment or a fee,** so that a retry within a day doesn't record it again.
+
+## What's proved, and what's tested
+**Proved, for every input:**
+- The function that allows a step (src/arrears.stet) allows a lockout only after each of the policy's notices, in order and with its whole wait. A lien step also waits for the lockout, and the sale for each lien step. It allows nothing when nothing is owed, and always allows the next step once that's due.
+- The function that splits a payment (src/split.stet) gives each cent to a charge or to credit, and no charge more than is owed on it. A charge gets nothing until those ahead of it in the owner's order are paid off, and paying the balance pays off them all.
+
+Loading those functions' inputs and saving their answers is only tested.
+
+**Checked at run time:** a case's saved history has to have kept its waits before a step is added to it. Before each commit, Postgres checks that a step follows the one before it and its wait, that no case is open on a lease that's paid in full, that each payment and charge adds up, that a unit has one active lease, and that a month's rent is charged once.
+
+**Only tested:** that a payment and a step at the same moment take turns (in simulation, and between two real servers), who may see and do what (on every route), the days on which rent is charged, refunds, and the due list and lockout status (against a plain model). The scripts in test/ need Python 3 and psql.
