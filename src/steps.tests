@@ -102,6 +102,7 @@ test "a new policy doesn't shorten a case that's open" {
 
 test "paying in full closes the case, even as two managers take its next step" {
   set_time_limit(2m)
+  payment_delay = each(0ms, 1ms, 20ms)  // With no delay, the payment nearly always comes first.
   with_desk(() => {
     managers = [new_manager("meg").client, new_manager("max").client]
     lease = new_lease(new_tenant("ann"), "A1")
@@ -109,8 +110,9 @@ test "paying in full closes the case, even as two managers take its next step" {
     skip_to(scenes.step_days[3])
 
     statuses = simulate(only: [], () => tasks.map_index(3, i => {
-      if i == 1 { return pay(owner(), lease, 20_000).status() }
-      advance(managers[i / 2], lease, 4).status()
+      if i != 1 { return advance(managers[i / 2], lease, 4).status() }
+      if payment_delay > 0ms { scenarios.wait(payment_delay) }
+      pay(owner(), lease, 20_000).status()
     }))
 
     // A step that came first was taken once, and while the money was still owed.
