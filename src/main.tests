@@ -63,5 +63,5 @@ test "no sequence of requests breaks a rule of the database's or gets a 500" (
   seed: request_search.Seed,
 ) {
   set_time_limit(5m)
-  request_search.run(with_desk, seed, set_up_tenant)
+  request_search.run(with_desk, seed, set_up_tenant, requests: 250)
 }
