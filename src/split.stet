@@ -12,7 +12,22 @@ pub data Share { debt: Debt, cents: Int }
 // Each debt has a share, which may be zero. What no debt needs is the tenant's credit.
 pub data Split { shares: List<Share>, credit_cents: Int }
 
+// What's still owed once the shares are paid. A case is closed as paid when this is empty.
 pub fn Split.debts_left(self) -> List<Debt> {
+  proved require every share in @shares { 0 <= share.cents <= share.debt.unpaid_cents }
+
+  // A debt is left out only if it's paid off, and the rest are lower by just their shares.
+  claim result.is_empty() == every share in @shares { is_paid_off(share) }
+  claim every share in @shares {
+    is_paid_off(share) or any left in result { is_rest_of(left, share) }
+  }
+
+  claim every left in result {
+    any share in @shares { is_rest_of(left, share) }
+  }
+
+  claim total(result) == @shares.sum(share => share.debt.unpaid_cents - share.cents)
+
   @shares
     .filter(share => share.cents < share.debt.unpaid_cents)
     .map(share => Debt { ..share.debt, unpaid_cents: share.debt.unpaid_cents - share.cents })
@@ -29,6 +44,28 @@ spec fn goes_before(a: Debt, b: Debt, order: [ChargeKind]) -> Bool {
 }
 
 spec fn is_paid_off(share: Share) -> Bool { share.cents == share.debt.unpaid_cents }
+
+spec fn is_rest_of(left: Debt, share: Share) -> Bool {
+  left.id == share.debt.id
+    and left.kind == share.debt.kind
+    and left.due_on == share.debt.due_on
+    and left.unpaid_cents == share.debt.unpaid_cents - share.cents
+}
+
+spec fn total(debts: [Debt]) -> Int { debts.sum(debt => debt.unpaid_cents) }
+
+// A payment lowers the balance by just what was paid. So one that's a cent short leaves a debt, and
+// one in full leaves none.
+pub proof fn payment_lowers_balance(cents: Cents, debts: [Debt], order: PaymentOrder) {
+  claim total(split(cents, debts, order).debts_left()) == max(total(debts) - cents, 0)
+  claim split(cents, debts, order).debts_left().is_empty() == (cents >= total(debts))
+
+  shares = split(cents, debts, order).shares
+  permutation_sum(shares.map(share => share.debt), debts, debt => debt.unpaid_cents)
+  prove shares.sum(share => share.debt.unpaid_cents) == total(debts)
+  prove shares.sum(share => share.debt.unpaid_cents - share.cents)
+    == total(debts) - shares.sum(share => share.cents)
+}
 
 pub fn split(cents: Cents, debts: [Debt], order: PaymentOrder) -> Split {
   claim is_permutation(result.shares.map(share => share.debt), debts)
