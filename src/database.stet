@@ -227,5 +227,51 @@ pub Migrations is db.Schema {
           add constraint rent_ends_with_lease check (ended_on is null or next_rent_at is null)
         """,
     ),
+    db_rules.on_insert("case_begins_open", "arrears_case", "new.status = 'open'"),
+    db_rules.on_update(
+      "paid_case_owes_nothing",
+      "arrears_case",
+      """
+        new.status <> 'paid'
+          or not exists (select 1 from charge where lease_id = new.lease_id and unpaid_cents > 0)
+        """,
+    ),
+    db_rules.on_update(
+      "sold_case_has_its_sale",
+      "arrears_case",
+      """
+        new.status <> 'sold' or exists (
+          select 1 from step_taken
+          join policy_step on policy_step.policy_id = step_taken.policy_id
+            and policy_step.number = step_taken.number
+          where step_taken.case_id = new.id and policy_step.kind = 'sale')
+        """,
+    ),
+    db_rules.on_insert(
+      "sale_closes_its_case",
+      "step_taken",
+      """
+        (select status from arrears_case where id = new.case_id) = 'sold'
+          or (select kind from policy_step where policy_id = new.policy_id and number = new.number)
+            <> 'sale'
+        """,
+    ),
+    db_rules.on_update(
+      "emptied_unit_ends_its_lease",
+      "arrears_case",
+      """
+        new.status not in ('sold', 'moved_out')
+          or (select ended_on from lease where id = new.lease_id) is not null
+        """,
+    ),
+    db_rules.always(
+      "ended_lease_has_no_open_case",
+      "lease",
+      """
+        ended_on is null
+          or not exists (select 1 from arrears_case where lease_id = lease.id and status = 'open')
+        """,
+    ),
+    db_rules.on_update("ended_lease_is_final", "lease", "old.ended_on is null"),
   ]
 }

@@ -76,3 +76,45 @@ test "the database refuses a second lease on a unit, and rent that's repeated or
     expect_refusal("rent_ends_with_lease", ["update lease set ended_on = '2027-03-01'"])
   })
 }
+
+fn close_case(status: Str) -> sql.Statement {
+  "update arrears_case set status = {status}, closed_on = '2027-06-01'"
+}
+
+fn end_lease() -> sql.Statement {
+  "update lease set ended_on = '2027-06-01', next_rent_at = null"
+}
+
+test "the database refuses to close a case as paid while a cent is owed" {
+  with_desk(() => {
+    lease = new_lease(new_tenant("ann"), "A1")
+    advance_through(lease, 1)
+    _ = pay(owner(), lease, 9_999)
+    expect_refusal("paid_case_owes_nothing", [close_case("paid")])
+    expect_refusal("case_begins_open", [
+      """
+        insert into arrears_case (lease_id, policy_id, status, closed_on)
+        values (1, 1, 'paid', '2027-03-07')
+        """,
+    ])
+  })
+}
+
+test "the database keeps a sale, its case and the end of its lease together" {
+  with_desk(() => {
+    lease = new_lease(new_tenant("ann"), "A1")
+    advance_through(lease, 5)
+    sale = insert_step(6, "2027-05-27")
+    expect_refusal("sold_case_has_its_sale", [close_case("sold"), end_lease()])
+    expect_refusal("sale_closes_its_case", [sale])
+    expect_refusal("emptied_unit_ends_its_lease", [sale, close_case("sold")])
+    expect_refusal("emptied_unit_ends_its_lease", [close_case("moved_out")])
+    expect_refusal("ended_lease_has_no_open_case", [end_lease()])
+
+    expect owner().post("{lease}/move-out", "").status() == 200
+    expect_refusal("ended_lease_is_final", ["update lease set ended_on = null"])
+    expect_refusal("ended_lease_has_no_open_case", [
+      "insert into arrears_case (lease_id, policy_id) values (1, 1)",
+    ])
+  })
+}
