@@ -273,5 +273,34 @@ pub Migrations is db.Schema {
         """,
     ),
     db_rules.on_update("ended_lease_is_final", "lease", "old.ended_on is null"),
+    // Steps are taken in the order of their numbers, so this is what puts the notices first.
+    db_rules.always(
+      "policy_steps_are_in_order",
+      "policy",
+      """
+        exists (select 1 from policy_step where policy_id = policy.id and number = 1 and kind = 'notice')
+          and exists (select 1 from policy_step where policy_id = policy.id and kind = 'sale')
+          and not exists (
+            select 1 from policy_step step
+            where step.policy_id = policy.id and step.number > 1 and not exists (
+              select 1 from policy_step last
+              where last.policy_id = policy.id and last.number = step.number - 1
+                and last.kind || ', ' || step.kind in
+                  ('notice, notice', 'notice, lockout', 'lockout, lien', 'lien, lien', 'lien, sale')))
+        """,
+    ),
+    db_rules.on_update("policy_is_final", "policy", "false"),
+    db_rules.on_delete("policy_step_is_kept", "policy_step", "false"),
+    db_rules.on_insert(
+      "step_waits_for_grace",
+      "step_taken",
+      """
+        exists (
+          select 1 from charge
+          where lease_id = new.lease_id and unpaid_cents > 0
+            and due_on + (select grace_days from policy where id = new.policy_id) < new.taken_on)
+        """,
+    ),
+    db_rules.on_delete("step_is_kept", "step_taken", "false"),
   ]
 }

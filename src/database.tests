@@ -8,13 +8,17 @@ import ./scenes { advance_through, new_lease, new_tenant, owner, pay, with_desk 
 with scenarios
 with Keys, keys.KeyChecks = scenes.server_keys()
 
+fn commit(statements: [sql.Statement]) {
+  with db.Pool = db.new_pool(), db.Db = test_db.of_scene() {
+    db.transaction(tx => for statement in statements { tx.execute(statement) })
+  }
+}
+
 // Expects the statements to be refused by the rule or the constraint with this name.
 fn expect_refusal(rule: Str, statements: [sql.Statement]) {
-  with db.Pool = db.new_pool(), db.Db = test_db.of_scene() {
-    db.transaction(tx => for statement in statements { tx.execute(statement) }) catch e {
-      expect e.operator_message().contains(rule)
-      return
-    }
+  commit(statements) catch e {
+    expect e.operator_message().contains(rule)
+    return
   }
 
   panic("{rule} allowed the write")
@@ -36,6 +40,7 @@ test "the database refuses a step that's early, out of order, repeated or after 
     expect_refusal("step_follows_its_wait", [insert_step(3, "2028-01-01")])
     expect_refusal("step_is_taken_once", [insert_step(1, "2028-01-01")])
     expect_refusal("step_is_final", ["update step_taken set taken_on = '2027-01-01'"])
+    expect_refusal("step_is_kept", ["delete from step_taken"])
     expect_refusal("policy_step_is_final", ["update policy_step set wait_days = 0"])
 
     _ = pay(owner(), lease, 10_000)
@@ -115,6 +120,59 @@ test "the database keeps a sale, its case and the end of its lease together" {
     expect_refusal("ended_lease_is_final", ["update lease set ended_on = null"])
     expect_refusal("ended_lease_has_no_open_case", [
       "insert into arrears_case (lease_id, policy_id) values (1, 1)",
+    ])
+  })
+}
+
+test "the database refuses a step unless an unpaid charge is past its grace" {
+  with_desk(() => {
+    lease = new_lease(new_tenant("ann"), "A1", starts_on: "2027-02-01")
+    _ = pay(owner(), lease, 10_000)  // This leaves only the rent of March 1.
+    open_case: sql.Statement = "insert into arrears_case (id, lease_id, policy_id) values (1, 1, 1)"
+    expect_refusal("step_waits_for_grace", [copy open_case, insert_step(1, "2027-03-06")])
+    commit([open_case, insert_step(1, "2027-03-07")])
+  })
+}
+
+// A second policy, whose steps have these kinds. A "-" leaves its number out.
+fn insert_policy(kinds: Str) -> List<sql.Statement> {
+  [
+    """
+      insert into policy (id, grace_days, payment_order)
+      select 2, grace_days, payment_order from policy
+      """,
+    """
+      insert into policy_step (policy_id, number, kind, name, wait_days)
+      select 2, number, kind, kind, 0
+      from unnest(string_to_array({kinds}, ' ')) with ordinality step (kind, number) where kind <> '-'
+      """,
+  ]
+}
+
+test "the database refuses a policy unless it goes from notices to a lockout, liens and a sale" {
+  with_desk(() => {
+    for kinds in [
+      "",
+      "lockout lien sale",
+      "- notice lockout lien sale",
+      "notice - notice lockout lien sale",
+      "notice lockout notice lien sale",
+      "notice lockout notice lockout lien sale",
+      "notice lockout lockout lien sale",
+      "notice lien lockout lien sale",
+      "notice lien sale",
+      "notice lockout sale",
+      "notice lockout lien",
+      "notice lockout lien sale lien",
+    ] {
+      expect_refusal("policy_steps_are_in_order", insert_policy(kinds))
+    }
+
+    commit(insert_policy("notice notice lockout lien lien sale"))
+    expect_refusal("policy_is_final", ["update policy set grace_days = 0"])
+    expect_refusal("policy_step_is_kept", [
+      "delete from policy_step where policy_id = 2 and number = 1",
+      "insert into policy_step values (2, 1, 'notice', 'No wait', 0)",
     ])
   })
 }

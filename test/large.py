@@ -26,7 +26,7 @@ with desk.running() as server:
     many_fees, many_credits = server.new_lease("A", days_ago=0), server.new_lease("B", days_ago=0)
     server.call("POST", f"/leases/{many_credits}/payments", {"cents": 10000})
 
-    # Every lease owes a fee. One in twenty is due its first notice, and the rest have just had it.
+    # Every lease is overdue. One in twenty is due its first notice, and the rest have just had it.
     # The tables aren't analyzed, since the due list has to be quick even then.
     desk.sql(f"""
         insert into unit (label, rent_cents) select n, 100 from generate_series(1, {LEASES}) n;
@@ -35,8 +35,7 @@ with desk.running() as server:
         insert into lease (unit_id, tenant_id, rent_cents, starts_on)
         select id, id + 1, 100, current_date + 30 from unit where id > 2;
         insert into charge (lease_id, kind, cents, unpaid_cents, due_on)
-        select id, 'other', 100, 100, current_date - case when id % 20 = 0 then 20 else 0 end
-        from lease where id > 2;
+        select id, 'other', 100, 100, current_date - 20 from lease where id > 2;
         insert into charge (lease_id, kind, cents, unpaid_cents, due_on)
         select {many_fees}, 'late_fee', 1000, 1000, current_date from generate_series(1, {ENTRIES});
         insert into payment (lease_id, cents, credit_cents, received_on, memo, recorded_by)
