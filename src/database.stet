@@ -302,5 +302,32 @@ pub Migrations is db.Schema {
         """,
     ),
     db_rules.on_delete("step_is_kept", "step_taken", "false"),
+    db_rules.on_insert(
+      "rent_follows_its_lease",
+      "charge",
+      """
+        new.kind <> 'rent' or exists (
+          select 1 from lease
+          where id = new.lease_id and new.cents = rent_cents
+            and new.rent_month between 0 and months_charged - 1
+            and new.due_on = (starts_on + new.rent_month * interval '1 month')::date
+            and (ended_on is null or new.due_on <= ended_on))
+        """,
+    ),
+    db_rules.on_update(
+      "no_month_is_skipped",
+      "lease",
+      "new.months_charged = (select count(rent_month) from charge where lease_id = new.id)",
+    ),
+    db_rules.on_insert(
+      "lease_follows_the_last",
+      "lease",
+      """
+        not exists (
+          select 1 from lease where unit_id = new.unit_id and id <> new.id and ended_on > new.starts_on)
+        """,
+    ),
+    db_rules.on_delete("charge_is_kept", "charge", "false"),
+    db_rules.on_delete("payment_is_kept", "payment", "false"),
   ]
 }

@@ -176,3 +176,49 @@ test "the database refuses a policy unless it goes from notices to a lockout, li
     ])
   })
 }
+
+fn insert_rent(month: Int, cents: Int, due_on: Str) -> sql.Statement {
+  """
+    insert into charge (lease_id, kind, cents, unpaid_cents, due_on, rent_month)
+    values (1, 'rent', {cents}, {cents}, {due_on}::text::date, {month})
+    """
+}
+
+fn count_months(months: Int) -> sql.Statement { "update lease set months_charged = {months}" }
+
+test "the database refuses rent of the wrong amount, on the wrong day or for the wrong month" {
+  with_desk(() => {
+    _ = new_lease(new_tenant("ann"), "A1", starts_on: "2027-01-31")
+    rule = "rent_follows_its_lease"
+    expect_refusal(rule, [insert_rent(2, 10_001, "2027-03-31"), count_months(3)])
+    expect_refusal(rule, [insert_rent(2, 10_000, "2027-03-28"), count_months(3)])
+    expect_refusal(rule, [insert_rent(3, 10_000, "2027-04-30"), count_months(3)])
+    expect_refusal(rule, [
+      insert_rent(2, 10_000, "2027-03-31"),
+      "update lease set months_charged = 3, ended_on = '2027-03-30', next_rent_at = null",
+    ])
+
+    expect_refusal("no_month_is_skipped", [count_months(3)])
+    commit([insert_rent(2, 10_000, "2027-03-31"), count_months(3)])
+  })
+}
+
+test "the database refuses a lease that starts before the unit's last one ended" {
+  with_desk(() => {
+    lease = new_lease(new_tenant("ann"), "A1", starts_on: "2027-02-01")
+    expect owner().post("{lease}/move-out", "").status() == 200
+    expect_refusal("lease_follows_the_last", [
+      "insert into lease (unit_id, tenant_id, rent_cents, starts_on) values (1, 2, 1, '2027-02-28')",
+    ])
+  })
+}
+
+test "the database keeps every charge and payment, even one that nothing refers to" {
+  with_desk(() => {
+    ann = new_tenant("ann")
+    _ = new_lease(ann, "A1")
+    _ = pay(owner(), new_lease(ann, "A2", starts_on: "2027-04-01"), 500)
+    expect_refusal("charge_is_kept", ["delete from charge"])
+    expect_refusal("payment_is_kept", ["delete from payment"])
+  })
+}

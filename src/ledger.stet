@@ -32,6 +32,8 @@ fn rent_day(starts_on: Date, month: Int) -> Date {
 
 // Charges each month that has begun, and sets the time at which the rent job next looks.
 pub fn charge_rent(edit tx: Tx, lease: LockedLease) {
+  proved require lease.is_active
+
   var month = lease.months_charged
   while rent_day(lease.starts_on, month) <= lease.today {
     tx.execute("""
@@ -177,6 +179,8 @@ pub fn check_active(lease: LockedLease) {
 
 // Stops the rent, frees the unit and closes any open case. The balance or the credit stays.
 pub fn end_lease(edit tx: Tx, lease: LockedLease, reason: CaseStatus) {
+  proved require lease.is_active and reason is :moved_out | :sold
+
   tx.must_change(
     "update {lease.row()} set ended_on = {lease.today}, next_rent_at = null where id = {lease.id}"
   )

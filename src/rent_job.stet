@@ -10,5 +10,7 @@ pub fn run() {
 
 fn charge_rent(_: Text, edit tx: Tx, key: Str) {
   lease = access.lock_lease_for_job(edit tx, key.to_int() else panic("a lease's id is a number"))
-  ledger.charge_rent(edit tx, lease)
+
+  // Ending a lease clears its time, but the job may have picked it out just before that.
+  if lease.is_active { ledger.charge_rent(edit tx, lease) }
 }
