@@ -1,6 +1,4 @@
-import ./scenes
-
-fn on(day: Str) -> Date { Date.parse(day) else panic("that isn't a date") }
+import ./scenes { on }
 
 // Asks for a step of the usual policy, on a lease whose rent of March 1 is unpaid.
 fn step_name(taken_on: [Str], number: Int, today: Str) -> Text {

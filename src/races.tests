@@ -3,7 +3,7 @@
 import keys
 import tasks
 import server/db { Tx }
-import server/scenarios { Reply, wait }
+import server/scenarios { Checkpoint, Reply, checkpoint, wait }
 import server/test_db
 import ./scenes {
   advance, advance_through, new_lease, new_tenant, owner, pay, skip_to, step_days, with_desk,
@@ -12,9 +12,9 @@ import ./scenes {
 with scenarios
 with Keys, keys.KeyChecks = scenes.server_keys()
 
-// Returns once this many of the database's sessions are waiting for a lock.
-fn await_blocked(edit tx: Tx, sessions: Int) {
-  deadline = Clock.now() + 2s
+// Returns once it's `until`, and this many of the database's sessions are waiting for a lock. A
+// transaction can't sleep, so it keeps asking.
+fn await_blocked(edit tx: Tx, sessions: Int, until: Moment) {
   loop {
     blocked = tx.one<Int>("""
       select count(*) from pg_locks where not granted and pid in (
@@ -22,33 +22,40 @@ fn await_blocked(edit tx: Tx, sessions: Int) {
         where datname = current_database())
       """)
 
-    if blocked == sessions { return }
-    if Clock.now() > deadline { panic("the changes didn't overlap") }
+    if blocked == sessions and Clock.now() >= until { return }
+    if Clock.now() > until + 2s { panic("the changes didn't overlap") }
   }
 }
 
-// Lets a change lock its lease and read, but not write, until a second one is waiting too.
-fn hold_up_writes(edit tx: Tx) {
-  tx.execute("lock table charge, arrears_case, step_taken in share mode")
-  await_blocked(edit tx, 2)
+// Runs `work`, whose changes can lock their lease and read. They can't write until this many
+// sessions are waiting, and `at_least` has passed.
+fn with_writes_held<R>(sessions: Int, at_least: Duration = 0s, work: concurrent fn() -> R) -> R {
+  until = Clock.now() + at_least
+  with db.Pool = db.new_pool(), db.Db = test_db.of_scene() {
+    (_, result) = tasks.all(
+      () => db.transaction(tx => {
+        tx.execute("lock table charge, arrears_case, step_taken in share mode")
+        await_blocked(edit tx, sessions, until)
+      }),
+      () => {
+        wait(20ms)  // The tables are locked by then.
+        work()
+      },
+    )
+
+    result
+  }
 }
 
 // Starts `second` once `first` has done its reading, and before it has committed.
 fn overlap<A, B>(first: concurrent fn() -> A, second: concurrent fn() -> B) -> (A, B) {
-  with db.Pool = db.new_pool(), db.Db = test_db.of_scene() {
-    (_, results) = tasks.all(
-      () => db.transaction(hold_up_writes),
-      () => {
-        wait(20ms)  // The tables are locked by then.
-        tasks.all(first, () => {
-          db.transaction(tx => await_blocked(edit tx, 1))
-          second()
-        })
-      },
-    )
+  with_writes_held(sessions: 2, () => tasks.all(first, () => {
+    with db.Pool = db.new_pool(), db.Db = test_db.of_scene() {
+      db.transaction(tx => await_blocked(edit tx, 1, Clock.now()))
+    }
 
-    results
-  }
+    second()
+  }))
 }
 
 // The usual policy's first notice, its lockout, its first lien step and its sale.
@@ -128,5 +135,72 @@ test "a move-out that's being saved stops any step" {
 
     expect move_out.status() == 200 and step.text_at("code") == "lease_ended"
     expect case_statuses(lease) == List.filled(number - 1, Text("moved_out"))
+  })
+}
+
+type Change = pay_may_balance | move_out | sell
+
+fn Change.send(self, lease: Str) -> Reply {
+  match self {
+    :pay_may_balance => pay(owner(), lease, 30_000)
+    :move_out => owner().post("{lease}/move-out", "")
+    :sell => advance(owner(), lease, step_days.size)
+  }
+}
+
+// Returns a lease that's due for its sale, a moment before June's rent falls due.
+fn lease_at_end_of_may() -> Text {
+  lease = lease_due_for(step_days.size)
+  skip_to("2027-05-31", at: 24h - 5s)
+  wait(scenes.on("2027-06-01").start_of_day() - Clock.now() - 100ms)
+  lease
+}
+
+// The lease's balance, how many months it has been charged, its case's status and its last day.
+fn outcome(lease: Str) -> (Int, Int, Text, Text) {
+  wait(2s)  // The job finishes.
+  seen = owner().get(lease)
+  months = owner().get("{lease}/charges").int_at("items.size")
+  (seen.int_at("balance_cents"), months, case_statuses(lease)[0], seen.json_at("ended_on"))
+}
+
+// A step of the job that fails is only logged.
+fn expect_no_errors(since: Checkpoint) {
+  expect since.log_lines().filter(line => not line.starts_with("audit:")) == []
+}
+
+test "the rent job takes its turn after a change that began before midnight" {
+  change = each(Change.all)
+  with_desk(() => {
+    lease = lease_at_end_of_may()
+    since = checkpoint()
+
+    // The job looks every half second, and passes over a lease that's locked.
+    _ = with_writes_held(sessions: 1, at_least: 1s, () => change.send(lease))
+
+    expect outcome(lease) == match change {
+      :pay_may_balance => (10_000, 4, "paid", "null")
+      :move_out => (30_000, 3, "moved_out", `"2027-05-31"`)
+      :sell => (30_000, 3, "sold", `"2027-05-31"`)
+    }
+
+    expect_no_errors(since)
+  })
+}
+
+test "a change takes its turn after the rent job, and doesn't charge the month again" {
+  change = each(Change.all)
+  with_desk(() => {
+    lease = lease_at_end_of_may()
+    since = checkpoint()
+    _ = overlap(() => {}, () => change.send(lease))  // The job starts by itself.
+
+    expect outcome(lease) == match change {
+      :pay_may_balance => (10_000, 4, "open", "null")
+      :move_out => (40_000, 4, "moved_out", `"2027-06-01"`)
+      :sell => (40_000, 4, "sold", `"2027-06-01"`)
+    }
+
+    expect_no_errors(since)
   })
 }

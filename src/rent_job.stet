@@ -11,6 +11,6 @@ pub fn run() {
 fn charge_rent(_: Text, edit tx: Tx, key: Str) {
   lease = access.lock_lease_for_job(edit tx, key.to_int() else panic("a lease's id is a number"))
 
-  // Ending a lease clears its time, but the job may have picked it out just before that.
+  // Ending a lease also clears its time, but a proof can't see that.
   if lease.is_active { ledger.charge_rent(edit tx, lease) }
 }

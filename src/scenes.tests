@@ -89,12 +89,13 @@ pub fn pay(client: TestClient, lease: Str, cents: Int) -> Reply {
   client.post("{lease}/payments", json.object().put("cents", cents).finish())
 }
 
-// Moves the clock to noon on a later day, and gives the rent job its turn. Time passes quickest
-// while the server is off.
-pub fn skip_to(day: Str) {
-  date = Date.parse(day) else panic("that isn't a date")
+pub fn on(day: Str) -> Date { Date.parse(day) else panic("that isn't a date") }
+
+// Moves the clock to a later day, and gives the rent job its turn. Time passes quickest while the
+// server is off.
+pub fn skip_to(day: Str, at: Duration = 12h) {
   kill()
-  wait(date.start_of_day() + 12h - Clock.now())
+  wait(on(day).start_of_day() + at - Clock.now())
   start([])
   wait(2s)
 }
