@@ -1,43 +1,106 @@
 #!/usr/bin/env python3
-"""Two copies of the server share a database. One takes a lien step as the other is paid in full."""
+"""Two copies of the server share a database, and race each other over the same leases."""
 import sys
+import time
 from concurrent.futures import ThreadPoolExecutor
 
 sys.dont_write_bytecode = True
 import desk
 
-with desk.running() as first, desk.running(1) as second, ThreadPoolExecutor(2) as pool:
-    first.call("PUT", "/policy", desk.POLICY)
-    ids = [first.new_lease(f"A{n}", days_ago=45) for n in range(100)]
+RACES = 100
+SALE = 4  # The policy's steps are a notice, the lockout, a lien step and the sale.
+BALANCE = 30000  # A lease that began 75 days ago owes three months.
 
-    # Each has had its notice and its lockout, so its lien step is due.
-    desk.sql("""
-        insert into arrears_case (lease_id, policy_id) select id, 1 from lease;
+
+def add_steps(ids, count):
+    """Gives each lease its first steps, long enough ago that the next is due."""
+    desk.sql(f"""
+        insert into arrears_case (lease_id, policy_id) select unnest(array{ids}), 1 where {count} > 0;
         insert into step_taken
           (lease_id, case_id, policy_id, number, taken_on, balance_cents, address, taken_by)
-        select lease_id, id, 1, number, current_date - 50 + 15 * number, 10000, '1 Elm', 1
-        from arrears_case, generate_series(1, 2) number order by number
+        select lease_id, id, 1, number, current_date - 80 + 13 * number, 10000, '1 Elm', 1
+        from arrears_case, generate_series(1, {count}) number
+        where lease_id = any(array{ids}) order by number
     """)
-    assert len(second.call("GET", "/due")["items"]) == len(ids)
+
+
+def case_statuses(server, id):
+    return [each["case_status"] for each in server.call("GET", f"/leases/{id}/steps")["items"]]
+
+
+def race_step_and_payment(first, second, pool, number):
+    """One copy takes a step as the other is paid in full."""
+    ids = [first.new_lease(f"{number}-{n}", days_ago=75) for n in range(RACES)]
+    add_steps(ids, number - 1)
+    assert [each["next_step_number"] for each in second.call("GET", "/due")["items"]] == [number] * RACES
 
     steps_taken = 0
     for id in ids:
         lease = f"/leases/{id}"
-        step = pool.submit(first.send, "POST", f"{lease}/steps", {"number": 3})
-        payment = pool.submit(second.call, "POST", f"{lease}/payments", {"cents": 20000})
+        step = pool.submit(first.send, "POST", f"{lease}/steps", {"number": number})
+        payment = pool.submit(second.call, "POST", f"{lease}/payments", {"cents": BALANCE})
         (status, reply), _ = step.result(), payment.result()
 
-        if status == 201:
-            assert reply["balance_cents"] == 20000, reply
+        is_taken = status == 201
+        if is_taken:
+            assert reply["balance_cents"] == BALANCE, reply
             steps_taken += 1
         else:
             assert (status, reply["code"]) == (409, "nothing_owed"), reply
 
+        is_sold = is_taken and number == SALE
         standing = first.call("GET", lease)
         assert standing["balance_cents"] == standing["credit_cents"] == 0, standing
         assert not standing["is_locked_out"] and standing["next_step"] is None, standing
-        history = first.call("GET", f"{lease}/steps")["items"]
-        assert [each["case_status"] for each in history] == ["paid"] * (3 if status == 201 else 2)
+        assert (standing["ended_on"] is not None) == is_sold, standing
+        assert case_statuses(first, id) == ["sold" if is_sold else "paid"] * (number - 1 + is_taken)
 
     assert second.call("GET", "/due")["items"] == []
-    print(f"the step came first in {steps_taken} of {len(ids)} races")
+    print(f"step {number} came first in {steps_taken} of {RACES} races")
+
+
+def race_rent_jobs(servers, pool):
+    """Both copies' jobs catch up on two months' rent, as each lease is paid, emptied or sold."""
+    first_id = servers[0].new_lease("last", days_ago=0) + 1
+    ids = list(range(first_id, first_id + RACES))
+    desk.sql(f"""
+        with added as (
+          insert into unit (label, rent_cents)
+          select 'rent-' || n, 10000 from generate_series(1, {RACES}) n returning id)
+        insert into lease (unit_id, tenant_id, rent_cents, starts_on, months_charged)
+        select id, 2, 10000, current_date - 75, 1 from added;
+        insert into charge (lease_id, kind, cents, unpaid_cents, due_on, rent_month)
+        select id, 'rent', 10000, 10000, starts_on, 0 from lease where id >= {first_id}
+    """)
+    add_steps(ids, SALE - 1)
+
+    # Each has its path, its body, and the case's status and the balance that it should leave.
+    changes = [
+        ("payments", {"cents": BALANCE}, "paid", 0),
+        ("move-out", None, "moved_out", BALANCE),
+        ("steps", {"number": SALE}, "sold", BALANCE),
+    ]
+
+    def change(id):
+        path, body, _, _ = changes[id % 3]
+        servers[id % 2].call("POST", f"/leases/{id}/{path}", body)
+
+    # The requests start once a job has reached the first lease.
+    desk.sql(f"update lease set next_rent_at = now() where id >= {first_id}")
+    deadline = time.monotonic() + 60
+    while servers[0].call("GET", f"/leases/{first_id}")["balance_cents"] != BALANCE:
+        assert time.monotonic() < deadline, "no job charged the rent"
+    list(pool.map(change, ids))
+
+    for id in ids:
+        _, _, status, balance = changes[id % 3]
+        charges = servers[0].call("GET", f"/leases/{id}/charges")["items"]
+        assert len(charges) == 3 and sum(each["unpaid_cents"] for each in charges) == balance, charges
+        assert set(case_statuses(servers[0], id)) == {status}
+
+
+with desk.running() as first, desk.running(1) as second, ThreadPoolExecutor(8) as pool:
+    first.call("PUT", "/policy", desk.POLICY)
+    for number in range(1, SALE + 1):
+        race_step_and_payment(first, second, pool, number)
+    race_rent_jobs([first, second], pool)
