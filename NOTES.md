@@ -6,6 +6,7 @@
 - **Does the day that a notice is sent count toward its wait?** Today it doesn't. A notice sent on March 1 with a 10-day wait allows the next step on March 12.
 - **Who sends the notices?** Today a manager does, and records it that day. The service sends no mail.
 - **How is a mistake or a bounced check undone?** Today nothing is edited or deleted. A manager offsets a payment with a charge, or a charge with a payment, and a case that was closed starts again from its first notice.
+- **May a tenant tell how many tenants and leases the business has had?** Today they can. Accounts and leases are numbered 1, 2, 3 and so on, so the ids that a tenant sees count those that came before. Hiding that would take random ids, and lists in another order.
 
 ## Rules that must always hold
 1. I'm never locked out until every required notice has gone out, in order, and each one's waiting period has passed. The same goes for each lien step, and for the sale.
@@ -13,7 +14,7 @@
 3. A partial payment goes to my charges in the owner's order.
 4. Once I've paid in full, my lockout is lifted and no further step is taken, even if a manager was taking one at that moment.
 5. I'm charged each month's rent once, and my unit isn't rented to anyone else.
-6. No other tenant sees my account. Only staff change it, and only the owner sets the policy.
+6. No other tenant sees my account, or can tell that I was charged, paid or was sent a notice. Only staff change it, and only the owner sets the policy.
 
 ## Other rules
 - There's no policy until the owner sets one, and no unit can be rented until then. It needs 1 to 50 notices and 1 to 50 lien steps, and each wait is 0 to 3,650 days. Nothing checks it against the law.
@@ -29,4 +30,5 @@
 - The sale ends the lease. Staff record its proceeds as a payment, and any surplus is the tenant's credit.
 - A move-out is a manager's word that the unit is empty, so it needs no notices. It closes any case, and the debt stays. An ended lease still takes payments and fees, but no steps.
 - A lease's "last notice" is the last of the policy's notices that it was sent, even in an earlier case. The lockout and the lien steps are in its history.
+- Each lease numbers its own charges, payments, cases and steps, so lease 12's first payment has the id 12000000001. Rows that were saved under the earlier, shared numbering keep their ids.
 - An amount is from one cent to $10,000,000.

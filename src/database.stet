@@ -329,5 +329,37 @@ pub Migrations is db.Schema {
     ),
     db_rules.on_delete("charge_is_kept", "charge", "false"),
     db_rules.on_delete("payment_is_kept", "payment", "false"),
+    // A tenant sees these ids, and the gaps in a shared counter would count other tenants' fees,
+    // payments and notices. So each lease has a billion ids of its own, all above the older ones.
+    // Its lock keeps two changes from taking the same one.
+    db.step(
+      "create_set_id_in_lease",
+      """
+        create function set_id_in_lease() returns trigger language plpgsql as $$
+        begin
+          execute format(
+            'select coalesce(max(id), $1) + 1 from %I where id between $1 and $1 + 999999999',
+            tg_table_name)
+          into new.id using new.lease_id * 1000000000;
+          return new;
+        end $$
+        """,
+    ),
+    db.step(
+      "number_charges_in_lease",
+      "create trigger set_id before insert on charge for each row execute function set_id_in_lease()",
+    ),
+    db.step(
+      "number_payments_in_lease",
+      "create trigger set_id before insert on payment for each row execute function set_id_in_lease()",
+    ),
+    db.step(
+      "number_cases_in_lease",
+      "create trigger set_id before insert on arrears_case for each row execute function set_id_in_lease()",
+    ),
+    db.step(
+      "number_steps_in_lease",
+      "create trigger set_id before insert on step_taken for each row execute function set_id_in_lease()",
+    ),
   ]
 }

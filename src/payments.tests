@@ -2,7 +2,9 @@ import keys
 import tasks
 import server/scenarios { Reply }
 import ./policy { Policy }
-import ./scenes { charge, new_lease, new_manager, new_tenant, owner, pay, skip_to, with_desk }
+import ./scenes {
+  charge, id_in, new_lease, new_manager, new_tenant, owner, pay, skip_to, with_desk,
+}
 
 with scenarios
 with Keys, keys.KeyChecks = scenes.server_keys()
@@ -14,6 +16,10 @@ fn shares(reply: Reply) -> List<(Int, Int)> {
   })
 }
 
+fn get_receipt(lease: Str, position: Int) -> Reply {
+  owner().get("{lease}/payments/{id_in(lease, position)}")
+}
+
 fn balance_and_credit(lease: Str) -> (Int, Int) {
   reply = owner().get(lease)
   (reply.int_at("balance_cents"), reply.int_at("credit_cents"))
@@ -21,18 +27,19 @@ fn balance_and_credit(lease: Str) -> (Int, Int) {
 
 test "a partial payment is split in the order that the owner has set by then" {
   with_desk(() => {
-    // Charges 1 and 2 are rent.
     lease = new_lease(new_tenant("ann"), "A1", starts_on: "2027-02-01")
+    (february, march) = (id_in(lease, 1), id_in(lease, 2))
     other = charge(owner(), lease, "other", 700).int_at("id")
     late_fee = charge(owner(), lease, "late_fee", 2_000).int_at("id")
-    expect shares(pay(owner(), lease, 12_501)) == [(late_fee, 2_000), (1, 10_000), (2, 501)]
+    expect shares(pay(owner(), lease, 12_501))
+      == [(late_fee, 2_000), (february, 10_000), (march, 501)]
 
     scenes.set_policy(Policy {
       ..scenes.usual_policy(),
       payment_order: [:other, :late_fee, :lien_fee, :rent],
     })
 
-    expect shares(pay(owner(), lease, 701)) == [(other, 700), (2, 1)]
+    expect shares(pay(owner(), lease, 701)) == [(other, 700), (march, 1)]
     expect balance_and_credit(lease) == (9_498, 0)
   })
 }
@@ -46,8 +53,9 @@ test "an overpayment is credit, and later charges use the oldest credit first" {
     expect balance_and_credit(lease) == (0, 11_500)
 
     skip_to("2027-04-01")
-    expect shares(owner().get("{lease}/payments/1")) == [(1, 10_000), (2, 500), (3, 2_500)]
-    expect shares(owner().get("{lease}/payments/2")) == [(3, 7_500)]
+    (march, fee, april) = (id_in(lease, 1), id_in(lease, 2), id_in(lease, 3))
+    expect shares(get_receipt(lease, 1)) == [(march, 10_000), (fee, 500), (april, 2_500)]
+    expect shares(get_receipt(lease, 2)) == [(april, 7_500)]
     skip_to("2027-05-01")
     expect balance_and_credit(lease) == (8_500, 0)
   })
@@ -63,7 +71,8 @@ test "only staff record a payment, and only that tenant sees it" {
 
     expect ann.client.get("{anns}/payments").int_at("items.0.recorded_by") == meg.id
     expect bo.client.get("{anns}/payments").status() == 404
-    expect bo.client.get("{bos}/payments/1").status() == 404
+    expect ann.client.get("{anns}/payments/{id_in(anns, 1)}").status() == 200
+    expect bo.client.get("{bos}/payments/{id_in(anns, 1)}").status() == 404
   })
 }
 
@@ -94,15 +103,15 @@ test "what's left of a payment is refunded once, even if two managers ask at onc
   with_desk(() => {
     ann = new_tenant("ann")
     (lease, other_lease) = (new_lease(ann, "A1"), new_lease(ann, "A2"))
-    _ = pay(owner(), lease, 13_000)
-    (path, body) = ("{lease}/payments/1/refund", `{"cents":3000}`)
+    id = pay(owner(), lease, 13_000).int_at("payment.id")
+    (path, body) = ("{lease}/payments/{id}/refund", `{"cents":3000}`)
     expect ann.client.post(path, body).status() == 403
-    expect owner().post("{other_lease}/payments/1/refund", body).status() == 404
+    expect owner().post("{other_lease}/payments/{id}/refund", body).status() == 404
     expect owner().post(path, `{"cents":3001}`).text_at("code") == "wrong_amount"
 
     statuses = simulate(only: [], () => tasks.map_index(2, _ => owner().post(path, body).status()))
     expect statuses.sorted() == [200, 409]
-    expect owner().get("{lease}/payments/1").int_at("payment.refunded_cents") == 3_000
+    expect get_receipt(lease, 1).int_at("payment.refunded_cents") == 3_000
     expect balance_and_credit(lease) == (0, 0)
   })
 }

@@ -81,6 +81,12 @@ pub fn new_lease(tenant: Person, label: Str, starts_on: Str = "2027-03-01") -> T
   "/leases/{owner().post("/leases", body.put("starts_on", starts_on).finish()).int_at("id")}"
 }
 
+// The id of a lease's first charge, payment, case or step, or its second, and so on.
+pub fn id_in(lease: Str, position: Int) -> Int {
+  lease_id = lease.trim_prefix("/leases/").to_int() else panic("that isn't a lease's path")
+  lease_id * 1_000_000_000 + position
+}
+
 pub fn charge(client: TestClient, lease: Str, kind: Str, cents: Int) -> Reply {
   client.post("{lease}/charges", json.object().put("kind", kind).put("cents", cents).finish())
 }
