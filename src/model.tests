@@ -1,197 +1,404 @@
-// Runs generated actions on the server and on a plain model of one lease, and compares them after
-// each. The model is written from the rules, and shares no code with the server.
+// Runs actions on the server and on a plain model of its leases, and compares them after each. The
+// model is written from the rules, and shares no code with the server.
 import json
 import keys
 import time { Date }
-import server/scenarios
+import server/scenarios { Reply }
 import ./scenes { owner }
 
 with scenarios
 with Keys, keys.KeyChecks = scenes.server_keys()
 
-// A policy with one lien step. `waits` has each notice's, then the lockout's and the lien's.
-data Rules { grace: Int, waits: List<Int>, order: List<Text> }
+// ## The model
+
+// `notices` and `liens` have the wait after each of those steps.
+data Rules { grace: Int, notices: List<Int>, lockout: Int, liens: List<Int>, order: List<Text> }
 
 const all_rules: List<Rules> = [
-  Rules { grace: 2, waits: [3, 0, 4, 1], order: ["late_fee", "rent", "lien_fee", "other"] },
-  Rules { grace: 0, waits: [1, 2, 9], order: ["other", "lien_fee", "rent", "late_fee"] },
+  Rules {
+    grace: 2,
+    notices: [3, 0],
+    lockout: 4,
+    liens: [1, 6, 2],
+    order: ["late_fee", "rent", "lien_fee", "other"],
+  },
+  Rules {
+    grace: 0,
+    notices: [1],
+    lockout: 2,
+    liens: [9],
+    order: ["other", "lien_fee", "rent", "late_fee"],
+  },
+  Rules {
+    grace: 7,
+    notices: [0, 5, 2],
+    lockout: 0,
+    liens: [8, 0],
+    order: ["rent", "other", "late_fee", "lien_fee"],
+  },
 ]
 
-fn Rules.notices(self) -> Int { @waits.size - 2 }
+data Stage { kind: Text, name: Text, wait: Int }
 
-fn Rules.send(self) {
-  steps = @waits.map(days => "\{\"name\":\"Step\",\"wait_days\":{days}}")
-  reply = owner().put(
-    "/policy",
-    """
-      \{"grace_days": {@grace}, "notices": [{steps[..@notices()].join(",")}],
-        "lockout_wait_days": {@waits[@notices()]}, "lien_steps": [{steps[@notices() + 1]}],
-        "payment_order": {json.encode(@order)}}
-      """,
-  )
-  expect reply.status() == 204
+fn Rules.stages(self) -> List<Stage> {
+  var stages = List<Stage>()
+  for i, wait in @notices {
+    stages.push(Stage { kind: "notice", name: "Notice {i + 1}", wait })
+  }
+
+  stages.push(Stage { kind: "lockout", name: "Lockout", wait: @lockout })
+  for i, wait in @liens {
+    stages.push(Stage { kind: "lien", name: "Lien {i + 1}", wait })
+  }
+
+  stages.push(Stage { kind: "sale", name: "Sale", wait: 0 })
+  stages
 }
 
-// Days count from March 1, when the lease starts.
+// Days count from March 1, when the test starts.
 fn date_of(day: Int) -> Date {
-  Date.parse("2027-03-01")?.plus_days(day) else panic("it's in range")
+  scenes.on("2027-03-01").plus_days(day) else panic("it's in range")
 }
 
-const rent = 30
+type UnitName = a | b
 
 data Owed { kind: Text, day: Int, unpaid: Int }
+data Paid { credit: Int, refunded: Int = 0 }
+data Taken { stage: Stage, day: Int, balance: Int, status: Text = "open" }
 
-data Model {
-  today: Int = 0,
-  rules: Rules,
-  charges: List<Owed>,
-  credit: Int = 0,
+data Lease {
+  path: Text,
+  unit: UnitName,
+  rent: Int,
+  start_day: Int,
+  end_day: Int? = none,
+  charges: List<Owed> = [],
+  payments: List<Paid> = [],
+  history: List<Taken> = [],
   case_rules: Rules? = none,
-  step_days: List<Int> = [],
-  has_ended: Bool = false,
 }
 
-fn Model.balance(self) -> Int { @charges.sum(charge => charge.unpaid) }
+fn Lease.balance(self) -> Int { @charges.sum(charge => charge.unpaid) }
+fn Lease.open_steps(self) -> List<Taken> { @history.filter(taken => taken.status == "open") }
 
-fn Model.close_case(edit self) {
+fn Lease.close_case(edit self, status: Str) {
   @case_rules = none
-  @step_days = []
+  for edit taken in @history {
+    if taken.status == "open" { taken.status = status }
+  }
+}
+
+fn Lease.end(edit self, today: Int, status: Str) {
+  @end_day = today
+  @close_case(status)
 }
 
 // Spends the credit a cent at a time.
-fn Model.spend(edit self) {
-  for kind in copy @rules.order {
-    for edit charge in @charges {
-      while charge.kind == kind and charge.unpaid > 0 and @credit > 0 {
-        charge.unpaid -= 1
-        @credit -= 1
+fn Lease.spend(edit self, rules: Rules) {
+  for edit payment in @payments {
+    for kind in rules.order {
+      for edit charge in @charges {
+        while charge.kind == kind and charge.unpaid > 0 and payment.credit > 0 {
+          charge.unpaid -= 1
+          payment.credit -= 1
+        }
       }
     }
   }
 
-  if @balance() == 0 { @close_case() }
+  if @balance() == 0 { @close_case("paid") }
 }
 
-fn Model.charge(edit self, kind: Str, cents: Int) {
-  @charges.push(Owed { kind, day: @today, unpaid: cents })
-  @spend()
+fn Lease.charge(edit self, rules: Rules, kind: Str, day: Int, cents: Int) {
+  @charges.push(Owed { kind, day, unpaid: cents })
+  @spend(rules)
 }
 
-fn Model.allows_step_on(self, day: Int) -> Bool {
-  rules = @case_rules else @rules
-  not @has_ended
-    and @charges.any(charge => charge.unpaid > 0 and day > charge.day + rules.grace)
-    and every i in 0..@step_days.size { day > @step_days[i] + rules.waits[i] }
+fn Lease.begin_day(edit self, rules: Rules, day: Int) {
+  (wanted, date) = (date_of(@start_day).day, date_of(day).day)
+  is_rent_day = date == wanted or (date < wanted and date_of(day + 1).day == 1)
+  if is_rent_day and day >= @start_day and @end_day is none { @charge(rules, "rent", day, @rent) }
 }
 
-fn Model.next_step_day(self) -> Int? {
-  for day in 0..@today + 20 {
-    if @allows_step_on(day) { return day }
+fn Lease.allows_step_on(self, rules: Rules, day: Int) -> Bool {
+  grace = @case_rules?.grace else rules.grace
+  @end_day is none
+    and @charges.any(charge => charge.unpaid > 0 and day > charge.day + grace)
+    and @open_steps().all(taken => day > taken.day + taken.stage.wait)
+}
+
+fn Lease.next_stage(self, rules: Rules) -> Stage {
+  (@case_rules else rules).stages()[@open_steps().size]
+}
+
+// No wait is over 9 days.
+fn Lease.next_step_day(self, rules: Rules, today: Int) -> Int? {
+  for day in min(@start_day, 0)..=today + 10 {
+    if @allows_step_on(rules, day) { return day }
   }
 
   none
 }
 
-fn skip_to(edit model: Model, day: Int) {
-  if day <= model.today { return }
-  while model.today < day {
-    model.today += 1
-    if date_of(model.today).day == 1 and not model.has_ended { model.charge("rent", rent) }
+data Model { today: Int = 0, rules: Rules, leases: List<Lease> = [], tenant_id: Int }
+
+// The unit's latest lease.
+fn Model.lease(self, unit: UnitName) -> edit Lease {
+  @leases.last_where(lease => lease.unit == unit) else panic("each unit starts with a lease")
+}
+
+// ## Doing each thing to both
+
+fn Model.set_rules(edit self, rules: Rules) {
+  @rules = rules
+  list = ["notice", "lien"].map(kind => {
+    stages = rules.stages().filter(stage => stage.kind == kind)
+    stages.map(stage => "\{\"name\":\"{stage.name}\",\"wait_days\":{stage.wait}}").join(",")
+  })
+
+  body = """
+    \{"grace_days": {rules.grace}, "notices": [{list[0]}], "lockout_wait_days": {rules.lockout},
+      "lien_steps": [{list[1]}], "payment_order": {json.encode(rules.order)}}
+    """
+  expect owner().put("/policy", body).status() == 204
+}
+
+fn Model.rent(edit self, unit: UnitName, start_day: Int) {
+  rent = 30 + @leases.size
+  body =
+    json.object().put("unit_id", Int(unit) + 1).put("tenant_id", @tenant_id).put("rent_cents", rent)
+  reply = owner().post("/leases", body.put("starts_on", "{date_of(start_day)}").finish())
+  is_free =
+    @leases.all(other => other.unit != unit or (other.end_day is some(day) and day <= start_day))
+  expect reply.status() == if is_free { 201 } else { 409 }
+  if not is_free { return }
+
+  var lease = Lease { path: "/leases/{reply.int_at("id")}", unit, rent, start_day }
+  for day in min(start_day, @today)..=@today { lease.begin_day(@rules, day) }
+  @leases.push(lease)
+}
+
+fn Model.skip_to(edit self, day: Int) {
+  if day <= @today { return }
+  while @today < day {
+    @today += 1
+    for edit lease in @leases { lease.begin_day(@rules, @today) }
   }
 
   scenes.skip_to("{date_of(day)}")
 }
 
-fn pay(edit model: Model, lease: Str, cents: Int) {
-  expect scenes.pay(owner(), lease, cents).status() == 201
-  model.credit += cents
-  model.spend()
+fn Lease.pay(edit self, rules: Rules, cents: Int) {
+  expect scenes.pay(owner(), @path, cents).status() == 201
+  @payments.push(Paid { credit: cents })
+  @spend(rules)
 }
 
-fn try_step(edit model: Model, lease: Str) {
-  is_allowed = model.allows_step_on(model.today)
-  status = scenes.advance(owner(), lease, model.step_days.size + 1).status()
+// Refunds the latest payment. If nothing is left of it, asking for a cent is refused.
+fn Lease.refund(edit self) {
+  if @payments.is_empty() { return }
+  path = "{@path}/payments/{scenes.id_in(@path, @payments.size)}/refund"
+  edit payment = @payments[@payments.size - 1]
+  reply = owner().post(path, json.object().put("cents", max(payment.credit, 1)).finish())
+  expect reply.status() == if payment.credit > 0 { 200 } else { 409 }
+  payment.refunded += payment.credit
+  payment.credit = 0
+}
+
+fn Lease.move_out(edit self, today: Int) {
+  expect owner().post("{@path}/move-out", "").status() == if @end_day is none { 200 } else { 409 }
+  if @end_day is none { @end(today, "moved_out") }
+}
+
+fn Lease.try_step(edit self, rules: Rules, today: Int) {
+  is_allowed = @allows_step_on(rules, today)
+  status = scenes.advance(owner(), @path, @open_steps().size + 1).status()
   expect status == if is_allowed { 201 } else { 409 }
   if not is_allowed { return }
 
-  rules = copy model.case_rules else model.rules
-  model.step_days.push(model.today)
-  model.case_rules = rules
-  if model.step_days.size > rules.waits.size {
-    model.has_ended = true
-    model.close_case()
-  }
+  stage = @next_stage(rules)
+  if @case_rules is none { @case_rules = rules }
+  @history.push(Taken { stage: copy stage, day: today, balance: @balance() })
+  if stage.kind == "sale" { @end(today, "sold") }
 }
 
-fn compare(model: Model, lease: Str) {
-  seen = owner().get(lease)
-  expect seen.int_at("balance_cents") == model.balance()
-  expect seen.int_at("credit_cents") == model.credit
-  is_locked_out = model.case_rules is some(rules) and model.step_days.size > rules.notices()
-  expect seen.json_at("is_locked_out") == "{is_locked_out}"
-  expect seen.json_at("next_step_on") == json.encode(model.next_step_day().map(date_of))
-  expect (owner().get("/due").int_at("items.size") == 1) == model.allows_step_on(model.today)
+// ## Comparing them
 
-  charges = owner().get("{lease}/charges")
-  expect charges.int_at("items.size") == model.charges.size
-  for i, charge in model.charges {
+fn day_json(day: Int?) -> Text { json.encode(day.map(date_of)) }
+
+// `at` is where the lease is in the reply.
+fn Model.compare_standing(self, lease: Lease, seen: Reply, at: Str) {
+  expect "/leases/{seen.int_at("{at}.id")}" == lease.path
+  expect seen.json_at("{at}.ended_on") == day_json(lease.end_day)
+  expect seen.int_at("{at}.balance_cents") == lease.balance()
+  expect seen.int_at("{at}.credit_cents") == lease.payments.sum(payment => payment.credit)
+
+  is_locked_out = lease.open_steps().any(taken => taken.stage.kind == "lockout")
+  expect seen.json_at("{at}.is_locked_out") == "{is_locked_out}"
+
+  notice = lease.history.last_where(taken => taken.stage.kind == "notice")
+  expect seen.json_at("{at}.last_notice") == json.encode(notice?.stage.name)
+  expect seen.json_at("{at}.last_notice_on") == day_json(notice?.day)
+
+  next_day = lease.next_step_day(@rules, @today)
+  next = next_day.map(_ => lease.next_stage(@rules))
+  expect seen.json_at("{at}.next_step_on") == day_json(next_day)
+  expect seen.json_at("{at}.next_step") == json.encode(next?.name)
+  expect seen.json_at("{at}.next_step_kind") == json.encode(next?.kind)
+  expect seen.json_at("{at}.next_step_number")
+    == json.encode(next_day.map(_ => lease.open_steps().size + 1))
+}
+
+fn Model.compare_list(self, path: Str, leases: [Lease]) {
+  seen = owner().get(path)
+  expect seen.int_at("items.size") == leases.size
+  for i, lease in leases { @compare_standing(lease, seen, "items.{i}") }
+}
+
+fn Model.compare_lists(self) {
+  @compare_list("/leases", @leases)
+  @compare_list("/due", @leases.filter(lease => lease.allows_step_on(@rules, @today)))
+}
+
+fn Lease.compare_history(self) {
+  charges = owner().get("{@path}/charges")
+  expect charges.int_at("items.size") == @charges.size
+  for i, charge in @charges {
+    expect charges.json_at("items.{i}.due_on") == day_json(charge.day)
     expect charges.int_at("items.{i}.unpaid_cents") == charge.unpaid
   }
+
+  payments = owner().get("{@path}/payments")
+  expect payments.int_at("items.size") == @payments.size
+  for i, payment in @payments {
+    expect payments.int_at("items.{i}.credit_cents") == payment.credit
+    expect payments.int_at("items.{i}.refunded_cents") == payment.refunded
+  }
+
+  steps = owner().get("{@path}/steps")
+  expect steps.int_at("items.size") == @history.size
+  for i, taken in @history {
+    expect steps.text_at("items.{i}.name") == taken.stage.name
+    expect steps.json_at("items.{i}.taken_on") == day_json(taken.day)
+    expect steps.int_at("items.{i}.balance_cents") == taken.balance
+    expect steps.text_at("items.{i}.case_status") == taken.status
+  }
 }
 
-type Amount = Int where 1 <= it <= 40
-type Count = Int where 1 <= it <= 4
-type Fee = late_fee | lien_fee | other
+// ## The actions
 
+type Amount = Int where 1 <= it <= 40
+type Count = Int where 1 <= it <= 7
+type Fee = late_fee | lien_fee | other
+type PolicyNumber = Int where 0 <= it <= 2
+type DaysFromToday = Int where -3 <= it <= 3
+
+// Each is done to the unit's latest lease, even if that has ended.
 type Action =
   | wait_days(Amount)
-  | pay(Amount)
-  | pay_in_full
-  | fee(Fee, Amount)
-  | try_step
-  | take_steps(Count)  // Each is tried the day before it's due, and then on its day.
-  | switch_policy
+  | pay(UnitName, Amount)
+  | pay_in_full(UnitName)
+  | fee(UnitName, Fee, Amount)
+  | refund(UnitName)
+  | try_step(UnitName)
+  | take_steps(UnitName, Count)  // Each is tried the day before it's due, and then on its day.
+  | move_out(UnitName)
+  | rent_again(UnitName, DaysFromToday)
+  | set_policy(PolicyNumber)
 
 type Actions = List<Action> where it.size <= 14
 
-fn act(edit model: Model, lease: Str, action: Action) {
+fn Model.act(edit self, action: Action) {
+  (rules, today) = (copy @rules, @today)
   match action {
-    :wait_days(days) => skip_to(edit model, model.today + days)
-    :pay(cents) => pay(edit model, lease, cents)
-    :pay_in_full => if model.balance() > 0 { pay(edit model, lease, model.balance()) }
-    :fee(kind, cents) => {
-      expect scenes.charge(owner(), lease, kind.name, cents).status() == 201
-      model.charge(kind.name, cents)
+    :wait_days(days) => @skip_to(today + days)
+    :pay(unit, cents) => @lease(unit).pay(rules, cents)
+    :pay_in_full(unit) => {
+      balance = @lease(unit).balance()
+      if balance > 0 { @lease(unit).pay(rules, balance) }
     }
-    :try_step => try_step(edit model, lease)
-    :take_steps(count) => for _ in 0..count {
-      due = model.next_step_day() else break
+    :fee(unit, kind, cents) => {
+      expect scenes.charge(owner(), @lease(unit).path, kind.name, cents).status() == 201
+      @lease(unit).charge(rules, kind.name, today, cents)
+    }
+    :refund(unit) => @lease(unit).refund()
+    :try_step(unit) => @lease(unit).try_step(rules, today)
+    :take_steps(unit, count) => for _ in 0..count {
+      due = @lease(unit).next_step_day(rules, @today) else break
       for day in [due - 1, due] {
-        skip_to(edit model, day)
-        try_step(edit model, lease)
-        compare(model, lease)
+        @skip_to(day)
+        @compare_lists()
+        now = @today
+        @lease(unit).try_step(rules, now)
       }
     }
-    :switch_policy => {
-      model.rules = all_rules[if model.rules == all_rules[0] { 1 } else { 0 }]
-      model.rules.send()
-    }
+    :move_out(unit) => @lease(unit).move_out(today)
+    :rent_again(unit, days) => @rent(unit, today + days)
+    :set_policy(number) => @set_rules(all_rules[number])
   }
 }
 
-test "the server agrees with a plain model of a lease" (actions: Actions) {
-  set_time_limit(5m)
+// Unit A's lease starts on March 1, and unit B's on January 31.
+fn play(policy: PolicyNumber, actions: [Action]) {
   scenes.with_server(() => {
-    var model = Model { rules: all_rules[0], charges: [] }
-    model.rules.send()
-    body = json.object().put("unit_id", scenes.new_unit("A1")).put("rent_cents", rent)
-    added = owner().post("/leases", body.put("tenant_id", scenes.new_tenant("ann").id).finish())
-    lease = "/leases/{added.int_at("id")}"
-    model.charge("rent", rent)
+    var model = Model { rules: all_rules[policy], tenant_id: scenes.new_tenant("ann").id }
+    model.set_rules(all_rules[policy])
+    for unit in UnitName.all { _ = scenes.new_unit(unit.name) }
+    model.rent(:a, 0)
+    model.rent(:b, -29)
 
     for action in actions {
-      act(edit model, lease, action)
-      compare(model, lease)
+      model.act(action)
+      model.compare_lists()
+      for lease in model.leases { lease.compare_history() }
     }
   })
+}
+
+test "the server agrees with a plain model of its leases" (policy: PolicyNumber, actions: Actions) {
+  set_time_limit(5m)
+  play(policy, actions)
+}
+
+// Generated actions seldom get far into a case, so these are written out.
+test "they agree at every step up to the sale, under each policy" {
+  play(each(0, 1, 2), [
+    :take_steps(:a, 2),
+    :take_steps(:b, 7),
+    :take_steps(:a, 7),
+    :pay(:a, 40),
+    :rent_again(:a, -1),
+    :rent_again(:a, 0),
+    :wait_days(40),
+  ])
+}
+
+test "they agree when a case is interrupted after any of its steps" {
+  set_time_limit(2m)
+  interruptions: List<List<Action>> = [
+    [:pay_in_full(:b), :fee(:b, :lien_fee, 5)],
+    [:wait_days(31), :pay(:b, 40), :pay(:b, 22)],
+    [:set_policy(1), :take_steps(:a, 1)],
+    [:move_out(:b), :try_step(:b), :rent_again(:b, 2), :wait_days(2)],
+  ]
+
+  start: List<Action> = [:take_steps(:b, each(1..7))]
+  play(0, start + interruptions[each(0..interruptions.size)] + [:take_steps(:b, 2)])
+}
+
+test "they agree on credit, refunds and rent at the end of a short month" {
+  play(1, [
+    :fee(:b, :other, 9),
+    :pay(:b, 40),
+    :pay(:b, 40),
+    :pay(:b, 40),
+    :refund(:b),
+    :refund(:b),
+    :pay(:b, 40),
+    :wait_days(30),
+    :refund(:b),
+    :wait_days(30),
+    :take_steps(:b, 2),
+    :wait_days(30),
+  ])
 }
