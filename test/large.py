@@ -58,6 +58,13 @@ with desk.running() as server:
     for path in ["/leases", "/leases?tenant_id=9000", "/leases/9000", "/tenants", "/units?vacant=true"]:
         timed(server, "GET", path)
 
+    # Each of these sets off the database's rules about cases, rent and units.
+    timed(server, "POST", "/leases/9001/payments", {"cents": 100})
+    assert server.call("GET", "/leases/9001/steps")["items"][0]["case_status"] == "paid"
+    ended = timed(server, "POST", "/leases/9002/move-out")
+    again = timed(server, "POST", "/leases", {"unit_id": ended["unit_id"], "tenant_id": 2})
+    assert again["balance_cents"] == 100
+
     receipt = timed(server, "POST", f"/leases/{many_fees}/payments", {"cents": 1_000_000_000})
     assert len(receipt["allocations"]) == ENTRIES + 1
     assert receipt["payment"]["credit_cents"] == 1_000_000_000 - ENTRIES * 1000 - 10000
