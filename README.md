@@ -55,11 +55,27 @@ A list is `{"items": […], "next": …}`, with up to 200 items. Pass `next` as 
 
 ## What's proved, and what's tested
 **Proved, for every input:**
-- The function that allows a step (src/arrears.stet) allows a lockout only after each of the policy's notices, in order and with its whole wait. A lien step also waits for the lockout, and the sale for each lien step. It allows nothing when nothing is owed, and always allows the next step once that's due.
-- The function that splits a payment (src/split.stet) gives each cent to a charge or to credit, and no charge more than is owed on it. A charge gets nothing until those ahead of it in the owner's order are paid off, and paying the balance pays off them all.
+- The function that allows a step (src/arrears.stet) allows a lockout only after each of the policy's notices, in order and with its whole wait. A lien step also waits for the lockout, and the sale for each lien step. It allows nothing when nothing is owed or nothing is past its grace, and always allows the next step once that's due.
+- The function that splits a payment (src/split.stet) gives each cent to a charge or to credit, and no charge more than is owed on it. A charge gets nothing until those ahead of it in the owner's order are paid off.
+- What that split leaves owing is the balance less the payment. It leaves no debt exactly when the payment covers the balance, and that's the answer on which a case is closed as paid.
+- The functions that charge rent and end a lease (src/ledger.stet) are only called for a lease that was read as active.
 
-Loading those functions' inputs and saving their answers is only tested.
+The proofs stop at SQL, and at the calendar. They don't say that the right rows or the right day are passed in, or that the answers are saved. The checks and tests below cover that.
 
-**Checked at run time:** a case's saved history has to have kept its waits before a step is added to it. Before each commit, Postgres checks that a step follows the one before it and its wait, that no case is open on a lease that's paid in full, that each payment and charge adds up, that a unit has one active lease, and that a month's rent is charged once.
+**Checked at run time.** Postgres refuses a commit that breaks one of these, whichever route or job made it (src/database.stet):
+- A policy goes from its notices to one lockout, its lien steps and one sale, and never changes once it's saved.
+- A step follows the one before it and its wait, needs an unpaid charge that's past its grace, and is never changed or deleted.
+- A case is open only while something is owed and its lease is active, and is closed as paid only if nothing is owed. A sale, its case's closing and the end of its lease are saved together. A closed case or an ended lease stays that way.
+- Each payment and charge adds up, and none is deleted. No credit sits beside an unpaid charge.
+- Rent is charged once for each month, for the lease's amount and on its day. No month is skipped over, and none is charged after the lease ends.
+- A unit has one active lease, which doesn't start before the last one ended.
 
-**Only tested:** that a payment and a step at the same moment take turns (in simulation, and between two real servers), who may see and do what (on every route), the days on which rent is charged, refunds, and the due list and lockout status (against a plain model). The scripts in test/ need Python 3 and psql.
+The server also checks that a case's saved history kept its waits, before it adds a step.
+
+**Only tested:**
+- **Changes at the same moment.** A payment in full is overlapped with the first notice, the lockout, a lien step and the sale, in both orders. So is the rent job, with a payment, a move-out and a sale (src/races.tests). test/race.py races two real servers.
+- **The due list and `is_locked_out`,** which SQL works out a second time. They're compared with a plain model at every stage of a case (src/model.tests). So are the order in which saved charges are paid, refunds, move-outs, and that rent is charged when it falls due.
+- **Who may see and do what,** on every route (src/main.tests).
+- **That a tenant's replies don't depend on another tenant's account,** even through a refusal, a page's `next` or an id (src/access.tests). That leaves out how long a reply takes, and the ids of accounts and leases, which do show how many came before (NOTES.md).
+
+The scripts in test/ need Python 3 and psql.
