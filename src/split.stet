@@ -62,9 +62,6 @@ pub proof fn payment_lowers_balance(cents: Cents, debts: [Debt], order: PaymentO
 
   shares = split(cents, debts, order).shares
   permutation_sum(shares.map(share => share.debt), debts, debt => debt.unpaid_cents)
-  prove shares.sum(share => share.debt.unpaid_cents) == total(debts)
-  prove shares.sum(share => share.debt.unpaid_cents - share.cents)
-    == total(debts) - shares.sum(share => share.cents)
 }
 
 pub fn split(cents: Cents, debts: [Debt], order: PaymentOrder) -> Split {
