@@ -1,6 +1,7 @@
 import keys
-import server/scenarios
-import ./scenes { new_manager, new_tenant, owner, with_server }
+import tasks
+import server/scenarios { wait }
+import ./scenes { new_lease, new_manager, new_tenant, owner, pay, with_desk, with_server }
 
 with scenarios
 with Keys, keys.KeyChecks = scenes.server_keys()
@@ -30,5 +31,22 @@ test "staff hand out and revoke tokens only for those below them" {
     expect ann.client.get("/me").status() == 401
     expect owner().delete("/accounts/{max.id}/token").status() == 204
     expect max.client.get("/me").status() == 401
+  })
+}
+
+test "a payment that's still being sent when its manager's token is revoked isn't saved" {
+  with_desk(() => {
+    (meg, lease) = (new_manager("meg"), new_lease(new_tenant("ann"), "A1"))
+    (payment, _) = tasks.all(
+      () => pay(meg.client.with_slow_body(2s), lease, 10_000),
+      () => {
+        wait(500ms)
+        expect owner().delete("/accounts/{meg.id}/token").status() == 204
+        expect owner().get(lease).int_at("balance_cents") == 10_000
+      },
+    )
+
+    expect owner().get(lease).int_at("balance_cents") == 10_000
+    expect payment.status() == 401
   })
 }
