@@ -10,3 +10,6 @@ limits src/main.stet
   only src/ledger may use src/access.lock_lease
   only src/rent_job may use src/access.lock_lease_for_job, src/access.leases_for_job
   nobody may use db.unchecked
+
+  // The library's Staff is let in before the transaction, so its token may have been revoked since.
+  nobody may use http.Staff.admit

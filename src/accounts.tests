@@ -1,6 +1,6 @@
 import keys
 import tasks
-import server/scenarios { wait }
+import server/scenarios { TestClient, wait }
 import ./scenes { new_lease, new_manager, new_tenant, owner, pay, with_desk, with_server }
 
 with scenarios
@@ -48,5 +48,50 @@ test "a payment that's still being sent when its manager's token is revoked isn'
 
     expect owner().get(lease).int_at("balance_cents") == 10_000
     expect payment.status() == 401
+  })
+}
+
+// Each change that a manager can make. Lease 1 is overdue, lease 2 has credit and unit 3 is vacant.
+const managers_changes: List<(Text, Text, Text)> = [
+  ("POST", "/tenants", `{"name":"Bo","address":"2 Elm Road"}`),
+  ("PUT", "/tenants/2", `{"name":"Ann","address":"2 Elm Road"}`),
+  ("POST", "/accounts/2/token", `{}`),
+  ("DELETE", "/accounts/2/token", `{}`),
+  ("POST", "/units", `{"label":"B1","rent_cents":1}`),
+  ("POST", "/leases", `{"unit_id":3,"tenant_id":2}`),
+  ("POST", "/leases/1/charges", `{"kind":"other","cents":1}`),
+  ("POST", "/leases/1/payments", `{"cents":1}`),
+  ("POST", "/leases/1/steps", `{"number":1}`),
+  ("POST", "/leases/2/payments/2000000001/refund", `{"cents":5}`),
+  ("POST", "/leases/2/move-out", `{}`),
+]
+
+// Sends them all at once, and returns their statuses.
+fn send_each_change(manager: TestClient) -> List<Int> {
+  tasks.map_index(managers_changes.size, i => {
+    (method, path, body) = managers_changes[i]
+    manager.call(method, path, body).status()
+  })
+}
+
+test "any change that's still being sent is refused once its token is revoked or replaced" {
+  (method, status) = each(("DELETE", 204), ("POST", 201))
+  with_desk(() => {
+    (ann, meg, max) = (new_tenant("ann"), new_manager("meg"), new_manager("max"))
+    _ = new_lease(ann, "A1", starts_on: "2027-02-01")
+    _ = pay(owner(), new_lease(ann, "A2"), 10_005)
+    _ = scenes.new_unit("A3")
+
+    (megs, maxs, _) = tasks.all(
+      () => send_each_change(meg.client.with_slow_body(1s)),
+      () => send_each_change(max.client.with_slow_body(2s)),
+      () => {
+        wait(200ms)
+        expect owner().call(method, "/accounts/{meg.id}/token", "").status() == status
+      },
+    )
+
+    expect megs == List.filled(managers_changes.size, 401)
+    expect maxs == [201, 200, 201, 204, 201, 201, 201, 201, 201, 200, 200]
   })
 }

@@ -1,5 +1,5 @@
-// Changes to one lease that overlap. Each test holds the first of them up partway through, starts
-// the second, and then lets both go. So the order is known, and each has one right outcome.
+// Changes that overlap. Each test holds the first of them up partway through, starts the second,
+// and then lets both go. So the order is known, and each has one right outcome.
 import keys
 import tasks
 import server/db { Tx }
@@ -47,13 +47,16 @@ fn with_writes_held<R>(sessions: Int, at_least: Duration = 0s, work: concurrent 
   }
 }
 
+fn wait_until_blocked(sessions: Int) {
+  with db.Pool = db.new_pool(), db.Db = test_db.of_scene() {
+    db.transaction(tx => await_blocked(edit tx, sessions, Clock.now()))
+  }
+}
+
 // Starts `second` once `first` has done its reading, and before it has committed.
 fn overlap<A, B>(first: concurrent fn() -> A, second: concurrent fn() -> B) -> (A, B) {
   with_writes_held(sessions: 2, () => tasks.all(first, () => {
-    with db.Pool = db.new_pool(), db.Db = test_db.of_scene() {
-      db.transaction(tx => await_blocked(edit tx, 1, Clock.now()))
-    }
-
+    wait_until_blocked(1)
     second()
   }))
 }
@@ -135,6 +138,31 @@ test "a move-out that's being saved stops any step" {
 
     expect move_out.status() == 200 and step.text_at("code") == "lease_ended"
     expect case_statuses(lease) == List.filled(number - 1, Text("moved_out"))
+  })
+}
+
+test "revoking or replacing a token waits for its change that's being saved, and for no later one" {
+  method = each("DELETE", "POST")
+  with_desk(() => {
+    (meg, lease) = (scenes.new_manager("meg"), new_lease(new_tenant("ann"), "A1"))
+    (earlier, balance_then, later) = with_writes_held(
+      sessions: 3,
+      () => tasks.all(
+        () => pay(meg.client, lease, 1_000),
+        () => {
+          wait_until_blocked(1)
+          _ = owner().call(method, "/accounts/{meg.id}/token", "")
+          owner().get(lease).int_at("balance_cents")
+        },
+        () => {
+          wait_until_blocked(2)
+          pay(meg.client, lease, 2_000)
+        },
+      ),
+    )
+
+    expect earlier.status() == 201 and later.status() == 401
+    expect balance_then == 9_000 and owner().get(lease).int_at("balance_cents") == 9_000
   })
 }
 
