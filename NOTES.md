@@ -15,6 +15,7 @@
 4. Once I've paid in full, my lockout is lifted and no further step is taken, even if a manager was taking one at that moment.
 5. I'm charged each month's rent once, and my unit isn't rented to anyone else.
 6. No other tenant sees my account, or can tell that I was charged, paid or was sent a notice. Only staff change it, and only the owner sets the policy.
+7. Once a manager's token has been revoked or replaced, nothing more is saved with it, even by a request that had already begun.
 
 ## Other rules
 - There's no policy until the owner sets one, and no unit can be rented until then. It needs 1 to 50 notices and 1 to 50 lien steps, and each wait is 0 to 3,650 days. Nothing checks it against the law.
@@ -31,4 +32,5 @@
 - A move-out is a manager's word that the unit is empty, so it needs no notices. It closes any case, and the debt stays. An ended lease still takes payments and fees, but no steps.
 - A lease's "last notice" is the last of the policy's notices that it was sent, even in an earlier case. The lockout and the lien steps are in its history.
 - Each lease numbers its own charges, payments, cases and steps, so lease 12's first payment has the id 12000000001. Rows that were saved under the earlier, shared numbering keep their ids.
+- Revoking or replacing a manager's token first waits for any change of theirs that's being saved. A read that began up to 3 seconds earlier may still be answered.
 - An amount is from one cent to $10,000,000.

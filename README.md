@@ -76,6 +76,7 @@ The server also checks that a case's saved history kept its waits, before it add
 - **Changes at the same moment.** A payment in full is overlapped with the first notice, the lockout, a lien step and the sale, in both orders. So is the rent job, with a payment, a move-out and a sale (src/races.tests). test/race.py races two real servers.
 - **The due list and `is_locked_out`,** which SQL works out a second time. They're compared with a plain model at every stage of a case (src/model.tests). So are the order in which saved charges are paid, refunds, move-outs, and that rent is charged when it falls due.
 - **Who may see and do what,** on every route (src/main.tests).
+- **That nothing is saved with a token once it's revoked or replaced,** even by a request that had begun (src/accounts.tests, src/races.tests and test/race.py).
 - **That a tenant's replies don't depend on another tenant's account,** even through a refusal, a page's `next` or an id (src/access.tests). That leaves out how long a reply takes, and the ids of accounts and leases, which do show how many came before (NOTES.md).
 
 The scripts in test/ need Python 3 and psql.

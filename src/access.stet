@@ -8,7 +8,7 @@ import sql { Row }
 import time { Date }
 import server/auth
 import server/db { Tx }
-import server/http { MaybeStaff, SignedIn, Staff }
+import server/http { MaybeStaff, SignedIn }
 import server/owned
 import server/row_ids
 import server/tables
@@ -22,28 +22,63 @@ pub type Role = tenant | manager | owner
 pub Role is Json
 pub Role is Row
 
-pub type Owner = verbs.HasRole<Text, 2>
+pub type Owner = verbs.HasRole<Identity, 2>
 expect Int(Role.owner) == 2
 
 // The first migration adds this account.
-const owner_id: Str = "1"
+const owner_id = 1
+
+// An account, and the token that it signed in with. The owner's token is a setting. Every other is
+// stored, as its hash.
+pub type Identity { account_id: Int, token_hash: [u8; 32]? }
 
 data TokenHolder is Row { id: Int, role: Role }
 
-// The owner's token is a setting. Every other is stored, as its hash.
-pub fn sign_in(request: http.SignInRequest, owner_token: keys.Key) -> auth.SignIn<Text> {
+pub fn sign_in(request: http.SignInRequest, owner_token: keys.Key) -> auth.SignIn<Identity> {
   proof = auth.verify_key("OWNER_TOKEN", request.bearer(), owner_token) catch e {
     return auth.key_unavailable(e)
   }
 
   if proof is not none {
-    return auth.by_proof_lookup(proof, _ => :found(copy owner_id, Int(Role.owner)))
+    owner = Identity { account_id: owner_id, token_hash: none }
+    return auth.by_proof_lookup_with_id(proof, _ => :found(owner, Int(Role.owner)), id_text)
   }
 
-  auth.by_hash(request.bearer(), hash => {
-    holder = Accounts.whole().find_by_token<TokenHolder>("token_hash", hash) else return :unknown
-    :found("{holder.id}", Int(holder.role))
-  })
+  auth.by_hash_with_id(request.bearer(), find_holder, id_text)
+}
+
+fn find_holder(hash: [u8; 32]) -> auth.LookupResult<Identity> {
+  holder = Accounts.whole().find_by_token<TokenHolder>("token_hash", hash) else return :unknown
+  :found(Identity { account_id: holder.id, token_hash: hash }, Int(holder.role))
+}
+
+fn id_text(identity: Identity) -> Text { "{identity.account_id}" }
+
+// A manager or the owner, whose token is still theirs. In a change, it stays so until the commit.
+pub check Staff { pub readonly id: Int, role: Int }
+
+pub Staff is verbs.Caller<Identity> {
+  checks = ["current token"]
+  role = Int(Role.manager)
+
+  fn admit(take by: SignedIn<Identity>, _given: (), edit tx: Tx) -> Staff {
+    if by.id.token_hash is some(hash) { hold_token(edit tx, by.id.account_id, hash) }
+    Staff { id: by.id.account_id, role: by.role }
+  }
+}
+
+// An account's requests share this advisory lock, and a change to its token takes it alone. Unlike
+// a row's lock it's granted in order, so a stream of requests can't put off a revocation.
+fn lock_name(account_id: Int) -> Text { "token of account {account_id}" }
+
+fn hold_token(edit tx: Tx, id: Int, hash: [u8; 32]) {
+  _ = tx.one<Int>(
+    "select 1 from pg_advisory_xact_lock_shared(hashtextextended({lock_name(id)}, 0))"
+  )
+  holder = tx.one<Int>("select id from {Accounts.rows()} where id = {id} and token_hash = {hash}")
+  if holder is none {
+    fail error.new(401, "This token has been revoked or replaced.")
+  }
 }
 
 // ## People
@@ -62,30 +97,28 @@ pub Accounts is row_ids.Table {
 
 type AllRows<T> = sql.Writable<T, sql.Everyone>
 
-fn account_id(caller_id: Str) -> Int {
-  caller_id.to_int() else panic("sign_in only gives out the ids of accounts")
-}
-
-pub fn staff_id(staff: Staff<Text>) -> Int { account_id(staff.id) }
-
-pub fn own_account(user: SignedIn<Text>) -> sql.Rows<Accounts> {
-  Accounts.rows().where("id = {account_id(user.id)}").read_only()
+pub fn own_account(user: SignedIn<Identity>) -> sql.Rows<Accounts> {
+  Accounts.rows().where("id = {user.id.account_id}").read_only()
 }
 
 pub fn managers(_: Owner) -> AllRows<Accounts> { Accounts.rows().restrict_to("role = 'manager'") }
 
-pub fn tenants(_: Staff<Text>) -> AllRows<Accounts> {
-  Accounts.rows().restrict_to("role = 'tenant'")
+fn all_tenants() -> AllRows<Accounts> { Accounts.rows().restrict_to("role = 'tenant'") }
+
+pub fn tenants(_: Staff) -> AllRows<Accounts> { all_tenants() }
+
+pub fn visible_tenants(user: MaybeStaff<Identity>) -> sql.Rows<Accounts> {
+  if user.staff is not none { all_tenants().read_only() } else { own_account(user.caller) }
 }
 
-pub fn visible_tenants(user: MaybeStaff<Text>) -> sql.Rows<Accounts> {
-  if user.staff is some(staff) { tenants(staff).read_only() } else { own_account(user.caller) }
-}
-
-// Whoever hands out a token can sign in with it, so nobody does that for their own rank or above.
-pub fn accounts_below(staff: Staff<Text>) -> AllRows<Accounts> {
+// Returns an account whose token is to be changed, once the changes that it's making have ended.
+// Whoever hands out a token can sign in with it, so it's a 404 for their own rank or above.
+pub fn lock_token(edit tx: Tx, staff: Staff, id: Int) -> AllRows<Accounts> {
   below = Role.all.filter(role => Int(role) < staff.role)
-  Accounts.rows().where("role = any({below}::text[])")
+  account = Accounts.rows().where("id = {id} and role = any({below}::text[])")
+  _ = error.found(tx.one<Int>("select id from {account}"))
+  _ = tx.one<Int>("select 1 from pg_advisory_xact_lock(hashtextextended({lock_name(id)}, 0))")
+  account
 }
 
 // ## Units
@@ -98,7 +131,7 @@ pub Units is row_ids.Table {
   fn column() -> row_ids.Column { Units.whole().ids_in("id") }
 }
 
-pub fn units(_: Staff<Text>) -> AllRows<Units> { Units.rows() }
+pub fn units(_: Staff) -> AllRows<Units> { Units.rows() }
 
 // ## The policy
 // It's nobody's private data, and a tenant's own lease is shown by it.
@@ -129,19 +162,19 @@ pub Leases is row_ids.Table {
 }
 
 // Staff see every lease, and a tenant only their own.
-pub fn visible_leases(user: MaybeStaff<Text>) -> sql.Rows<Leases> {
+pub fn visible_leases(user: MaybeStaff<Identity>) -> sql.Rows<Leases> {
   if user.staff is not none { return Leases.rows().read_only() }
-  Leases.rows().where("tenant_id = {account_id(user.caller.id)}").read_only()
+  Leases.rows().where("tenant_id = {user.caller.id.account_id}").read_only()
 }
 
 // One lease, or a 404 if the caller may not see it.
-pub fn visible_lease(edit tx: Tx, user: MaybeStaff<Text>, id: Int) -> sql.Rows<Leases> {
+pub fn visible_lease(edit tx: Tx, user: MaybeStaff<Identity>, id: Int) -> sql.Rows<Leases> {
   lease = visible_leases(user).where("id = {id}")
   _ = error.found(tx.one<Int>("select id from {lease}"))
   lease
 }
 
-pub fn leases(_: Staff<Text>) -> AllRows<Leases> { Leases.rows() }
+pub fn leases(_: Staff) -> AllRows<Leases> { Leases.rows() }
 
 // Whoever may see a lease may see its unit and its tenant.
 pub fn units_of(leases: sql.Rows<Leases>) -> sql.Rows<Units> {
@@ -251,7 +284,7 @@ fn lock(edit tx: Tx, id: Int) -> LockedLease {
 }
 
 // package.stet says which modules may call these three.
-pub fn lock_lease(edit tx: Tx, _: Staff<Text>, id: Int) -> LockedLease { lock(edit tx, id) }
+pub fn lock_lease(edit tx: Tx, _: Staff, id: Int) -> LockedLease { lock(edit tx, id) }
 pub fn lock_lease_for_job(edit tx: Tx, id: Int) -> LockedLease { lock(edit tx, id) }
 pub fn leases_for_job() -> owned.Whole<Leases, tables.Nobody> { Leases.whole() }
 

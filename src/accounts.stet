@@ -3,14 +3,14 @@ import json { Json }
 import sql { Row }
 import server/auth
 import server/db { Page, Tx }
-import server/http { Created, SignedIn, Staff }
+import server/http { Created, SignedIn }
 import server/row
 import server/row_ids { Id }
 import server/verbs { Verbs }
-import ./access { Accounts, Owner, Role }
+import ./access { Accounts, Identity, Owner, Role, Staff }
 import ./fields { Name, Paging }
 
-pub fn add_routes(edit router: http.Router<Text>) {
+pub fn add_routes(edit router: http.Router<Identity>) {
   router.read("GET /me", show_me)
   router.read("GET /managers", list_managers)
   router.change("POST /managers", add_manager)
@@ -22,7 +22,7 @@ pub fn add_routes(edit router: http.Router<Text>) {
 
 data Account is Json, Row { id: Id<Accounts>, name: Text, role: Role }
 
-fn show_me(user: SignedIn<Text>) -> Account {
+fn show_me(user: SignedIn<Identity>) -> Account {
   row.required(db.one<Account>("select id, name, role from {access.own_account(user)}"))
 }
 
@@ -40,14 +40,14 @@ fn add_manager(owner: Owner, edit tx: Tx, new: NewManager) -> Created<Account> {
 }
 
 // The account's last token stops working.
-fn replace_token(staff: Staff<Text>, edit tx: Tx, id: Int) -> http.Response {
+fn replace_token(staff: Staff, edit tx: Tx, id: Int) -> http.Response {
+  account = access.lock_token(edit tx, staff, id)
   token = auth.new_token()
-  tx.must_change(
-    "update {access.accounts_below(staff)} set token_hash = {token.hash} where id = {id}"
-  )
+  tx.must_change("update {account} set token_hash = {token.hash} where id = {id}")
   http.json_with_token(201, "token", token)
 }
 
-fn revoke_token(staff: Staff<Text>, edit tx: Tx, id: Int) {
-  tx.must_change("update {access.accounts_below(staff)} set token_hash = null where id = {id}")
+fn revoke_token(staff: Staff, edit tx: Tx, id: Int) {
+  account = access.lock_token(edit tx, staff, id)
+  tx.must_change("update {account} set token_hash = null where id = {id}")
 }

@@ -3,10 +3,10 @@ import error
 import json { Json }
 import time { Date }
 import server/db { Page, Tx }
-import server/http { Created, MaybeStaff, Staff }
+import server/http { Created, MaybeStaff }
 import server/row
 import server/verbs { Verbs }
-import ./access
+import ./access { Identity, Staff }
 import ./calendar
 import ./fields { Cents, Paging }
 import ./ledger
@@ -15,7 +15,7 @@ import ./standing { Standing }
 import ./tenants { Tenant }
 import ./units { Unit }
 
-pub fn add_routes(edit router: http.Router<Text>) {
+pub fn add_routes(edit router: http.Router<Identity>) {
   router.read("GET /leases", list_leases)
   router.query("GET /leases/:id", show_lease)
   router.change("POST /leases", rent_unit)
@@ -25,19 +25,19 @@ pub fn add_routes(edit router: http.Router<Text>) {
 
 data Filter is http.Query { tenant_id: Int? = none, unit_id: Int? = none }
 
-fn list_leases(user: MaybeStaff<Text>, filter: Filter, paging: Paging) -> Page<Standing> {
+fn list_leases(user: MaybeStaff<Identity>, filter: Filter, paging: Paging) -> Page<Standing> {
   var rows = standing.of(access.visible_leases(user))
   if filter.tenant_id is some(id) { rows = rows.where("tenant_id = {id}") }
   if filter.unit_id is some(id) { rows = rows.where("unit_id = {id}") }
   db.page<Standing>(rows, "id", paging.page())
 }
 
-fn show_lease(user: MaybeStaff<Text>, edit tx: Tx, id: Int) -> Standing {
+fn show_lease(user: MaybeStaff<Identity>, edit tx: Tx, id: Int) -> Standing {
   error.found(tx.find<Standing>(standing.of(access.visible_leases(user)), id))
 }
 
 // The leases whose next step may be taken today, including those that have waited longer.
-fn list_due(staff: Staff<Text>, paging: Paging) -> Page<Standing> {
+fn list_due(staff: Staff, paging: Paging) -> Page<Standing> {
   active = access.leases(staff).read_only().where("ended_on is null")
   due = standing.of(active).where("next_step_on <= {calendar.today()}")
   db.page<Standing>(due, "id", paging.page())
@@ -54,7 +54,7 @@ data NewLease is Json {
   rent_cents: Cents? = none,
 }
 
-fn rent_unit(staff: Staff<Text>, edit tx: Tx, new: NewLease) -> Created<Standing> {
+fn rent_unit(staff: Staff, edit tx: Tx, new: NewLease) -> Created<Standing> {
   today = calendar.today()
   starts_on = new.starts_on else today
   if time.days_between(today, starts_on).abs() > max_days_from_start {
@@ -89,7 +89,7 @@ fn rent_unit(staff: Staff<Text>, edit tx: Tx, new: NewLease) -> Created<Standing
 
 // Records that the tenant has emptied the unit. With no goods left, there's nothing to take a lien
 // on, so any case is closed.
-fn move_out(staff: Staff<Text>, edit tx: Tx, id: Int) -> Standing {
+fn move_out(staff: Staff, edit tx: Tx, id: Int) -> Standing {
   lease = ledger.open(edit tx, staff, id)
   ledger.check_active(lease)
   ledger.end_lease(edit tx, lease, :moved_out)

@@ -4,10 +4,9 @@ import json { Json }
 import sql { Row }
 import time { Date }
 import server/db { Tx }
-import server/http { Staff }
 import server/row
 import server/row_ids { Id }
-import ./access { Charges, LockedLease }
+import ./access { Charges, LockedLease, Staff }
 import ./calendar
 import ./fields { Cents }
 import ./policies
@@ -16,7 +15,7 @@ import ./split { Debt }
 
 // Locks a lease for a change, and first charges any rent that has fallen due. So what a change
 // decides never depends on how far the rent job has got.
-pub fn open(edit tx: Tx, staff: Staff<Text>, lease_id: Int) -> LockedLease {
+pub fn open(edit tx: Tx, staff: Staff, lease_id: Int) -> LockedLease {
   lease = access.lock_lease(edit tx, staff, lease_id)
   if lease.is_active and rent_day(lease.starts_on, lease.months_charged) <= lease.today {
     charge_rent(edit tx, lease)

@@ -9,7 +9,7 @@ import tzdata
 import server/config
 import server/db { Db }
 import server/http
-import ./access { Role }
+import ./access { Identity, Role }
 import ./accounts
 import ./charges
 import ./database
@@ -21,7 +21,7 @@ import ./steps
 import ./tenants
 import ./units
 
-fn add_routes(edit router: http.Router<Text>) {
+fn add_routes(edit router: http.Router<Identity>) {
   accounts.add_routes(edit router)
   tenants.add_routes(edit router)
   units.add_routes(edit router)

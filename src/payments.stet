@@ -4,15 +4,15 @@ import json { Json }
 import sql { Row }
 import time { Date }
 import server/db { Page, Tx }
-import server/http { Created, MaybeStaff, Staff }
+import server/http { Created, MaybeStaff }
 import server/row_ids { Id }
 import server/verbs { Verbs }
-import ./access { Leases, Payments }
+import ./access { Identity, Leases, Payments, Staff }
 import ./fields { Cents, Memo, Paging }
 import ./ledger
 import ./policy { ChargeKind }
 
-pub fn add_routes(edit router: http.Router<Text>) {
+pub fn add_routes(edit router: http.Router<Identity>) {
   router.query("GET /leases/:id/payments", list_payments)
   router.query("GET /leases/:id/payments/:payment_id", show_payment)
   router.change("POST /leases/:id/payments", record_payment)
@@ -49,35 +49,34 @@ fn receipt(edit tx: Tx, lease: sql.Rows<Leases>, payment_id: Int) -> Receipt {
   Receipt { payment, allocations }
 }
 
-fn list_payments(user: MaybeStaff<Text>, edit tx: Tx, id: Int, paging: Paging) -> Page<Payment> {
+fn list_payments(
+  user: MaybeStaff<Identity>,
+  edit tx: Tx,
+  id: Int,
+  paging: Paging,
+) -> Page<Payment> {
   lease = access.visible_lease(edit tx, user, id)
   tx.page<Payment>(access.payments_of(lease), "id", paging.page())
 }
 
-fn show_payment(user: MaybeStaff<Text>, edit tx: Tx, id: Int, payment_id: Int) -> Receipt {
+fn show_payment(user: MaybeStaff<Identity>, edit tx: Tx, id: Int, payment_id: Int) -> Receipt {
   lease = access.visible_lease(edit tx, user, id)
   receipt(edit tx, lease, payment_id)
 }
 
 data NewPayment is Json { cents: Cents, memo: Memo = "" }
 
-fn record_payment(staff: Staff<Text>, edit tx: Tx, id: Int, new: NewPayment) -> Created<Receipt> {
+fn record_payment(staff: Staff, edit tx: Tx, id: Int, new: NewPayment) -> Created<Receipt> {
   lease = ledger.open(edit tx, staff, id)
-  payment_id = ledger.add_payment(edit tx, lease, new.cents, new.memo, access.staff_id(staff))
+  payment_id = ledger.add_payment(edit tx, lease, new.cents, new.memo, staff.id)
   Created(receipt(edit tx, lease.row().read_only(), payment_id))
 }
 
 // The request names the amount, in case rent has used some of the credit since the manager looked.
 data Refund is Json { cents: Cents }
 
-fn record_refund(
-  staff: Staff<Text>,
-  edit tx: Tx,
-  id: Int,
-  payment_id: Int,
-  refund: Refund,
-) -> Receipt {
+fn record_refund(staff: Staff, edit tx: Tx, id: Int, payment_id: Int, refund: Refund) -> Receipt {
   lease = ledger.open(edit tx, staff, id)
-  ledger.refund_credit(edit tx, lease, payment_id, refund.cents, access.staff_id(staff))
+  ledger.refund_credit(edit tx, lease, payment_id, refund.cents, staff.id)
   receipt(edit tx, lease.row().read_only(), payment_id)
 }

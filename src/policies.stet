@@ -2,13 +2,13 @@
 import error
 import sql { Row }
 import server/db { Tx }
-import server/http { Staff }
+import server/http
 import server/row
 import server/verbs { Verbs }
-import ./access { Owner }
+import ./access { Identity, Owner, Staff }
 import ./policy { Days, NamedWait, PaymentOrder, Policy, StepKind }
 
-pub fn add_routes(edit router: http.Router<Text>) {
+pub fn add_routes(edit router: http.Router<Identity>) {
   router.query("GET /policy", show_policy)
   router.change("PUT /policy", set_policy)
 }
@@ -43,7 +43,7 @@ fn waits_of(steps: [StepRow], kind: StepKind) -> List<NamedWait> {
     .map(step => NamedWait { name: step.name, wait_days: step.wait_days })
 }
 
-fn show_policy(_: Staff<Text>, edit tx: Tx) -> Policy {
+fn show_policy(_: Staff, edit tx: Tx) -> Policy {
   version = latest(edit tx)
   load(edit tx, version.id)
 }

@@ -5,18 +5,18 @@ import json { Json }
 import sql { Row }
 import time { Date }
 import server/db { Page, Tx }
-import server/http { Created, MaybeStaff, Staff }
+import server/http { Created, MaybeStaff }
 import server/row
 import server/row_ids { Id }
 import server/verbs { Verbs }
-import ./access { Leases, LockedLease, StepsTaken }
+import ./access { Identity, Leases, LockedLease, Staff, StepsTaken }
 import ./arrears { Case, Refusal }
 import ./fields { Paging }
 import ./ledger { CaseStatus }
 import ./policies
 import ./policy { StepKind }
 
-pub fn add_routes(edit router: http.Router<Text>) {
+pub fn add_routes(edit router: http.Router<Identity>) {
   router.query("GET /leases/:id/steps", list_steps)
   router.change("POST /leases/:id/steps", take_step)
 }
@@ -47,7 +47,7 @@ fn history(lease: sql.Rows<Leases>) -> sql.Rows<StepTaken> {
     """
 }
 
-fn list_steps(user: MaybeStaff<Text>, edit tx: Tx, id: Int, paging: Paging) -> Page<StepTaken> {
+fn list_steps(user: MaybeStaff<Identity>, edit tx: Tx, id: Int, paging: Paging) -> Page<StepTaken> {
   lease = access.visible_lease(edit tx, user, id)
   tx.page<StepTaken>(history(lease), "id", paging.page())
 }
@@ -58,7 +58,7 @@ data WantedStep is Json { number: Int }
 data OpenCase is Row { id: Int, policy_id: Int }
 data Owed is Row { cents: Int, since: Date? }
 
-fn take_step(staff: Staff<Text>, edit tx: Tx, id: Int, wanted: WantedStep) -> Created<StepTaken> {
+fn take_step(staff: Staff, edit tx: Tx, id: Int, wanted: WantedStep) -> Created<StepTaken> {
   lease = ledger.open(edit tx, staff, id)
   ledger.check_active(lease)
   owed = row.required(tx.one<Owed>("""
@@ -79,7 +79,7 @@ fn take_step(staff: Staff<Text>, edit tx: Tx, id: Int, wanted: WantedStep) -> Cr
     insert into {lease.steps()}
       (lease_id, case_id, policy_id, number, taken_on, balance_cents, address, taken_by)
     values ({lease.id}, {opened.id}, {opened.policy_id}, {wanted.number}, {lease.today},
-      {owed.cents}, {address}, {access.staff_id(staff)})
+      {owed.cents}, {address}, {staff.id})
     returning id
     """))
 

@@ -3,14 +3,14 @@ import error
 import json { Json }
 import sql { Row }
 import server/db { Page, Tx }
-import server/http { Created, MaybeStaff, Staff }
+import server/http { Created, MaybeStaff }
 import server/row
 import server/row_ids { Id }
 import server/verbs { Verbs }
-import ./access { Accounts, Role }
+import ./access { Accounts, Identity, Role, Staff }
 import ./fields { Name, Paging }
 
-pub fn add_routes(edit router: http.Router<Text>) {
+pub fn add_routes(edit router: http.Router<Identity>) {
   router.read("GET /tenants", list_tenants)
   router.query("GET /tenants/:id", show_tenant)
   router.change("POST /tenants", add_tenant)
@@ -19,11 +19,11 @@ pub fn add_routes(edit router: http.Router<Text>) {
 
 pub data Tenant is Json, Row { id: Id<Accounts>, name: Text, address: Text }
 
-fn list_tenants(user: MaybeStaff<Text>, paging: Paging) -> Page<Tenant> {
+fn list_tenants(user: MaybeStaff<Identity>, paging: Paging) -> Page<Tenant> {
   db.page<Tenant>(access.visible_tenants(user), "id", paging.page())
 }
 
-fn show_tenant(user: MaybeStaff<Text>, edit tx: Tx, id: Int) -> Tenant {
+fn show_tenant(user: MaybeStaff<Identity>, edit tx: Tx, id: Int) -> Tenant {
   error.found(tx.find<Tenant>(access.visible_tenants(user), id))
 }
 
@@ -32,7 +32,7 @@ type Address = Text
 
 data Details is Json { name: Name, address: Address }
 
-fn add_tenant(staff: Staff<Text>, edit tx: Tx, new: Details) -> Created<Tenant> {
+fn add_tenant(staff: Staff, edit tx: Tx, new: Details) -> Created<Tenant> {
   Created(row.required(tx.execute_one<Tenant>("""
     insert into {access.tenants(staff)} (name, role, address)
     values ({new.name}, {Role.tenant}, {new.address})
@@ -40,7 +40,7 @@ fn add_tenant(staff: Staff<Text>, edit tx: Tx, new: Details) -> Created<Tenant> 
     """)))
 }
 
-fn update_tenant(staff: Staff<Text>, edit tx: Tx, id: Int, new: Details) -> Tenant {
+fn update_tenant(staff: Staff, edit tx: Tx, id: Int, new: Details) -> Tenant {
   error.found(tx.execute_one<Tenant>("""
     update {access.tenants(staff)} set name = {new.name}, address = {new.address} where id = {id}
     returning id, name, address

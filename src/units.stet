@@ -3,13 +3,13 @@ import error
 import json { Json }
 import sql { Row }
 import server/db { Page, Tx }
-import server/http { Created, Staff }
+import server/http { Created }
 import server/row_ids { Id }
 import server/verbs { Verbs }
-import ./access { Units }
+import ./access { Identity, Staff, Units }
 import ./fields { Cents, Name, Paging }
 
-pub fn add_routes(edit router: http.Router<Text>) {
+pub fn add_routes(edit router: http.Router<Identity>) {
   router.read("GET /units", list_units)
   router.change("POST /units", add_unit)
 }
@@ -18,7 +18,7 @@ pub data Unit is Json, Row { id: Id<Units>, label: Text, rent_cents: Cents }
 
 data Filter is http.Query { vacant: Bool? = none }
 
-fn list_units(staff: Staff<Text>, filter: Filter, paging: Paging) -> Page<Unit> {
+fn list_units(staff: Staff, filter: Filter, paging: Paging) -> Page<Unit> {
   var rows = access.units(staff)
   if filter.vacant is some(vacant) {
     rows = rows.where("""
@@ -32,7 +32,7 @@ fn list_units(staff: Staff<Text>, filter: Filter, paging: Paging) -> Page<Unit> 
 
 data NewUnit is Json { label: Name, rent_cents: Cents }
 
-fn add_unit(staff: Staff<Text>, edit tx: Tx, new: NewUnit) -> Created<Unit> {
+fn add_unit(staff: Staff, edit tx: Tx, new: NewUnit) -> Created<Unit> {
   added = tx.execute_one<Unit>("""
     insert into {access.units(staff)} (label, rent_cents) values ({new.label}, {new.rent_cents})
     on conflict (label) do nothing returning *

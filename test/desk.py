@@ -23,13 +23,13 @@ class Server:
     def __init__(self, port):
         self.url = f"http://127.0.0.1:{port}"
 
-    def send(self, method, path, body=None):
-        """Calls as the owner, and returns the status and the reply's JSON."""
+    def send(self, method, path, body=None, token=OWNER_TOKEN):
+        """Returns the status and the reply's JSON."""
         request = urllib.request.Request(
             self.url + path,
             method=method,
             data=None if body is None else json.dumps(body).encode(),
-            headers={"authorization": f"Bearer {OWNER_TOKEN}", "content-type": "application/json"},
+            headers={"authorization": f"Bearer {token}", "content-type": "application/json"},
         )
         try:
             reply = urllib.request.urlopen(request, timeout=60)

@@ -99,8 +99,35 @@ def race_rent_jobs(servers, pool):
         assert set(case_statuses(servers[0], id)) == {status}
 
 
+def race_revocation(first, second, pool):
+    """One copy revokes a manager's token, as they keep the other busy with payments."""
+    lease = f"/leases/{first.new_lease('revoked', days_ago=0)}"
+    token_path = f"/accounts/{first.call('POST', '/managers', {'name': 'Meg'})['id']}/token"
+    token = first.call("POST", token_path)["token"]
+    deadline = time.monotonic() + 60
+
+    def cents_paid():
+        return 10000 - first.call("GET", lease)["balance_cents"]
+
+    def pay_until_refused():
+        paid = 0
+        while (status := second.send("POST", f"{lease}/payments", {"cents": 1}, token)[0]) == 201:
+            assert time.monotonic() < deadline, "the token still works"
+            paid += 1
+        assert status == 401, status
+        return paid
+
+    payers = [pool.submit(pay_until_refused) for _ in range(8)]
+    while cents_paid() < RACES:
+        assert time.monotonic() < deadline, "the payments weren't saved"
+    first.call("DELETE", token_path)
+    paid_by_then = cents_paid()
+    assert sum(payer.result() for payer in payers) == paid_by_then == cents_paid()
+
+
 with desk.running() as first, desk.running(1) as second, ThreadPoolExecutor(8) as pool:
     first.call("PUT", "/policy", desk.POLICY)
     for number in range(1, SALE + 1):
         race_step_and_payment(first, second, pool, number)
     race_rent_jobs([first, second], pool)
+    race_revocation(first, second, pool)
