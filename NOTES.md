@@ -1,11 +1,16 @@
 # Notes
 
 ## Open questions for the owner
-- **Should a change of policy reach cases that are already open?** Today it doesn't. A case keeps the steps and waits that were in force at its first notice, so a deadline that a tenant was given never moves. A new payment order applies to every lease at once.
-- **Is "in full" the whole balance, or only what the notices named?** Today it's the whole balance, including rent that fell due after the notices. Anything less leaves the case open.
+- **Is "in full" the whole balance, or only what the notices named?** Today it's the whole balance, including rent that fell due after the notices. Anything less leaves the case open. So a tenant who pays all that any notice named, and is a cent short on that day's new rent, stays locked out. Once that cent is past its grace, their goods can be sold with no new notice. The case could instead close when the debt that it named is paid, or a sale could need a least amount.
+- **When a manager leaves, should the tenants' tokens that they handed out stop working?** Today they go on working, so no tenant is signed out. But a manager who kept copies can still read those tenants' accounts, and nothing records which they are. The only cure is to replace every tenant's token.
+- **Should credit on one lease pay the same tenant's debt on another?** Today it doesn't, so a tenant with $800 of credit on one unit can be locked out of another for $200.
+- **Should a payment in full undo a sale that was recorded a moment before it?** Today the sale stands, and the payment is taken too. Its receipt doesn't mention the sale.
+- **Should a move-out in an open case need the owner's approval?** Today any manager can end a locked-out tenant's lease and rent the unit again, with no lien step.
+- **Should a change of policy reach cases that are already open?** Today it doesn't. A case keeps the steps and waits that were in force at its first notice, so a deadline that a tenant was given never moves. If you add a notice or lengthen a wait, as for a new law, an open case can still reach its lockout without it. A new payment order applies to every lease at once.
 - **Does the day that a notice is sent count toward its wait?** Today it doesn't. A notice sent on March 1 with a 10-day wait allows the next step on March 12.
-- **Who sends the notices?** Today a manager does, and records it that day. The service sends no mail.
-- **How is a mistake or a bounced check undone?** Today nothing is edited or deleted. A manager offsets a payment with a charge, or a charge with a payment, and a case that was closed starts again from its first notice.
+- **Who sends the notices?** Today a manager does, and records it that day. The service sends no mail, and a notice still counts if its address is corrected afterward.
+- **How is a mistake or a bounced check undone?** Today nothing is edited or deleted. A manager offsets a payment with a charge, or a charge with a payment, and a case that was closed starts again from its first notice. An offsetting payment is split like any other, so it may pay overdue rent and leave the mistaken fee, which takes the unit off the due list. A mistaken lease can only be ended, and even if it hadn't started, the unit's next lease can't start before that day.
+- **Are "A1", "a1" and "A1 " the same unit?** Today they're three, so a unit that's entered again with a slip can be rented twice.
 - **May a tenant tell how many tenants and leases the business has had?** Today they can. Accounts and leases are numbered 1, 2, 3 and so on, so the ids that a tenant sees count those that came before. Hiding that would take random ids, and lists in another order.
 
 ## Rules that must always hold
@@ -22,6 +27,7 @@
 - Among charges of one kind, the oldest is paid first.
 - An overpayment is credit on that lease alone. It pays later charges as they come, the oldest payment's first, until staff record its refund.
 - Rent is due monthly on the day that the lease started, or on the last day of a shorter month. It's fixed for the lease, and isn't prorated. A fee is due on the day that it's added.
+- A balance that's shown can lack rent that has just fallen due, though a payment or a step always counts it. That lasts seconds, or once for each lease, as many hours as TIME_ZONE has been moved east.
 - A lease may start up to 366 days before or after today, but not before the unit's last lease ended. Past months are charged at once.
 - Payments and steps are dated the day that they're recorded, and can't be backdated.
 - No step is taken unless some unpaid charge is past the grace period, even in an open case. That pause doesn't lift a lockout.
@@ -33,4 +39,5 @@
 - A lease's "last notice" is the last of the policy's notices that it was sent, even in an earlier case. The lockout and the lien steps are in its history.
 - Each lease numbers its own charges, payments, cases and steps, so lease 12's first payment has the id 12000000001. Rows that were saved under the earlier, shared numbering keep their ids.
 - Revoking or replacing a manager's token first waits for any change of theirs that's being saved. A read that began up to 3 seconds earlier may still be answered.
+- A name has up to 200 characters, and an address or a memo up to 1,000. A request's body, including a whole policy, has up to 64 KiB.
 - An amount is from one cent to $10,000,000.
