@@ -49,18 +49,18 @@ Send a token as `Authorization: Bearer …`. Staff are the managers and the owne
 | `POST /leases/:id/steps` | Staff | `number`, which has to be the lease's `next_step_number` |
 | `POST /leases/:id/move-out` | Staff | Ends the lease |
 | `GET /leases/:id/charges`, `/payments`, `/payments/:payment_id`, `/steps` | Own | The lease's history |
-| `GET /healthz` | Anyone | |
+| `GET /healthz` | Anyone | 200 while the server is up, even if the database isn't |
 
-A list is `{"items": […], "next": …}`, with up to 200 items. Pass `next` as `?after=` for more, or `?limit=` for fewer. An error is `{"error": …, "code": …}`. **Send an `idempotency-key` header with a payment or a fee,** so that a retry within a day doesn't record it again.
+A list is `{"items": […], "next": …}`, with up to 200 items. Pass `next` as `?after=` for more, or `?limit=` for fewer. An error is `{"error": …}`, and a 409 also has a `code`. **Send an `idempotency-key` header with a payment or a fee,** so that a retry within a day doesn't record it again.
 
 ## What's proved, and what's tested
 **Proved, for every input:**
 - The function that allows a step (src/arrears.stet) allows a lockout only after each of the policy's notices, in order and with its whole wait. A lien step also waits for the lockout, and the sale for each lien step. It allows nothing when nothing is owed or nothing is past its grace, and always allows the next step once that's due.
 - The function that splits a payment (src/split.stet) gives each cent to a charge or to credit, and no charge more than is owed on it. A charge gets nothing until those ahead of it in the owner's order are paid off.
-- What that split leaves owing is the balance less the payment. It leaves no debt exactly when the payment covers the balance, and that's the answer on which a case is closed as paid.
+- What that split leaves owing is the balance less the payment. It leaves no debt exactly when the payment covers the balance.
 - The functions that charge rent and end a lease (src/ledger.stet) are only called for a lease that was read as active.
 
-The proofs stop at SQL, and at the calendar. They don't say that the right rows or the right day are passed in, or that the answers are saved. The checks and tests below cover that.
+The proofs stop at SQL, and at the calendar. They don't say that the right rows or the right day are passed in, or that the answers are saved, so it isn't proved that paying in full closes a case. The checks and tests below cover that.
 
 **Checked at run time.** Postgres refuses a commit that breaks one of these, whichever route or job made it (src/database.stet):
 - A policy goes from its notices to one lockout, its lien steps and one sale, and never changes once it's saved.
@@ -69,6 +69,8 @@ The proofs stop at SQL, and at the calendar. They don't say that the right rows 
 - Each payment and charge adds up, and none is deleted. No credit sits beside an unpaid charge.
 - Rent is charged once for each month, for the lease's amount and on its day. No month is skipped over, and none is charged after the lease ends.
 - A unit has one active lease, which doesn't start before the last one ended.
+
+Most of those look at a row only as it's added or closed. They don't check rows from an earlier release, or a charge's amount and day if someone edits those by hand.
 
 The server also checks that a case's saved history kept its waits, before it adds a step.
 
