@@ -6,7 +6,8 @@ import server/db { Tx }
 import server/scenarios { Checkpoint, Reply, checkpoint, wait }
 import server/test_db
 import ./scenes {
-  advance, advance_through, new_lease, new_tenant, owner, pay, skip_to, step_days, with_desk,
+  advance, advance_through, case_statuses, new_lease, new_tenant, owner, pay, skip_to, step_days,
+  with_desk,
 }
 
 with scenarios
@@ -70,11 +71,6 @@ fn lease_due_for(number: Int) -> Text {
   advance_through(lease, number - 1)
   skip_to(step_days[number - 1])
   lease
-}
-
-fn case_statuses(lease: Str) -> List<Text> {
-  history = owner().get("{lease}/steps")
-  List.filled_by(history.int_at("items.size"), i => history.text_at("items.{i}.case_status"))
 }
 
 fn expect_paid_up(lease: Str) {

@@ -122,3 +122,9 @@ pub fn advance_through(lease: Str, last_number: Int) {
     expect advance(owner(), lease, number).status() == 201
   }
 }
+
+// The status of each step's case, in the order that the steps were taken.
+pub fn case_statuses(lease: Str) -> List<Text> {
+  history = owner().get("{lease}/steps")
+  List.filled_by(history.int_at("items.size"), i => history.text_at("items.{i}.case_status"))
+}
