@@ -361,5 +361,30 @@ pub Migrations is db.Schema {
       "number_steps_in_lease",
       "create trigger set_id before insert on step_taken for each row execute function set_id_in_lease()",
     ),
+    // Days can't say which of a payment and a step came first, so a payment names the step that it
+    // followed. An older build wouldn't, so it mustn't start.
+    db.step(
+      "add_payment_after_step",
+      """
+        alter table payment add after_step_id bigint references step_taken;
+        create index payment_by_step on payment (after_step_id)
+        """,
+    ).block_rollback(),
+    db_rules.on_insert(
+      "payment_follows_latest_step",
+      "payment",
+      """
+        new.after_step_id is not distinct from
+          (select max(id) from step_taken where lease_id = new.lease_id)
+        """,
+    ),
+    db_rules.always(
+      "paid_step_closes_its_case",
+      "step_taken",
+      """
+        balance_cents > (select coalesce(sum(cents), 0) from payment where after_step_id = step_taken.id)
+          or exists (select 1 from arrears_case where id = step_taken.case_id and status <> 'open')
+        """,
+    ),
   ]
 }

@@ -87,8 +87,11 @@ pub fn add_payment(
   recorded_by: Int,
 ) -> Int {
   id = row.required(tx.execute_one<Int>("""
-    insert into {lease.payments()} (lease_id, cents, credit_cents, received_on, memo, recorded_by)
-    values ({lease.id}, {cents}, {cents}, {lease.today}, {memo}, {recorded_by}) returning id
+    insert into {lease.payments()}
+      (lease_id, cents, credit_cents, received_on, memo, recorded_by, after_step_id)
+    values ({lease.id}, {cents}, {cents}, {lease.today}, {memo}, {recorded_by},
+      (select max(step_taken.id) from {lease.steps()}))
+    returning id
     """))
 
   settle(edit tx, lease)

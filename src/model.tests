@@ -76,10 +76,15 @@ data Lease {
   payments: List<Paid> = [],
   history: List<Taken> = [],
   case_rules: Rules? = none,
+  paid_since_step: Int = 0,
 }
 
 fn Lease.balance(self) -> Int { @charges.sum(charge => charge.unpaid) }
 fn Lease.open_steps(self) -> List<Taken> { @history.filter(taken => taken.status == "open") }
+
+fn Lease.left_of_named_sum(self) -> Int? {
+  @open_steps().last().map(latest => latest.balance - @paid_since_step)
+}
 
 fn Lease.close_case(edit self, status: Str) {
   @case_rules = none
@@ -191,7 +196,9 @@ fn Model.skip_to(edit self, day: Int) {
 fn Lease.pay(edit self, rules: Rules, cents: Int) {
   expect scenes.pay(owner(), @path, cents).status() == 201
   @payments.push(Paid { credit: cents })
+  @paid_since_step += cents
   @spend(rules)
+  if @left_of_named_sum() is some(left) and left <= 0 { @close_case("cured") }
 }
 
 // Refunds the latest payment. If nothing is left of it, asking for a cent is refused.
@@ -219,6 +226,7 @@ fn Lease.try_step(edit self, rules: Rules, today: Int) {
   stage = @next_stage(rules)
   if @case_rules is none { @case_rules = rules }
   @history.push(Taken { stage: copy stage, day: today, balance: @balance() })
+  @paid_since_step = 0
   if stage.kind == "sale" { @end(today, "sold") }
 }
 
@@ -288,6 +296,7 @@ fn Lease.compare_history(self) {
 // ## The actions
 
 type Amount = Int where 1 <= it <= 40
+type Shortfall = Int where 0 <= it <= 1
 type Count = Int where 1 <= it <= 7
 type Fee = late_fee | lien_fee | other
 type PolicyNumber = Int where 0 <= it <= 2
@@ -298,6 +307,7 @@ type Action =
   | wait_days(Amount)
   | pay(UnitName, Amount)
   | pay_in_full(UnitName)
+  | pay_named_sum(UnitName, Shortfall)
   | fee(UnitName, Fee, Amount)
   | refund(UnitName)
   | try_step(UnitName)
@@ -316,6 +326,10 @@ fn Model.act(edit self, action: Action) {
     :pay_in_full(unit) => {
       balance = @lease(unit).balance()
       if balance > 0 { @lease(unit).pay(rules, balance) }
+    }
+    :pay_named_sum(unit, shortfall) => {
+      left = @lease(unit).left_of_named_sum() else return
+      if left > shortfall { @lease(unit).pay(rules, left - shortfall) }
     }
     :fee(unit, kind, cents) => {
       expect scenes.charge(owner(), @lease(unit).path, kind.name, cents).status() == 201
@@ -384,6 +398,20 @@ test "they agree when a case is interrupted after any of its steps" {
 
   start: List<Action> = [:take_steps(:b, each(1..7))]
   play(0, start + interruptions[each(0..interruptions.size)] + [:take_steps(:b, 2)])
+}
+
+test "they agree when any step's sum is paid, though more is owed by then" {
+  set_time_limit(2m)
+  play(0, [
+    :pay(:b, 9),
+    :take_steps(:b, each(1..7)),
+    :fee(:b, :late_fee, 5),
+    :pay_named_sum(:b, 1),
+    :pay_named_sum(:b, 0),
+    :take_steps(:b, 1),
+    :pay_named_sum(:b, 1),
+    :take_steps(:b, 1),
+  ])
 }
 
 test "they agree on credit, refunds and rent at the end of a short month" {

@@ -111,6 +111,42 @@ test "a payment in full closes the case of a step that's being saved, unless tha
   })
 }
 
+// Returns a lease whose step with this number is due today, and the sum that its latest step named.
+// A fee has been added since, so paying that sum leaves overdue rent.
+fn lease_owing_more_than_named(number: Int) -> (Text, Int) {
+  lease = lease_due_for(number)
+  expect scenes.charge(owner(), lease, "late_fee", 2_000).status() == 201
+  named = owner().get("{lease}/steps").int_at("items.{number - 2}.balance_cents")
+  (lease, named)
+}
+
+test "a payment of the named sum that's being saved stops any later step" {
+  number = each(2, 3, 4, 6)
+  with_desk(() => {
+    (lease, named) = lease_owing_more_than_named(number)
+    (payment, step) =
+      overlap(() => pay(owner(), lease, named), () => advance(owner(), lease, number))
+
+    expect payment.status() == 201 and step.status() == 409 and step.text_at("code") == "not_next"
+    expect case_statuses(lease) == List.filled(number - 1, Text("cured"))
+    expect owner().get(lease).json_at("is_locked_out") == "false"
+  })
+}
+
+test "a step that's being saved becomes the latest, and a payment then counts toward its sum" {
+  number = each(2, 3, 4)
+  with_desk(() => {
+    (lease, named) = lease_owing_more_than_named(number)
+    (step, payment) =
+      overlap(() => advance(owner(), lease, number), () => pay(owner(), lease, named))
+
+    expect payment.status() == 201 and case_statuses(lease) == List.filled(number, Text("open"))
+    _ = scenes.charge(owner(), lease, "other", 1)
+    _ = pay(owner(), lease, step.int_at("balance_cents") - named)
+    expect case_statuses(lease) == List.filled(number, Text("cured"))
+  })
+}
+
 test "a step that's being saved isn't taken again by a second manager" {
   number = each_kind_of_step()
   with_desk(() => {
