@@ -1,7 +1,6 @@
 # Notes
 
 ## Open questions for the owner
-- **Is "in full" the whole balance, or only what the notices named?** Today it's the whole balance, including rent that fell due after the notices. Anything less leaves the case open. So a tenant who pays all that any notice named, and is a cent short on that day's new rent, stays locked out. Once that cent is past its grace, their goods can be sold with no new notice. The case could instead close when the debt that it named is paid, or a sale could need a least amount.
 - **When a manager leaves, should the tenants' tokens that they handed out stop working?** Today they go on working, so no tenant is signed out. But a manager who kept copies can still read those tenants' accounts, and nothing records which they are. The only cure is to replace every tenant's token.
 - **Should credit on one lease pay the same tenant's debt on another?** Today it doesn't, so a tenant with $800 of credit on one unit can be locked out of another for $200.
 - **Should a payment in full undo a sale that was recorded a moment before it?** Today the sale stands, and the payment is taken too. Its receipt doesn't mention the sale.
@@ -17,10 +16,11 @@
 1. I'm never locked out until every required notice has gone out, in order, and each one's waiting period has passed. The same goes for each lien step, and for the sale.
 2. Every cent that I pay goes to one of my charges or stays mine as credit, and no charge takes more than is owed on it.
 3. A partial payment goes to my charges in the owner's order.
-4. Once I've paid in full, my lockout is lifted and no further step is taken, even if a manager was taking one at that moment.
+4. Once I've paid in full, my lockout is lifted and no further step is taken, even if a manager was taking one at that moment. "In full" is the whole balance, including rent that fell due after the notices.
 5. I'm charged each month's rent once, and my unit isn't rented to anyone else.
 6. No other tenant sees my account, or can tell that I was charged, paid or was sent a notice. Only staff change it, and only the owner sets the policy.
 7. Once a manager's token has been revoked or replaced, nothing more is saved with it, even by a request that had already begun.
+8. Once I've paid the sum that my latest step named, my lockout is lifted and that case goes no further, even if a manager was taking a step at that moment. A step that was saved first becomes the latest.
 
 ## Other rules
 - There's no policy until the owner sets one, and no unit can be rented until then. It needs 1 to 50 notices and 1 to 50 lien steps, and each wait is 0 to 3,650 days. Nothing checks it against the law.
@@ -32,8 +32,8 @@
 - Payments and steps are dated the day that they're recorded, and can't be backdated.
 - No step is taken unless some unpaid charge is past the grace period, even in an open case. That pause doesn't lift a lockout.
 - A step adds no fee, so a manager who takes one can't make a payment in full fall short. Staff add fees separately.
-- When a step and a payment in full arrive together, whichever locks the lease first goes first. If that's the step, it stays in the history, and the payment closes the case right after. A sale that came first stands.
-- After a case is closed, a new debt starts again from the first notice.
+- When a step and a payment arrive together, whichever locks the lease first goes first. If that's the step, it stays in the history, and the payment counts toward its sum. A sale that came first stands, and the payment is taken too.
+- After a case is closed, whatever is owed then or later starts again from the first notice, under the current policy. Its grace counts from the day that it fell due, so that notice may be due at once.
 - The sale ends the lease. Staff record its proceeds as a payment, and any surplus is the tenant's credit.
 - A move-out is a manager's word that the unit is empty, so it needs no notices. It closes any case, and the debt stays. An ended lease still takes payments and fees, but no steps.
 - A lease's "last notice" is the last of the policy's notices that it was sent, even in an earlier case. The lockout and the lien steps are in its history.

@@ -28,6 +28,8 @@ Days are counted in TIME_ZONE, which is UTC if it isn't set. It listens on HOST 
 
 A policy's steps are numbered from 1: its notices, the lockout, its lien steps, and last the sale. Each `wait_days` is how long the tenant has *after* that step.
 
+Each step names a sum, its `balance_cents`. Once the payments recorded after a case's latest step add up to that sum, whichever charges they went to, the case closes and any lockout is lifted. Its `case_status` is then `paid` if nothing is owed, and otherwise `cured`.
+
 ## Routes
 Send a token as `Authorization: Bearer …`. Staff are the managers and the owner. "Own" means staff, or the tenant whose it is, and another tenant gets 404.
 

@@ -386,5 +386,25 @@ pub Migrations is db.Schema {
           or exists (select 1 from arrears_case where id = step_taken.case_id and status <> 'open')
         """,
     ),
+    db.step(
+      "add_cured_status",
+      """
+        alter table arrears_case drop constraint arrears_case_status_check,
+          add constraint arrears_case_status_check
+            check (status in ('open', 'paid', 'cured', 'moved_out', 'sold'))
+        """,
+    ),
+    db_rules.on_update(
+      "cured_case_met_its_sum",
+      "arrears_case",
+      """
+        new.status <> 'cured' or (
+          exists (select 1 from charge where lease_id = new.lease_id and unpaid_cents > 0)
+          and exists (
+            select 1 from step_taken
+            where case_id = new.id
+              and balance_cents <= (select sum(cents) from payment where after_step_id = step_taken.id)))
+        """,
+    ),
   ]
 }

@@ -106,6 +106,37 @@ test "the database refuses to close a case as paid while a cent is owed" {
   })
 }
 
+// A payment toward the lease's first charge, which says that it followed this step.
+fn insert_payment(cents: Int, after_step_id: Int?) -> List<sql.Statement> {
+  [
+    """
+      insert into payment (lease_id, cents, credit_cents, received_on, memo, recorded_by, after_step_id)
+      values (1, {cents}, 0, '2027-03-18', '', 1, {after_step_id})
+      """,
+    """
+      insert into allocation (lease_id, payment_id, charge_id, cents)
+      select 1, max(id), 1000000001, {cents} from payment
+      """,
+    "update charge set unpaid_cents = unpaid_cents - {cents} where id = 1000000001",
+  ]
+}
+
+test "the database has a case cured just when its latest step's sum is paid and more is owed" {
+  with_desk(() => {
+    lease = new_lease(new_tenant("ann"), "A1")
+    advance_through(lease, 2)
+    (first, latest) = (scenes.id_in(lease, 1), scenes.id_in(lease, 2))
+    expect_refusal("cured_case_met_its_sum", insert_payment(10_000, latest) + [close_case("cured")])
+
+    _ = scenes.charge(owner(), lease, "other", 1)
+    expect_refusal("payment_follows_latest_step", insert_payment(1, none))
+    expect_refusal("payment_follows_latest_step", insert_payment(1, first))
+    expect_refusal("paid_step_closes_its_case", insert_payment(10_000, latest))
+    expect_refusal("cured_case_met_its_sum", insert_payment(9_999, latest) + [close_case("cured")])
+    commit(insert_payment(10_000, latest) + [close_case("cured")])
+  })
+}
+
 test "the database keeps a sale, its case and the end of its lease together" {
   with_desk(() => {
     lease = new_lease(new_tenant("ann"), "A1")

@@ -94,8 +94,24 @@ pub fn add_payment(
     returning id
     """))
 
-  settle(edit tx, lease)
+  settle(edit tx, lease)  // If this leaves nothing owed, it closes the case as paid.
+  if has_paid_named_sum(edit tx, lease) { close_case(edit tx, lease, :cured) }
   id
+}
+
+data NamedSum is Row { id: Int, balance_cents: Int }
+
+// True if the payments since the lease's latest step add up to the balance that it named, whichever
+// charges they went to.
+fn has_paid_named_sum(edit tx: Tx, lease: LockedLease) -> Bool {
+  latest = tx.one<NamedSum>(
+    "select id, balance_cents from {lease.steps()} order by id desc limit 1"
+  ) else return false
+  paid_cents = row.required(tx.one<Int>("""
+    select coalesce(sum(cents), 0)::bigint from {lease.payments()} where after_step_id = {latest.id}
+    """))
+
+  paid_cents >= latest.balance_cents
 }
 
 // Gives back all that's left of a payment. Credit never grows, so that can only happen once.
@@ -163,7 +179,8 @@ fn save_split(edit tx: Tx, lease: LockedLease, payment_id: Int, shared: split.Sp
   )
 }
 
-pub type CaseStatus = open | paid | moved_out | sold
+// A case is cured if the sum that its latest step named was paid, and something else is still owed.
+pub type CaseStatus = open | paid | cured | moved_out | sold
 pub CaseStatus is Json
 pub CaseStatus is Row
 

@@ -256,7 +256,7 @@ test "a change takes its turn after the rent job, and doesn't charge the month a
     _ = overlap(() => {}, () => change.send(lease))  // The job starts by itself.
 
     expect outcome(lease) == match change {
-      :pay_may_balance => (10_000, 4, "open", "null")
+      :pay_may_balance => (10_000, 4, "cured", "null")
       :move_out => (40_000, 4, "moved_out", `"2027-06-01"`)
       :sell => (40_000, 4, "sold", `"2027-06-01"`)
     }

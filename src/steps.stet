@@ -1,5 +1,5 @@
 // Staff take an overdue lease through its notices, the lockout, the lien steps and the sale. The
-// first notice opens a case, and ledger.stet closes it when the lease is paid in full.
+// first notice opens a case, and ledger.stet closes it once its latest step's sum is paid.
 import error
 import json { Json }
 import sql { Row }

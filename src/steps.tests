@@ -56,7 +56,7 @@ test "a notice records its day, balance and address, and only that tenant sees i
   })
 }
 
-test "only paying in full closes a case, and a later debt starts from the first notice" {
+test "a case stays open until its last cent is paid, and a later debt starts from the first notice" {
   with_desk(() => {
     lease = new_lease(new_tenant("ann"), "A1")
     advance_through(lease, 4)
@@ -74,13 +74,15 @@ test "only paying in full closes a case, and a later debt starts from the first 
 
 test "a case waits while nothing that's still owed is past its grace" {
   with_desk(() => {
-    lease = new_lease(new_tenant("ann"), "A1")
-    advance_through(lease, 2)
-    skip_to("2027-04-02")
+    notices: List<NamedWait> = [NamedWait { name: "Only notice", wait_days: 0 }]
+    scenes.set_policy(Policy { ..scenes.usual_policy(), notices })
+    lease = new_lease(new_tenant("ann"), "A1", starts_on: "2027-02-01")
+    expect advance(owner(), lease, 1).int_at("balance_cents") == 20_000
+    skip_to("2027-03-02")
     _ = pay(owner(), lease, 10_000)  // This leaves only yesterday's rent.
-    expect refusal(lease, 3) == "not_overdue"
-    skip_to("2027-04-07")
-    expect advance(owner(), lease, 3).text_at("kind") == "lockout"
+    expect refusal(lease, 2) == "not_overdue"
+    skip_to("2027-03-07")
+    expect advance(owner(), lease, 2).text_at("kind") == "lockout"
   })
 }
 
