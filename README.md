@@ -30,6 +30,10 @@ A policy's steps are numbered from 1: its notices, the lockout, its lien steps, 
 
 Each step names a sum, its `balance_cents`. Once the payments recorded after a case's latest step add up to that sum, whichever charges they went to, the case closes and any lockout is lifted. Its `case_status` is then `paid` if nothing is owed, and otherwise `cured`.
 
+## Upgrading
+Stop every copy of the older build first. It doesn't keep the newer rules, and won't start again on an upgraded database.
+- A case that's open is cured at the upgrade if its latest step's sum has already been paid. Older records have only the day of a payment or a step. If both are on the same day, the payment counts as after the step only where the step's sum shows that it was. Where the records can't tell, it's treated as before.
+
 ## Routes
 Send a token as `Authorization: Bearer …`. Staff are the managers and the owner. "Own" means staff, or the tenant whose it is, and another tenant gets 404.
 

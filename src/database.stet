@@ -406,5 +406,42 @@ pub Migrations is db.Schema {
               and balance_cents <= (select sum(cents) from payment where after_step_id = step_taken.id)))
         """,
     ),
+    // An older payment has only its day. On a step's own day, the step's balance can still tell: it
+    // was the charges up to some point, less the payments up to some point. A payment counts as
+    // later only if it's past every such point that fits.
+    db.step(
+      "cure_older_cases",
+      """
+        with latest as materialized (
+          select step.id, step.lease_id, step.taken_on, (
+            select max(paid.id)
+            from (
+              select id, sum(cents - refunded_cents) over (order by id) as cents from payment
+              where lease_id = step.lease_id and received_on <= step.taken_on
+              union all select 0, 0
+            ) paid
+            join (
+              select sum(cents) over (order by id) as cents from charge
+              where lease_id = step.lease_id and due_on <= step.taken_on
+            ) charged on charged.cents = paid.cents + step.balance_cents
+          ) as last_payment_before
+          from arrears_case cross join lateral (
+            select * from step_taken where case_id = arrears_case.id order by number desc limit 1
+          ) step
+          where arrears_case.status = 'open')
+        update payment set after_step_id = latest.id from latest
+        where payment.lease_id = latest.lease_id
+          and (payment.received_on > latest.taken_on
+            or (payment.received_on = latest.taken_on and payment.id > latest.last_payment_before));
+
+        update arrears_case set status = 'cured', closed_on = met.last_paid_on
+        from (
+          select step.case_id, max(payment.received_on) as last_paid_on
+          from step_taken step join payment on payment.after_step_id = step.id
+          group by step.id having sum(payment.cents) >= step.balance_cents
+        ) met
+        where arrears_case.id = met.case_id and arrears_case.status = 'open'
+        """,
+    ),
   ]
 }

@@ -2,6 +2,7 @@
 // simulated network and clock. The clock starts on 2027-03-01, just after 09:00 UTC.
 import json
 import keys { FakeKeys }
+import sql
 import time { Date }
 import server/db { Schema }
 import server/scenarios { Reply, TestClient, as_user, kill, start, wait }
@@ -18,6 +19,12 @@ pub fn server_keys() -> FakeKeys {
 }
 
 pub fn with_server(scene: fn()) { test_db.run(main.main, database.Migrations.steps, scene) }
+
+// Starts on rows that were saved before payments named their step, tokens named who gave them, or
+// labels had to differ by more than case and spaces.
+pub fn with_upgraded_server(rows: Sql, scene: fn()) {
+  test_db.run(main.main, database.Migrations.steps[..46], inserts: [rows], scene)
+}
 
 pub fn with_token(name: Str, token: Str) -> TestClient {
   as_user(name).with_header("authorization", "Bearer {token}")
