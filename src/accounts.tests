@@ -95,3 +95,37 @@ test "any change that's still being sent is refused once its token is revoked or
     expect maxs == [201, 200, 201, 204, 201, 201, 201, 201, 201, 200, 200]
   })
 }
+
+fn hand_token(staff: TestClient, id: Int) -> TestClient {
+  scenes.with_token("account {id}", staff.post("/accounts/{id}/token", "").text_at("token"))
+}
+
+// Returns the JSON of those who were signed out.
+fn revoke(staff: TestClient, id: Int) -> Text {
+  reply = staff.delete("/accounts/{id}/token")
+  expect reply.status() == 200
+  reply.json_at("signed_out")
+}
+
+fn sign_in_statuses(clients: [TestClient]) -> List<Int> {
+  clients.map(client => client.get("/me").status())
+}
+
+test "a dismissed manager can't read accounts with the tokens that they handed out" {
+  with_server(() => {
+    (meg, ned) = (new_manager("meg"), new_manager("ned"))
+    (a, b, c) = (new_tenant("ann").id, new_tenant("bo").id, new_tenant("cy").id)
+    (cy, ann, _) = (hand_token(meg.client, c), hand_token(meg.client, a), hand_token(meg.client, b))
+    bo = hand_token(ned.client, b)
+    _ = hand_token(owner(), meg.id)
+    expect sign_in_statuses([ann, bo, cy]) == [200, 200, 200]
+
+    revoked = owner().delete("/accounts/{meg.id}/token")
+    expect sign_in_statuses([ann, bo, cy]) == [401, 200, 401]
+    expect revoked.status() == 200 and revoked.json_at("signed_out") == "[{a},{c}]"
+
+    expect revoke(owner(), meg.id) == "[]"
+    _ = hand_token(owner(), meg.id)
+    expect sign_in_statuses([ann, bo, cy]) == [401, 200, 401]
+  })
+}
