@@ -129,3 +129,57 @@ test "a dismissed manager can't read accounts with the tokens that they handed o
     expect sign_in_statuses([ann, bo, cy]) == [401, 200, 401]
   })
 }
+
+// Positions in a list of people: the owner, two managers and three tenants.
+type Giver = Int where 0 <= it <= 2
+type Holder = Int where 1 <= it <= 5
+
+data TokenChange { giver: Giver, holder: Holder, is_revocation: Bool }
+type TokenChanges = List<TokenChange> where it.size <= 12
+
+data Token { client: TestClient, giver: Giver, holder: Holder, works: Bool = true }
+
+test "a token works until it's replaced or revoked, or its giver's is revoked" (
+  changes: TokenChanges,
+) {
+  set_time_limit(5m)
+  dismissals: List<TokenChange> = [
+    TokenChange { giver: 0, holder: 1, is_revocation: true },
+    TokenChange { giver: 0, holder: 2, is_revocation: true },
+  ]
+
+  with_server(() => {
+    var people: List<scenes.Person> = [scenes.Person { id: 1, client: owner() }]
+    var tokens = List<Token>()
+    for holder in 1..=5 {
+      people.push(if holder <= 2 { new_manager("{holder}") } else { new_tenant("{holder}") })
+      tokens.push(Token { client: people[holder].client, giver: 0, holder })
+    }
+
+    for change in changes + dismissals {
+      holder = change.holder
+      may_act = holder > 2 and tokens.any(token => token.works and token.holder == change.giver)
+      giver: Giver = if may_act { change.giver } else { 0 }
+
+      var signed_out = List<Int>()
+      for edit token in tokens {
+        if token.works and change.is_revocation and token.giver == holder {
+          signed_out.push(people[token.holder].id)
+          token.works = false
+        }
+
+        if token.holder == holder { token.works = false }
+      }
+
+      if change.is_revocation {
+        expect revoke(people[giver].client, people[holder].id) == json.encode(signed_out.sorted())
+      } else {
+        people[holder].client = hand_token(people[giver].client, people[holder].id)
+        tokens.push(Token { client: people[holder].client, giver, holder })
+      }
+
+      expect sign_in_statuses(tokens.map(token => token.client))
+        == tokens.map(token => if token.works { 200 } else { 401 })
+    }
+  })
+}

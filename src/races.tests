@@ -28,14 +28,25 @@ fn await_blocked(edit tx: Tx, sessions: Int, until: Moment) {
   }
 }
 
-// Runs `work`, whose changes can lock their lease and read. They can't write until this many
-// sessions are waiting, and `at_least` has passed.
-fn with_writes_held<R>(sessions: Int, at_least: Duration = 0s, work: concurrent fn() -> R) -> R {
+type Tables = ledger | accounts
+
+// Runs `work`, whose changes can take their locks and read. They can't write to `tables` until this
+// many sessions are waiting, and `at_least` has passed.
+fn with_writes_held<R>(
+  sessions: Int,
+  at_least: Duration = 0s,
+  tables: Tables = :ledger,
+  work: concurrent fn() -> R,
+) -> R {
   until = Clock.now() + at_least
   with db.Pool = db.new_pool(), db.Db = test_db.of_scene() {
     (_, result) = tasks.all(
       () => db.transaction(tx => {
-        tx.execute("lock table charge, arrears_case, step_taken in share mode")
+        match tables {
+          :ledger => tx.execute("lock table charge, arrears_case, step_taken in share mode")
+          :accounts => tx.execute("lock table account in share mode")
+        }
+
         await_blocked(edit tx, sessions, until)
       }),
       () => {
@@ -55,8 +66,12 @@ fn wait_until_blocked(sessions: Int) {
 }
 
 // Starts `second` once `first` has done its reading, and before it has committed.
-fn overlap<A, B>(first: concurrent fn() -> A, second: concurrent fn() -> B) -> (A, B) {
-  with_writes_held(sessions: 2, () => tasks.all(first, () => {
+fn overlap<A, B>(
+  first: concurrent fn() -> A,
+  second: concurrent fn() -> B,
+  tables: Tables = :ledger,
+) -> (A, B) {
+  with_writes_held(sessions: 2, tables: tables, () => tasks.all(first, () => {
     wait_until_blocked(1)
     second()
   }))
@@ -195,6 +210,51 @@ test "revoking or replacing a token waits for its change that's being saved, and
 
     expect earlier.status() == 201 and later.status() == 401
     expect balance_then == 9_000 and owner().get(lease).int_at("balance_cents") == 9_000
+  })
+}
+
+fn sign_in_status(handed: Reply) -> Int {
+  scenes.with_token("tenant", handed.text_at("token")).get("/me").status()
+}
+
+test "a token that's being handed out ends when its manager's is revoked" {
+  with_desk(() => {
+    (meg, ann) = (scenes.new_manager("meg"), new_tenant("ann"))
+    (handed, revoked) = overlap(
+      () => meg.client.post("/accounts/{ann.id}/token", ""),
+      () => owner().delete("/accounts/{meg.id}/token"),
+      :accounts,
+    )
+
+    expect sign_in_status(handed) == 401 and revoked.json_at("signed_out") == "[{ann.id}]"
+  })
+}
+
+test "a manager whose token is being revoked can't hand one out" {
+  with_desk(() => {
+    (meg, ann) = (scenes.new_manager("meg"), new_tenant("ann"))
+    (revoked, handed) = overlap(
+      () => owner().delete("/accounts/{meg.id}/token"),
+      () => meg.client.post("/accounts/{ann.id}/token", ""),
+      :accounts,
+    )
+
+    expect handed.status() == 401 and revoked.json_at("signed_out") == "[]"
+    expect ann.client.get("/me").status() == 200
+  })
+}
+
+test "a token that another manager is handing out outlasts the revocation" {
+  with_desk(() => {
+    (meg, ned, ann) = (scenes.new_manager("meg"), scenes.new_manager("ned"), new_tenant("ann"))
+    megs = meg.client.post("/accounts/{ann.id}/token", "")
+    (neds, _) = overlap(
+      () => ned.client.post("/accounts/{ann.id}/token", ""),
+      () => owner().delete("/accounts/{meg.id}/token"),
+      :accounts,
+    )
+
+    expect sign_in_status(megs) == 401 and sign_in_status(neds) == 200
   })
 }
 
