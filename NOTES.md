@@ -1,7 +1,6 @@
 # Notes
 
 ## Open questions for the owner
-- **When a manager leaves, should the tenants' tokens that they handed out stop working?** Today they go on working, so no tenant is signed out. But a manager who kept copies can still read those tenants' accounts, and nothing records which they are. The only cure is to replace every tenant's token.
 - **Should credit on one lease pay the same tenant's debt on another?** Today it doesn't, so a tenant with $800 of credit on one unit can be locked out of another for $200.
 - **Should a payment in full undo a sale that was recorded a moment before it?** Today the sale stands, and the payment is taken too. Its receipt doesn't mention the sale.
 - **Should a move-out in an open case need the owner's approval?** Today any manager can end a locked-out tenant's lease and rent the unit again, with no lien step.
@@ -21,6 +20,7 @@
 6. No other tenant sees my account, or can tell that I was charged, paid or was sent a notice. Only staff change it, and only the owner sets the policy.
 7. Once a manager's token has been revoked or replaced, nothing more is saved with it, even by a request that had already begun.
 8. Once I've paid the sum that my latest step named, my lockout is lifted and that case goes no further, even if a manager was taking a step at that moment. A step that was saved first becomes the latest.
+9. Once a manager's token is revoked, no token that they're recorded as having handed out works, even one that they were handing out at that moment.
 
 ## Other rules
 - There's no policy until the owner sets one, and no unit can be rented until then. It needs 1 to 50 notices and 1 to 50 lien steps, and each wait is 0 to 3,650 days. Nothing checks it against the law.
@@ -38,6 +38,6 @@
 - A move-out is a manager's word that the unit is empty, so it needs no notices. It closes any case, and the debt stays. An ended lease still takes payments and fees, but no steps.
 - A lease's "last notice" is the last of the policy's notices that it was sent, even in an earlier case. The lockout and the lien steps are in its history.
 - Each lease numbers its own charges, payments, cases and steps, so lease 12's first payment has the id 12000000001. Rows that were saved under the earlier, shared numbering keep their ids.
-- Revoking or replacing a manager's token first waits for any change of theirs that's being saved. A read that began up to 3 seconds earlier may still be answered.
+- Revoking or replacing a manager's token first waits for any change of theirs that's being saved. A read that began up to 3 seconds earlier, with their token or one that they handed out, may still be answered.
 - A name has up to 200 characters, and an address or a memo up to 1,000. A request's body, including a whole policy, has up to 64 KiB.
 - An amount is from one cent to $10,000,000.

@@ -33,6 +33,7 @@ Each step names a sum, its `balance_cents`. Once the payments recorded after a c
 ## Upgrading
 Stop every copy of the older build first. It doesn't keep the newer rules, and won't start again on an upgraded database.
 - A case that's open is cured at the upgrade if its latest step's sum has already been paid. Older records have only the day of a payment or a step. If both are on the same day, the payment counts as after the step only where the step's sum shows that it was. Where the records can't tell, it's treated as before.
+- Tokens from before this release keep working, even once the manager who handed them out is revoked, since nothing recorded who that was. To end one, replace or revoke that tenant's token.
 
 ## Routes
 Send a token as `Authorization: Bearer …`. Staff are the managers and the owner. "Own" means staff, or the tenant whose it is, and another tenant gets 404.
@@ -41,7 +42,7 @@ Send a token as `Authorization: Bearer …`. Staff are the managers and the owne
 |-|-|-|
 | `GET /me` | Anyone signed in | Their id, name and role |
 | `GET, POST /managers` | Owner | `name` |
-| `POST, DELETE /accounts/:id/token` | Staff, for someone of a lower rank | Replaces or revokes a token. A new one is shown once |
+| `POST, DELETE /accounts/:id/token` | Staff, for someone of a lower rank | Replaces or revokes a token. A new one is shown once. Revoking a manager's also ends each tenant's current token that they handed out, and replacing it doesn't. Every revocation returns `signed_out`, which has those tenants' ids, lowest first |
 | `PUT /policy`, `GET /policy` | Owner, staff | As above |
 | `POST /tenants`, `PUT /tenants/:id` | Staff | `name`, `address` |
 | `GET /tenants`, `/tenants/:id` | Own | |

@@ -43,11 +43,23 @@ fn add_manager(owner: Owner, edit tx: Tx, new: NewManager) -> Created<Account> {
 fn replace_token(staff: Staff, edit tx: Tx, id: Int) -> http.Response {
   account = access.lock_token(edit tx, staff, id)
   token = auth.new_token()
-  tx.must_change("update {account} set token_hash = {token.hash} where id = {id}")
+  tx.must_change(
+    "update {account} set token_hash = {token.hash}, token_given_by = {staff.id} where id = {id}"
+  )
   http.json_with_token(201, "token", token)
 }
 
-fn revoke_token(staff: Staff, edit tx: Tx, id: Int) {
+data Revocation is Json { signed_out: List<Int> }
+
+// A manager may have kept copies of the tokens that they handed out, so those end too. The lock
+// waits for any that they're handing out now.
+fn revoke_token(staff: Staff, edit tx: Tx, id: Int) -> Revocation {
   account = access.lock_token(edit tx, staff, id)
-  tx.must_change("update {account} set token_hash = null where id = {id}")
+  tx.must_change("update {account} set token_hash = null, token_given_by = null where id = {id}")
+  signed_out = tx.execute_all<Int>("""
+    update {access.tenants(staff)} set token_hash = null, token_given_by = null
+    where token_given_by = {id} returning id
+    """)
+
+  Revocation { signed_out: signed_out.sorted() }
 }

@@ -29,7 +29,7 @@ test "staff hand out and revoke tokens only for those below them" {
 
     expect meg.post("/accounts/{ann.id}/token", "").status() == 201
     expect ann.client.get("/me").status() == 401
-    expect owner().delete("/accounts/{max.id}/token").status() == 204
+    expect owner().delete("/accounts/{max.id}/token").status() == 200
     expect max.client.get("/me").status() == 401
   })
 }
@@ -41,7 +41,7 @@ test "a payment that's still being sent when its manager's token is revoked isn'
       () => pay(meg.client.with_slow_body(2s), lease, 10_000),
       () => {
         wait(500ms)
-        expect owner().delete("/accounts/{meg.id}/token").status() == 204
+        expect owner().delete("/accounts/{meg.id}/token").status() == 200
         expect owner().get(lease).int_at("balance_cents") == 10_000
       },
     )
@@ -75,7 +75,7 @@ fn send_each_change(manager: TestClient) -> List<Int> {
 }
 
 test "any change that's still being sent is refused once its token is revoked or replaced" {
-  (method, status) = each(("DELETE", 204), ("POST", 201))
+  (method, status) = each(("DELETE", 200), ("POST", 201))
   with_desk(() => {
     (ann, meg, max) = (new_tenant("ann"), new_manager("meg"), new_manager("max"))
     _ = new_lease(ann, "A1", starts_on: "2027-02-01")
@@ -92,7 +92,7 @@ test "any change that's still being sent is refused once its token is revoked or
     )
 
     expect megs == List.filled(managers_changes.size, 401)
-    expect maxs == [201, 200, 201, 204, 201, 201, 201, 201, 201, 200, 200]
+    expect maxs == [201, 200, 201, 200, 201, 201, 201, 201, 201, 200, 200]
   })
 }
 
@@ -181,5 +181,21 @@ test "a token works until it's replaced or revoked, or its giver's is revoked" (
       expect sign_in_statuses(tokens.map(token => token.client))
         == tokens.map(token => if token.works { 200 } else { 401 })
     }
+  })
+}
+
+const last_release_tokens: Sql = """
+  insert into account (name, role, address, token_hash)
+  values ('Meg', 'manager', '', sha256('megs-token-from-the-last-release')),
+    ('Ann', 'tenant', '2 Elm Road', sha256('anns-token-from-the-last-release'))
+  """
+
+test "a token from the last release keeps working, whoever is revoked" {
+  scenes.with_upgraded_server(last_release_tokens, () => {
+    clients =
+      ["meg", "ann"].map(name => scenes.with_token(name, "{name}s-token-from-the-last-release"))
+    expect sign_in_statuses(clients) == [200, 200]
+    expect revoke(owner(), 2) == "[]"
+    expect sign_in_statuses(clients) == [401, 200]
   })
 }

@@ -443,5 +443,14 @@ pub Migrations is db.Schema {
         where arrears_case.id = met.case_id and arrears_case.status = 'open'
         """,
     ),
+    // It's null for a token from before this step, and an older build wouldn't keep it true.
+    db.step(
+      "add_token_giver",
+      """
+        alter table account add token_given_by bigint references account,
+          add constraint giver_needs_a_token check (token_given_by is null or token_hash is not null);
+        create index account_by_token_giver on account (token_given_by)
+        """,
+    ).block_rollback(),
   ]
 }

@@ -125,9 +125,34 @@ def race_revocation(first, second, pool):
     assert sum(payer.result() for payer in payers) == paid_by_then == cents_paid()
 
 
+def race_hand_outs(first, second, pool):
+    """One copy revokes Meg's token, as she and Ned keep the other busy handing out tenants'."""
+    meg, ned = (first.call("POST", "/managers", {"name": name})["id"] for name in ["Meg", "Ned"])
+    tenants = [first.call("POST", "/tenants", {"name": "T", "address": "1 Elm"})["id"] for _ in range(6)]
+    neds = first.call("POST", f"/accounts/{ned}/token")["token"]
+
+    def hand_out(id, giver_token):
+        return second.send("POST", f"/accounts/{id}/token", token=giver_token)
+
+    def works(reply):
+        return first.send("GET", "/me", token=reply["token"])[0] == 200
+
+    for _ in range(RACES):
+        megs = first.call("POST", f"/accounts/{meg}/token")["token"]
+        by_meg = [hand_out(id, megs) for id in tenants]
+        sent = [pool.submit(hand_out, id, token) for id, token in zip(tenants, [megs, neds] * 3)]
+        signed_out = first.call("DELETE", f"/accounts/{meg}/token")["signed_out"]
+        replies = [each.result() for each in sent]
+
+        assert set(tenants[::2]) <= set(signed_out), signed_out
+        assert all(status == 401 or not works(reply) for status, reply in by_meg + replies[::2])
+        assert all(works(reply) for _, reply in replies[1::2])
+
+
 with desk.running() as first, desk.running(1) as second, ThreadPoolExecutor(8) as pool:
     first.call("PUT", "/policy", desk.POLICY)
     for number in range(1, SALE + 1):
         race_step_and_payment(first, second, pool, number)
     race_rent_jobs([first, second], pool)
     race_revocation(first, second, pool)
+    race_hand_outs(first, second, pool)
