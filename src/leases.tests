@@ -93,3 +93,25 @@ test "a lease that's ended before it starts is never charged" {
     expect scenes.pay(owner(), lease, 1).int_at("payment.credit_cents") == 1
   })
 }
+
+test "only the owner records the move-out of a tenant who is locked out" {
+  with_desk(() => {
+    (meg, lease) = (new_manager("meg").client, new_lease(new_tenant("ann"), "A1"))
+    scenes.advance_through(lease, 4)
+    before = owner().get(lease)
+    expect before.json_at("is_locked_out") == "true" and before.json_at("ended_on") == "null"
+    expect meg.post("{lease}/move-out", "").status() == 403
+    expect owner().get(lease).body == before.body
+
+    expect owner().post("{lease}/move-out", "").text_at("ended_on") == "2027-04-10"
+    expect scenes.case_statuses(lease) == List.filled(4, Text("moved_out"))
+  })
+}
+
+test "a manager records the move-out of a tenant who has only had notices" {
+  with_desk(() => {
+    (meg, lease) = (new_manager("meg").client, new_lease(new_tenant("ann"), "A1"))
+    scenes.advance_through(lease, 2)
+    expect meg.post("{lease}/move-out", "").text_at("ended_on") == "2027-03-18"
+  })
+}
