@@ -61,6 +61,7 @@ fn date_of(day: Int) -> Date {
 }
 
 type UnitName = a | b
+type Rank = manager | owner
 
 data Owed { kind: Text, day: Int, unpaid: Int }
 data Paid { credit: Int, refunded: Int = 0 }
@@ -81,6 +82,8 @@ data Lease {
 
 fn Lease.balance(self) -> Int { @charges.sum(charge => charge.unpaid) }
 fn Lease.open_steps(self) -> List<Taken> { @history.filter(taken => taken.status == "open") }
+
+fn Lease.is_locked_out(self) -> Bool { @open_steps().any(taken => taken.stage.kind == "lockout") }
 
 fn Lease.left_of_named_sum(self) -> Int? {
   @open_steps().last().map(latest => latest.balance - @paid_since_step)
@@ -212,9 +215,12 @@ fn Lease.refund(edit self) {
   payment.credit = 0
 }
 
-fn Lease.move_out(edit self, today: Int) {
-  expect owner().post("{@path}/move-out", "").status() == if @end_day is none { 200 } else { 409 }
-  if @end_day is none { @end(today, "moved_out") }
+fn Lease.move_out(edit self, today: Int, rank: Rank) {
+  client = if rank == :owner { owner() } else { scenes.new_manager("meg").client }
+  is_forbidden = rank == :manager and @is_locked_out()
+  status = if @end_day is not none { 409 } else if is_forbidden { 403 } else { 200 }
+  expect client.post("{@path}/move-out", "").status() == status
+  if status == 200 { @end(today, "moved_out") }
 }
 
 fn Lease.try_step(edit self, rules: Rules, today: Int) {
@@ -241,8 +247,7 @@ fn Model.compare_standing(self, lease: Lease, seen: Reply, at: Str) {
   expect seen.int_at("{at}.balance_cents") == lease.balance()
   expect seen.int_at("{at}.credit_cents") == lease.payments.sum(payment => payment.credit)
 
-  is_locked_out = lease.open_steps().any(taken => taken.stage.kind == "lockout")
-  expect seen.json_at("{at}.is_locked_out") == "{is_locked_out}"
+  expect seen.json_at("{at}.is_locked_out") == "{lease.is_locked_out()}"
 
   notice = lease.history.last_where(taken => taken.stage.kind == "notice")
   expect seen.json_at("{at}.last_notice") == json.encode(notice?.stage.name)
@@ -312,7 +317,7 @@ type Action =
   | refund(UnitName)
   | try_step(UnitName)
   | take_steps(UnitName, Count)  // Each is tried the day before it's due, and then on its day.
-  | move_out(UnitName)
+  | move_out(UnitName, Rank)
   | rent_again(UnitName, DaysFromToday)
   | set_policy(PolicyNumber)
 
@@ -346,7 +351,7 @@ fn Model.act(edit self, action: Action) {
         @lease(unit).try_step(rules, now)
       }
     }
-    :move_out(unit) => @lease(unit).move_out(today)
+    :move_out(unit, rank) => @lease(unit).move_out(today, rank)
     :rent_again(unit, days) => @rent(unit, today + days)
     :set_policy(number) => @set_rules(all_rules[number])
   }
@@ -393,7 +398,7 @@ test "they agree when a case is interrupted after any of its steps" {
     [:pay_in_full(:b), :fee(:b, :lien_fee, 5)],
     [:wait_days(31), :pay(:b, 40), :pay(:b, 22)],
     [:set_policy(1), :take_steps(:a, 1)],
-    [:move_out(:b), :try_step(:b), :rent_again(:b, 2), :wait_days(2)],
+    [:move_out(:b, :owner), :try_step(:b), :rent_again(:b, 2), :wait_days(2)],
   ]
 
   start: List<Action> = [:take_steps(:b, each(1..7))]
@@ -411,6 +416,17 @@ test "they agree when any step's sum is paid, though more is owed by then" {
     :take_steps(:b, 1),
     :pay_named_sum(:b, 1),
     :take_steps(:b, 1),
+  ])
+}
+
+test "they agree on a manager's move-out after any step, and once the case is cured" {
+  set_time_limit(2m)
+  play(0, [
+    :take_steps(:b, each(1..=7)),
+    :move_out(:b, :manager),
+    :fee(:b, :other, 5),
+    :pay_named_sum(:b, 0),
+    :move_out(:b, :manager),
   ])
 }
 

@@ -188,6 +188,17 @@ test "a move-out that's being saved stops any step" {
   })
 }
 
+test "a lockout that's being saved stops a manager's move-out" {
+  with_desk(() => {
+    (meg, lease) = (scenes.new_manager("meg").client, lease_due_for(3))
+    (step, move_out) =
+      overlap(() => advance(owner(), lease, 3), () => meg.post("{lease}/move-out", ""))
+
+    expect step.status() == 201 and move_out.status() == 403
+    expect owner().get(lease).json_at("ended_on") == "null"
+  })
+}
+
 test "revoking or replacing a token waits for its change that's being saved, and for no later one" {
   method = each("DELETE", "POST")
   with_desk(() => {
