@@ -3,7 +3,6 @@
 ## Open questions for the owner
 - **Should credit on one lease pay the same tenant's debt on another?** Today it doesn't, so a tenant with $800 of credit on one unit can be locked out of another for $200.
 - **Should a payment in full undo a sale that was recorded a moment before it?** Today the sale stands, and the payment is taken too. Its receipt doesn't mention the sale.
-- **Should a move-out in an open case need the owner's approval?** Today any manager can end a locked-out tenant's lease and rent the unit again, with no lien step.
 - **Should a change of policy reach cases that are already open?** Today it doesn't. A case keeps the steps and waits that were in force at its first notice, so a deadline that a tenant was given never moves. If you add a notice or lengthen a wait, as for a new law, an open case can still reach its lockout without it. A new payment order applies to every lease at once.
 - **Does the day that a notice is sent count toward its wait?** Today it doesn't. A notice sent on March 1 with a 10-day wait allows the next step on March 12.
 - **Who sends the notices?** Today a manager does, and records it that day. The service sends no mail, and a notice still counts if its address is corrected afterward.
@@ -21,6 +20,7 @@
 7. Once a manager's token has been revoked or replaced, nothing more is saved with it, even by a request that had already begun.
 8. Once I've paid the sum that my latest step named, my lockout is lifted and that case goes no further, even if a manager was taking a step at that moment. A step that was saved first becomes the latest.
 9. Once a manager's token is revoked, no token that they're recorded as having handed out works, even one that they were handing out at that moment.
+10. No manager ends my lease while I'm locked out, except by the sale.
 
 ## Other rules
 - There's no policy until the owner sets one, and no unit can be rented until then. It needs 1 to 50 notices and 1 to 50 lien steps, and each wait is 0 to 3,650 days. Nothing checks it against the law.

@@ -54,7 +54,7 @@ Send a token as `Authorization: Bearer …`. Staff are the managers and the owne
 | `POST /leases/:id/payments` | Staff | `cents`, and optionally `memo`. Returns a receipt with each charge's share |
 | `POST /leases/:id/payments/:payment_id/refund` | Staff | `cents`, which has to be that payment's `credit_cents` |
 | `POST /leases/:id/steps` | Staff | `number`, which has to be the lease's `next_step_number` |
-| `POST /leases/:id/move-out` | Staff | Ends the lease |
+| `POST /leases/:id/move-out` | Staff | Ends the lease. While it's locked out only the owner may, and a manager gets 403 |
 | `GET /leases/:id/charges`, `/payments`, `/payments/:payment_id`, `/steps` | Own | The lease's history |
 | `GET /healthz` | Anyone | 200 while the server is up, even if the database isn't |
 

@@ -67,6 +67,8 @@ pub Staff is verbs.Caller<Identity> {
   }
 }
 
+pub fn Staff.is_owner(self) -> Bool { @role == Int(Role.owner) }
+
 // An account's requests share this advisory lock, and a change to its token takes it alone. Unlike
 // a row's lock it's granted in order, so a stream of requests can't put off a revocation.
 fn lock_name(account_id: Int) -> Text { "token of account {account_id}" }

@@ -92,6 +92,6 @@ fn rent_unit(staff: Staff, edit tx: Tx, new: NewLease) -> Created<Standing> {
 fn move_out(staff: Staff, edit tx: Tx, id: Int) -> Standing {
   lease = ledger.open(edit tx, staff, id)
   ledger.check_active(lease)
-  ledger.end_lease(edit tx, lease, :moved_out)
+  ledger.end_lease(edit tx, staff, lease, :moved_out)
   standing.of_locked(edit tx, lease)
 }

@@ -115,3 +115,12 @@ test "a manager records the move-out of a tenant who has only had notices" {
     expect meg.post("{lease}/move-out", "").text_at("ended_on") == "2027-03-18"
   })
 }
+
+test "a manager can still end a locked-out lease by the sale" {
+  with_desk(() => {
+    (meg, lease) = (new_manager("meg").client, new_lease(new_tenant("ann"), "A1"))
+    scenes.advance_through(lease, 5)
+    scenes.skip_to("2027-05-27")
+    expect scenes.advance(meg, lease, 6).text_at("case_status") == "sold"
+  })
+}

@@ -12,6 +12,7 @@ import ./fields { Cents }
 import ./policies
 import ./policy { ChargeKind }
 import ./split { Debt }
+import ./standing
 
 // Locks a lease for a change, and first charges any rent that has fallen due. So what a change
 // decides never depends on how far the rent job has got.
@@ -197,8 +198,13 @@ pub fn check_active(lease: LockedLease) {
 }
 
 // Stops the rent, frees the unit and closes any open case. The balance or the credit stays.
-pub fn end_lease(edit tx: Tx, lease: LockedLease, reason: CaseStatus) {
+pub fn end_lease(edit tx: Tx, staff: Staff, lease: LockedLease, reason: CaseStatus) {
   proved require lease.is_active and reason is :moved_out | :sold
+
+  // A tenant who is locked out can't have emptied the unit, so this would skip the lien steps.
+  if reason != :sold and not staff.is_owner() and standing.of_locked(edit tx, lease).is_locked_out {
+    fail error.new(403, "Only the owner may record a move-out while the tenant is locked out.")
+  }
 
   tx.must_change(
     "update {lease.row()} set ended_on = {lease.today}, next_rent_at = null where id = {lease.id}"

@@ -83,7 +83,7 @@ fn take_step(staff: Staff, edit tx: Tx, id: Int, wanted: WantedStep) -> Created<
     returning id
     """))
 
-  if step.kind == :sale { ledger.end_lease(edit tx, lease, :sold) }
+  if step.kind == :sale { ledger.end_lease(edit tx, staff, lease, :sold) }
   Created(row.required(tx.find<StepTaken>(history(lease.row().read_only()), step_id)))
 }
 
