@@ -1,5 +1,5 @@
 import keys
-import server/scenarios
+import server/scenarios { Reply }
 import ./scenes { new_manager, new_tenant, new_unit, owner, with_server }
 
 with scenarios
@@ -22,5 +22,21 @@ test "an amount is a whole number of cents, from one cent to ten million dollars
     }
 
     expect owner().post("/units", `{"label":"A1","rent_cents":1000000000}`).status() == 201
+  })
+}
+
+fn post_unit(label: Str) -> Reply {
+  owner().post("/units", json.object().put("label", label).put("rent_cents", 1).finish())
+}
+
+test "a unit can't be entered again in another case, or with spaces at its ends" {
+  with_server(() => {
+    _ = new_unit("A1")
+    for label in ["a1", "A1 ", " a1"] {
+      reply = post_unit(label)
+      expect reply.status() == 409 and reply.text_at("code") == "label_taken"
+    }
+
+    expect post_unit("A 1").status() == 201
   })
 }
