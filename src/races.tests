@@ -28,7 +28,7 @@ fn await_blocked(edit tx: Tx, sessions: Int, until: Moment) {
   }
 }
 
-type Tables = ledger | accounts
+type Tables = ledger | accounts | units
 
 // Runs `work`, whose changes can take their locks and read. They can't write to `tables` until this
 // many sessions are waiting, and `at_least` has passed.
@@ -45,6 +45,7 @@ fn with_writes_held<R>(
         match tables {
           :ledger => tx.execute("lock table charge, arrears_case, step_taken in share mode")
           :accounts => tx.execute("lock table account in share mode")
+          :units => tx.execute("lock table unit in share mode")
         }
 
         await_blocked(edit tx, sessions, until)
@@ -266,6 +267,18 @@ test "a token that another manager is handing out outlasts the revocation" {
     )
 
     expect sign_in_status(megs) == 401 and sign_in_status(neds) == 200
+  })
+}
+
+test "of two spellings of a label that are sent at once, just one is accepted" {
+  with_desk(() => {
+    (first, second) = overlap(
+      () => owner().post("/units", `{"label":"B2","rent_cents":1}`),
+      () => owner().post("/units", `{"label":"b2","rent_cents":1}`),
+      :units,
+    )
+
+    expect [first.status(), second.status()].sorted() == [201, 409]
   })
 }
 

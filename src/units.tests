@@ -40,3 +40,40 @@ test "a unit can't be entered again in another case, or with spaces at its ends"
     expect post_unit("A 1").status() == 201
   })
 }
+
+// No two of these are the same label. Each is given in both of its cases.
+const spellings: List<(Text, Text)> = [
+  ("az", "AZ"),
+  ("a z", "A z"),
+  ("a  z", "a  Z"),
+  ("az\t", "Az\t"),
+  ("éa", "éA"),
+  ("Éa", "ÉA"),
+]
+
+type Spelling = Int where 0 <= it <= 5
+type Spaces = Int where 0 <= it <= 2
+
+data Entry { spelling: Spelling, is_upper: Bool, before: Spaces, after: Spaces }
+type Entries = List<Entry> where it.size <= 20
+
+test "a label is refused just if it's an earlier one but for A to Z's case and its end spaces" (
+  entries: Entries,
+) {
+  set_time_limit(2m)
+  with_server(() => {
+    var taken = Set<Int>()
+    for entry in entries {
+      (lower, upper) = spellings[entry.spelling]
+      label = "{" ".repeat(entry.before)}{if entry.is_upper { upper } else { lower }}{" ".repeat(entry.after)}"
+      reply = post_unit(label)
+      if taken.has(entry.spelling) {
+        expect reply.status() == 409 and reply.text_at("code") == "label_taken"
+      } else {
+        expect reply.text_at("label") == label
+      }
+
+      taken.add(entry.spelling)
+    }
+  })
+}
