@@ -7,7 +7,6 @@
 - **Does the day that a notice is sent count toward its wait?** Today it doesn't. A notice sent on March 1 with a 10-day wait allows the next step on March 12.
 - **Who sends the notices?** Today a manager does, and records it that day. The service sends no mail, and a notice still counts if its address is corrected afterward.
 - **How is a mistake or a bounced check undone?** Today nothing is edited or deleted. A manager offsets a payment with a charge, or a charge with a payment, and a case that was closed starts again from its first notice. An offsetting payment is split like any other, so it may pay overdue rent and leave the mistaken fee, which takes the unit off the due list. A mistaken lease can only be ended, and even if it hadn't started, the unit's next lease can't start before that day.
-- **Are "A1", "a1" and "A1 " the same unit?** Today they're three, so a unit that's entered again with a slip can be rented twice.
 - **May a tenant tell how many tenants and leases the business has had?** Today they can. Accounts and leases are numbered 1, 2, 3 and so on, so the ids that a tenant sees count those that came before. Hiding that would take random ids, and lists in another order.
 
 ## Rules that must always hold

@@ -34,6 +34,7 @@ Each step names a sum, its `balance_cents`. Once the payments recorded after a c
 Stop every copy of the older build first. It doesn't keep the newer rules, and won't start again on an upgraded database.
 - A case that's open is cured at the upgrade if its latest step's sum has already been paid. Older records have only the day of a payment or a step. If both are on the same day, the payment counts as after the step only where the step's sum shows that it was. Where the records can't tell, it's treated as before.
 - Tokens from before this release keep working, even once the manager who handed them out is revoked, since nothing recorded who that was. To end one, replace or revoke that tenant's token.
+- Units whose labels differ only in case or in spaces at their ends, such as "A1" and "a1", all keep working.
 
 ## Routes
 Send a token as `Authorization: Bearer …`. Staff are the managers and the owner. "Own" means staff, or the tenant whose it is, and another tenant gets 404.
@@ -46,7 +47,7 @@ Send a token as `Authorization: Bearer …`. Staff are the managers and the owne
 | `PUT /policy`, `GET /policy` | Owner, staff | As above |
 | `POST /tenants`, `PUT /tenants/:id` | Staff | `name`, `address` |
 | `GET /tenants`, `/tenants/:id` | Own | |
-| `POST /units`, `GET /units?vacant=` | Staff | `label`, `rent_cents` |
+| `POST /units`, `GET /units?vacant=` | Staff | `label`, `rent_cents`. A label is shown as entered. It gets 409 `label_taken` if it matches another but for the case of A to Z, or spaces at either end |
 | `POST /leases` | Staff | `unit_id`, `tenant_id`, and optionally `starts_on` and `rent_cents` |
 | `GET /leases?tenant_id=&unit_id=`, `/leases/:id` | Own | Balance, credit, `is_locked_out`, last notice, and the next step with its first day |
 | `GET /due` | Staff | The same, for each lease whose next step may be taken today |

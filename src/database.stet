@@ -452,5 +452,17 @@ pub Migrations is db.Schema {
         create index account_by_token_giver on account (token_given_by)
         """,
     ).block_rollback(),
+    // Under "C", only A to Z have a case. Where labels that are already saved clash, the first
+    // holds the label against new units, and the rest are left out of the index.
+    db.step(
+      "compare_labels_loosely",
+      """
+        alter table unit add is_old_duplicate boolean not null default false;
+        update unit set is_old_duplicate = true
+        where id not in (select min(id) from unit group by lower(btrim(label) collate "C"));
+        create unique index label_is_used_once on unit (lower(btrim(label) collate "C"))
+          where not is_old_duplicate
+        """,
+    ),
   ]
 }

@@ -35,7 +35,7 @@ data NewUnit is Json { label: Name, rent_cents: Cents }
 fn add_unit(staff: Staff, edit tx: Tx, new: NewUnit) -> Created<Unit> {
   added = tx.execute_one<Unit>("""
     insert into {access.units(staff)} (label, rent_cents) values ({new.label}, {new.rent_cents})
-    on conflict (label) do nothing returning *
+    on conflict do nothing returning *
     """)
     else fail error.conflict("Another unit has that label.", code: "label_taken")
 

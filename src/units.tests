@@ -77,3 +77,18 @@ test "a label is refused just if it's an earlier one but for A to Z's case and i
     }
   })
 }
+
+const last_release_units: Sql =
+  "insert into unit (label, rent_cents) values ('A1', 1), ('a1', 1), ('A1 ', 1)"
+
+test "such labels from the last release can each be rented, and no more like them can be added" {
+  scenes.with_upgraded_server(last_release_units, () => {
+    scenes.set_policy(scenes.usual_policy())
+    ann = new_tenant("ann")
+    for i, label in ["A1", "a1", "A1 "] {
+      body = json.object().put("unit_id", i + 1).put("tenant_id", ann.id).finish()
+      expect owner().post("/leases", body).text_at("unit") == label
+      expect post_unit(label).status() == 409 and post_unit(" {label}").status() == 409
+    }
+  })
+}
