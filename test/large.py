@@ -61,6 +61,9 @@ with desk.running() as server:
     # Each of these sets off the database's rules about cases, rent and units.
     timed(server, "POST", "/leases/9001/payments", {"cents": 100})
     assert server.call("GET", "/leases/9001/steps")["items"][0]["case_status"] == "paid"
+    server.call("POST", "/leases/9003/charges", {"kind": "late_fee", "cents": 5})
+    timed(server, "POST", "/leases/9003/payments", {"cents": 100})
+    assert server.call("GET", "/leases/9003/steps")["items"][0]["case_status"] == "cured"
     ended = timed(server, "POST", "/leases/9002/move-out")
     again = timed(server, "POST", "/leases", {"unit_id": ended["unit_id"], "tenant_id": 2})
     assert again["balance_cents"] == 100
@@ -72,3 +75,14 @@ with desk.running() as server:
     fee = {"kind": "other", "cents": 1_000_000_000}
     charge = timed(server, "POST", f"/leases/{many_credits}/charges", fee)
     assert charge["unpaid_cents"] == 1_000_000_000 - ENTRIES * 1000
+
+    timed(server, "POST", "/units", {"label": "\N{PACKAGE}" * 200, "rent_cents": 100})
+
+    # One manager handed out every tenant's token.
+    manager = server.call("POST", "/managers", {"name": "Meg"})["id"]
+    desk.sql(f"""
+        update account set token_hash = sha256(id::text::bytea), token_given_by = {manager}
+        where role = 'tenant'
+    """)
+    revoked = timed(server, "DELETE", f"/accounts/{manager}/token")
+    assert revoked["signed_out"] == list(range(2, manager))
