@@ -1,13 +1,7 @@
 # Notes
 
 ## Open questions for the owner
-- **Should credit on one lease pay the same tenant's debt on another?** Today it doesn't, so a tenant with $800 of credit on one unit can be locked out of another for $200.
-- **Should a payment in full undo a sale that was recorded a moment before it?** Today the sale stands, and the payment is taken too. Its receipt doesn't mention the sale.
-- **Should a change of policy reach cases that are already open?** Today it doesn't. A case keeps the steps and waits that were in force at its first notice, so a deadline that a tenant was given never moves. If you add a notice or lengthen a wait, as for a new law, an open case can still reach its lockout without it. A new payment order applies to every lease at once.
-- **Does the day that a notice is sent count toward its wait?** Today it doesn't. A notice sent on March 1 with a 10-day wait allows the next step on March 12.
-- **Who sends the notices?** Today a manager does, and records it that day. The service sends no mail, and a notice still counts if its address is corrected afterward.
-- **How is a mistake or a bounced check undone?** Today nothing is edited or deleted. A manager offsets a payment with a charge, or a charge with a payment, and a case that was closed starts again from its first notice. An offsetting payment is split like any other, so it may pay overdue rent and leave the mistaken fee, which takes the unit off the due list. A mistaken lease can only be ended, and even if it hadn't started, the unit's next lease can't start before that day.
-- **May a tenant tell how many tenants and leases the business has had?** Today they can. Accounts and leases are numbered 1, 2, 3 and so on, so the ids that a tenant sees count those that came before. Hiding that would take random ids, and lists in another order.
+- **How is a mistake or a bounced check undone?** Today nothing is edited or deleted. A manager offsets a payment with a charge, or a charge with a payment, and a case that was closed starts again from its first notice. An offsetting payment is split like any other, so it may pay overdue rent and leave the mistaken fee, which takes the unit off the due list. It also counts toward the latest step's sum, as does a check that later bounces, so either can cure a case and lift a lockout. A mistaken lease can only be ended, and even if it hadn't started, the unit's next lease can't start before that day.
 
 ## Rules that must always hold
 1. I'm never locked out until every required notice has gone out, in order, and each one's waiting period has passed. The same goes for each lien step, and for the sale.
@@ -23,8 +17,11 @@
 
 ## Other rules
 - There's no policy until the owner sets one, and no unit can be rented until then. It needs 1 to 50 notices and 1 to 50 lien steps, and each wait is 0 to 3,650 days. Nothing checks it against the law.
+- An open case keeps the steps and waits that were in force at its first notice, so a deadline that a tenant was given never moves. A new payment order applies to every lease at once.
+- A notice's own day doesn't count toward its wait, and nor does any other step's. A notice sent on March 1 with a 10-day wait allows the next step on March 12.
+- A manager sends each notice, and records it that day. The service sends no mail, and a notice still counts if its address is corrected afterward.
 - Among charges of one kind, the oldest is paid first.
-- An overpayment is credit on that lease alone. It pays later charges as they come, the oldest payment's first, until staff record its refund.
+- An overpayment is credit on that lease alone, and never pays the same tenant's debt on another. It pays later charges as they come, the oldest payment's first, until staff record its refund.
 - Rent is due monthly on the day that the lease started, or on the last day of a shorter month. It's fixed for the lease, and isn't prorated. A fee is due on the day that it's added.
 - A balance that's shown can lack rent that has just fallen due, though a payment or a step always counts it. That lasts seconds, or once for each lease, as many hours as TIME_ZONE has been moved east.
 - A lease may start up to 366 days before or after today, but not before the unit's last lease ended. Past months are charged at once.
@@ -34,8 +31,9 @@
 - When a step and a payment arrive together, whichever locks the lease first goes first. If that's the step, it stays in the history, and the payment counts toward its sum. A sale that came first stands, and the payment is taken too.
 - After a case is closed, whatever is owed then or later starts again from the first notice, under the current policy. Its grace counts from the day that it fell due, so that notice may be due at once.
 - The sale ends the lease. Staff record its proceeds as a payment, and any surplus is the tenant's credit.
-- A move-out is a manager's word that the unit is empty, so it needs no notices. It closes any case, and the debt stays. An ended lease still takes payments and fees, but no steps.
+- A move-out is the staff's word that the unit is empty, so it needs no notices, but during a lockout only the owner may record it. It closes any case, and the debt stays. An ended lease still takes payments and fees, but no steps.
 - A lease's "last notice" is the last of the policy's notices that it was sent, even in an earlier case. The lockout and the lien steps are in its history.
+- Accounts and leases are numbered 1, 2, 3 and so on, so a tenant can tell how many came before theirs.
 - Each lease numbers its own charges, payments, cases and steps, so lease 12's first payment has the id 12000000001. Rows that were saved under the earlier, shared numbering keep their ids.
 - Revoking or replacing a manager's token first waits for any change of theirs that's being saved. A read that began up to 3 seconds earlier, with their token or one that they handed out, may still be answered.
 - A name has up to 200 characters, and an address or a memo up to 1,000. A request's body, including a whole policy, has up to 64 KiB.
