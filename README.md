@@ -32,7 +32,7 @@ Each step names a sum, its `balance_cents`. Once the payments recorded after a c
 
 ## Upgrading
 Stop every copy of the older build first. It doesn't keep the newer rules, and won't start again on an upgraded database.
-- A case that's open is cured at the upgrade if its latest step's sum has already been paid. Older records have only the day of a payment or a step. If both are on the same day, the payment counts as after the step only where the step's sum shows that it was. Where the records can't tell, it's treated as before.
+- A case that's open is cured at the upgrade if its latest step's sum has already been paid. Older records have only the day of a payment or a step. If both are on the same day, the payment counts as after the step where the step's sum shows that it was. Where that can't tell, the payment is treated as before the step, and doesn't count toward its sum.
 - Tokens from before this release keep working, even once the manager who handed them out is revoked, since nothing recorded who that was. To end one, replace or revoke that tenant's token.
 - Units whose labels differ only in case or in spaces at their ends, such as "A1" and "a1", all keep working.
 
@@ -68,25 +68,28 @@ A list is `{"items": […], "next": …}`, with up to 200 items. Pass `next` as 
 - What that split leaves owing is the balance less the payment. It leaves no debt exactly when the payment covers the balance.
 - The functions that charge rent and end a lease (src/ledger.stet) are only called for a lease that was read as active.
 
-The proofs stop at SQL, and at the calendar. They don't say that the right rows or the right day are passed in, or that the answers are saved, so it isn't proved that paying in full closes a case. The checks and tests below cover that.
+The proofs stop at SQL, and at the calendar. They don't say that the right rows or the right day are passed in, or that the answers are saved, so it isn't proved that paying in full, or paying a step's sum, closes a case. The checks and tests below cover that.
 
 **Checked at run time.** Postgres refuses a commit that breaks one of these, whichever route or job made it (src/database.stet):
 - A policy goes from its notices to one lockout, its lien steps and one sale, and never changes once it's saved.
 - A step follows the one before it and its wait, needs an unpaid charge that's past its grace, and is never changed or deleted.
 - A case is open only while something is owed and its lease is active, and is closed as paid only if nothing is owed. A sale, its case's closing and the end of its lease are saved together. A closed case or an ended lease stays that way.
+- A payment records its lease's latest step. A case can't stay open once the payments that followed a step add up to its sum, and is closed as cured only if they do and something is still owed.
 - Each payment and charge adds up, and none is deleted. No credit sits beside an unpaid charge.
 - Rent is charged once for each month, for the lease's amount and on its day. No month is skipped over, and none is charged after the lease ends.
-- A unit has one active lease, which doesn't start before the last one ended.
+- A unit has one active lease, which doesn't start before the last one ended. A new unit's label differs from every other by more than the case of A to Z, or spaces at its ends.
 
 Most of those look at a row only as it's added or closed. They don't check rows from an earlier release, or a charge's amount and day if someone edits those by hand.
 
 The server also checks that a case's saved history kept its waits, before it adds a step.
 
 **Only tested:**
-- **Changes at the same moment.** A payment in full is overlapped with the first notice, the lockout, a lien step and the sale, in both orders. So is the rent job, with a payment, a move-out and a sale (src/races.tests). test/race.py races two real servers.
+- **Changes at the same moment.** A payment in full is overlapped with the first notice, the lockout, a lien step and the sale, in both orders. So is a payment of the named sum, with later steps, and the rent job, with a payment, a move-out and a sale. Two spellings of a label are sent at once (src/races.tests). test/race.py races two real servers.
 - **The due list and `is_locked_out`,** which SQL works out a second time. They're compared with a plain model at every stage of a case (src/model.tests). So are the order in which saved charges are paid, refunds, move-outs, and that rent is charged when it falls due.
 - **Who may see and do what,** on every route (src/main.tests).
-- **That nothing is saved with a token once it's revoked or replaced,** even by a request that had begun (src/accounts.tests, src/races.tests and test/race.py).
+- **That a manager can't record a move-out during a lockout,** even one that's being saved at that moment (src/model.tests and src/races.tests).
+- **That nothing is saved with a token once it's revoked or replaced,** even by a request that had begun, and **that a manager's revocation ends the tokens they handed out,** even one that they were handing out then (src/accounts.tests, src/races.tests and test/race.py).
 - **That a tenant's replies don't depend on another tenant's account,** even through a refusal, a page's `next` or an id (src/access.tests). That leaves out how long a reply takes, and the ids of accounts and leases, which do show how many came before (NOTES.md).
+- **The upgrade** of older cases, tokens and labels (src/cures.tests, src/accounts.tests and src/units.tests).
 
 The scripts in test/ need Python 3 and psql.
