@@ -1,19 +1,21 @@
 # Notes
 
 ## Open questions for the owner
-- **How is a mistake or a bounced check undone?** Today nothing is edited or deleted. A manager offsets a payment with a charge, or a charge with a payment, and a case that was closed starts again from its first notice. An offsetting payment is split like any other, so it may pay overdue rent and leave the mistaken fee, which takes the unit off the due list. It also counts toward the latest step's sum, as does a check that later bounces, so either can cure a case and lift a lockout. A mistaken lease can only be ended, and even if it hadn't started, the unit's next lease can't start before that day.
+None.
 
 ## Rules that must always hold
 1. I'm never locked out until every required notice has gone out, in order, and each one's waiting period has passed. The same goes for each lien step, and for the sale.
-2. Every cent that I pay goes to one of my charges or stays mine as credit, and no charge takes more than is owed on it.
+2. Every cent of a payment of mine that stands goes to one of my charges or stays mine as credit until it's refunded, and no charge takes more than is owed on it.
 3. A partial payment goes to my charges in the owner's order.
-4. Once I've paid in full, my lockout is lifted and no further step is taken, even if a manager was taking one at that moment. "In full" is the whole balance, including rent that fell due after the notices.
+4. Once I've paid in full, my lockout is lifted and no further step is taken, even if a manager was taking one at that moment. "In full" is the whole balance, including rent that fell due after the notices. A payment that's reversed no longer counts.
 5. I'm charged each month's rent once, and my unit isn't rented to anyone else.
 6. No other tenant sees my account, or can tell that I was charged, paid or was sent a notice. Only staff change it, and only the owner sets the policy.
 7. Once a manager's token has been revoked or replaced, nothing more is saved with it, even by a request that had already begun.
-8. Once I've paid the sum that my latest step named, my lockout is lifted and that case goes no further, even if a manager was taking a step at that moment. A step that was saved first becomes the latest.
+8. While the payments that stand and the waivers that count meet my latest step's sum, that case stays closed and its lockout is lifted, even if a manager was taking a step at that moment. A step that was saved first becomes the latest.
 9. Once a manager's token is revoked, no token that they're recorded as having handed out works, even one that they were handing out at that moment.
 10. No manager ends my lease while I'm locked out, except by the sale.
+11. Every cent of each of my charges is unpaid, waived, or paid by a payment that still stands. A reversal takes back exactly what that payment gave me, once, whatever else happens at that moment.
+12. A reversal never locks me out by itself, and a lapsed step never counts toward the sale of my goods.
 
 ## Other rules
 - There's no policy until the owner sets one, and no unit can be rented until then. It needs 1 to 50 notices and 1 to 50 lien steps, and each wait is 0 to 3,650 days. Nothing checks it against the law.
@@ -25,16 +27,20 @@
 - Rent is due monthly on the day that the lease started, or on the last day of a shorter month. It's fixed for the lease, and isn't prorated. A fee is due on the day that it's added.
 - A balance that's shown can lack rent that has just fallen due, though a payment or a step always counts it. That lasts seconds, or once for each lease, as many hours as TIME_ZONE has been moved east.
 - A lease may start up to 366 days before or after today, but not before the unit's last lease ended. Past months are charged at once.
-- Payments and steps are dated the day that they're recorded, and can't be backdated.
+- Payments, reversals, waivers and steps are dated the day that they're recorded, and can't be backdated.
 - No step is taken unless some unpaid charge is past the grace period, even in an open case. That pause doesn't lift a lockout.
 - A step adds no fee, so a manager who takes one can't make a payment in full fall short. Staff add fees separately.
 - When a step and a payment arrive together, whichever locks the lease first goes first. If that's the step, it stays in the history, and the payment counts toward its sum. A sale that came first stands, and the payment is taken too.
-- After a case is closed, whatever is owed then or later starts again from the first notice, under the current policy. Its grace counts from the day that it fell due, so that notice may be due at once.
+- Unless a reversal reopens a closed case, whatever is owed then or later starts again from the first notice, under the current policy. Its grace counts from the day that it fell due, so that notice may be due at once.
 - The sale ends the lease. Staff record its proceeds as a payment, and any surplus is the tenant's credit.
-- A move-out is the staff's word that the unit is empty, so it needs no notices, but during a lockout only the owner may record it. It closes any case, and the debt stays. An ended lease still takes payments and fees, but no steps.
+- A move-out is the staff's word that the unit is empty, so it needs no notices, but during a lockout only the owner may record it. It closes any case, and the debt stays. An ended lease still takes payments, fees, reversals and waivers, but no steps.
+- A mistaken lease can only be ended, and even if it hadn't started, the unit's next lease can't start before that day.
+- A reversal or a waiver can't be undone. A payment that was reversed by mistake is recorded again, as a new one.
+- When a payment's credit pays a charge that a reversal made owed again, that's a new share. So a receipt can list one charge twice.
+- A reopened case's waits count from its notices' own dates, including the days that it was closed. So its next step's first day may be in the past.
 - A lease's "last notice" is the last of the policy's notices that it was sent, even in an earlier case. The lockout and the lien steps are in its history.
 - Accounts and leases are numbered 1, 2, 3 and so on, so a tenant can tell how many came before theirs.
-- Each lease numbers its own charges, payments, cases and steps, so lease 12's first payment has the id 12000000001. Rows that were saved under the earlier, shared numbering keep their ids.
+- Each lease numbers its own charges, payments, waivers, cases and steps, so lease 12's first payment has the id 12000000001. Rows that were saved under the earlier, shared numbering keep their ids.
 - Revoking or replacing a manager's token first waits for any change of theirs that's being saved. A read that began up to 3 seconds earlier, with their token or one that they handed out, may still be answered.
 - A name has up to 200 characters, and an address or a memo up to 1,000. A request's body, including a whole policy, has up to 64 KiB.
 - An amount is from one cent to $10,000,000.
