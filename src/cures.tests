@@ -1,54 +1,18 @@
 // A case closes once the sum that its latest step named has been paid.
 import keys
 import sql
-import server/scenarios { move_clock }
+import server/scenarios
 import ./policy { NamedWait, Policy }
-import ./scenes { advance, case_statuses, new_lease, new_tenant, owner, pay, skip_to, with_server }
+import ./scenes {
+  advance, balance_and_lockout, case_statuses, lease_from_january, lease_with_lien, next_step,
+  owner, pay, pay_on, skip_to, step_on, with_server,
+}
 
 with scenarios
 with Keys, keys.KeyChecks = scenes.server_keys()
 
-// Sets README.md's policy, and goes back to January 1 to rent a unit.
-fn lease_from_january() -> Text {
-  move_clock(scenes.on("2027-01-01").start_of_day() - Clock.now())
-  lien_steps: List<NamedWait> = [NamedWait { name: "Lien filed", wait_days: 30 }]
-  scenes.set_policy(Policy { ..scenes.usual_policy(), lien_steps })
-  new_lease(new_tenant("ann"), "A1", starts_on: "2027-01-01")
-}
-
-// Returns the sum that the step names.
-fn step_on(day: Str, lease: Str, number: Int) -> Int {
-  skip_to(day)
-  advance(owner(), lease, number).int_at("balance_cents")
-}
-
-fn pay_on(day: Str, lease: Str, cents: Int) {
-  skip_to(day)
-  expect pay(owner(), lease, cents).status() == 201
-}
-
-fn lease_with_lien() -> Text {
-  lease = lease_from_january()
-  expect step_on("2027-01-07", lease, 1) == 10_000
-  expect step_on("2027-01-18", lease, 2) == 10_000
-  expect step_on("2027-02-02", lease, 3) == 20_000
-  expect step_on("2027-02-10", lease, 4) == 20_000
-  lease
-}
-
-// The balance, and whether the tenant is locked out.
-fn position(lease: Str) -> (Int, Bool) {
-  seen = owner().get(lease)
-  (seen.int_at("balance_cents"), seen.json_at("is_locked_out") == "true")
-}
-
-fn next_step(lease: Str) -> (Int, Text) {
-  seen = owner().get(lease)
-  (seen.int_at("next_step_number"), seen.text_at("next_step_on"))
-}
-
 fn expect_fresh_start_for_one_cent(lease: Str) {
-  expect position(lease) == (1, false)
+  expect balance_and_lockout(lease) == (1, false)
   expect case_statuses(lease) == List.filled(4, Text("cured"))
   expect next_step(lease) == (1, "2027-03-07")
   skip_to("2027-03-13")
@@ -68,11 +32,11 @@ test "payments add up toward the named sum, and its last cent cures the case" {
     lease = lease_with_lien()
     pay_on("2027-02-20", lease, 15_000)
     pay_on("2027-03-02", lease, 4_999)
-    expect position(lease) == (10_001, true)
+    expect balance_and_lockout(lease) == (10_001, true)
     expect next_step(lease) == (5, "2027-03-13")
 
     pay_on("2027-03-03", lease, 1)
-    expect position(lease) == (10_000, false)
+    expect balance_and_lockout(lease) == (10_000, false)
     expect case_statuses(lease) == List.filled(4, Text("cured"))
   })
 }
@@ -105,7 +69,7 @@ test "each step names a new sum, and earlier payments don't count toward it" {
     expect step_on("2027-02-02", lease, 3) == 10_100
 
     pay_on("2027-02-03", lease, 100)
-    expect position(lease) == (10_000, true)
+    expect balance_and_lockout(lease) == (10_000, true)
     _ = pay(owner(), lease, 10_000)
     expect case_statuses(lease) == ["paid", "paid", "paid"]
   })

@@ -1,29 +1,14 @@
 import keys
 import tasks
-import server/scenarios { Reply }
+import server/scenarios
 import ./policy { Policy }
 import ./scenes {
-  charge, id_in, new_lease, new_manager, new_tenant, owner, pay, skip_to, with_desk,
+  balance_and_credit, charge, get_receipt, id_in, new_lease, new_manager, new_tenant, owner, pay,
+  shares, skip_to, with_desk,
 }
 
 with scenarios
 with Keys, keys.KeyChecks = scenes.server_keys()
-
-// Each charge that the receipt names, with what it got.
-fn shares(reply: Reply) -> List<(Int, Int)> {
-  List.filled_by(reply.int_at("allocations.size"), i => {
-    (reply.int_at("allocations.{i}.charge_id"), reply.int_at("allocations.{i}.cents"))
-  })
-}
-
-fn get_receipt(lease: Str, position: Int) -> Reply {
-  owner().get("{lease}/payments/{id_in(lease, position)}")
-}
-
-fn balance_and_credit(lease: Str) -> (Int, Int) {
-  reply = owner().get(lease)
-  (reply.int_at("balance_cents"), reply.int_at("credit_cents"))
-}
 
 test "a partial payment is split in the order that the owner has set by then" {
   with_desk(() => {

@@ -5,7 +5,7 @@ import keys { FakeKeys }
 import sql
 import time { Date }
 import server/db { Schema }
-import server/scenarios { Reply, TestClient, as_user, kill, start, wait }
+import server/scenarios { Reply, TestClient, as_user, kill, move_clock, start, wait }
 import server/test_db
 import ./database
 import ./main
@@ -134,4 +134,58 @@ pub fn advance_through(lease: Str, last_number: Int) {
 pub fn case_statuses(lease: Str) -> List<Text> {
   history = owner().get("{lease}/steps")
   List.filled_by(history.int_at("items.size"), i => history.text_at("items.{i}.case_status"))
+}
+
+// Each charge that the receipt names, with what it got.
+pub fn shares(reply: Reply) -> List<(Int, Int)> {
+  List.filled_by(reply.int_at("allocations.size"), i => {
+    (reply.int_at("allocations.{i}.charge_id"), reply.int_at("allocations.{i}.cents"))
+  })
+}
+
+pub fn get_receipt(lease: Str, position: Int) -> Reply {
+  owner().get("{lease}/payments/{id_in(lease, position)}")
+}
+
+pub fn balance_and_credit(lease: Str) -> (Int, Int) {
+  reply = owner().get(lease)
+  (reply.int_at("balance_cents"), reply.int_at("credit_cents"))
+}
+
+// Sets README.md's policy, and goes back to January 1 to rent a unit.
+pub fn lease_from_january() -> Text {
+  move_clock(on("2027-01-01").start_of_day() - Clock.now())
+  lien_steps: List<NamedWait> = [NamedWait { name: "Lien filed", wait_days: 30 }]
+  set_policy(Policy { ..usual_policy(), lien_steps })
+  new_lease(new_tenant("ann"), "A1", starts_on: "2027-01-01")
+}
+
+// Returns the sum that the step names.
+pub fn step_on(day: Str, lease: Str, number: Int) -> Int {
+  skip_to(day)
+  advance(owner(), lease, number).int_at("balance_cents")
+}
+
+pub fn pay_on(day: Str, lease: Str, cents: Int) {
+  skip_to(day)
+  expect pay(owner(), lease, cents).status() == 201
+}
+
+pub fn lease_with_lien() -> Text {
+  lease = lease_from_january()
+  expect step_on("2027-01-07", lease, 1) == 10_000
+  expect step_on("2027-01-18", lease, 2) == 10_000
+  expect step_on("2027-02-02", lease, 3) == 20_000
+  expect step_on("2027-02-10", lease, 4) == 20_000
+  lease
+}
+
+pub fn balance_and_lockout(lease: Str) -> (Int, Bool) {
+  seen = owner().get(lease)
+  (seen.int_at("balance_cents"), seen.json_at("is_locked_out") == "true")
+}
+
+pub fn next_step(lease: Str) -> (Int, Text) {
+  seen = owner().get(lease)
+  (seen.int_at("next_step_number"), seen.text_at("next_step_on"))
 }
