@@ -54,6 +54,7 @@ Send a token as `Authorization: Bearer …`. Staff are the managers and the owne
 | `POST /leases/:id/charges` | Staff | `kind` (`late_fee`, `lien_fee` or `other`), `cents`, and optionally `memo`. Rent is charged by itself |
 | `POST /leases/:id/payments` | Staff | `cents`, and optionally `memo`. Returns a receipt with each charge's share |
 | `POST /leases/:id/payments/:payment_id/refund` | Staff | `cents`, which has to be that payment's `credit_cents` |
+| `POST /leases/:id/payments/:payment_id/reverse` | Staff | `reason`. Undoes the whole payment, and returns its receipt. A second try gets 409 `already_reversed` |
 | `POST /leases/:id/steps` | Staff | `number`, which has to be the lease's `next_step_number` |
 | `POST /leases/:id/move-out` | Staff | Ends the lease. While it's locked out only the owner may, and a manager gets 403 |
 | `GET /leases/:id/charges`, `/payments`, `/payments/:payment_id`, `/steps` | Own | The lease's history |

@@ -13,6 +13,7 @@ fn add_history(lease: Str) -> Reply {
   expect advance(owner(), lease, 1).status() == 201
   payment_id = pay(owner(), lease, 20_005).int_at("payment.id")
   expect owner().post("{lease}/payments/{payment_id}/refund", `{"cents":5}`).status() == 200
+  expect scenes.reverse_payment(owner(), lease, 1).status() == 200
   expect charge(owner(), lease, "late_fee", 700).status() == 201
   pay(owner(), lease, 300)
 }

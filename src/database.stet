@@ -464,5 +464,41 @@ pub Migrations is db.Schema {
           where not is_old_duplicate
         """,
     ),
+    // A reversed payment keeps its shares, for its receipt. An older build would count them.
+    db.step(
+      "add_reversals",
+      """
+        alter table payment
+          add reversed_on date,
+          add reversed_by bigint references account,
+          add reversal_reason text,
+          add constraint reversal_is_whole
+            check (num_nulls(reversed_on, reversed_by, reversal_reason) in (0, 3)),
+          add constraint reversal_leaves_no_credit check (reversed_on is null or credit_cents = 0)
+        """,
+    ).block_rollback(),
+    db_rules.on_update("reversed_payment_is_final", "payment", "old.reversed_on is null"),
+    db_rules.on_update("share_is_final", "allocation", "false"),
+    db_rules.on_delete("share_is_kept", "allocation", "false"),
+    db_rules.drop("payment_adds_up_with_refund"),
+    db_rules.always(
+      "payment_adds_up_until_reversed",
+      "payment",
+      """
+        reversed_on is not null or cents = credit_cents + refunded_cents
+          + (select coalesce(sum(cents), 0) from allocation where payment_id = payment.id)
+        """,
+    ),
+    db_rules.drop("charge_adds_up"),
+    db_rules.always(
+      "charge_adds_up_as_it_stands",
+      "charge",
+      """
+        cents = unpaid_cents + (
+          select coalesce(sum(allocation.cents), 0) from allocation
+          join payment on payment.id = allocation.payment_id
+          where allocation.charge_id = charge.id and payment.reversed_on is null)
+        """,
+    ),
   ]
 }

@@ -67,6 +67,31 @@ test "the database refuses a cent that's lost, made up or left unused" {
   })
 }
 
+fn mark_reversed() -> sql.Statement {
+  """
+    update payment
+    set credit_cents = 0, reversed_on = '2027-06-01', reversed_by = 1, reversal_reason = 'x'
+    """
+}
+
+fn owe_everything() -> sql.Statement { "update charge set unpaid_cents = cents" }
+
+test "the database has a reversal take back just what its payment gave, for good" {
+  with_desk(() => {
+    _ = pay(owner(), new_lease(new_tenant("ann"), "A1"), 4_000)
+    expect_refusal("charge_adds_up", [mark_reversed()])
+    expect_refusal("charge_adds_up", [owe_everything()])
+    expect_refusal("charge_adds_up", [mark_reversed(), "update charge set unpaid_cents = 9999"])
+    expect_refusal("reversal_is_whole", ["update payment set reversed_on = '2027-06-01'"])
+
+    commit([mark_reversed(), owe_everything()])
+    expect_refusal("reversal_leaves_no_credit", ["update payment set credit_cents = 1"])
+    expect_refusal("reversed_payment_is_final", [mark_reversed()])
+    expect_refusal("share_is_final", ["update allocation set cents = 1"])
+    expect_refusal("share_is_kept", ["delete from allocation"])
+  })
+}
+
 test "the database refuses a second lease on a unit, and rent that's repeated or outlasts a lease" {
   with_desk(() => {
     _ = new_lease(new_tenant("ann"), "A1")

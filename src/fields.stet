@@ -11,3 +11,6 @@ pub type Name = Text
 pub type Cents = Int where 1 <= it <= 1_000_000_000
 
 pub type Memo = Text where it.char_count() <= 1000, "has to be at most 1000 characters"
+
+pub type Reason = Text
+  where not it.is_blank() and it.char_count() <= 1000, "has to be 1 to 1000 characters"

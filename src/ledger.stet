@@ -8,7 +8,7 @@ import server/row
 import server/row_ids { Id }
 import ./access { Charges, LockedLease, Staff }
 import ./calendar
-import ./fields { Cents }
+import ./fields { Cents, Reason }
 import ./policies
 import ./policy { ChargeKind }
 import ./split { Debt }
@@ -134,6 +134,48 @@ pub fn refund_credit(
       refunded_on = {lease.today}, refunded_by = {refunded_by}
     where id = {payment_id}
     """)
+}
+
+data Reversible is Row { refunded_cents: Int, reversed_on: Date? }
+
+// Takes back all that a payment gave: its shares, its credit and its refund.
+pub fn reverse_payment(
+  edit tx: Tx,
+  staff: Staff,
+  lease: LockedLease,
+  payment_id: Int,
+  reason: Reason,
+) {
+  payment = error.found(
+    tx.one<Reversible>(
+      "select refunded_cents, reversed_on from {lease.payments()} where id = {payment_id}"
+    )
+  )
+  if payment.reversed_on is not none {
+    fail error.conflict("This payment has already been reversed.", code: "already_reversed")
+  }
+
+  tx.must_change("""
+    update {lease.payments()} set credit_cents = 0, reversed_on = {lease.today},
+      reversed_by = {staff.id}, reversal_reason = {reason}
+    where id = {payment_id}
+    """)
+
+  // After an earlier reversal, a payment may have several shares of one charge.
+  shares = lease.allocations().where("payment_id = {payment_id}")
+  tx.execute("""
+    update {lease.charges()} set unpaid_cents = unpaid_cents
+      + (select sum(allocation.cents) from {shares} where allocation.charge_id = charge.id)
+    where id in (select allocation.charge_id from {shares})
+    """)
+
+  // Other payments' credit is spent once all of it is owed again, so it follows the owner's order.
+  if payment.refunded_cents > 0 {
+    memo = "Refunded from payment {payment_id}, which was reversed"
+    _ = add_charge(edit tx, lease, :other, payment.refunded_cents, memo)
+  } else {
+    settle(edit tx, lease)
+  }
 }
 
 data Credit is Row { id: Int, credit_cents: Cents }

@@ -31,6 +31,7 @@ fn set_up_tenant(name: Str) -> Customer {
   payment_id = scenes.pay(manager, leases[0], 20_002).int_at("payment.id")
   _ = tenant.client.get("{leases[0]}/payments/{payment_id}")
   _ = owner().post("{leases[0]}/payments/{payment_id}/refund", `{"cents":2}`)
+  _ = scenes.reverse_payment(manager, leases[1], 1, "{name}'s check bounced")
   _ = manager.post("{leases[2]}/move-out", "")
 
   Customer {

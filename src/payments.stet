@@ -8,7 +8,7 @@ import server/http { Created, MaybeStaff }
 import server/row_ids { Id }
 import server/verbs { Verbs }
 import ./access { Identity, Leases, Payments, Staff }
-import ./fields { Cents, Memo, Paging }
+import ./fields { Cents, Memo, Paging, Reason }
 import ./ledger
 import ./policy { ChargeKind }
 
@@ -17,6 +17,7 @@ pub fn add_routes(edit router: http.Router<Identity>) {
   router.query("GET /leases/:id/payments/:payment_id", show_payment)
   router.change("POST /leases/:id/payments", record_payment)
   router.change("POST /leases/:id/payments/:payment_id/refund", record_refund)
+  router.change("POST /leases/:id/payments/:payment_id/reverse", reverse_payment)
 }
 
 // `credit_cents` is the part that no charge has needed yet.
@@ -30,6 +31,9 @@ data Payment is Row {
   refunded_cents: Int,
   refunded_on: Date?,
   refunded_by: Int?,
+  reversed_on: Date?,
+  reversed_by: Int?,
+  reversal_reason: Text?,
 }
 
 Payment is Json { writes_null = true }
@@ -78,5 +82,19 @@ data Refund is Json { cents: Cents }
 fn record_refund(staff: Staff, edit tx: Tx, id: Int, payment_id: Int, refund: Refund) -> Receipt {
   lease = ledger.open(edit tx, staff, id)
   ledger.refund_credit(edit tx, lease, payment_id, refund.cents, staff.id)
+  receipt(edit tx, lease.row().read_only(), payment_id)
+}
+
+data Reversal is Json { reason: Reason }
+
+fn reverse_payment(
+  staff: Staff,
+  edit tx: Tx,
+  id: Int,
+  payment_id: Int,
+  reversal: Reversal,
+) -> Receipt {
+  lease = ledger.open(edit tx, staff, id)
+  ledger.reverse_payment(edit tx, staff, lease, payment_id, reversal.reason)
   receipt(edit tx, lease.row().read_only(), payment_id)
 }

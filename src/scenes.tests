@@ -102,6 +102,22 @@ pub fn pay(client: TestClient, lease: Str, cents: Int) -> Reply {
   client.post("{lease}/payments", json.object().put("cents", cents).finish())
 }
 
+// Reverses the lease's first payment, or its second, and so on.
+pub fn reverse_payment(
+  client: TestClient,
+  lease: Str,
+  position: Int,
+  reason: Str = "Bounced",
+) -> Reply {
+  body = json.object().put("reason", reason).finish()
+  client.post("{lease}/payments/{id_in(lease, position)}/reverse", body)
+}
+
+pub fn refund(lease: Str, position: Int, cents: Int) -> Reply {
+  body = json.object().put("cents", cents).finish()
+  owner().post("{lease}/payments/{id_in(lease, position)}/refund", body)
+}
+
 pub fn on(day: Str) -> Date { Date.parse(day) else panic("that isn't a date") }
 
 // Moves the clock to a later day, and gives the rent job its turn. Time passes quickest while the
@@ -188,4 +204,24 @@ pub fn balance_and_lockout(lease: Str) -> (Int, Bool) {
 pub fn next_step(lease: Str) -> (Int, Text) {
   seen = owner().get(lease)
   (seen.int_at("next_step_number"), seen.text_at("next_step_on"))
+}
+
+// Each charge that isn't paid off, as in "10000 rent 2027-01-01".
+pub fn debts(lease: Str) -> List<Text> {
+  seen = owner().get("{lease}/charges")
+  var owed = List<Text>()
+  for i in 0..seen.int_at("items.size") {
+    cents = seen.int_at("items.{i}.unpaid_cents")
+    if cents > 0 {
+      owed.push("{cents} {seen.text_at("items.{i}.kind")} {seen.text_at("items.{i}.due_on")}")
+    }
+  }
+
+  owed
+}
+
+// The next step's number, for each lease on the due list.
+pub fn due_steps() -> List<Int> {
+  due = owner().get("/due")
+  List.filled_by(due.int_at("items.size"), i => due.int_at("items.{i}.next_step_number"))
 }

@@ -76,6 +76,14 @@ with desk.running() as server:
     charge = timed(server, "POST", f"/leases/{many_credits}/charges", fee)
     assert charge["unpaid_cents"] == 1_000_000_000 - ENTRIES * 1000
 
+    # All of the first payment's shares are owed again, and a second payment's credit pays them.
+    reason = "\N{PACKAGE}" * 1000
+    server.call("POST", f"/leases/{many_fees}/payments", {"cents": ENTRIES * 1000})
+    for lease, balance in [(many_fees, 10000), (many_credits, charge["unpaid_cents"] + 10000)]:
+        first_payment = f"/leases/{lease}/payments/{lease}000000001"
+        timed(server, "POST", f"{first_payment}/reverse", {"reason": reason})
+        assert server.call("GET", f"/leases/{lease}")["balance_cents"] == balance
+
     timed(server, "POST", "/units", {"label": "\N{PACKAGE}" * 200, "rent_cents": 100})
 
     # One manager handed out every tenant's token.
