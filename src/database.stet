@@ -500,5 +500,95 @@ pub Migrations is db.Schema {
           where allocation.charge_id = charge.id and payment.reversed_on is null)
         """,
     ),
+    // `can_reopen` is set as a case is paid or cured, so it's false for one that closed earlier.
+    db.step(
+      "add_reopening",
+      """
+        alter table arrears_case add can_reopen boolean not null default false
+          check (not can_reopen or status in ('paid', 'cured'))
+        """,
+    ),
+    db.step(
+      "add_lapsed_steps",
+      """
+        alter table step_taken add is_lapsed boolean not null default false,
+          drop constraint step_is_taken_once;
+        create unique index step_is_taken_once on step_taken (case_id, number) where not is_lapsed;
+        create index step_by_case on step_taken (case_id)
+        """,
+    ),
+    db_rules.drop("closed_case_is_final"),
+    db_rules.on_update(
+      "closed_case_is_final_unless_reopened",
+      "arrears_case",
+      """
+        old.status = 'open' or (old.can_reopen and new.status = 'open'
+          and not exists (select 1 from arrears_case where lease_id = new.lease_id and id > new.id))
+        """,
+    ),
+    db_rules.on_update(
+      "reopening_leaves_only_notices",
+      "arrears_case",
+      """
+        old.status = 'open' or not exists (
+          select 1 from step_taken
+          join policy_step on policy_step.policy_id = step_taken.policy_id
+            and policy_step.number = step_taken.number
+          where step_taken.case_id = new.id and policy_step.kind <> 'notice'
+            and not step_taken.is_lapsed)
+        """,
+    ),
+    db_rules.drop("step_follows_its_wait"),
+    db_rules.on_insert(
+      "step_follows_its_wait_unlapsed",
+      "step_taken",
+      """
+        new.number = 1 or exists (
+          select 1 from step_taken last
+          join policy_step on policy_step.policy_id = last.policy_id
+            and policy_step.number = last.number
+          where last.case_id = new.case_id and last.number = new.number - 1 and not last.is_lapsed
+            and last.taken_on + policy_step.wait_days < new.taken_on)
+        """,
+    ),
+    db_rules.drop("step_is_final"),
+    db_rules.drop("paid_step_closes_its_case"),
+    db_rules.drop("cured_case_met_its_sum"),
+    db_rules.on_update(
+      "step_is_final_unless_it_lapses",
+      "step_taken",
+      """
+        new.is_lapsed
+          and (new.id, new.lease_id, new.case_id, new.policy_id, new.number, new.taken_on,
+              new.balance_cents, new.address, new.taken_by)
+            = (old.id, old.lease_id, old.case_id, old.policy_id, old.number, old.taken_on,
+              old.balance_cents, old.address, old.taken_by)
+          and (select kind from policy_step where policy_id = new.policy_id and number = new.number)
+            in ('lockout', 'lien')
+        """,
+    ),
+    db_rules.always(
+      "paid_step_closes_its_case_while_met",
+      "step_taken",
+      """
+        exists (select 1 from arrears_case where id = step_taken.case_id and status <> 'open')
+          or balance_cents >
+            (select coalesce(sum(cents - refunded_cents), 0) from payment
+              where after_step_id = step_taken.id and reversed_on is null)
+        """,
+    ),
+    db_rules.on_update(
+      "cured_case_met_its_sum_as_it_stands",
+      "arrears_case",
+      """
+        new.status <> 'cured' or (
+          exists (select 1 from charge where lease_id = new.lease_id and unpaid_cents > 0)
+          and exists (
+            select 1 from step_taken
+            where case_id = new.id and balance_cents <=
+              (select coalesce(sum(cents - refunded_cents), 0) from payment
+                where after_step_id = step_taken.id and reversed_on is null)))
+        """,
+    ),
   ]
 }

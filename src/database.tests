@@ -51,9 +51,8 @@ test "the database refuses a step that's early, out of order, repeated or after 
     ])
 
     _ = scenes.charge(owner(), lease, "other", 1)
-    expect_refusal("closed_case_is_final", [
-      "update arrears_case set status = 'open', closed_on = null",
-    ])
+    expect_refusal("closed_case_is_final", [close_case("cured")])
+    expect_refusal("paid_step_closes_its_case", [reopen_case()])
   })
 }
 
@@ -89,6 +88,53 @@ test "the database has a reversal take back just what its payment gave, for good
     expect_refusal("reversed_payment_is_final", [mark_reversed()])
     expect_refusal("share_is_final", ["update allocation set cents = 1"])
     expect_refusal("share_is_kept", ["delete from allocation"])
+  })
+}
+
+fn reopen_case() -> sql.Statement {
+  """
+    update arrears_case set status = 'open', closed_on = null, can_reopen = false
+    where id = 1000000001
+    """
+}
+
+fn lapse_from(number: Int) -> sql.Statement {
+  "update step_taken set is_lapsed = true where number >= {number}"
+}
+
+test "the database reopens a case with only its notices, and lets no step follow a lapsed one" {
+  with_desk(() => {
+    lease = new_lease(new_tenant("ann"), "A1")
+    advance_through(lease, 5)
+    _ = pay(owner(), lease, 30_000)
+    reopening: List<sql.Statement> = [mark_reversed(), owe_everything(), reopen_case()]
+    expect_refusal("reopening_leaves_only_notices", reopening + [lapse_from(4)])
+    expect_refusal("step_is_final", reopening + [lapse_from(2)])
+    commit(reopening + [lapse_from(3)])
+
+    expect_refusal("step_is_final", ["update step_taken set is_lapsed = false where number = 3"])
+    expect_refusal("step_is_final", ["update step_taken set balance_cents = 1 where number = 5"])
+    expect_refusal("step_follows_its_wait", [insert_step(4, "2028-01-01")])
+    expect_refusal("step_follows_its_wait", [
+      insert_step(6, "2028-01-01"),
+      close_case("sold"),
+      end_lease(),
+    ])
+
+    commit([insert_step(3, "2028-01-01")])
+    expect_refusal("step_is_taken_once", [insert_step(3, "2028-01-02")])
+    expect_refusal("step_follows_its_wait", [insert_step(4, "2028-01-08")])
+  })
+}
+
+test "the database reopens no case but a lease's latest" {
+  with_desk(() => {
+    lease = new_lease(new_tenant("ann"), "A1")
+    for day in ["2027-03-07", "2027-04-07"] {
+      _ = pay(owner(), lease, scenes.step_on(day, lease, 1))
+    }
+
+    expect_refusal("closed_case_is_final", [mark_reversed(), owe_everything(), reopen_case()])
   })
 }
 
@@ -305,7 +351,8 @@ const first_release_rows: Sql = """
 
 test "a case from the first release goes on, and its rows keep their ids and their order" {
   first_release = Migrations.steps[..24]
-  test_db.run(main.main, first_release, inserts: [first_release_rows], () => {
+  test_db.run(main.main, first_release, autostart: false, inserts: [first_release_rows], () => {
+    scenes.start_and_migrate()
     expect scenes.advance(owner(), "/leases/1", 2).text_at("kind") == "lockout"
     expect pay(owner(), "/leases/1", 9_000).int_at("allocations.0.charge_id") == 1
 

@@ -96,20 +96,21 @@ pub fn add_payment(
     """))
 
   settle(edit tx, lease)  // If this leaves nothing owed, it closes the case as paid.
-  if has_paid_named_sum(edit tx, lease) { close_case(edit tx, lease, :cured) }
+  if has_met_named_sum(edit tx, lease) { close_case(edit tx, lease, :cured) }
   id
 }
 
 data NamedSum is Row { id: Int, balance_cents: Int }
 
 // True if the payments since the lease's latest step add up to the balance that it named, whichever
-// charges they went to.
-fn has_paid_named_sum(edit tx: Tx, lease: LockedLease) -> Bool {
+// charges they went to. What was refunded or reversed doesn't count.
+fn has_met_named_sum(edit tx: Tx, lease: LockedLease) -> Bool {
   latest = tx.one<NamedSum>(
     "select id, balance_cents from {lease.steps()} order by id desc limit 1"
   ) else return false
   paid_cents = row.required(tx.one<Int>("""
-    select coalesce(sum(cents), 0)::bigint from {lease.payments()} where after_step_id = {latest.id}
+    select coalesce(sum(cents - refunded_cents), 0)::bigint from {lease.payments()}
+    where after_step_id = {latest.id} and reversed_on is null
     """))
 
   paid_cents >= latest.balance_cents
@@ -176,6 +177,14 @@ pub fn reverse_payment(
   } else {
     settle(edit tx, lease)
   }
+
+  if lease.is_active and has_debt(edit tx, lease) and not has_met_named_sum(edit tx, lease) {
+    reopen_latest_case(edit tx, lease)
+  }
+}
+
+fn has_debt(edit tx: Tx, lease: LockedLease) -> Bool {
+  tx.one<Int>("select id from {lease.charges()} where unpaid_cents > 0 limit 1") is not none
 }
 
 data Credit is Row { id: Int, credit_cents: Cents }
@@ -229,7 +238,27 @@ pub CaseStatus is Row
 
 fn close_case(edit tx: Tx, lease: LockedLease, status: CaseStatus) {
   tx.execute("""
-    update {lease.cases()} set status = {status}, closed_on = {lease.today} where status = 'open'
+    update {lease.cases()} set status = {status}, closed_on = {lease.today},
+      can_reopen = {status is :paid | :cured}
+    where status = 'open'
+    """)
+}
+
+// Does nothing unless that case can reopen. The tenant was let back in, so only its notices stand.
+fn reopen_latest_case(edit tx: Tx, lease: LockedLease) {
+  proved require lease.is_active
+
+  case_id = tx.execute_one<Int>("""
+    update {lease.cases()} set status = 'open', closed_on = null, can_reopen = false
+    where can_reopen and id = (select max(latest.id) from {lease.cases()} latest) returning id
+    """)
+    else return
+
+  tx.execute("""
+    update {lease.steps()} set is_lapsed = true
+    where case_id = {case_id} and not is_lapsed and number in (
+      select step.number from {access.policy_steps()} step
+      where step.policy_id = step_taken.policy_id and step.kind <> 'notice')
     """)
 }
 

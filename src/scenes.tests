@@ -5,7 +5,7 @@ import keys { FakeKeys }
 import sql
 import time { Date }
 import server/db { Schema }
-import server/scenarios { Reply, TestClient, as_user, kill, move_clock, start, wait }
+import server/scenarios { Reply, TestClient, as_user, becomes_true, kill, move_clock, start, wait }
 import server/test_db
 import ./database
 import ./main
@@ -24,6 +24,12 @@ pub fn with_server(scene: fn()) { test_db.run(main.main, database.Migrations.ste
 // labels had to differ by more than case and spaces.
 pub fn with_upgraded_server(rows: Sql, scene: fn()) {
   test_db.run(main.main, database.Migrations.steps[..46], inserts: [rows], scene)
+}
+
+// A scene only waits 10 s for its server, and each migration takes about 0.2 s of the test's time.
+pub fn start_and_migrate() {
+  start([])
+  expect becomes_true(1m, () => owner().get("/healthz").end is :status(200))
 }
 
 pub fn with_token(name: Str, token: Str) -> TestClient {
@@ -224,4 +230,17 @@ pub fn debts(lease: Str) -> List<Text> {
 pub fn due_steps() -> List<Int> {
   due = owner().get("/due")
   List.filled_by(due.int_at("items.size"), i => due.int_at("items.{i}.next_step_number"))
+}
+
+// The number of each step that has lapsed, in the order that they were taken.
+pub fn lapsed_steps(lease: Str) -> List<Int> {
+  history = owner().get("{lease}/steps")
+  var numbers = List<Int>()
+  for i in 0..history.int_at("items.size") {
+    if json.decode<Bool>(history.json_at("items.{i}.is_lapsed")) {
+      numbers.push(history.int_at("items.{i}.number"))
+    }
+  }
+
+  numbers
 }

@@ -44,6 +44,7 @@ pub fn of(leases: sql.Rows<Leases>) -> sql.Rows<Standing> {
     from {access.steps_of(leases)} taken
     join {access.policy_steps()} step
       on step.policy_id = taken.policy_id and step.number = taken.number
+    where not taken.is_lapsed
     """
 
   """

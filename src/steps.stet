@@ -1,5 +1,6 @@
 // Staff take an overdue lease through its notices, the lockout, the lien steps and the sale. The
-// first notice opens a case, and ledger.stet closes it once its latest step's sum is paid.
+// first notice opens a case, and ledger.stet closes it once its latest step's sum is met. If a
+// reversal reopens it, the lockout and the lien steps lapse, and have to be taken again.
 import error
 import json { Json }
 import sql { Row }
@@ -34,12 +35,14 @@ data StepTaken is Json, Row {
   balance_cents: Int,
   address: Text,
   taken_by: Int,
+  is_lapsed: Bool,
 }
 
 fn history(lease: sql.Rows<Leases>) -> sql.Rows<StepTaken> {
   """
     select taken.id, taken.case_id, arrears_case.status as case_status, taken.number, step.kind,
-      step.name, taken.taken_on, step.wait_days, taken.balance_cents, taken.address, taken.taken_by
+      step.name, taken.taken_on, step.wait_days, taken.balance_cents, taken.address, taken.taken_by,
+      taken.is_lapsed
     from {access.steps_of(lease)} taken
     join {access.cases_of(lease)} on arrears_case.id = taken.case_id
     join {access.policy_steps()} step
@@ -100,8 +103,10 @@ fn find_or_open_case(edit tx: Tx, lease: LockedLease) -> OpenCase {
 }
 
 fn load_case(edit tx: Tx, lease: LockedLease, opened: OpenCase) -> Case {
-  taken_on =
-    tx.all<Date>("select taken_on from {lease.steps()} where case_id = {opened.id} order by number")
+  taken_on = tx.all<Date>("""
+    select taken_on from {lease.steps()} where case_id = {opened.id} and not is_lapsed
+    order by number
+    """)
 
   // allow(slow-guard): It checks the saved history, which has about a hundred steps at most.
   Case { policy: policies.load(edit tx, opened.policy_id), taken_on }

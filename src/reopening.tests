@@ -1,0 +1,121 @@
+// A reversal reopens the latest case, if its latest step's sum is no longer met.
+import keys
+import server/scenarios
+import ./policy { NamedWait, Policy }
+import ./scenes {
+  advance, balance_and_credit, balance_and_lockout, case_statuses, debts, due_steps, lapsed_steps,
+  lease_with_lien, next_step, owner, pay, pay_on, reverse_payment, skip_to, step_on, with_server,
+}
+
+with scenarios
+with Keys, keys.KeyChecks = scenes.server_keys()
+
+fn reverse_on(day: Str, lease: Str, position: Int) {
+  skip_to(day)
+  expect reverse_payment(scenes.new_manager("meg").client, lease, position).status() == 200
+}
+
+fn lease_with_bounced_check() -> Text {
+  lease = lease_with_lien()
+  pay_on("2027-02-15", lease, 25_000)
+  expect balance_and_credit(lease) == (0, 5_000) and case_statuses(lease)[0] == "paid"
+  reverse_on("2027-02-20", lease, 1)
+  lease
+}
+
+test "a bounced check reopens its case, whose lockout and lien are taken again with whole waits" {
+  with_server(() => {
+    lease = lease_with_bounced_check()
+    expect debts(lease) == ["10000 rent 2027-01-01", "10000 rent 2027-02-01"]
+    expect balance_and_credit(lease) == (20_000, 0)
+    expect balance_and_lockout(lease) == (20_000, false)
+    expect case_statuses(lease) == List.filled(4, Text("open"))
+    expect lapsed_steps(lease) == [3, 4] and due_steps() == [3]
+    for number in [4, 5] {
+      expect advance(owner(), lease, number).text_at("code") == "not_next"
+    }
+
+    expect advance(owner(), lease, 3).status() == 201
+    expect balance_and_lockout(lease) == (20_000, true)
+    for (number, day_before, day) in [
+      (4, "2027-02-27", "2027-02-28"),
+      (5, "2027-03-30", "2027-03-31"),
+    ] {
+      expect next_step(lease) == (number, day)
+      skip_to(day_before)
+      expect advance(owner(), lease, number).text_at("code") == "still_waiting"
+      _ = step_on(day, lease, number)
+    }
+
+    expect case_statuses(lease) == List.filled(7, Text("sold")) and lapsed_steps(lease) == [3, 4]
+  })
+}
+
+test "a lapsed step's sum still cures its case, which can then reopen again" {
+  with_server(() => {
+    lease = lease_with_bounced_check()
+    pay_on("2027-03-01", lease, 19_999)
+    expect case_statuses(lease)[0] == "open"
+    _ = pay(owner(), lease, 1)
+    expect case_statuses(lease)[0] == "cured" and balance_and_credit(lease) == (10_000, 0)
+
+    reverse_on("2027-03-02", lease, 3)
+    expect case_statuses(lease)[0] == "open" and due_steps() == [3]
+  })
+}
+
+test "a case stays closed if another payment meets its sum, unless that was refunded" {
+  is_refunded = each(false, true)
+  with_server(() => {
+    lease = lease_with_lien()
+    pay_on("2027-02-15", lease, 20_000)
+    pay_on("2027-02-18", lease, 20_000)
+    skip_to("2027-02-19")
+    if is_refunded { expect scenes.refund(lease, 2, 20_000).status() == 200 }
+    reverse_on("2027-02-20", lease, 1)
+
+    if is_refunded {
+      expect balance_and_credit(lease) == (20_000, 0)
+      expect case_statuses(lease)[0] == "open" and lapsed_steps(lease) == [3, 4]
+    } else {
+      expect balance_and_credit(lease) == (0, 0)
+      expect case_statuses(lease)[0] == "paid" and lapsed_steps(lease) == []
+    }
+  })
+}
+
+test "a case stays closed if the reversed payment came before its latest step" {
+  with_server(() => {
+    lease = scenes.lease_from_january()
+    pay_on("2027-01-02", lease, 4_000)
+    expect step_on("2027-01-07", lease, 1) == 6_000
+    pay_on("2027-01-08", lease, 6_000)
+    reverse_on("2027-01-09", lease, 1)
+    expect case_statuses(lease) == ["paid"] and due_steps() == [1]
+  })
+}
+
+test "a paid case doesn't reopen once the tenant has moved out" {
+  with_server(() => {
+    lease = lease_with_lien()
+    pay_on("2027-02-15", lease, 20_000)
+    expect owner().post("{lease}/move-out", "").status() == 200
+    reverse_on("2027-02-20", lease, 1)
+    expect balance_and_credit(lease) == (20_000, 0)
+    expect case_statuses(lease)[0] == "paid" and lapsed_steps(lease) == [] and due_steps() == []
+  })
+}
+
+test "a case reopens under its own policy, and its last notice keeps its whole wait" {
+  with_server(() => {
+    lease = scenes.lease_from_january()
+    _ = step_on("2027-01-07", lease, 1)
+    pay_on("2027-01-08", lease, 10_000)
+    notices: List<NamedWait> = [NamedWait { name: "Only notice", wait_days: 0 }]
+    scenes.set_policy(Policy { ..scenes.usual_policy(), notices })
+    reverse_on("2027-01-17", lease, 1)
+    expect advance(owner(), lease, 2).text_at("code") == "still_waiting"
+    skip_to("2027-01-18")
+    expect advance(owner(), lease, 2).text_at("name") == "Final notice"
+  })
+}
