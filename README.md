@@ -52,12 +52,13 @@ Send a token as `Authorization: Bearer …`. Staff are the managers and the owne
 | `GET /leases?tenant_id=&unit_id=`, `/leases/:id` | Own | Balance, credit, `is_locked_out`, last notice, and the next step with its first day |
 | `GET /due` | Staff | The same, for each lease whose next step may be taken today |
 | `POST /leases/:id/charges` | Staff | `kind` (`late_fee`, `lien_fee` or `other`), `cents`, and optionally `memo`. Rent is charged by itself |
+| `POST /leases/:id/charges/:charge_id/waive` | Staff, but only the owner for rent | `cents`, `reason`. Forgives that much for good, and returns the charge with its total `waived_cents`. More than its `unpaid_cents` gets 409 `wrong_amount` |
 | `POST /leases/:id/payments` | Staff | `cents`, and optionally `memo`. Returns a receipt with each charge's share |
 | `POST /leases/:id/payments/:payment_id/refund` | Staff | `cents`, which has to be that payment's `credit_cents` |
 | `POST /leases/:id/payments/:payment_id/reverse` | Staff | `reason`. Undoes the whole payment, and returns its receipt. A second try gets 409 `already_reversed` |
 | `POST /leases/:id/steps` | Staff | `number`, which has to be the lease's `next_step_number` |
 | `POST /leases/:id/move-out` | Staff | Ends the lease. While it's locked out only the owner may, and a manager gets 403 |
-| `GET /leases/:id/charges`, `/payments`, `/payments/:payment_id`, `/steps` | Own | The lease's history |
+| `GET /leases/:id/charges`, `/payments`, `/payments/:payment_id`, `/waivers`, `/steps` | Own | The lease's history, oldest first |
 | `GET /healthz` | Anyone | 200 while the server is up, even if the database isn't |
 
 A list is `{"items": […], "next": …}`, with up to 200 items. Pass `next` as `?after=` for more, or `?limit=` for fewer. An error is `{"error": …}`, and a 409 also has a `code`. **Send an `idempotency-key` header with a payment or a fee,** so that a retry within a day doesn't record it again.

@@ -229,6 +229,13 @@ pub fn allocations_of(leases: sql.Rows<Leases>) -> sql.Rows<Allocations> {
   Allocations.rows().where("lease_id in (select lease.id from {leases})").read_only()
 }
 
+pub type Waivers {}
+Waivers is tables.Shared { name = "waiver" }
+
+pub fn waivers_of(leases: sql.Rows<Leases>) -> sql.Rows<Waivers> {
+  Waivers.rows().where("lease_id in (select lease.id from {leases})").read_only()
+}
+
 pub type Cases {}
 
 Cases is tables.Shared {
@@ -302,6 +309,10 @@ pub fn LockedLease.payments(self) -> AllRows<Payments> {
 
 pub fn LockedLease.allocations(self) -> AllRows<Allocations> {
   Allocations.rows().restrict_to("lease_id = {@id}")
+}
+
+pub fn LockedLease.waivers(self) -> AllRows<Waivers> {
+  Waivers.rows().restrict_to("lease_id = {@id}")
 }
 
 pub fn LockedLease.cases(self) -> AllRows<Cases> { Cases.rows().restrict_to("lease_id = {@id}") }

@@ -15,12 +15,16 @@ fn add_history(lease: Str) -> Reply {
   expect owner().post("{lease}/payments/{payment_id}/refund", `{"cents":5}`).status() == 200
   expect scenes.reverse_payment(owner(), lease, 1).status() == 200
   expect charge(owner(), lease, "late_fee", 700).status() == 201
+  for position in [1, 2] {
+    expect scenes.waive(owner(), lease, position, 9).status() == 200
+  }
+
   pay(owner(), lease, 300)
 }
 
 // The first page of each of a lease's lists, which has a `next` if there's more.
 fn short_pages(lease: Str) -> List<Text> {
-  ["charges", "payments", "steps"].map(list => "{lease}/{list}?limit=1")
+  ["charges", "payments", "steps", "waivers"].map(list => "{lease}/{list}?limit=1")
 }
 
 test "a tenant can't tell whether another was charged, paid, was sent a notice or moved out" {

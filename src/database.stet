@@ -489,15 +489,36 @@ pub Migrations is db.Schema {
           + (select coalesce(sum(cents), 0) from allocation where payment_id = payment.id)
         """,
     ),
+    db.step(
+      "create_waiver",
+      """
+        alter table charge add waived_cents bigint not null default 0;
+        create table waiver (
+          id bigserial primary key,
+          lease_id bigint not null,
+          charge_id bigint not null,
+          cents bigint not null check (cents > 0),
+          reason text not null,
+          waived_on date not null,
+          waived_by bigint not null references account,
+          foreign key (lease_id, charge_id) references charge (lease_id, id));
+        create index waiver_by_lease on waiver (lease_id, id);
+        create index waiver_by_charge on waiver (charge_id);
+        create trigger set_id before insert on waiver for each row execute function set_id_in_lease()
+        """,
+    ),
+    db_rules.on_update("waiver_is_final", "waiver", "false"),
+    db_rules.on_delete("waiver_is_kept", "waiver", "false"),
     db_rules.drop("charge_adds_up"),
     db_rules.always(
       "charge_adds_up_as_it_stands",
       "charge",
       """
-        cents = unpaid_cents + (
-          select coalesce(sum(allocation.cents), 0) from allocation
-          join payment on payment.id = allocation.payment_id
-          where allocation.charge_id = charge.id and payment.reversed_on is null)
+        waived_cents = (select coalesce(sum(cents), 0) from waiver where charge_id = charge.id)
+          and cents = unpaid_cents + waived_cents + (
+            select coalesce(sum(allocation.cents), 0) from allocation
+            join payment on payment.id = allocation.payment_id
+            where allocation.charge_id = charge.id and payment.reversed_on is null)
         """,
     ),
     // `can_reopen` is set as a case is paid or cured, so it's false for one that closed earlier.

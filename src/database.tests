@@ -91,6 +91,19 @@ test "the database has a reversal take back just what its payment gave, for good
   })
 }
 
+test "the database has a charge's waived cents match its waivers, which are kept as they are" {
+  with_desk(() => {
+    _ = scenes.waive(owner(), new_lease(new_tenant("ann"), "A1"), 1, 500)
+    expect_refusal("charge_adds_up", ["update charge set waived_cents = 501, unpaid_cents = 9499"])
+    expect_refusal("charge_adds_up", [owe_everything()])
+    expect_refusal("waiver_is_final", ["update waiver set reason = 'x'"])
+    expect_refusal("waiver_is_kept", [
+      "delete from waiver",
+      "update charge set waived_cents = 0, unpaid_cents = cents",
+    ])
+  })
+}
+
 fn reopen_case() -> sql.Statement {
   """
     update arrears_case set status = 'open', closed_on = null, can_reopen = false

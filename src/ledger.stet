@@ -58,6 +58,7 @@ pub data Charge is Json, Row {
   kind: ChargeKind,
   cents: Int,
   unpaid_cents: Int,
+  waived_cents: Int,
   due_on: Date,
   memo: Text,
 }
@@ -77,6 +78,38 @@ pub fn add_charge(
 
   settle(edit tx, lease)
   row.required(tx.find<Charge>(lease.charges(), id))
+}
+
+// Forgives this much of a charge, for good.
+pub fn waive_charge(
+  edit tx: Tx,
+  staff: Staff,
+  lease: LockedLease,
+  charge_id: Int,
+  cents: Cents,
+  reason: Reason,
+) -> Charge {
+  charge = error.found(tx.find<Charge>(lease.charges(), charge_id))
+  if charge.kind == :rent and not staff.is_owner() {
+    fail error.new(403, "Only the owner may waive rent.")
+  }
+
+  if cents > charge.unpaid_cents {
+    fail error.conflict("That's more than is unpaid on this charge.", code: "wrong_amount")
+  }
+
+  tx.execute("""
+    insert into {lease.waivers()} (lease_id, charge_id, cents, reason, waived_on, waived_by)
+    values ({lease.id}, {charge_id}, {cents}, {reason}, {lease.today}, {staff.id})
+    """)
+  tx.must_change("""
+    update {lease.charges()}
+    set unpaid_cents = unpaid_cents - {cents}, waived_cents = waived_cents + {cents}
+    where id = {charge_id}
+    """)
+
+  if not has_debt(edit tx, lease) { close_case(edit tx, lease, :paid) }
+  row.required(tx.find<Charge>(lease.charges(), charge_id))
 }
 
 // Returns the payment's id. It starts as credit, and is then spent like any other.

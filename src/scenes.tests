@@ -119,6 +119,18 @@ pub fn reverse_payment(
   client.post("{lease}/payments/{id_in(lease, position)}/reverse", body)
 }
 
+// Waives some of the lease's first charge, or its second, and so on.
+pub fn waive(
+  client: TestClient,
+  lease: Str,
+  position: Int,
+  cents: Int,
+  reason: Str = "Goodwill",
+) -> Reply {
+  body = json.object().put("cents", cents).put("reason", reason).finish()
+  client.post("{lease}/charges/{id_in(lease, position)}/waive", body)
+}
+
 pub fn refund(lease: Str, position: Int, cents: Int) -> Reply {
   body = json.object().put("cents", cents).finish()
   owner().post("{lease}/payments/{id_in(lease, position)}/refund", body)
