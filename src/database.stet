@@ -501,10 +501,20 @@ pub Migrations is db.Schema {
           reason text not null,
           waived_on date not null,
           waived_by bigint not null references account,
+          after_step_id bigint references step_taken,
           foreign key (lease_id, charge_id) references charge (lease_id, id));
         create index waiver_by_lease on waiver (lease_id, id);
         create index waiver_by_charge on waiver (charge_id);
+        create index waiver_by_step on waiver (after_step_id);
         create trigger set_id before insert on waiver for each row execute function set_id_in_lease()
+        """,
+    ),
+    db_rules.on_insert(
+      "waiver_follows_latest_step",
+      "waiver",
+      """
+        new.after_step_id is not distinct from
+          (select max(id) from step_taken where lease_id = new.lease_id)
         """,
     ),
     db_rules.on_update("waiver_is_final", "waiver", "false"),
@@ -575,15 +585,32 @@ pub Migrations is db.Schema {
     db_rules.drop("step_is_final"),
     db_rules.drop("paid_step_closes_its_case"),
     db_rules.drop("cured_case_met_its_sum"),
+    // A step names the last charge that was added before it. Older rows have only their days, and a
+    // charge on a step's own day is treated as the first of the two.
+    db.step(
+      "add_step_last_charge",
+      """
+        alter table step_taken add last_charge_id bigint;
+        update step_taken set last_charge_id = (
+          select max(id) from charge
+          where lease_id = step_taken.lease_id and due_on <= step_taken.taken_on);
+        alter table step_taken alter last_charge_id set not null
+        """,
+    ),
+    db_rules.on_insert(
+      "step_follows_latest_charge",
+      "step_taken",
+      "new.last_charge_id = (select max(id) from charge where lease_id = new.lease_id)",
+    ),
     db_rules.on_update(
       "step_is_final_unless_it_lapses",
       "step_taken",
       """
         new.is_lapsed
           and (new.id, new.lease_id, new.case_id, new.policy_id, new.number, new.taken_on,
-              new.balance_cents, new.address, new.taken_by)
+              new.balance_cents, new.address, new.taken_by, new.last_charge_id)
             = (old.id, old.lease_id, old.case_id, old.policy_id, old.number, old.taken_on,
-              old.balance_cents, old.address, old.taken_by)
+              old.balance_cents, old.address, old.taken_by, old.last_charge_id)
           and (select kind from policy_step where policy_id = new.policy_id and number = new.number)
             in ('lockout', 'lien')
         """,
@@ -596,6 +623,8 @@ pub Migrations is db.Schema {
           or balance_cents >
             (select coalesce(sum(cents - refunded_cents), 0) from payment
               where after_step_id = step_taken.id and reversed_on is null)
+            + (select coalesce(sum(cents), 0) from waiver
+              where after_step_id = step_taken.id and charge_id <= step_taken.last_charge_id)
         """,
     ),
     db_rules.on_update(
@@ -608,7 +637,9 @@ pub Migrations is db.Schema {
             select 1 from step_taken
             where case_id = new.id and balance_cents <=
               (select coalesce(sum(cents - refunded_cents), 0) from payment
-                where after_step_id = step_taken.id and reversed_on is null)))
+                where after_step_id = step_taken.id and reversed_on is null)
+              + (select coalesce(sum(cents), 0) from waiver
+                where after_step_id = step_taken.id and charge_id <= step_taken.last_charge_id)))
         """,
     ),
   ]

@@ -28,8 +28,10 @@ fn expect_refusal(rule: Str, statements: [sql.Statement]) {
 fn insert_step(number: Int, taken_on: Str) -> sql.Statement {
   """
     insert into step_taken
-      (lease_id, case_id, policy_id, number, taken_on, balance_cents, address, taken_by)
-    values (1, (select id from arrears_case), 1, {number}, {taken_on}::text::date, 1, 'x', 1)
+      (lease_id, case_id, policy_id, number, taken_on, balance_cents, address, taken_by,
+        last_charge_id)
+    values (1, (select id from arrears_case), 1, {number}, {taken_on}::text::date, 1, 'x', 1,
+      (select max(id) from charge))
     """
 }
 
@@ -218,6 +220,44 @@ test "the database has a case cured just when its latest step's sum is paid and 
     expect_refusal("paid_step_closes_its_case", insert_payment(10_000, latest))
     expect_refusal("cured_case_met_its_sum", insert_payment(9_999, latest) + [close_case("cured")])
     commit(insert_payment(10_000, latest) + [close_case("cured")])
+  })
+}
+
+// A waiver of the charge with this id, which says that it followed this step.
+fn insert_waiver(charge_id: Int, cents: Int, after_step_id: Int?) -> List<sql.Statement> {
+  [
+    """
+      insert into waiver (lease_id, charge_id, cents, reason, waived_on, waived_by, after_step_id)
+      values (1, {charge_id}, {cents}, 'x', '2027-03-18', 1, {after_step_id})
+      """,
+    """
+      update charge set unpaid_cents = unpaid_cents - {cents}, waived_cents = {cents}
+      where id = {charge_id}
+      """,
+  ]
+}
+
+test "the database counts a waiver toward a step's sum just if its charge came before the step" {
+  with_desk(() => {
+    lease = new_lease(new_tenant("ann"), "A1")
+    advance_through(lease, 1)
+    (rent, step) = (scenes.id_in(lease, 1), scenes.id_in(lease, 1))
+    fee = scenes.charge(owner(), lease, "other", 10_000).int_at("id")
+    expect_refusal("step_follows_latest_charge", [
+      """
+        insert into step_taken
+          (lease_id, case_id, policy_id, number, taken_on, balance_cents, address, taken_by,
+            last_charge_id)
+        select 1, case_id, 1, 2, '2027-03-18', 1, 'x', 1, last_charge_id from step_taken
+        """,
+    ])
+
+    expect_refusal("waiver_follows_latest_step", insert_waiver(rent, 1, none))
+    expect_refusal("paid_step_closes_its_case", insert_waiver(rent, 10_000, step))
+    cure: List<sql.Statement> = [close_case("cured")]
+    expect_refusal("cured_case_met_its_sum", insert_waiver(fee, 10_000, step) + cure)
+    expect_refusal("cured_case_met_its_sum", insert_waiver(rent, 9_999, step) + cure)
+    commit(insert_waiver(rent, 10_000, step) + cure)
   })
 }
 

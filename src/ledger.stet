@@ -99,8 +99,10 @@ pub fn waive_charge(
   }
 
   tx.execute("""
-    insert into {lease.waivers()} (lease_id, charge_id, cents, reason, waived_on, waived_by)
-    values ({lease.id}, {charge_id}, {cents}, {reason}, {lease.today}, {staff.id})
+    insert into {lease.waivers()}
+      (lease_id, charge_id, cents, reason, waived_on, waived_by, after_step_id)
+    values ({lease.id}, {charge_id}, {cents}, {reason}, {lease.today}, {staff.id},
+      (select max(step_taken.id) from {lease.steps()}))
     """)
   tx.must_change("""
     update {lease.charges()}
@@ -108,7 +110,12 @@ pub fn waive_charge(
     where id = {charge_id}
     """)
 
-  if not has_debt(edit tx, lease) { close_case(edit tx, lease, :paid) }
+  if not has_debt(edit tx, lease) {
+    close_case(edit tx, lease, :paid)
+  } else if has_met_named_sum(edit tx, lease) {
+    close_case(edit tx, lease, :cured)
+  }
+
   row.required(tx.find<Charge>(lease.charges(), charge_id))
 }
 
@@ -133,20 +140,25 @@ pub fn add_payment(
   id
 }
 
-data NamedSum is Row { id: Int, balance_cents: Int }
+data NamedSum is Row { id: Int, balance_cents: Int, last_charge_id: Int }
 
-// True if the payments since the lease's latest step add up to the balance that it named, whichever
-// charges they went to. What was refunded or reversed doesn't count.
+// True if what has come since the lease's latest step adds up to the balance that it named. A
+// payment counts whichever charges it went to, except for what was refunded or reversed. A waiver
+// counts only on a charge from before the step, or adding a fee and waiving it would cure a case.
 fn has_met_named_sum(edit tx: Tx, lease: LockedLease) -> Bool {
   latest = tx.one<NamedSum>(
-    "select id, balance_cents from {lease.steps()} order by id desc limit 1"
+    "select id, balance_cents, last_charge_id from {lease.steps()} order by id desc limit 1"
   ) else return false
-  paid_cents = row.required(tx.one<Int>("""
-    select coalesce(sum(cents - refunded_cents), 0)::bigint from {lease.payments()}
-    where after_step_id = {latest.id} and reversed_on is null
+  met_cents = row.required(tx.one<Int>("""
+    select
+      (select coalesce(sum(payment.cents - payment.refunded_cents), 0) from {lease.payments()}
+        where payment.after_step_id = {latest.id} and payment.reversed_on is null)::bigint
+      + (select coalesce(sum(waiver.cents), 0) from {lease.waivers()}
+        where waiver.after_step_id = {latest.id}
+          and waiver.charge_id <= {latest.last_charge_id})::bigint
     """))
 
-  paid_cents >= latest.balance_cents
+  met_cents >= latest.balance_cents
 }
 
 // Gives back all that's left of a payment. Credit never grows, so that can only happen once.
@@ -264,7 +276,7 @@ fn save_split(edit tx: Tx, lease: LockedLease, payment_id: Int, shared: split.Sp
   )
 }
 
-// A case is cured if the sum that its latest step named was paid, and something else is still owed.
+// A case is cured if the sum that its latest step named was met, and something else is still owed.
 pub type CaseStatus = open | paid | cured | moved_out | sold
 pub CaseStatus is Json
 pub CaseStatus is Row

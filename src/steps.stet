@@ -80,9 +80,10 @@ fn take_step(staff: Staff, edit tx: Tx, id: Int, wanted: WantedStep) -> Created<
     row.required(tx.one<Text>("select address from {access.tenants_of(lease.row().read_only())}"))
   step_id = row.required(tx.execute_one<Int>("""
     insert into {lease.steps()}
-      (lease_id, case_id, policy_id, number, taken_on, balance_cents, address, taken_by)
+      (lease_id, case_id, policy_id, number, taken_on, balance_cents, address, taken_by,
+        last_charge_id)
     values ({lease.id}, {opened.id}, {opened.policy_id}, {wanted.number}, {lease.today},
-      {owed.cents}, {address}, {staff.id})
+      {owed.cents}, {address}, {staff.id}, (select max(charge.id) from {lease.charges()}))
     returning id
     """))
 

@@ -79,3 +79,46 @@ test "waiving all that's owed closes the case, and the waivers outlast a reversa
     expect balance_and_lockout(lease) == (16_000, false)
   })
 }
+
+test "a waiver counts toward a step's sum only on a charge that was added before the step" {
+  with_server(() => {
+    lease = scenes.lease_from_january()
+    meg = new_manager("meg").client
+    skip_to("2027-01-07")
+    _ = charge(meg, lease, "late_fee", 2_000)
+    expect scenes.advance(meg, lease, 1).int_at("balance_cents") == 12_000
+    _ = charge(meg, lease, "other", 1_500)
+    (rent, late_fee, other) = (1, 2, 3)
+
+    skip_to("2027-01-08")
+    expect waive(meg, lease, late_fee, 1_000).status() == 200
+    expect waive(meg, lease, other, 500).status() == 200
+    _ = pay(meg, lease, 10_999)
+    expect waive(meg, lease, rent, 1).status() == 403
+    expect case_statuses(lease) == ["open"]
+
+    expect waive(owner(), lease, rent, 1).status() == 200
+    expect case_statuses(lease) == ["cured"] and balance_and_credit(lease) == (1_000, 0)
+    too_much = waive(meg, lease, other, 1_001)
+    expect too_much.status() == 409 and too_much.text_at("code") == "wrong_amount"
+
+    handed = owner().post("/accounts/{owner().get(lease).int_at("tenant_id")}/token", "")
+    ann = scenes.with_token("ann", handed.text_at("token"))
+    expect ann.get("{lease}/waivers").int_at("items.size") == 3
+    expect waive(ann, lease, other, 1).status() == 403
+    expect scenes.reverse_payment(ann, lease, 1).status() == 403
+    expect new_tenant("bo").client.get("{lease}/waivers").status() == 404
+  })
+}
+
+test "a waiver from before the latest step doesn't count toward its sum, even on the same day" {
+  with_desk(() => {
+    lease = new_lease(new_tenant("ann"), "A1")
+    scenes.advance_through(lease, 1)
+    skip_to("2027-03-18")
+    _ = waive(owner(), lease, 1, 6_000)
+    expect scenes.advance(owner(), lease, 2).int_at("balance_cents") == 4_000
+    _ = pay(owner(), lease, 3_999)
+    expect case_statuses(lease) == ["open", "open"]
+  })
+}

@@ -43,8 +43,11 @@ with desk.running() as server:
         insert into arrears_case (lease_id, policy_id)
         select id, 1 from lease where id > 2 and id % 20 <> 0;
         insert into step_taken
-          (lease_id, case_id, policy_id, number, taken_on, balance_cents, address, taken_by)
-        select lease_id, id, 1, 1, current_date, 100, '1 Elm', 1 from arrears_case
+          (lease_id, case_id, policy_id, number, taken_on, balance_cents, address, taken_by,
+            last_charge_id)
+        select lease_id, id, 1, 1, current_date, 100, '1 Elm', 1,
+          (select max(id) from charge where lease_id = arrears_case.lease_id)
+        from arrears_case
     """)
 
     due, after = [], ""

@@ -17,8 +17,10 @@ def add_steps(ids, count):
     desk.sql(f"""
         insert into arrears_case (lease_id, policy_id) select unnest(array{ids}), 1 where {count} > 0;
         insert into step_taken
-          (lease_id, case_id, policy_id, number, taken_on, balance_cents, address, taken_by)
-        select lease_id, id, 1, number, current_date - 80 + 13 * number, 10000, '1 Elm', 1
+          (lease_id, case_id, policy_id, number, taken_on, balance_cents, address, taken_by,
+            last_charge_id)
+        select lease_id, id, 1, number, current_date - 80 + 13 * number, 10000, '1 Elm', 1,
+          (select max(id) from charge where lease_id = arrears_case.lease_id)
         from arrears_case, generate_series(1, {count}) number
         where lease_id = any(array{ids}) order by number
     """)
