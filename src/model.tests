@@ -3,7 +3,7 @@
 import json
 import keys
 import time { Date }
-import server/scenarios { Reply }
+import server/scenarios { Reply, TestClient }
 import ./scenes { owner }
 
 with scenarios
@@ -63,9 +63,25 @@ fn date_of(day: Int) -> Date {
 type UnitName = a | b
 type Rank = manager | owner
 
-data Owed { kind: Text, day: Int, unpaid: Int }
-data Paid { credit: Int, refunded: Int = 0 }
-data Taken { stage: Stage, day: Int, balance: Int, status: Text = "open" }
+data Owed { kind: Text, day: Int, unpaid: Int, waived: Int = 0, is_before_step: Bool = false }
+
+// `spent_on` has the position of the charge that each cent went to.
+data Paid {
+  credit: Int,
+  refunded: Int = 0,
+  spent_on: List<Int> = [],
+  is_reversed: Bool = false,
+  is_before_step: Bool = false,
+}
+
+data Taken {
+  stage: Stage,
+  day: Int,
+  balance: Int,
+  case_number: Int,
+  status: Text = "open",
+  is_lapsed: Bool = false,
+}
 
 data Lease {
   path: Text,
@@ -76,23 +92,47 @@ data Lease {
   charges: List<Owed> = [],
   payments: List<Paid> = [],
   history: List<Taken> = [],
-  case_rules: Rules? = none,
-  paid_since_step: Int = 0,
+  rules_of_cases: List<Rules> = [],
+  waived_since_step: Int = 0,
 }
 
 fn Lease.balance(self) -> Int { @charges.sum(charge => charge.unpaid) }
-fn Lease.open_steps(self) -> List<Taken> { @history.filter(taken => taken.status == "open") }
+
+fn Lease.open_steps(self) -> List<Taken> {
+  @history.filter(taken => taken.status == "open" and not taken.is_lapsed)
+}
+
+fn Lease.case_rules(self) -> Rules? {
+  if @open_steps().is_empty() { none } else { @rules_of_cases.last() }
+}
 
 fn Lease.is_locked_out(self) -> Bool { @open_steps().any(taken => taken.stage.kind == "lockout") }
 
 fn Lease.left_of_named_sum(self) -> Int? {
-  @open_steps().last().map(latest => latest.balance - @paid_since_step)
+  counted = @payments.filter(payment => not payment.is_before_step and not payment.is_reversed)
+  paid = counted.sum(payment => payment.spent_on.size + payment.credit)
+  @history.last().map(latest => latest.balance - paid - @waived_since_step)
 }
 
 fn Lease.close_case(edit self, status: Str) {
-  @case_rules = none
   for edit taken in @history {
     if taken.status == "open" { taken.status = status }
+  }
+}
+
+fn Lease.cure_if_met(edit self) {
+  if @left_of_named_sum() is some(left) and left <= 0 { @close_case("cured") }
+}
+
+fn Lease.reopen_if_unmet(edit self) {
+  left = @left_of_named_sum() else return
+  if left <= 0 or @end_day is not none { return }
+  latest = @rules_of_cases.size
+  for edit taken in @history {
+    if taken.case_number == latest and taken.status is "paid" | "cured" {
+      taken.status = "open"
+      taken.is_lapsed = taken.stage.kind != "notice"
+    }
   }
 }
 
@@ -105,10 +145,11 @@ fn Lease.end(edit self, today: Int, status: Str) {
 fn Lease.spend(edit self, rules: Rules) {
   for edit payment in @payments {
     for kind in rules.order {
-      for edit charge in @charges {
+      for i, edit charge in @charges {
         while charge.kind == kind and charge.unpaid > 0 and payment.credit > 0 {
           charge.unpaid -= 1
           payment.credit -= 1
+          payment.spent_on.push(i)
         }
       }
     }
@@ -129,14 +170,14 @@ fn Lease.begin_day(edit self, rules: Rules, day: Int) {
 }
 
 fn Lease.allows_step_on(self, rules: Rules, day: Int) -> Bool {
-  grace = @case_rules?.grace else rules.grace
+  grace = @case_rules()?.grace else rules.grace
   @end_day is none
     and @charges.any(charge => charge.unpaid > 0 and day > charge.day + grace)
     and @open_steps().all(taken => day > taken.day + taken.stage.wait)
 }
 
 fn Lease.next_stage(self, rules: Rules) -> Stage {
-  (@case_rules else rules).stages()[@open_steps().size]
+  (@case_rules() else rules).stages()[@open_steps().size]
 }
 
 // No wait is over 9 days.
@@ -199,9 +240,49 @@ fn Model.skip_to(edit self, day: Int) {
 fn Lease.pay(edit self, rules: Rules, cents: Int) {
   expect scenes.pay(owner(), @path, cents).status() == 201
   @payments.push(Paid { credit: cents })
-  @paid_since_step += cents
   @spend(rules)
-  if @left_of_named_sum() is some(left) and left <= 0 { @close_case("cured") }
+  @cure_if_met()
+}
+
+fn Lease.reverse_payment(edit self, rules: Rules, today: Int, back: Int) {
+  at = @payments.size - 1 - back
+  status = if at < 0 { 404 } else if @payments[at].is_reversed { 409 } else { 200 }
+  expect scenes.reverse_payment(owner(), @path, at + 1).status() == status
+  if status != 200 { return }
+
+  @payments[at].is_reversed = true
+  @payments[at].credit = 0
+  for i in @payments[at].spent_on { @charges[i].unpaid += 1 }
+  refunded = @payments[at].refunded
+  if refunded > 0 {
+    @charges.push(Owed { kind: "other", day: today, unpaid: refunded })
+  }
+
+  @spend(rules)
+  @reopen_if_unmet()
+}
+
+fn Rank.client(self) -> TestClient {
+  if self == :owner { owner() } else { scenes.new_manager("meg").client }
+}
+
+fn Lease.waive(edit self, rank: Rank, back: Int, cents: Int) {
+  at = @charges.size - 1 - back
+  status = match @charges.get(at) {
+    none => 404
+    some(charge) if charge.kind == "rent" and rank == :manager => 403
+    some(charge) if cents > charge.unpaid => 409
+    else => 200
+  }
+
+  expect scenes.waive(rank.client(), @path, at + 1, cents).status() == status
+  if status != 200 { return }
+
+  @charges[at].unpaid -= cents
+  @charges[at].waived += cents
+  if @charges[at].is_before_step { @waived_since_step += cents }
+  if @balance() == 0 { @close_case("paid") }
+  @cure_if_met()
 }
 
 // Refunds the latest payment. If nothing is left of it, asking for a cent is refused.
@@ -216,10 +297,9 @@ fn Lease.refund(edit self) {
 }
 
 fn Lease.move_out(edit self, today: Int, rank: Rank) {
-  client = if rank == :owner { owner() } else { scenes.new_manager("meg").client }
   is_forbidden = rank == :manager and @is_locked_out()
   status = if @end_day is not none { 409 } else if is_forbidden { 403 } else { 200 }
-  expect client.post("{@path}/move-out", "").status() == status
+  expect rank.client().post("{@path}/move-out", "").status() == status
   if status == 200 { @end(today, "moved_out") }
 }
 
@@ -230,9 +310,12 @@ fn Lease.try_step(edit self, rules: Rules, today: Int) {
   if not is_allowed { return }
 
   stage = @next_stage(rules)
-  if @case_rules is none { @case_rules = rules }
-  @history.push(Taken { stage: copy stage, day: today, balance: @balance() })
-  @paid_since_step = 0
+  if @case_rules() is none { @rules_of_cases.push(rules) }
+  case_number = @rules_of_cases.size
+  @history.push(Taken { stage: copy stage, day: today, balance: @balance(), case_number })
+  for edit charge in @charges { charge.is_before_step = true }
+  for edit payment in @payments { payment.is_before_step = true }
+  @waived_since_step = 0
   if stage.kind == "sale" { @end(today, "sold") }
 }
 
@@ -279,6 +362,7 @@ fn Lease.compare_history(self) {
   for i, charge in @charges {
     expect charges.json_at("items.{i}.due_on") == day_json(charge.day)
     expect charges.int_at("items.{i}.unpaid_cents") == charge.unpaid
+    expect charges.int_at("items.{i}.waived_cents") == charge.waived
   }
 
   payments = owner().get("{@path}/payments")
@@ -286,6 +370,7 @@ fn Lease.compare_history(self) {
   for i, payment in @payments {
     expect payments.int_at("items.{i}.credit_cents") == payment.credit
     expect payments.int_at("items.{i}.refunded_cents") == payment.refunded
+    expect (payments.json_at("items.{i}.reversed_on") != "null") == payment.is_reversed
   }
 
   steps = owner().get("{@path}/steps")
@@ -295,6 +380,7 @@ fn Lease.compare_history(self) {
     expect steps.json_at("items.{i}.taken_on") == day_json(taken.day)
     expect steps.int_at("items.{i}.balance_cents") == taken.balance
     expect steps.text_at("items.{i}.case_status") == taken.status
+    expect steps.json_at("items.{i}.is_lapsed") == "{taken.is_lapsed}"
   }
 }
 
@@ -306,6 +392,7 @@ type Count = Int where 1 <= it <= 7
 type Fee = late_fee | lien_fee | other
 type PolicyNumber = Int where 0 <= it <= 2
 type DaysFromToday = Int where -3 <= it <= 3
+type FromLatest = Int where 0 <= it <= 2  // It picks a payment or a charge.
 
 // Each is done to the unit's latest lease, even if that has ended.
 type Action =
@@ -315,6 +402,8 @@ type Action =
   | pay_named_sum(UnitName, Shortfall)
   | fee(UnitName, Fee, Amount)
   | refund(UnitName)
+  | reverse_payment(UnitName, FromLatest)
+  | waive(UnitName, Rank, FromLatest, Amount)
   | try_step(UnitName)
   | take_steps(UnitName, Count)  // Each is tried the day before it's due, and then on its day.
   | move_out(UnitName, Rank)
@@ -341,6 +430,8 @@ fn Model.act(edit self, action: Action) {
       @lease(unit).charge(rules, kind.name, today, cents)
     }
     :refund(unit) => @lease(unit).refund()
+    :reverse_payment(unit, back) => @lease(unit).reverse_payment(rules, today, back)
+    :waive(unit, rank, back, cents) => @lease(unit).waive(rank, back, cents)
     :try_step(unit) => @lease(unit).try_step(rules, today)
     :take_steps(unit, count) => for _ in 0..count {
       due = @lease(unit).next_step_day(rules, @today) else break
@@ -445,4 +536,50 @@ test "they agree on credit, refunds and rent at the end of a short month" {
     :take_steps(:b, 2),
     :wait_days(30),
   ])
+}
+
+test "they agree when the payment that closed a case is reversed, after any step and then again" {
+  set_time_limit(2m)
+  play(0, [
+    :take_steps(:b, each(1..7)),
+    :pay_in_full(:b),
+    :set_policy(1),
+    :reverse_payment(:b, 0),
+    :take_steps(:b, 1),
+    :fee(:b, :other, 9),
+    :waive(:b, :manager, 0, 4),
+    :waive(:b, :owner, 1, 3),
+    :pay_named_sum(:b, 1),
+    :pay_named_sum(:b, 0),
+    :reverse_payment(:b, 1),
+    :take_steps(:b, 2),
+  ])
+}
+
+// These all go to one lease, so that a short list can close its case and reopen it.
+type Entry =
+  | pay(Amount)
+  | pay_named_sum
+  | fee(Fee, Amount)
+  | refund
+  | reverse_payment(FromLatest)
+  | waive(FromLatest, Amount)
+  | take_step
+
+table Entry.action(self) -> Action {
+  :pay(cents)            => :pay(:b, cents)
+  :pay_named_sum         => :pay_named_sum(:b, 0)
+  :fee(kind, cents)      => :fee(:b, kind, cents)
+  :refund                => :refund(:b)
+  :reverse_payment(back) => :reverse_payment(:b, back)
+  :waive(back, cents)    => :waive(:b, :owner, back, cents)
+  :take_step             => :take_steps(:b, 1)
+}
+
+type Entries = List<Entry> where it.size <= 14
+
+test "they agree on reversals and waivers after a lockout that was paid off" (entries: Entries) {
+  set_time_limit(5m)
+  start: List<Action> = [:pay(:b, 9), :take_steps(:b, 2), :pay(:b, 40), :pay(:b, 20)]
+  play(1, start + entries.map(entry => entry.action()))
 }
