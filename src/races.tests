@@ -6,8 +6,8 @@ import server/db { Tx }
 import server/scenarios { Checkpoint, Reply, checkpoint, wait }
 import server/test_db
 import ./scenes {
-  advance, advance_through, case_statuses, new_lease, new_tenant, owner, pay, skip_to, step_days,
-  with_desk,
+  advance, advance_through, case_statuses, new_lease, new_tenant, owner, pay, reverse_payment,
+  skip_to, step_days, waive, with_desk,
 }
 
 with scenarios
@@ -28,7 +28,7 @@ fn await_blocked(edit tx: Tx, sessions: Int, until: Moment) {
   }
 }
 
-type Tables = ledger | accounts | units
+type Tables = ledger | payments | accounts | units
 
 // Runs `work`, whose changes can take their locks and read. They can't write to `tables` until this
 // many sessions are waiting, and `at_least` has passed.
@@ -44,6 +44,7 @@ fn with_writes_held<R>(
       () => db.transaction(tx => {
         match tables {
           :ledger => tx.execute("lock table charge, arrears_case, step_taken in share mode")
+          :payments => tx.execute("lock table payment in share mode")
           :accounts => tx.execute("lock table account in share mode")
           :units => tx.execute("lock table unit in share mode")
         }
@@ -76,6 +77,18 @@ fn overlap<A, B>(
     wait_until_blocked(1)
     second()
   }))
+}
+
+// The replies are in the order of the arguments, whichever change goes first.
+fn overlap_either_way(
+  is_in_order: Bool,
+  one: concurrent fn() -> Reply,
+  other: concurrent fn() -> Reply,
+  tables: Tables = :ledger,
+) -> (Reply, Reply) {
+  if is_in_order { return overlap(one, other, tables) }
+  (first, second) = overlap(other, one, tables)
+  (second, first)
 }
 
 // The usual policy's first notice, its lockout, its first lien step and its sale.
@@ -197,6 +210,99 @@ test "a lockout that's being saved stops a manager's move-out" {
 
     expect step.status() == 201 and move_out.status() == 403
     expect owner().get(lease).json_at("ended_on") == "null"
+  })
+}
+
+test "a reversal that's being saved isn't made again" {
+  with_desk(() => {
+    lease = new_lease(new_tenant("ann"), "A1")
+    for cents in [6_000, 4_000] { _ = pay(owner(), lease, cents) }
+    (first, second) =
+      overlap(() => reverse_payment(owner(), lease, 2), () => reverse_payment(owner(), lease, 2))
+
+    expect first.status() == 200 and second.text_at("code") == "already_reversed"
+    expect scenes.balance_and_credit(lease) == (4_000, 0)
+  })
+}
+
+test "a reversal takes back a refund that's being saved, and stops one that comes second" {
+  is_refund_first = each(true, false)
+  with_desk(() => {
+    lease = new_lease(new_tenant("ann"), "A1")
+    _ = pay(owner(), lease, 15_000)
+    (refund, reversal) = overlap_either_way(
+      is_refund_first,
+      () => scenes.refund(lease, 1, 5_000),
+      () => reverse_payment(owner(), lease, 1),
+      :payments,
+    )
+
+    expect reversal.status() == 200
+    expect (refund.status(), scenes.balance_and_credit(lease))
+      == if is_refund_first { (200, (15_000, 0)) } else { (409, (10_000, 0)) }
+  })
+}
+
+test "a fee that's added during a reversal isn't left paid by that payment's credit" {
+  is_fee_first = each(true, false)
+  with_desk(() => {
+    lease = new_lease(new_tenant("ann"), "A1")
+    _ = pay(owner(), lease, 15_000)
+    _ = overlap_either_way(
+      is_fee_first,
+      () => scenes.charge(owner(), lease, "other", 700),
+      () => reverse_payment(owner(), lease, 1),
+    )
+
+    expect scenes.balance_and_credit(lease) == (10_700, 0)
+  })
+}
+
+test "a cent isn't both paid and waived" {
+  is_waiver_first = each(true, false)
+  with_desk(() => {
+    lease = new_lease(new_tenant("ann"), "A1")
+    (waiver, _) = overlap_either_way(
+      is_waiver_first,
+      () => waive(owner(), lease, 1, 6_000),
+      () => pay(owner(), lease, 5_000),
+    )
+
+    expect (waiver.status(), scenes.balance_and_credit(lease))
+      == if is_waiver_first { (200, (0, 1_000)) } else { (409, (5_000, 0)) }
+  })
+}
+
+test "a waiver of the named sum stops a lockout, unless the lockout is saved first" {
+  is_waiver_first = each(true, false)
+  with_desk(() => {
+    (lease, named) = lease_owing_more_than_named(3)
+    (waiver, step) = overlap_either_way(
+      is_waiver_first,
+      () => waive(owner(), lease, 1, named),
+      () => advance(owner(), lease, 3),
+    )
+
+    expect waiver.status() == 200
+    expect step.status() == if is_waiver_first { 409 } else { 201 }
+    expect case_statuses(lease)[0] == if is_waiver_first { "cured" } else { "open" }
+  })
+}
+
+test "a sale that's asked for during a reversal doesn't follow from the steps that lapse" {
+  is_sale_first = each(true, false)
+  with_desk(() => {
+    lease = lease_due_for(6)
+    _ = pay(owner(), lease, 30_000)
+    (sale, _) = overlap_either_way(
+      is_sale_first,
+      () => advance(owner(), lease, 6),
+      () => reverse_payment(owner(), lease, 1),
+    )
+
+    expect sale.text_at("code") == if is_sale_first { "nothing_owed" } else { "not_next" }
+    expect scenes.lapsed_steps(lease) == [3, 4, 5]
+    expect scenes.balance_and_lockout(lease) == (30_000, false)
   })
 }
 

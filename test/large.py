@@ -87,6 +87,18 @@ with desk.running() as server:
         timed(server, "POST", f"{first_payment}/reverse", {"reason": reason})
         assert server.call("GET", f"/leases/{lease}")["balance_cents"] == balance
 
+    waiver = {"cents": charge["unpaid_cents"], "reason": reason}
+    waived = timed(server, "POST", f"/leases/{many_credits}/charges/{charge['id']}/waive", waiver)
+    assert waived["unpaid_cents"] == 0
+
+    # A case reopens, and is then waived a cent at a time until it's paid.
+    timed(server, "POST", "/leases/9001/payments/9001000000001/reverse", {"reason": reason})
+    for _ in range(100):
+        assert server.call("GET", "/leases/9001/steps")["items"][0]["case_status"] == "open"
+        server.call("POST", "/leases/9001/charges/9001000000001/waive", {"cents": 1, "reason": reason})
+    assert server.call("GET", "/leases/9001/steps")["items"][0]["case_status"] == "paid"
+    assert len(timed(server, "GET", "/leases/9001/waivers")["items"]) == 100
+
     timed(server, "POST", "/units", {"label": "\N{PACKAGE}" * 200, "rent_cents": 100})
 
     # One manager handed out every tenant's token.

@@ -61,6 +61,29 @@ def race_step_and_payment(first, second, pool, number):
     print(f"step {number} came first in {steps_taken} of {RACES} races")
 
 
+def race_reversals(first, second, pool):
+    """Both copies reverse the check that closed a case, as its credit is refunded and a sale is tried."""
+    ids = [first.new_lease(f"bounced-{n}", days_ago=75) for n in range(RACES)]
+    add_steps(ids, SALE - 1)
+
+    for id in ids:
+        lease = f"/leases/{id}"
+        check = first.call("POST", f"{lease}/payments", {"cents": BALANCE + 500})["payment"]
+        path = f"{lease}/payments/{check['id']}"
+        sent = [
+            pool.submit(first.send, "POST", f"{path}/reverse", {"reason": "Bounced"}),
+            pool.submit(second.send, "POST", f"{path}/refund", {"cents": 500}),
+            pool.submit(second.send, "POST", f"{path}/reverse", {"reason": "Bounced"}),
+            pool.submit(first.send, "POST", f"{lease}/steps", {"number": SALE}),
+        ]
+        one, refund, other, sale = (each.result()[0] for each in sent)
+        assert sorted([one, other]) == [200, 409] and sale == 409, (one, other, sale)
+
+        standing = first.call("GET", lease)
+        assert standing["balance_cents"] == BALANCE + {200: 500, 409: 0}[refund], standing
+        assert not standing["is_locked_out"] and standing["next_step_kind"] == "lockout", standing
+
+
 def race_rent_jobs(servers, pool):
     """Both copies' jobs catch up on two months' rent, as each lease is paid, emptied or sold."""
     first_id = servers[0].new_lease("last", days_ago=0) + 1
@@ -155,6 +178,7 @@ with desk.running() as first, desk.running(1) as second, ThreadPoolExecutor(8) a
     first.call("PUT", "/policy", desk.POLICY)
     for number in range(1, SALE + 1):
         race_step_and_payment(first, second, pool, number)
+    race_reversals(first, second, pool)
     race_rent_jobs([first, second], pool)
     race_revocation(first, second, pool)
     race_hand_outs(first, second, pool)
