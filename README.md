@@ -1,6 +1,6 @@
 # Storage unit arrears desk
 
-An HTTP service on Postgres where self-storage managers rent out units, record payments, and take overdue accounts through notices, lockout and lien steps. NOTES.md has the open questions and the finer rules.
+An HTTP service on Postgres where self-storage managers rent out units, record payments, and take overdue accounts through notices, lockout and lien steps. NOTES.md has the finer rules.
 
 ## Running it
 Build it with `stet build`, which writes tmp/main. It needs Postgres 14 or later, and makes its own tables. Any number of copies can share the database.
@@ -28,12 +28,25 @@ Days are counted in TIME_ZONE, which is UTC if it isn't set. It listens on HOST 
 
 A policy's steps are numbered from 1: its notices, the lockout, its lien steps, and last the sale. Each `wait_days` is how long the tenant has *after* that step.
 
-Each step names a sum, its `balance_cents`. Once the payments recorded after a case's latest step add up to that sum, whichever charges they went to, the case closes and any lockout is lifted. Its `case_status` is then `paid` if nothing is owed, and otherwise `cured`.
+Each step names a sum, its `balance_cents`, which never changes. These count toward the sum of a case's latest step:
+- Payments recorded after that step and not reversed, less what was refunded of them, whichever charges they went to.
+- Waivers recorded after that step, on charges that were added before it.
+
+Once they meet it, the case closes and any lockout is lifted. Its `case_status` is then `paid` if nothing is owed, and otherwise `cured`.
+
+## Reversing a payment
+A reversal undoes a whole payment, such as a check that bounced. The payment stays in the history, with `reversed_on`, `reversed_by` and `reversal_reason`, and its receipt still lists its shares. Each share is owed again on its own charge, with the original due date. The payment's credit becomes 0, and any part that was refunded becomes an `other` charge, due today. Other payments' shares don't move, and their credit then pays what's owed.
+
+If that leaves the latest step's sum unmet, the lease is active, and its latest case is `paid` or `cured`, that case is `open` again, under its own policy. Its notices stand. Any lockout and lien steps lapse, and stay in the history with `is_lapsed` true. Staff take them again from the lockout, each with its whole wait. The sum to meet is still the latest step's, even if that step has lapsed. No other case reopens, and a sale or a move-out stands.
 
 ## Upgrading
 Stop every copy of the older build first. It doesn't keep the newer rules, and won't start again on an upgraded database.
+- A case that closed before reversals were added never reopens. If its payment is reversed, what's owed starts again from the first notice.
+- Where a charge and a step from before waivers were added share a day, the charge is treated as added first. So waiving it counts toward that step's sum.
+
+A database from before cases could be `cured` also gets these:
 - A case that's open is cured at the upgrade if its latest step's sum has already been paid. Older records have only the day of a payment or a step. If both are on the same day, the payment counts as after the step where the step's sum shows that it was. Where that can't tell, the payment is treated as before the step, and doesn't count toward its sum.
-- Tokens from before this release keep working, even once the manager who handed them out is revoked, since nothing recorded who that was. To end one, replace or revoke that tenant's token.
+- Its tokens keep working, even once the manager who handed them out is revoked, since nothing recorded who that was. To end one, replace or revoke that tenant's token.
 - Units whose labels differ only in case or in spaces at their ends, such as "A1" and "a1", all keep working.
 
 ## Routes
@@ -61,23 +74,25 @@ Send a token as `Authorization: Bearer …`. Staff are the managers and the owne
 | `GET /leases/:id/charges`, `/payments`, `/payments/:payment_id`, `/waivers`, `/steps` | Own | The lease's history, oldest first |
 | `GET /healthz` | Anyone | 200 while the server is up, even if the database isn't |
 
-A list is `{"items": […], "next": …}`, with up to 200 items. Pass `next` as `?after=` for more, or `?limit=` for fewer. An error is `{"error": …}`, and a 409 also has a `code`. **Send an `idempotency-key` header with a payment or a fee,** so that a retry within a day doesn't record it again.
+A list is `{"items": […], "next": …}`, with up to 200 items. Pass `next` as `?after=` for more, or `?limit=` for fewer. An error is `{"error": …}`, and a 409 also has a `code`. **Send an `idempotency-key` header with a payment, a fee, a waiver or a reversal,** so that a retry within a day gets the first reply, and doesn't record it again. A `reason` has 1 to 1,000 characters, and can't be blank.
 
 ## What's proved, and what's tested
 **Proved, for every input:**
 - The function that allows a step (src/arrears.stet) allows a lockout only after each of the policy's notices, in order and with its whole wait. A lien step also waits for the lockout, and the sale for each lien step. It allows nothing when nothing is owed or nothing is past its grace, and always allows the next step once that's due.
 - The function that splits a payment (src/split.stet) gives each cent to a charge or to credit, and no charge more than is owed on it. A charge gets nothing until those ahead of it in the owner's order are paid off.
 - What that split leaves owing is the balance less the payment. It leaves no debt exactly when the payment covers the balance.
-- The functions that charge rent and end a lease (src/ledger.stet) are only called for a lease that was read as active.
+- The functions that charge rent, reopen a case and end a lease (src/ledger.stet) are only called for a lease that was read as active.
 
-The proofs stop at SQL, and at the calendar. They don't say that the right rows or the right day are passed in, or that the answers are saved, so it isn't proved that paying in full, or paying a step's sum, closes a case. The checks and tests below cover that.
+The proofs stop at SQL, and at the calendar. They don't say that the right rows or the right day are passed in, or that the answers are saved, so it isn't proved that paying in full, or meeting a step's sum, closes a case. Nor is what a reversal or a waiver does, or that lapsed steps are left out. The checks and tests below cover those.
 
 **Checked at run time.** Postgres refuses a commit that breaks one of these, whichever route or job made it (src/database.stet):
 - A policy goes from its notices to one lockout, its lien steps and one sale, and never changes once it's saved.
-- A step follows the one before it and its wait, needs an unpaid charge that's past its grace, and is never changed or deleted.
-- A case is open only while something is owed and its lease is active, and is closed as paid only if nothing is owed. A sale, its case's closing and the end of its lease are saved together. A closed case or an ended lease stays that way.
-- A payment records its lease's latest step. A case can't stay open once the payments that followed a step add up to its sum, and is closed as cured only if they do and something is still owed.
-- Each payment and charge adds up, and none is deleted. No credit sits beside an unpaid charge.
+- A step follows the one before it, which mustn't have lapsed, and its wait. It needs an unpaid charge that's past its grace. It's never deleted or changed, except that a lockout or a lien step may lapse, for good.
+- A case is open only while something is owed and its lease is active, and is closed as paid only if nothing is owed. A sale, its case's closing and the end of its lease are saved together. An ended lease stays that way.
+- A closed case stays closed, unless it's the lease's latest and was paid or cured since reversals were added. It then reopens only with its lockout and lien steps lapsed.
+- A payment or a waiver records its lease's latest step, and a step its latest charge. A case can't be open while the payments and waivers that count meet a step's sum, and is closed as cured only if they do and something is still owed.
+- Every cent of a charge is unpaid, waived, or paid by a payment that stands. Each payment that stands adds up, and a reversed one has no credit and never changes again. No credit sits beside an unpaid charge.
+- No charge, payment, share or waiver is deleted, and no share or waiver is changed.
 - Rent is charged once for each month, for the lease's amount and on its day. No month is skipped over, and none is charged after the lease ends.
 - A unit has one active lease, which doesn't start before the last one ended. A new unit's label differs from every other by more than the case of A to Z, or spaces at its ends.
 
@@ -86,12 +101,12 @@ Most of those look at a row only as it's added or closed. They don't check rows 
 The server also checks that a case's saved history kept its waits, before it adds a step.
 
 **Only tested:**
-- **Changes at the same moment.** A payment in full is overlapped with the first notice, the lockout, a lien step and the sale, in both orders. So is a payment of the named sum, with later steps, and the rent job, with a payment, a move-out and a sale. Two spellings of a label are sent at once (src/races.tests). test/race.py races two real servers.
-- **The due list and `is_locked_out`,** which SQL works out a second time. They're compared with a plain model at every stage of a case (src/model.tests). So are the order in which saved charges are paid, refunds, move-outs, and that rent is charged when it falls due.
-- **Who may see and do what,** on every route (src/main.tests).
+- **Changes at the same moment.** A payment in full is overlapped with the first notice, the lockout, a lien step and the sale, in both orders. So is a payment of the named sum, with later steps, and the rent job, with a payment, a move-out and a sale. A reversal is overlapped with another, a refund, a fee and a sale, and a waiver with a payment and a lockout. Two spellings of a label are sent at once (src/races.tests). test/race.py races two real servers.
+- **The due list and `is_locked_out`,** which SQL works out a second time. They're compared with a plain model at every stage of a case (src/model.tests). So are the order in which saved charges are paid, refunds, move-outs, that a reversal charges for its refund and reopens a case when it should, and that rent is charged when it falls due.
+- **Who may see and do what,** on every route (src/main.tests), and that only the owner waives rent (src/waivers.tests).
 - **That a manager can't record a move-out during a lockout,** even one that's being saved at that moment (src/model.tests and src/races.tests).
 - **That nothing is saved with a token once it's revoked or replaced,** even by a request that had begun, and **that a manager's revocation ends the tokens they handed out,** even one that they were handing out then (src/accounts.tests, src/races.tests and test/race.py).
 - **That a tenant's replies don't depend on another tenant's account,** even through a refusal, a page's `next` or an id (src/access.tests). That leaves out how long a reply takes, and the ids of accounts and leases, which do show how many came before (NOTES.md).
-- **The upgrade** of older cases, tokens and labels (src/cures.tests, src/accounts.tests and src/units.tests).
+- **The upgrade** of older cases, charges, tokens and labels (src/older_records.tests, src/cures.tests, src/accounts.tests and src/units.tests).
 
 The scripts in test/ need Python 3 and psql.
