@@ -1,7 +1,7 @@
 # Notes
 
 ## Open questions for the owner
-- **Should a manager be able to free a locked-out tenant's unit with a payment that's then reversed?** Today they can record a payment, which lifts the lockout, then record a move-out, and then reverse the payment. The move-out stands, as the ticket says, so rule 10 holds only to the letter. The payment shows who recorded and reversed it.
+- **Should a manager be able to free a locked-out tenant's unit with a payment that's then reversed?** Today they can record a payment, which lifts the lockout, then record a move-out, and then reverse the payment. The move-out stands, so rule 10 holds only to the letter. The payment shows who recorded and reversed it.
 
 ## Rules that must always hold
 1. I'm never locked out until every required notice has gone out, in order, and each one's waiting period has passed. The same goes for each lien step, and for the sale.
