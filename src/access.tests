@@ -11,6 +11,7 @@ with Keys, keys.KeyChecks = scenes.server_keys()
 // Gives a lease that began on February 1 two of each kind of row, so that each list has a `next`.
 fn add_history(lease: Str) -> Reply {
   expect advance(owner(), lease, 1).status() == 201
+  expect scenes.mail(owner(), lease, 1, "2027-03-01").status() == 200
   payment_id = pay(owner(), lease, 20_005).int_at("payment.id")
   expect owner().post("{lease}/payments/{payment_id}/refund", `{"cents":5}`).status() == 200
   expect scenes.reverse_payment(owner(), lease, 1).status() == 200

@@ -642,5 +642,32 @@ pub Migrations is db.Schema {
                 where after_step_id = step_taken.id and charge_id <= step_taken.last_charge_id)))
         """,
     ),
+    // An older build would count a notice's wait from the day that it was taken.
+    db.step(
+      "add_mailing_day",
+      """
+        alter table step_taken
+          add mailed_on date,
+          add mailing_recorded_by bigint references account,
+          add constraint mailing_is_whole check ((mailed_on is null) = (mailing_recorded_by is null)),
+          add constraint mailing_follows_its_notice check (mailed_on >= taken_on)
+        """,
+    ).block_rollback(),
+    db_rules.on_insert("step_begins_unmailed", "step_taken", "new.mailed_on is null"),
+    db_rules.drop("step_is_final_unless_it_lapses"),
+    db_rules.on_update(
+      "step_is_final_unless_lapsed_or_mailed",
+      "step_taken",
+      """
+        (new.id, new.lease_id, new.case_id, new.policy_id, new.number, new.taken_on,
+            new.balance_cents, new.address, new.taken_by, new.last_charge_id)
+          = (old.id, old.lease_id, old.case_id, old.policy_id, old.number, old.taken_on,
+            old.balance_cents, old.address, old.taken_by, old.last_charge_id)
+          and exists (
+            select 1 from policy_step where policy_id = new.policy_id and number = new.number
+              and ((kind = 'notice' and not new.is_lapsed and new.mailed_on is not null)
+                or (kind in ('lockout', 'lien') and new.is_lapsed and new.mailed_on is null)))
+        """,
+    ),
   ]
 }

@@ -142,6 +142,43 @@ test "the database reopens a case with only its notices, and lets no step follow
   })
 }
 
+fn set_mailing(number: Int, day: Str) -> sql.Statement {
+  """
+    update step_taken set mailed_on = {day}::text::date, mailing_recorded_by = 1
+    where number = {number}
+    """
+}
+
+test "the database keeps a mailing day only on a notice, and lets nothing else of it change" {
+  with_desk(() => {
+    lease = new_lease(new_tenant("ann"), "A1")
+    advance_through(lease, 3)
+    expect_refusal("mailing_is_whole", ["update step_taken set mailed_on = taken_on"])
+    expect_refusal("mailing_follows_its_notice", [set_mailing(1, "2027-03-06")])
+    expect_refusal("step_is_final", [set_mailing(3, "2027-04-02")])
+    expect_refusal("step_is_final", [lapse_from(3), set_mailing(3, "2027-04-02")])
+    expect_refusal("step_begins_unmailed", [
+      """
+        insert into step_taken
+          (lease_id, case_id, policy_id, number, taken_on, balance_cents, address, taken_by,
+            last_charge_id, mailed_on, mailing_recorded_by)
+        select 1, case_id, 1, 4, '2027-04-10', 1, 'x', 1, last_charge_id, '2027-04-10', 1
+        from step_taken where number = 3
+        """,
+    ])
+
+    commit([set_mailing(1, "2027-03-07")])
+    expect_refusal("step_is_final", [
+      "update step_taken set mailed_on = null, mailing_recorded_by = null where number = 1",
+    ])
+    expect_refusal("step_is_final", [
+      "update step_taken set taken_on = '2027-03-06' where number = 1",
+    ])
+    expect_refusal("step_is_final", ["update step_taken set balance_cents = 1 where number = 1"])
+    expect_refusal("step_is_final", ["update step_taken set is_lapsed = true where number = 1"])
+  })
+}
+
 test "the database reopens no case but a lease's latest" {
   with_desk(() => {
     lease = new_lease(new_tenant("ann"), "A1")

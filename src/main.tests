@@ -21,6 +21,7 @@ fn set_up_tenant(name: Str) -> Customer {
   leases = ["A", "B", "C"].map(label => scenes.new_lease(tenant, "{name} {label}", "2027-02-01"))
   for lease in leases[..2] {
     _ = scenes.advance(owner(), lease, 1)
+    _ = scenes.mail(manager, lease, 1, "2027-03-01")
     _ = manager.post(
       "{lease}/charges",
       "\{\"kind\":\"other\",\"cents\":5,\"memo\":\"{name}'s lock\"}",

@@ -151,6 +151,12 @@ pub fn advance(client: TestClient, lease: Str, number: Int) -> Reply {
   client.post("{lease}/steps", json.object().put("number", number).finish())
 }
 
+// Records a mailing day for the lease's first step, or its second, and so on.
+pub fn mail(client: TestClient, lease: Str, position: Int, day: Str) -> Reply {
+  body = json.object().put("mailed_on", day).finish()
+  client.post("{lease}/steps/{id_in(lease, position)}/mailed", body)
+}
+
 // The first day of each of the usual policy's steps, if the rent of March 1 isn't paid.
 pub const step_days: [Str; 6] = [
   "2027-03-07", "2027-03-18", "2027-04-02", "2027-04-10", "2027-05-11", "2027-05-27",

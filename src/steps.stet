@@ -20,10 +20,11 @@ import ./policy { StepKind }
 pub fn add_routes(edit router: http.Router<Identity>) {
   router.query("GET /leases/:id/steps", list_steps)
   router.change("POST /leases/:id/steps", take_step)
+  router.change("POST /leases/:id/steps/:step_id/mailed", record_mailing)
 }
 
 // The balance and the address are as they were that day.
-data StepTaken is Json, Row {
+data StepTaken is Row {
   id: Id<StepsTaken>,
   case_id: Int,
   case_status: CaseStatus,
@@ -36,13 +37,17 @@ data StepTaken is Json, Row {
   address: Text,
   taken_by: Int,
   is_lapsed: Bool,
+  mailed_on: Date?,
+  mailing_recorded_by: Int?,
 }
+
+StepTaken is Json { writes_null = true }
 
 fn history(lease: sql.Rows<Leases>) -> sql.Rows<StepTaken> {
   """
     select taken.id, taken.case_id, arrears_case.status as case_status, taken.number, step.kind,
       step.name, taken.taken_on, step.wait_days, taken.balance_cents, taken.address, taken.taken_by,
-      taken.is_lapsed
+      taken.is_lapsed, taken.mailed_on, taken.mailing_recorded_by
     from {access.steps_of(lease)} taken
     join {access.cases_of(lease)} on arrears_case.id = taken.case_id
     join {access.policy_steps()} step
@@ -120,4 +125,30 @@ fn explain(refusal: Refusal) -> error.Error {
     :not_overdue => error.conflict("No charge is past its grace period.", code: "not_overdue")
     :still_waiting => error.conflict("The last step's wait isn't over.", code: "still_waiting")
   }
+}
+
+data Mailing is Json { mailed_on: Date }
+
+// Postal receipts come back late, so the notice's case may be closed, and its lease ended.
+fn record_mailing(staff: Staff, edit tx: Tx, id: Int, step_id: Int, mailing: Mailing) -> StepTaken {
+  lease = ledger.open(edit tx, staff, id)
+  steps = history(lease.row().read_only())
+  notice = error.found(tx.find<StepTaken>(steps, step_id))
+  if notice.kind != :notice {
+    fail error.conflict("Only a notice has a mailing day.", code: "not_a_notice")
+  }
+
+  if not (notice.taken_on <= mailing.mailed_on <= lease.today) {
+    fail error.conflict(
+      "The day has to be from the notice's own day through today.",
+      code: "bad_mailing_day",
+    )
+  }
+
+  tx.must_change("""
+    update {lease.steps()} set mailed_on = {mailing.mailed_on}, mailing_recorded_by = {staff.id}
+    where id = {step_id}
+    """)
+
+  row.required(tx.find<StepTaken>(steps, step_id))
 }
