@@ -1,12 +1,12 @@
-// Decides when an overdue lease may be taken to its next step.
+// Decides when an overdue lease may be taken to its next step, and which mailing days fit its case.
 import time { Date }
 import ./policy { Policy, Step }
 
-// A case so far: the policy that it follows, and the day on which each of its steps was taken. It
-// ends with the sale, so there's always a step left.
-pub data Case { policy: Policy, taken_on: List<Date> }
-  where taken_on.size < policy.step_count() and every i in 1..taken_on.size {
-    has_waited(taken_on[i - 1], policy.step_after(i - 1).wait_days, taken_on[i])
+// A case before its sale: the policy that it follows, and the day on which each of its steps was
+// done. That's a notice's mailing day if it has one, and otherwise the day that the step was taken.
+pub data Case { policy: Policy, done_on: List<Date> }
+  where done_on.size < policy.step_count() and every i in 1..done_on.size {
+    has_waited(done_on[i - 1], policy.step_after(i - 1).wait_days, done_on[i])
   }
 
 // Only the whole days in between count, so a notice that's sent late in the day loses no time.
@@ -23,10 +23,10 @@ spec fn whole_days_between(first: Date, last: Date) -> Int {
 // True if the step at this position has been taken, and the tenant then had `days` whole days
 // before any later step, and before today.
 spec fn gave_time(case: Case, at: Int, days: Int, today: Date) -> Bool {
-  0 <= at < case.taken_on.size
-    and whole_days_between(case.taken_on[at], today) >= days
-    and every later in at + 1..case.taken_on.size {
-      whole_days_between(case.taken_on[at], case.taken_on[later]) >= days
+  0 <= at < case.done_on.size
+    and whole_days_between(case.done_on[at], today) >= days
+    and every later in at + 1..case.done_on.size {
+      whole_days_between(case.done_on[at], case.done_on[later]) >= days
     }
 }
 
@@ -35,7 +35,7 @@ spec fn gave_time(case: Case, at: Int, days: Int, today: Date) -> Bool {
 pub fn Case.allowed_step(self, number: Int, unpaid_since: Date?, today: Date) -> Step {
   spec notices = @policy.notices
   spec liens = @policy.lien_steps
-  spec taken = @taken_on.size
+  spec taken = @done_on.size
 
   // The next step, and no other, is allowed once a charge is past its grace and the wait is over.
   claim succeeds
@@ -64,10 +64,10 @@ pub fn Case.allowed_step(self, number: Int, unpaid_since: Date?, today: Date) ->
   }
 
   due_on = unpaid_since else fail Refusal.nothing_owed
-  if number != @taken_on.size + 1 { fail Refusal.not_next }
+  if number != @done_on.size + 1 { fail Refusal.not_next }
   if not has_waited(due_on, @policy.grace_days, today) { fail Refusal.not_overdue }
-  if @taken_on.last() is some(last_on) {
-    wait_days = @policy.step_after(@taken_on.size - 1).wait_days
+  if @done_on.last() is some(last_on) {
+    wait_days = @policy.step_after(@done_on.size - 1).wait_days
     if not has_waited(last_on, wait_days, today) { fail Refusal.still_waiting }
   }
 
@@ -75,20 +75,39 @@ pub fn Case.allowed_step(self, number: Int, unpaid_since: Date?, today: Date) ->
     waits_add_up(self, at, today)
   }
 
-  @policy.step_after(@taken_on.size)
+  @policy.step_after(@done_on.size)
 }
 
 // Each step waited for the one before it, so once the last wait is over, every earlier one is.
 proof fn waits_add_up(case: Case, at: Int, today: Date) {
-  require 0 <= at < case.taken_on.size
+  require 0 <= at < case.done_on.size
 
-  spec last = case.taken_on.size - 1
+  spec last = case.done_on.size - 1
 
-  require has_waited(case.taken_on[last], case.policy.step_after(last).wait_days, today)
+  require has_waited(case.done_on[last], case.policy.step_after(last).wait_days, today)
 
   claim gave_time(case, at, case.policy.step_after(at).wait_days, today)
 
   decreases last - at
 
   if at < last { waits_add_up(case, at + 1, today) }
+}
+
+// True if the step with this number could have been done on `day` instead. A later day shortens its
+// own wait, and an earlier one shortens the wait before it.
+pub fn Case.keeps_waits_if_moved(self, number: Int, day: Date) -> Bool {
+  require 1 <= number <= @done_on.size
+
+  // A day is refused just if some step of the case would then lose any of its wait.
+  claim result == every i in 1..@done_on.size {
+    whole_days_between(
+      if i == number { day } else { @done_on[i - 1] },
+      if i + 1 == number { day } else { @done_on[i] },
+    ) >= @policy.step_after(i - 1).wait_days
+  }
+
+  at = number - 1
+  (at == 0 or has_waited(@done_on[at - 1], @policy.step_after(at - 1).wait_days, day))
+    and (number == @done_on.size
+      or has_waited(day, @policy.step_after(at).wait_days, @done_on[at + 1]))
 }

@@ -1,8 +1,8 @@
 import ./scenes { on }
 
 // Asks for a step of the usual policy, on a lease whose rent of March 1 is unpaid.
-fn step_name(taken_on: [Str], number: Int, today: Str) -> Text {
-  case = Case { policy: scenes.usual_policy(), taken_on: taken_on.map(on) }
+fn step_name(done_on: [Str], number: Int, today: Str) -> Text {
+  case = Case { policy: scenes.usual_policy(), done_on: done_on.map(on) }
   case.allowed_step(number, on("2027-03-01"), on(today)).name
 }
 
@@ -20,3 +20,17 @@ expect step_name(["9999-12-30"], 2, "9999-12-31") fails :still_waiting
 
 // The clock has been set back.
 expect step_name(["2027-06-01"], 2, "2027-05-01") fails :still_waiting
+
+fn can_move(done_on: [Str], number: Int, day: Str) -> Bool {
+  case = Case { policy: scenes.usual_policy(), done_on: done_on.map(on) }
+  case.keeps_waits_if_moved(number, on(day))
+}
+
+expect can_move(["2027-03-07"], 1, "9999-12-31")
+expect can_move(["2027-03-07", "2027-03-20"], 1, "2027-03-09")
+expect not can_move(["2027-03-07", "2027-03-20"], 1, "2027-03-10")
+expect can_move(["2027-03-07", "2027-03-20"], 2, "2027-03-18")
+expect not can_move(["2027-03-07", "2027-03-20"], 2, "2027-03-17")
+
+// Two notices can't change places, however far apart that leaves them.
+expect not can_move(["2027-03-07", "2027-03-20"], 1, "9999-12-31")

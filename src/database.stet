@@ -669,5 +669,33 @@ pub Migrations is db.Schema {
                 or (kind in ('lockout', 'lien') and new.is_lapsed and new.mailed_on is null)))
         """,
     ),
+    db_rules.drop("step_follows_its_wait_unlapsed"),
+    db_rules.on_insert(
+      "step_follows_its_wait_as_mailed",
+      "step_taken",
+      """
+        new.number = 1 or exists (
+          select 1 from step_taken last
+          join policy_step on policy_step.policy_id = last.policy_id
+            and policy_step.number = last.number
+          where last.case_id = new.case_id and last.number = new.number - 1 and not last.is_lapsed
+            and coalesce(last.mailed_on, last.taken_on) + policy_step.wait_days < new.taken_on)
+        """,
+    ),
+    db_rules.on_update(
+      "mailing_keeps_each_wait",
+      "step_taken",
+      """
+        new.mailed_on is null or not exists (
+          select 1 from step_taken earlier
+          join policy_step on policy_step.policy_id = earlier.policy_id
+            and policy_step.number = earlier.number
+          join step_taken later on later.case_id = earlier.case_id
+            and later.number = earlier.number + 1
+          where earlier.case_id = new.case_id and not earlier.is_lapsed and not later.is_lapsed
+            and coalesce(earlier.mailed_on, earlier.taken_on) + policy_step.wait_days
+              >= coalesce(later.mailed_on, later.taken_on))
+        """,
+    ),
   ]
 }

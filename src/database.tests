@@ -179,6 +179,22 @@ test "the database keeps a mailing day only on a notice, and lets nothing else o
   })
 }
 
+test "the database counts a wait from the mailing day, and lets no mailing day cut one short" {
+  with_desk(() => {
+    advance_through(new_lease(new_tenant("ann"), "A1"), 1)
+    commit([set_mailing(1, "2027-03-09")])
+    expect_refusal("step_follows_its_wait", [insert_step(2, "2027-03-19")])
+    commit([insert_step(2, "2027-03-20")])
+
+    expect_refusal("mailing_keeps_each_wait", [set_mailing(1, "2027-03-10")])
+    commit([set_mailing(2, "2027-03-21"), set_mailing(1, "2027-03-10")])
+    expect_refusal("mailing_keeps_each_wait", [set_mailing(2, "2027-03-20")])
+
+    commit([insert_step(3, "2027-04-05")])
+    expect_refusal("mailing_keeps_each_wait", [set_mailing(2, "2027-03-22")])
+  })
+}
+
 test "the database reopens no case but a lease's latest" {
   with_desk(() => {
     lease = new_lease(new_tenant("ann"), "A1")

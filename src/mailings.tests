@@ -1,9 +1,15 @@
 // Staff record the day that a notice was really mailed.
 import keys
+import sql
+import server/db { Schema }
 import server/scenarios { TestClient }
+import server/test_db
+import ./database
+import ./main
+import ./policy { NamedWait, Policy }
 import ./scenes {
-  balance_and_credit, case_statuses, mail, new_manager, owner, pay, pay_on, skip_to, step_on,
-  with_server,
+  advance, due_steps, next_step, balance_and_credit, case_statuses, mail, new_manager, owner, pay,
+  pay_on, skip_to, step_on, with_server,
 }
 
 with scenarios
@@ -56,10 +62,13 @@ test "a mailing day is from the notice's own day through today, and can be corre
       expect meg.client.post("{lease}/steps/{scenes.id_in(lease, 1)}/mailed", body).status() == 400
     }
 
+    expect next_step(lease) == (2, "2027-01-18")
     expect mail(meg.client, lease, 1, "2027-01-10").text_at("mailed_on") == "2027-01-10"
+    expect next_step(lease) == (2, "2027-01-21")
 
     step = mail(owner(), lease, 1, "2027-01-07")
     expect step.text_at("mailed_on") == "2027-01-07" and step.int_at("mailing_recorded_by") == 1
+    expect next_step(lease) == (2, "2027-01-18")
   })
 }
 
@@ -107,5 +116,156 @@ test "an ended lease takes a mailing day, and its tenant sees it" {
     expect tenant().get("{lease}/steps").text_at("items.0.mailed_on") == "2027-01-08"
     expect balance_and_credit(lease) == (10_000, 0)
     expect owner().get(lease).json_at("next_step") == "null"
+  })
+}
+
+fn last_notice_on(lease: Str) -> Text { owner().get(lease).text_at("last_notice_on") }
+
+// The lease, the due list and taking the step all agree that this is its first day.
+fn expect_first_allowed(lease: Str, number: Int, day: Str) {
+  expect next_step(lease) == (number, day)
+  skip_to("{scenes.on(day).plus_days(-1) else panic("it's in range")}")
+  expect due_steps() == [] and advance(owner(), lease, number).text_at("code") == "still_waiting"
+  skip_to(day)
+  expect due_steps() == [number]
+  step = advance(owner(), lease, number)
+  expect step.status() == 201 and step.json_at("mailed_on") == "null"
+}
+
+test "a notice's wait counts from its mailing day" {
+  with_server(() => {
+    lease = lease_with_notice()
+    skip_to("2027-01-10")
+    expect mail(new_manager("meg").client, lease, 1, "2027-01-09").status() == 200
+    expect last_notice_on(lease) == "2027-01-09"
+    expect_first_allowed(lease, 2, "2027-01-20")
+  })
+}
+
+test "an earlier notice takes a mailing day, and only the latest one's moves the lockout" {
+  with_server(() => {
+    (lease, meg) = (lease_with_notice(), new_manager("meg").client)
+    _ = step_on("2027-01-25", lease, 2)
+    skip_to("2027-01-27")
+    expect mail(meg, lease, 1, "2027-01-08").status() == 200
+    expect last_notice_on(lease) == "2027-01-25" and next_step(lease) == (3, "2027-02-09")
+
+    expect mail(meg, lease, 2, "2027-01-26").status() == 200
+    expect last_notice_on(lease) == "2027-01-26"
+    expect_first_allowed(lease, 3, "2027-02-10")
+  })
+}
+
+test "a closed case takes a mailing day, which counts if it reopens" {
+  with_server(() => {
+    (lease, meg) = (lease_with_notice(), new_manager("meg").client)
+    _ = step_on("2027-01-18", lease, 2)
+    pay_on("2027-01-20", lease, 10_000)
+    skip_to("2027-01-22")
+    expect mail(meg, lease, 2, "2027-01-19").text_at("case_status") == "paid"
+
+    skip_to("2027-01-25")
+    expect scenes.reverse_payment(meg, lease, 1).status() == 200
+    expect case_statuses(lease) == ["open", "open"]
+    expect_first_allowed(lease, 3, "2027-02-03")
+  })
+}
+
+test "a mailing day is refused if the next notice went out inside its wait" {
+  with_server(() => {
+    lease = lease_with_notice()
+    _ = step_on("2027-01-19", lease, 2)
+    skip_to("2027-01-22")
+    for day in ["2027-01-09", "2027-01-22"] { expect_bad_day(lease, 1, day) }
+    expect mail(owner(), lease, 1, "2027-01-08").status() == 200
+
+    // The final notice was mailed late too, which leaves room. It then can't be moved back.
+    expect mail(owner(), lease, 2, "2027-01-20").status() == 200
+    expect mail(owner(), lease, 1, "2027-01-09").status() == 200
+    expect_bad_day(lease, 2, "2027-01-19")
+    expect_first_allowed(lease, 3, "2027-02-04")
+  })
+}
+
+type Ending = still_open | paid | moved_out | sold
+
+test "a mailing day is refused if the lockout came inside its wait, however the case ended" {
+  ending = each(Ending.all)
+  with_server(() => {
+    lease = scenes.lease_with_lien()
+    match ending {
+      :still_open => {}
+      :paid => pay_on("2027-02-15", lease, 20_000)
+      :moved_out => expect owner().post("{lease}/move-out", "").status() == 200
+      :sold => _ = step_on("2027-03-13", lease, 5)
+    }
+
+    expect_bad_day(lease, 2, "2027-01-19")
+    expect mail(owner(), lease, 2, "2027-01-18").status() == 200
+  })
+}
+
+test "a lapsed lockout doesn't stop a mailing day, and the next lockout waits for it" {
+  with_server(() => {
+    lease = scenes.lease_with_lien()
+    _ = pay(owner(), lease, 20_000)
+    expect scenes.reverse_payment(owner(), lease, 1).status() == 200
+    expect mail(owner(), lease, 4, "2027-02-10").text_at("code") == "not_a_notice"
+    expect mail(owner(), lease, 2, "2027-01-30").status() == 200
+    expect_first_allowed(lease, 3, "2027-02-14")
+    expect_bad_day(lease, 2, "2027-01-31")
+  })
+}
+
+test "a mailing day in an earlier case goes by that case alone, and by its policy" {
+  with_server(() => {
+    lease = lease_with_notice()
+    _ = step_on("2027-01-19", lease, 2)
+    _ = pay(owner(), lease, 10_000)
+    notices: List<NamedWait> = [NamedWait { name: "Only notice", wait_days: 3 }]
+    scenes.set_policy(Policy { ..scenes.usual_policy(), notices })
+    _ = step_on("2027-02-07", lease, 1)
+
+    expect_bad_day(lease, 1, "2027-01-09")
+    expect mail(owner(), lease, 2, "2027-02-06").status() == 200
+    expect last_notice_on(lease) == "2027-02-07"
+    expect_first_allowed(lease, 2, "2027-02-11")
+  })
+}
+
+// The rows of `lease_with_notice`, as they were saved before notices had a mailing day.
+const older_rows: Sql = """
+  do $$ begin
+  insert into account (name, role, address) values ('Ann', 'tenant', '2 Elm Road');
+  insert into unit (label, rent_cents) values ('A1', 10000);
+  insert into policy (grace_days, payment_order) values (5, '\{late_fee,rent,lien_fee,other}');
+  insert into policy_step values (1, 1, 'notice', 'Late notice', 10),
+    (1, 2, 'notice', 'Final notice', 14), (1, 3, 'lockout', 'Lockout', 7),
+    (1, 4, 'lien', 'Lien filed', 30), (1, 5, 'sale', 'Sale', 0);
+  insert into lease (unit_id, tenant_id, rent_cents, starts_on, months_charged, next_rent_at)
+  values (1, 2, 10000, '2027-01-01', 1, '2027-02-01');
+  insert into charge (lease_id, kind, cents, unpaid_cents, due_on, rent_month)
+  values (1, 'rent', 10000, 10000, '2027-01-01', 0);
+  insert into arrears_case (lease_id, policy_id) values (1, 1);
+  insert into step_taken
+    (lease_id, case_id, policy_id, number, taken_on, balance_cents, address, taken_by,
+      last_charge_id)
+  values (1, 1000000001, 1, 1, '2027-01-07', 10000, '2 Elm Road', 1, 1000000001);
+  end $$
+  """
+
+test "a notice from before the upgrade counts from its own day, until it's given a mailing day" {
+  last_release = database.Migrations.steps[..81]
+  test_db.run(main.main, last_release, autostart: false, inserts: [older_rows], () => {
+    scenarios.move_clock(scenes.on("2027-01-10").start_of_day() - Clock.now())
+    scenes.start_and_migrate()
+    lease = "/leases/1"
+    history = owner().get("{lease}/steps")
+    expect history.json_at("items.0.mailed_on") == "null"
+    expect history.json_at("items.0.mailing_recorded_by") == "null"
+    expect next_step(lease) == (2, "2027-01-18")
+
+    expect mail(new_manager("meg").client, lease, 1, "2027-01-09").status() == 200
+    expect_first_allowed(lease, 2, "2027-01-20")
   })
 }

@@ -39,8 +39,8 @@ pub Standing is Json { writes_null = true }
 // `leases` for each row, to see whether the caller may read it.
 pub fn of(leases: sql.Rows<Leases>) -> sql.Rows<Standing> {
   steps: sql.Rows<StepOfCase> = """
-    select taken.id, taken.lease_id, taken.case_id, taken.number, taken.taken_on, step.kind,
-      step.name, step.wait_days
+    select taken.id, taken.lease_id, taken.case_id, taken.number,
+      coalesce(taken.mailed_on, taken.taken_on) as done_on, step.kind, step.name, step.wait_days
     from {access.steps_of(leases)} taken
     join {access.policy_steps()} step
       on step.policy_id = taken.policy_id and step.number = taken.number
@@ -52,7 +52,7 @@ pub fn of(leases: sql.Rows<Leases>) -> sql.Rows<Standing> {
       lease.rent_cents, lease.starts_on, lease.ended_on,
       owed.cents as balance_cents, credit.cents as credit_cents,
       coalesce(last_step.kind <> 'notice', false) as is_locked_out,
-      notice.name as last_notice, notice.taken_on as last_notice_on,
+      notice.name as last_notice, notice.done_on as last_notice_on,
       next_step.name as next_step, next_step.kind as next_step_kind,
       next_step.number as next_step_number, next_step.due_on as next_step_on
     from {leases}
@@ -79,7 +79,7 @@ pub fn of(leases: sql.Rows<Leases>) -> sql.Rows<Standing> {
     ) notice on true
     left join lateral (
       select step.name, step.kind, step.number,
-        greatest(owed.since + policy.grace_days, last_step.taken_on + last_step.wait_days) + 1
+        greatest(owed.since + policy.grace_days, last_step.done_on + last_step.wait_days) + 1
           as due_on
       from {access.policies()} join {access.policy_steps()} step on step.policy_id = policy.id
       where policy.id = coalesce(open_case.policy_id, (select max(id) from {access.policies()}))
@@ -95,7 +95,7 @@ data StepOfCase is Row {
   lease_id: Int,
   case_id: Int,
   number: Int,
-  taken_on: Date,
+  done_on: Date,
   kind: StepKind,
   name: Text,
   wait_days: Int,

@@ -63,7 +63,7 @@ fn list_steps(user: MaybeStaff<Identity>, edit tx: Tx, id: Int, paging: Paging) 
 // The request names the step, so that a manager with an old list can't take one by surprise.
 data WantedStep is Json { number: Int }
 
-data OpenCase is Row { id: Int, policy_id: Int }
+data SavedCase is Row { id: Int, policy_id: Int }
 data Owed is Row { cents: Int, since: Date? }
 
 fn take_step(staff: Staff, edit tx: Tx, id: Int, wanted: WantedStep) -> Created<StepTaken> {
@@ -97,25 +97,28 @@ fn take_step(staff: Staff, edit tx: Tx, id: Int, wanted: WantedStep) -> Created<
 }
 
 // A case keeps the policy that it was opened under, so a deadline that was given never moves.
-fn find_or_open_case(edit tx: Tx, lease: LockedLease) -> OpenCase {
-  found = tx.one<OpenCase>("select id, policy_id from {lease.cases()} where status = 'open'")
+fn find_or_open_case(edit tx: Tx, lease: LockedLease) -> SavedCase {
+  found = tx.one<SavedCase>("select id, policy_id from {lease.cases()} where status = 'open'")
   if found is some(opened) { return opened }
 
   policy_id = policies.latest(edit tx).id
-  row.required(tx.execute_one<OpenCase>("""
+  row.required(tx.execute_one<SavedCase>("""
     insert into {lease.cases()} (lease_id, policy_id) values ({lease.id}, {policy_id})
     returning id, policy_id
     """))
 }
 
-fn load_case(edit tx: Tx, lease: LockedLease, opened: OpenCase) -> Case {
-  taken_on = tx.all<Date>("""
-    select taken_on from {lease.steps()} where case_id = {opened.id} and not is_lapsed
+// Leaves out the steps that have lapsed, and any sale.
+fn load_case(edit tx: Tx, lease: LockedLease, saved: SavedCase) -> Case {
+  case_policy = policies.load(edit tx, saved.policy_id)
+  done_on = tx.all<Date>("""
+    select coalesce(mailed_on, taken_on) from {lease.steps()}
+    where case_id = {saved.id} and not is_lapsed and number < {case_policy.step_count()}
     order by number
     """)
 
   // allow(slow-guard): It checks the saved history, which has about a hundred steps at most.
-  Case { policy: policies.load(edit tx, opened.policy_id), taken_on }
+  Case { policy: case_policy, done_on }
 }
 
 fn explain(refusal: Refusal) -> error.Error {
@@ -141,6 +144,17 @@ fn record_mailing(staff: Staff, edit tx: Tx, id: Int, step_id: Int, mailing: Mai
   if not (notice.taken_on <= mailing.mailed_on <= lease.today) {
     fail error.conflict(
       "The day has to be from the notice's own day through today.",
+      code: "bad_mailing_day",
+    )
+  }
+
+  // Otherwise a lockout, a lien or a sale could rest on a notice that didn't get its whole wait.
+  saved = row.required(
+    tx.one<SavedCase>("select id, policy_id from {lease.cases()} where id = {notice.case_id}")
+  )
+  if not load_case(edit tx, lease, saved).keeps_waits_if_moved(notice.number, mailing.mailed_on) {
+    fail error.conflict(
+      "That day would put a step inside the wait of the one before it.",
       code: "bad_mailing_day",
     )
   }
