@@ -81,6 +81,22 @@ data Taken {
   case_number: Int,
   status: Text = "open",
   is_lapsed: Bool = false,
+  mailed_day: Int? = none,
+}
+
+fn Taken.counts_from(self) -> Int { @mailed_day else @day }
+
+// True if no step that stands came before the wait of an earlier one in its case was over.
+fn gives_every_wait(history: [Taken]) -> Bool {
+  standing = history.filter(taken => not taken.is_lapsed)
+  for i, earlier in standing {
+    for later in standing[i + 1..] {
+      is_early = later.counts_from() <= earlier.counts_from() + earlier.stage.wait
+      if later.case_number == earlier.case_number and is_early { return false }
+    }
+  }
+
+  true
 }
 
 data Lease {
@@ -173,7 +189,7 @@ fn Lease.allows_step_on(self, rules: Rules, day: Int) -> Bool {
   grace = @case_rules()?.grace else rules.grace
   @end_day is none
     and @charges.any(charge => charge.unpaid > 0 and day > charge.day + grace)
-    and @open_steps().all(taken => day > taken.day + taken.stage.wait)
+    and @open_steps().all(taken => day > taken.counts_from() + taken.stage.wait)
 }
 
 fn Lease.next_stage(self, rules: Rules) -> Stage {
@@ -319,6 +335,27 @@ fn Lease.try_step(edit self, rules: Rules, today: Int) {
   if stage.kind == "sale" { @end(today, "sold") }
 }
 
+fn Lease.mail(edit self, today: Int, back: Int, days_late: Int) {
+  at = @history.size - 1 - back
+  day = (@history.get(at)?.day else today) + days_late
+  reply = scenes.mail(owner(), @path, at + 1, "{date_of(day)}")
+  if at < 0 {
+    expect reply.status() == 404
+    return
+  }
+
+  var changed = copy @history
+  changed[at].mailed_day = day
+  if @history[at].stage.kind != "notice" {
+    expect reply.text_at("code") == "not_a_notice"
+  } else if days_late < 0 or day > today or not gives_every_wait(changed) {
+    expect reply.text_at("code") == "bad_mailing_day"
+  } else {
+    expect reply.status() == 200
+    @history = changed
+  }
+}
+
 // ## Comparing them
 
 fn day_json(day: Int?) -> Text { json.encode(day.map(date_of)) }
@@ -334,7 +371,7 @@ fn Model.compare_standing(self, lease: Lease, seen: Reply, at: Str) {
 
   notice = lease.history.last_where(taken => taken.stage.kind == "notice")
   expect seen.json_at("{at}.last_notice") == json.encode(notice?.stage.name)
-  expect seen.json_at("{at}.last_notice_on") == day_json(notice?.day)
+  expect seen.json_at("{at}.last_notice_on") == day_json(notice.map(taken => taken.counts_from()))
 
   next_day = lease.next_step_day(@rules, @today)
   next = next_day.map(_ => lease.next_stage(@rules))
@@ -381,6 +418,7 @@ fn Lease.compare_history(self) {
     expect steps.int_at("items.{i}.balance_cents") == taken.balance
     expect steps.text_at("items.{i}.case_status") == taken.status
     expect steps.json_at("items.{i}.is_lapsed") == "{taken.is_lapsed}"
+    expect steps.json_at("items.{i}.mailed_on") == day_json(taken.mailed_day)
   }
 }
 
@@ -392,7 +430,8 @@ type Count = Int where 1 <= it <= 7
 type Fee = late_fee | lien_fee | other
 type PolicyNumber = Int where 0 <= it <= 2
 type DaysFromToday = Int where -3 <= it <= 3
-type FromLatest = Int where 0 <= it <= 2  // It picks a payment or a charge.
+type FromLatest = Int where 0 <= it <= 2  // It picks a payment, a charge or a step.
+type DaysLate = Int where -1 <= it <= 3
 
 // Each is done to the unit's latest lease, even if that has ended.
 type Action =
@@ -406,6 +445,7 @@ type Action =
   | waive(UnitName, Rank, FromLatest, Amount)
   | try_step(UnitName)
   | take_steps(UnitName, Count)  // Each is tried the day before it's due, and then on its day.
+  | mail(UnitName, FromLatest, DaysLate)
   | move_out(UnitName, Rank)
   | rent_again(UnitName, DaysFromToday)
   | set_policy(PolicyNumber)
@@ -442,6 +482,7 @@ fn Model.act(edit self, action: Action) {
         @lease(unit).try_step(rules, now)
       }
     }
+    :mail(unit, back, days_late) => @lease(unit).mail(today, back, days_late)
     :move_out(unit, rank) => @lease(unit).move_out(today, rank)
     :rent_again(unit, days) => @rent(unit, today + days)
     :set_policy(number) => @set_rules(all_rules[number])
@@ -582,4 +623,41 @@ test "they agree on reversals and waivers after a lockout that was paid off" (en
   set_time_limit(5m)
   start: List<Action> = [:pay(:b, 9), :take_steps(:b, 2), :pay(:b, 40), :pay(:b, 20)]
   play(1, start + entries.map(entry => entry.action()))
+}
+
+test "they agree when a notice is mailed late, before or after any later step" {
+  set_time_limit(2m)
+  play(2, [
+    :take_steps(:b, each(1..=5)),
+    :wait_days(2),
+    :mail(:b, 1, 1),
+    :mail(:b, 0, 3),
+    :mail(:b, 0, 2),
+    :mail(:b, 1, 2),
+    :mail(:b, 2, 1),
+    :mail(:b, 0, 1),
+    :pay_in_full(:b),
+    :reverse_payment(:b, 0),
+    :mail(:b, 2, 2),
+    :take_steps(:b, 2),
+  ])
+}
+
+// These all go to one lease too, so that its notices' mailing days get in each other's way.
+type Errand = mail(FromLatest, DaysLate) | wait_a_day | take_step | pay_in_full | reverse_payment
+
+table Errand.action(self) -> Action {
+  :mail(back, days_late) => :mail(:b, back, days_late)
+  :wait_a_day            => :wait_days(1)
+  :take_step             => :take_steps(:b, 1)
+  :pay_in_full           => :pay_in_full(:b)
+  :reverse_payment       => :reverse_payment(:b, 0)
+}
+
+type Errands = List<Errand> where it.size <= 14
+
+test "they agree on mailing days in a case that has had two notices" (errands: Errands) {
+  set_time_limit(5m)
+  start: List<Action> = [:take_steps(:b, 1), :wait_days(2), :take_steps(:b, 1), :wait_days(2)]
+  play(2, start + errands.map(errand => errand.action()))
 }
