@@ -306,6 +306,40 @@ test "a sale that's asked for during a reversal doesn't follow from the steps th
   })
 }
 
+test "a later mailing day that's being saved stops the next step, and is refused if it's second" {
+  number = each(2, 3)
+  is_mailing_first = each(true, false)
+  with_desk(() => {
+    lease = lease_due_for(number)
+    (mailing, step) = overlap_either_way(
+      is_mailing_first,
+      () => scenes.mail(owner(), lease, number - 1, step_days[number - 1]),
+      () => advance(owner(), lease, number),
+    )
+
+    if is_mailing_first {
+      expect mailing.status() == 200 and step.text_at("code") == "still_waiting"
+    } else {
+      expect step.status() == 201 and mailing.text_at("code") == "bad_mailing_day"
+    }
+  })
+}
+
+test "of two notices' mailing days that don't fit together, the second is refused" {
+  is_in_order = each(true, false)
+  with_desk(() => {
+    lease = lease_due_for(3)
+    expect scenes.mail(owner(), lease, 2, "2027-03-20").status() == 200
+    (earlier, later) = overlap_either_way(
+      is_in_order,
+      () => scenes.mail(owner(), lease, 1, "2027-03-09"),
+      () => scenes.mail(owner(), lease, 2, "2027-03-19"),
+    )
+
+    expect (earlier.status(), later.status()) == if is_in_order { (200, 409) } else { (409, 200) }
+  })
+}
+
 test "revoking or replacing a token waits for its change that's being saved, and for no later one" {
   method = each("DELETE", "POST")
   with_desk(() => {

@@ -99,6 +99,27 @@ with desk.running() as server:
     assert server.call("GET", "/leases/9001/steps")["items"][0]["case_status"] == "paid"
     assert len(timed(server, "GET", "/leases/9001/waivers")["items"]) == 100
 
+    # The longest case has had every step but its sale. Once it's sold, its notices get mailing days.
+    longest = due[1]["id"]
+    desk.sql(f"""
+        insert into charge (lease_id, kind, cents, unpaid_cents, due_on)
+        values ({longest}, 'other', 100, 100, current_date - 103 * 3651);
+        insert into arrears_case (lease_id, policy_id) values ({longest}, 1);
+        insert into step_taken
+          (lease_id, case_id, policy_id, number, taken_on, balance_cents, address, taken_by,
+            last_charge_id)
+        select {longest}, {longest}000000001, 1, number, current_date - (102 - number) * 3651, 200,
+          '1 Elm', 1, {longest}000000002
+        from generate_series(1, 101) number order by number
+    """)
+    timed(server, "POST", f"/leases/{longest}/steps", {"number": 102})
+    history = server.call("GET", f"/leases/{longest}/steps")["items"]
+    for notice, following in [history[0:2], history[49:51]]:
+        mailed = f"/leases/{longest}/steps/{notice['id']}/mailed"
+        timed(server, "POST", mailed, {"mailed_on": notice["taken_on"]})
+        status, refusal = server.send("POST", mailed, {"mailed_on": following["taken_on"]})
+        assert (status, refusal["code"]) == (409, "bad_mailing_day"), refusal
+
     timed(server, "POST", "/units", {"label": "\N{PACKAGE}" * 200, "rent_cents": 100})
 
     # One manager handed out every tenant's token.

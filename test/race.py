@@ -1,5 +1,6 @@
 #!/usr/bin/env python3
 """Two copies of the server share a database, and race each other over the same leases."""
+import datetime
 import sys
 import time
 from concurrent.futures import ThreadPoolExecutor
@@ -82,6 +83,26 @@ def race_reversals(first, second, pool):
         standing = first.call("GET", lease)
         assert standing["balance_cents"] == BALANCE + {200: 500, 409: 0}[refund], standing
         assert not standing["is_locked_out"] and standing["next_step_kind"] == "lockout", standing
+
+
+def race_mailings(first, second, pool):
+    """One copy records that a notice wasn't mailed until today, as the other takes the lockout."""
+    ids = [first.new_lease(f"mailed-{n}", days_ago=75) for n in range(RACES)]
+    add_steps(ids, 1)
+    today = str(datetime.datetime.now(datetime.timezone.utc).date())
+
+    for id in ids:
+        lease = f"/leases/{id}"
+        sent = [
+            pool.submit(first.send, "POST", f"{lease}/steps/{id}000000001/mailed", {"mailed_on": today}),
+            pool.submit(second.send, "POST", f"{lease}/steps", {"number": 2}),
+        ]
+        codes = [each.result()[1].get("code") for each in sent]
+        standing = first.call("GET", lease)
+        if standing["last_notice_on"] == today:
+            assert codes == [None, "still_waiting"] and not standing["is_locked_out"], (codes, standing)
+        else:
+            assert codes == ["bad_mailing_day", None] and standing["is_locked_out"], (codes, standing)
 
 
 def race_rent_jobs(servers, pool):
@@ -179,6 +200,7 @@ with desk.running() as first, desk.running(1) as second, ThreadPoolExecutor(8) a
     for number in range(1, SALE + 1):
         race_step_and_payment(first, second, pool, number)
     race_reversals(first, second, pool)
+    race_mailings(first, second, pool)
     race_rent_jobs([first, second], pool)
     race_revocation(first, second, pool)
     race_hand_outs(first, second, pool)
