@@ -34,6 +34,11 @@ Each step names a sum, its `balance_cents`, which never changes. These count tow
 
 Once they meet it, the case closes and any lockout is lifted. Its `case_status` is then `paid` if nothing is owed, and otherwise `cured`.
 
+## Recording a mailing day
+A notice's wait counts from its `taken_on`, unless staff record the day that it was really mailed. It then counts from `mailed_on`, and so do `next_step_on`, the due list and `last_notice_on`. The step shows `mailed_on` and `mailing_recorded_by`, which are null until then. Sending another day replaces it. That works on any notice, even in a closed case or on an ended lease, and changes nothing about what's owed or the notice's sum.
+
+A day gets 409 `bad_mailing_day` if it's before the notice's `taken_on`, or after today. So does one that would put a step inside the wait of the step before it, unless that step has lapsed. Say that a notice with a 10-day wait was recorded on January 7, and the next step came on January 19. January 8 is then accepted, and January 9 isn't. So record a late postmark before taking the next step.
+
 ## Reversing a payment
 A reversal undoes a whole payment, such as a check that bounced. The payment stays in the history, with `reversed_on`, `reversed_by` and `reversal_reason`, and its receipt still lists its shares. Each share is owed again on its own charge, with the original due date. The payment's credit becomes 0, and any part that was refunded becomes an `other` charge, due today. Other payments' shares don't move, and their credit then pays what's owed.
 
@@ -41,6 +46,7 @@ If that leaves the latest step's sum unmet, the lease is active, and its latest 
 
 ## Upgrading
 Stop every copy of the older build first. It doesn't keep the newer rules, and won't start again on an upgraded database.
+- Older notices have no mailing day, and can be given one.
 - A case that closed before reversals were added never reopens. If its payment is reversed, what's owed starts again from the first notice.
 - Where a charge and a step from before waivers were added share a day, the charge is treated as added first. So waiving it counts toward that step's sum.
 
@@ -70,7 +76,7 @@ Send a token as `Authorization: Bearer …`. Staff are the managers and the owne
 | `POST /leases/:id/payments/:payment_id/refund` | Staff | `cents`, which has to be that payment's `credit_cents` |
 | `POST /leases/:id/payments/:payment_id/reverse` | Staff | `reason`. Undoes the whole payment, and returns its receipt. A second try gets 409 `already_reversed` |
 | `POST /leases/:id/steps` | Staff | `number`, which has to be the lease's `next_step_number` |
-| `POST /leases/:id/steps/:step_id/mailed` | Staff | `mailed_on`. Records or replaces a notice's mailing day, and returns the step. Any other step gets 409 `not_a_notice` |
+| `POST /leases/:id/steps/:step_id/mailed` | Staff | `mailed_on`. Records or replaces a notice's mailing day, and returns the step. A lockout, a lien step or a sale gets 409 `not_a_notice` |
 | `POST /leases/:id/move-out` | Staff | Ends the lease. While it's locked out only the owner may, and a manager gets 403 |
 | `GET /leases/:id/charges`, `/payments`, `/payments/:payment_id`, `/waivers`, `/steps` | Own | The lease's history, oldest first |
 | `GET /healthz` | Anyone | 200 while the server is up, even if the database isn't |
@@ -80,15 +86,17 @@ A list is `{"items": […], "next": …}`, with up to 200 items. Pass `next` as 
 ## What's proved, and what's tested
 **Proved, for every input:**
 - The function that allows a step (src/arrears.stet) allows a lockout only after each of the policy's notices, in order and with its whole wait. A lien step also waits for the lockout, and the sale for each lien step. It allows nothing when nothing is owed or nothing is past its grace, and always allows the next step once that's due.
+- The function that fits a mailing day into a case (src/arrears.stet) accepts it exactly when each step would still come after the whole wait of the one before. That the day is from `taken_on` through today is only tested.
 - The function that splits a payment (src/split.stet) gives each cent to a charge or to credit, and no charge more than is owed on it. A charge gets nothing until those ahead of it in the owner's order are paid off.
 - What that split leaves owing is the balance less the payment. It leaves no debt exactly when the payment covers the balance.
 - The functions that charge rent, reopen a case and end a lease (src/ledger.stet) are only called for a lease that was read as active.
 
-The proofs stop at SQL, and at the calendar. They don't say that the right rows or the right day are passed in, or that the answers are saved, so it isn't proved that paying in full, or meeting a step's sum, closes a case. Nor is what a reversal or a waiver does, or that lapsed steps are left out. The checks and tests below cover those.
+The proofs stop at SQL, and at the calendar. They don't say that the right rows or the right day are passed in, or that the answers are saved, so it isn't proved that paying in full, or meeting a step's sum, closes a case. Nor is what a reversal or a waiver does, that lapsed steps are left out, or that a mailing day is the one that's passed in for its notice. The checks and tests below cover those.
 
 **Checked at run time.** Postgres refuses a commit that breaks one of these, whichever route or job made it (src/database.stet):
 - A policy goes from its notices to one lockout, its lien steps and one sale, and never changes once it's saved.
-- A step follows the one before it, which mustn't have lapsed, and its wait. It needs an unpaid charge that's past its grace. It's never deleted or changed, except that a lockout or a lien step may lapse, for good.
+- A step follows the one before it, which mustn't have lapsed, and its wait, which counts from any mailing day. It needs an unpaid charge that's past its grace. It's never deleted or changed, except that a lockout or a lien step may lapse, for good, and a notice's mailing day may be recorded or replaced.
+- A mailing day isn't before its notice's `taken_on`, and puts no step that hasn't lapsed inside the wait of the one before.
 - A case is open only while something is owed and its lease is active, and is closed as paid only if nothing is owed. A sale, its case's closing and the end of its lease are saved together. An ended lease stays that way.
 - A closed case stays closed, unless it's the lease's latest and was paid or cured since reversals were added. It then reopens only with its lockout and lien steps lapsed.
 - A payment or a waiver records its lease's latest step, and a step its latest charge. A case can't be open while the payments and waivers that count meet a step's sum, and is closed as cured only if they do and something is still owed.
@@ -99,15 +107,15 @@ The proofs stop at SQL, and at the calendar. They don't say that the right rows 
 
 Most of those look at a row only as it's added or closed. They don't check rows from an earlier release, or a charge's amount and day if someone edits those by hand.
 
-The server also checks that a case's saved history kept its waits, before it adds a step.
+The server also checks that a case's saved history kept its waits, before it adds a step or a mailing day.
 
 **Only tested:**
-- **Changes at the same moment.** A payment in full is overlapped with the first notice, the lockout, a lien step and the sale, in both orders. So is a payment of the named sum, with later steps, and the rent job, with a payment, a move-out and a sale. A reversal is overlapped with another, a refund, a fee and a sale, and a waiver with a payment and a lockout. Two spellings of a label are sent at once (src/races.tests). test/race.py races two real servers.
-- **The due list and `is_locked_out`,** which SQL works out a second time. They're compared with a plain model at every stage of a case (src/model.tests). So are the order in which saved charges are paid, refunds, move-outs, that a reversal charges for its refund and reopens a case when it should, and that rent is charged when it falls due.
+- **Changes at the same moment.** A payment in full is overlapped with the first notice, the lockout, a lien step and the sale, in both orders. So is a payment of the named sum, with later steps, and the rent job, with a payment, a move-out and a sale. A reversal is overlapped with another, a refund, a fee and a sale, and a waiver with a payment and a lockout. A mailing day is overlapped with the next step, and with another notice's. Two spellings of a label are sent at once (src/races.tests). test/race.py races two real servers.
+- **The due list and `is_locked_out`,** which SQL works out a second time. They're compared with a plain model at every stage of a case (src/model.tests). So are the order in which saved charges are paid, refunds, move-outs, mailing days, that a reversal charges for its refund and reopens a case when it should, and that rent is charged when it falls due.
 - **Who may see and do what,** on every route (src/main.tests), and that only the owner waives rent (src/waivers.tests).
 - **That a manager can't record a move-out during a lockout,** even one that's being saved at that moment (src/model.tests and src/races.tests).
 - **That nothing is saved with a token once it's revoked or replaced,** even by a request that had begun, and **that a manager's revocation ends the tokens they handed out,** even one that they were handing out then (src/accounts.tests, src/races.tests and test/race.py).
 - **That a tenant's replies don't depend on another tenant's account,** even through a refusal, a page's `next` or an id (src/access.tests). That leaves out how long a reply takes, and the ids of accounts and leases, which do show how many came before (NOTES.md).
-- **The upgrade** of older cases, charges, tokens and labels (src/older_records.tests, src/cures.tests, src/accounts.tests and src/units.tests).
+- **The upgrade** of older cases, notices, charges, tokens and labels (src/older_records.tests, src/mailings.tests, src/cures.tests, src/accounts.tests and src/units.tests).
 
 The scripts in test/ need Python 3 and psql.
