@@ -35,9 +35,9 @@ Each step names a sum, its `balance_cents`, which never changes. These count tow
 Once they meet it, the case closes and any lockout is lifted. Its `case_status` is then `paid` if nothing is owed, and otherwise `cured`.
 
 ## Recording a mailing day
-A notice's wait counts from its `taken_on`, unless staff record the day that it was really mailed. It then counts from `mailed_on`, and so do `next_step_on`, the due list and `last_notice_on`. The step shows `mailed_on` and `mailing_recorded_by`, which are null until then. Sending another day replaces it. That works on any notice, even in a closed case or on an ended lease, and changes nothing about what's owed or the notice's sum.
+A notice's wait counts from its `taken_on`, unless staff record the day that it was really mailed. It then counts from `mailed_on`. Taking a step, `next_step_on` and the due list all follow that, and `last_notice_on` shows it for the lease's last notice. The step shows `mailed_on` and `mailing_recorded_by`, which are null until then. Sending another day replaces it. That works on any notice, even in a closed case or on an ended lease, and changes nothing about what's owed or the notice's sum.
 
-A day gets 409 `bad_mailing_day` if it's before the notice's `taken_on`, or after today. So does one that would put a step inside the wait of the step before it, unless that step has lapsed. Say that a notice with a 10-day wait was recorded on January 7, and the next step came on January 19. January 8 is then accepted, and January 9 isn't. So record a late postmark before taking the next step.
+A day gets 409 `bad_mailing_day` if it's before the notice's `taken_on`, or after today. So does one that would put a step inside the wait of the step before it. A lapsed step is left out, and the next notice goes by its own mailing day. Say that a notice with a 10-day wait was recorded on January 7, and the next step came on January 19. January 8 is then accepted, and January 9 isn't. So record a late postmark before taking the next step.
 
 ## Reversing a payment
 A reversal undoes a whole payment, such as a check that bounced. The payment stays in the history, with `reversed_on`, `reversed_by` and `reversal_reason`, and its receipt still lists its shares. Each share is owed again on its own charge, with the original due date. The payment's credit becomes 0, and any part that was refunded becomes an `other` charge, due today. Other payments' shares don't move, and their credit then pays what's owed.
