@@ -85,13 +85,19 @@ A list is `{"items": […], "next": …}`, with up to 200 items. Pass `next` as 
 
 ## What's proved, and what's tested
 **Proved, for every input:**
-- The function that allows a step (src/arrears.stet) allows a lockout only after each of the policy's notices, in order and with its whole wait. A lien step also waits for the lockout, and the sale for each lien step. It allows nothing when nothing is owed or nothing is past its grace, and always allows the next step once that's due.
-- The function that fits a mailing day into a case (src/arrears.stet) accepts it exactly when each step would still come after the whole wait of the one before. That the day is from `taken_on` through today is only tested.
+- The function that allows a step (src/arrears.stet) allows a lockout only after each of the policy's notices, in order and with its whole wait. A lien step also waits for the lockout, and the sale for each lien step. It allows nothing when nothing is owed or nothing is past its grace, and always allows the next step once that's due. For the waits between steps already taken, the proof relies on a check of the saved history, which runs on every call.
+- The function that fits a mailing day into a case (src/arrears.stet) accepts it exactly when each step would still come after the whole wait of the one before. That the day is from `taken_on` through today isn't proved.
 - The function that splits a payment (src/split.stet) gives each cent to a charge or to credit, and no charge more than is owed on it. A charge gets nothing until those ahead of it in the owner's order are paid off.
 - What that split leaves owing is the balance less the payment. It leaves no debt exactly when the payment covers the balance.
 - The functions that charge rent, reopen a case and end a lease (src/ledger.stet) are only called for a lease that was read as active.
 
-The proofs stop at SQL, and at the calendar. They don't say that the right rows or the right day are passed in, or that the answers are saved, so it isn't proved that paying in full, or meeting a step's sum, closes a case. Nor is what a reversal or a waiver does, that lapsed steps are left out, or that a mailing day is the one that's passed in for its notice. The checks and tests below cover those.
+**A wait is only as right as the days that staff recorded.** If a notice was mailed late, and its postmark was never recorded, was refused or was replaced by an earlier day, the tenant may get less than the whole wait. Refusing a postmark doesn't lift a lockout, or stop a lien or a sale.
+
+The proofs stop at SQL, and at the calendar. So these aren't proved, and are left to the checks and tests below:
+- That those functions are given the right rows and today's date, and that their answers are saved.
+- That a notice's wait counts from its mailing day, and that lapsed steps are left out.
+- That paying in full, or meeting a step's sum, closes a case.
+- What a reversal or a waiver does.
 
 **Checked at run time.** Postgres refuses a commit that breaks one of these, whichever route or job made it (src/database.stet):
 - A policy goes from its notices to one lockout, its lien steps and one sale, and never changes once it's saved.
