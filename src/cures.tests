@@ -11,6 +11,53 @@ import ./scenes {
 with scenarios
 with Keys, keys.KeyChecks = scenes.server_keys()
 
+test "paying what the notices named lifts a lockout that named more" {
+  with_server(() => {
+    lease = scenes.lease_with_notices()
+    expect step_on("2027-02-02", lease, 3) == 20_000
+    _ = pay(owner(), lease, 10_000)
+    expect case_statuses(lease) == List.filled(3, Text("cured"))
+    expect balance_and_lockout(lease) == (10_000, false)
+    expect owner().get("{lease}/steps").int_at("items.2.balance_cents") == 20_000
+    expect next_step(lease) == (1, "2027-02-07")
+
+    skip_to("2027-02-10")
+    refused = advance(owner(), lease, 4)
+    expect refused.status() == 409 and refused.text_at("code") == "not_next"
+  })
+}
+
+test "payments count from the latest notice, whatever steps came or lapsed in between" {
+  with_server(() => {
+    lease = scenes.lease_with_notices()
+    pay_on("2027-01-20", lease, 6_000)
+    expect step_on("2027-02-02", lease, 3) == 14_000
+    expect step_on("2027-02-10", lease, 4) == 14_000
+    pay_on("2027-02-11", lease, 3_999)
+    expect balance_and_lockout(lease) == (10_001, true)
+    _ = pay(owner(), lease, 1)
+    expect case_statuses(lease)[0] == "cured" and balance_and_lockout(lease) == (10_000, false)
+
+    skip_to("2027-02-13")
+    expect scenes.reverse_payment(owner(), lease, 1).status() == 200
+    expect case_statuses(lease)[0] == "open" and scenes.lapsed_steps(lease) == [3, 4]
+    expect balance_and_lockout(lease) == (16_000, false)
+    expect advance(owner(), lease, 3).status() == 201
+    _ = pay(owner(), lease, 6_000)
+    expect case_statuses(lease)[0] == "cured" and balance_and_lockout(lease) == (10_000, false)
+  })
+}
+
+test "after a lien, waiving the rent that the notices named cures the case, and later rent doesn't" {
+  (rent, status, is_locked_out) = each((1, "cured", false), (2, "open", true))
+  with_server(() => {
+    lease = lease_with_lien()
+    expect scenes.waive(owner(), lease, rent, 10_000).status() == 200
+    expect case_statuses(lease)[0] == status
+    expect balance_and_lockout(lease) == (10_000, is_locked_out)
+  })
+}
+
 fn expect_fresh_start_for_one_cent(lease: Str) {
   expect balance_and_lockout(lease) == (1, false)
   expect case_statuses(lease) == List.filled(4, Text("cured"))

@@ -211,10 +211,15 @@ pub fn pay_on(day: Str, lease: Str, cents: Int) {
   expect pay(owner(), lease, cents).status() == 201
 }
 
-pub fn lease_with_lien() -> Text {
+pub fn lease_with_notices() -> Text {
   lease = lease_from_january()
   expect step_on("2027-01-07", lease, 1) == 10_000
   expect step_on("2027-01-18", lease, 2) == 10_000
+  lease
+}
+
+pub fn lease_with_lien() -> Text {
+  lease = lease_with_notices()
   expect step_on("2027-02-02", lease, 3) == 20_000
   expect step_on("2027-02-10", lease, 4) == 20_000
   lease
