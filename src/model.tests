@@ -63,7 +63,7 @@ fn date_of(day: Int) -> Date {
 type UnitName = a | b
 type Rank = manager | owner
 
-data Owed { kind: Text, day: Int, unpaid: Int, waived: Int = 0, is_before_step: Bool = false }
+data Owed { kind: Text, day: Int, unpaid: Int, waived: Int = 0, is_before_notice: Bool = false }
 
 // `spent_on` has the position of the charge that each cent went to.
 data Paid {
@@ -71,7 +71,7 @@ data Paid {
   refunded: Int = 0,
   spent_on: List<Int> = [],
   is_reversed: Bool = false,
-  is_before_step: Bool = false,
+  is_before_notice: Bool = false,
 }
 
 data Taken {
@@ -109,7 +109,7 @@ data Lease {
   payments: List<Paid> = [],
   history: List<Taken> = [],
   rules_of_cases: List<Rules> = [],
-  waived_since_step: Int = 0,
+  waived_since_notice: Int = 0,
 }
 
 fn Lease.balance(self) -> Int { @charges.sum(charge => charge.unpaid) }
@@ -124,10 +124,12 @@ fn Lease.case_rules(self) -> Rules? {
 
 fn Lease.is_locked_out(self) -> Bool { @open_steps().any(taken => taken.stage.kind == "lockout") }
 
+fn Lease.last_notice(self) -> Taken? { @history.last_where(taken => taken.stage.kind == "notice") }
+
 fn Lease.left_of_named_sum(self) -> Int? {
-  counted = @payments.filter(payment => not payment.is_before_step and not payment.is_reversed)
+  counted = @payments.filter(payment => not payment.is_before_notice and not payment.is_reversed)
   paid = counted.sum(payment => payment.spent_on.size + payment.credit)
-  @history.last().map(latest => latest.balance - paid - @waived_since_step)
+  @last_notice().map(notice => notice.balance - paid - @waived_since_notice)
 }
 
 fn Lease.close_case(edit self, status: Str) {
@@ -296,7 +298,7 @@ fn Lease.waive(edit self, rank: Rank, back: Int, cents: Int) {
 
   @charges[at].unpaid -= cents
   @charges[at].waived += cents
-  if @charges[at].is_before_step { @waived_since_step += cents }
+  if @charges[at].is_before_notice { @waived_since_notice += cents }
   if @balance() == 0 { @close_case("paid") }
   @cure_if_met()
 }
@@ -329,9 +331,12 @@ fn Lease.try_step(edit self, rules: Rules, today: Int) {
   if @case_rules() is none { @rules_of_cases.push(rules) }
   case_number = @rules_of_cases.size
   @history.push(Taken { stage: copy stage, day: today, balance: @balance(), case_number })
-  for edit charge in @charges { charge.is_before_step = true }
-  for edit payment in @payments { payment.is_before_step = true }
-  @waived_since_step = 0
+  if stage.kind == "notice" {
+    for edit charge in @charges { charge.is_before_notice = true }
+    for edit payment in @payments { payment.is_before_notice = true }
+    @waived_since_notice = 0
+  }
+
   if stage.kind == "sale" { @end(today, "sold") }
 }
 
@@ -369,7 +374,7 @@ fn Model.compare_standing(self, lease: Lease, seen: Reply, at: Str) {
 
   expect seen.json_at("{at}.is_locked_out") == "{lease.is_locked_out()}"
 
-  notice = lease.history.last_where(taken => taken.stage.kind == "notice")
+  notice = lease.last_notice()
   expect seen.json_at("{at}.last_notice") == json.encode(notice?.stage.name)
   expect seen.json_at("{at}.last_notice_on") == day_json(notice.map(taken => taken.counts_from()))
 
@@ -537,7 +542,7 @@ test "they agree when a case is interrupted after any of its steps" {
   play(0, start + interruptions[each(0..interruptions.size)] + [:take_steps(:b, 2)])
 }
 
-test "they agree when any step's sum is paid, though more is owed by then" {
+test "they agree when the notice's sum is paid after any step, though more is owed by then" {
   set_time_limit(2m)
   play(0, [
     :pay(:b, 9),
@@ -623,6 +628,12 @@ test "they agree on reversals and waivers after a lockout that was paid off" (en
   set_time_limit(5m)
   start: List<Action> = [:pay(:b, 9), :take_steps(:b, 2), :pay(:b, 40), :pay(:b, 20)]
   play(1, start + entries.map(entry => entry.action()))
+}
+
+test "they agree on what meets a notice's sum, once a lockout has named more" (entries: Entries) {
+  set_time_limit(5m)
+  start: List<Action> = [:take_steps(:b, 1), :pay(:b, 9), :fee(:b, :other, 40), :take_steps(:b, 1)]
+  play(1, start + entries.map(entry => entry.action()) + [:pay_named_sum(:b, 0)])
 }
 
 test "they agree when a notice is mailed late, before or after any later step" {
