@@ -11,7 +11,7 @@
 5. I'm charged each month's rent once, and my unit isn't rented to anyone else.
 6. No other tenant sees my account, or can tell that I was charged, paid or was sent a notice. Only staff change it, and only the owner sets the policy.
 7. Once a manager's token has been revoked or replaced, nothing more is saved with it, even by a request that had already begun.
-8. While the payments that stand and the waivers that count meet my latest step's sum, that case stays closed and its lockout is lifted, even if a manager was taking a step at that moment. A step that was saved first becomes the latest.
+8. While the payments that stand and the waivers that count meet my latest notice's sum, that case stays closed and I'm not locked out, even if a manager was taking a step at that moment. A notice that was saved first becomes the latest.
 9. Once a manager's token is revoked, no token that they're recorded as having handed out works, even one that they were handing out at that moment.
 10. No manager ends my lease while I'm locked out, except by the sale.
 11. Every cent of each of my charges is unpaid, waived, or paid by a payment that still stands. A reversal takes back exactly what that payment gave me, once, whatever else happens at that moment.
@@ -34,7 +34,7 @@
 - Payments, reversals, waivers and steps are dated the day that they're recorded, and can't be backdated.
 - No step is taken unless some unpaid charge is past the grace period, even in an open case. That pause doesn't lift a lockout.
 - A step adds no fee, so a manager who takes one can't make a payment in full fall short. Staff add fees separately.
-- When a step and a payment arrive together, whichever locks the lease first goes first. If that's the step, it stays in the history, and the payment counts toward its sum. A sale that came first stands, and the payment is taken too.
+- When a step and a payment arrive together, whichever locks the lease first goes first. If that's the step, it stays in the history, and the payment counts toward the latest notice's sum. A sale that came first stands, and the payment is taken too.
 - Unless a reversal reopens a closed case, whatever is owed then or later starts again from the first notice, under the current policy. Its grace counts from the day that it fell due, so that notice may be due at once.
 - The sale ends the lease. Staff record its proceeds as a payment, and any surplus is the tenant's credit.
 - A move-out is the staff's word that the unit is empty, so it needs no notices, but during a lockout only the owner may record it. It closes any case, and the debt stays. An ended lease still takes payments, fees, reversals, waivers and mailing days, but no steps.

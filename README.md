@@ -28,9 +28,9 @@ Days are counted in TIME_ZONE, which is UTC if it isn't set. It listens on HOST 
 
 A policy's steps are numbered from 1: its notices, the lockout, its lien steps, and last the sale. Each `wait_days` is how long the tenant has *after* that step.
 
-Each step names a sum, its `balance_cents`, which never changes. These count toward the sum of a case's latest step:
-- Payments recorded after that step and not reversed, less what was refunded of them, whichever charges they went to.
-- Waivers recorded after that step, on charges that were added before it.
+Each step shows the balance as it was taken, its `balance_cents`, which never changes. The sum to meet is that of the case's latest *notice*. A lockout's, a lien step's or a sale's decides nothing. These count toward it, whatever steps came in between:
+- Payments recorded after that notice and not reversed, less what was refunded of them, whichever charges they went to.
+- Waivers recorded after that notice, on charges that were added before it.
 
 Once they meet it, the case closes and any lockout is lifted. Its `case_status` is then `paid` if nothing is owed, and otherwise `cured`.
 
@@ -42,16 +42,17 @@ A day gets 409 `bad_mailing_day` if it's before the notice's `taken_on`, or afte
 ## Reversing a payment
 A reversal undoes a whole payment, such as a check that bounced. The payment stays in the history, with `reversed_on`, `reversed_by` and `reversal_reason`, and its receipt still lists its shares. Each share is owed again on its own charge, with the original due date. The payment's credit becomes 0, and any part that was refunded becomes an `other` charge, due today. Other payments' shares don't move, and their credit then pays what's owed.
 
-If that leaves the latest step's sum unmet, the lease is active, and its latest case is `paid` or `cured`, that case is `open` again, under its own policy. Its notices stand. Any lockout and lien steps lapse, and stay in the history with `is_lapsed` true. Staff take them again from the lockout, each with its whole wait. The sum to meet is still the latest step's, even if that step has lapsed. No other case reopens, and a sale or a move-out stands.
+If that leaves the latest notice's sum unmet, the lease is active, and its latest case is `paid` or `cured`, that case is `open` again, under its own policy. Its notices stand. Any lockout and lien steps lapse, and stay in the history with `is_lapsed` true. Staff take them again from the lockout, each with its whole wait. No other case reopens, and a sale or a move-out stands.
 
 ## Upgrading
 Stop every copy of the older build first. It doesn't keep the newer rules, and won't start again on an upgraded database.
+- An open case is cured at the upgrade if its latest notice's sum is already met, and can reopen like any other. Closed cases stay as they are.
 - Older notices have no mailing day, and can be given one.
 - A case that closed before reversals were added never reopens. If its payment is reversed, what's owed starts again from the first notice.
-- Where a charge and a step from before waivers were added share a day, the charge is treated as added first. So waiving it counts toward that step's sum.
+- Where a charge and a notice from before waivers were added share a day, the charge is treated as added first. So waiving it counts toward that notice's sum.
 
 A database from before cases could be `cured` also gets these:
-- A case that's open is cured at the upgrade if its latest step's sum has already been paid. Older records have only the day of a payment or a step. If both are on the same day, the payment counts as after the step where the step's sum shows that it was. Where that can't tell, the payment is treated as before the step, and doesn't count toward its sum.
+- Its records have only the day of a payment or a notice. If both are on the same day, the payment counts as after the notice where the notice's sum shows that it was. Where that can't tell, the payment is treated as before the notice, and doesn't count toward its sum.
 - Its tokens keep working, even once the manager who handed them out is revoked, since nothing recorded who that was. To end one, replace or revoke that tenant's token.
 - Units whose labels differ only in case or in spaces at their ends, such as "A1" and "a1", all keep working.
 
@@ -96,7 +97,7 @@ A list is `{"items": […], "next": …}`, with up to 200 items. Pass `next` as 
 The proofs stop at SQL, and at the calendar. So these aren't proved, and are left to the checks and tests below:
 - That those functions are given the right rows and today's date, and that their answers are saved.
 - That a notice's wait counts from its mailing day, and that lapsed steps are left out.
-- That paying in full, or meeting a step's sum, closes a case.
+- That paying in full, or meeting a notice's sum, closes a case.
 - What a reversal or a waiver does.
 
 **Checked at run time.** Postgres refuses a commit that breaks one of these, whichever route or job made it (src/database.stet):
@@ -105,7 +106,7 @@ The proofs stop at SQL, and at the calendar. So these aren't proved, and are lef
 - A mailing day isn't before its notice's `taken_on`, and puts no step that hasn't lapsed inside the wait of the one before.
 - A case is open only while something is owed and its lease is active, and is closed as paid only if nothing is owed. A sale, its case's closing and the end of its lease are saved together. An ended lease stays that way.
 - A closed case stays closed, unless it's the lease's latest and was paid or cured since reversals were added. It then reopens only with its lockout and lien steps lapsed.
-- A payment or a waiver records its lease's latest step, and a step its latest charge. A case can't be open while the payments and waivers that count meet a step's sum, and is closed as cured only if they do and something is still owed.
+- A payment or a waiver records its lease's latest step, and a step its latest charge. A case can't be open while the payments and waivers that count meet its latest notice's sum, and is closed as cured only if they do and something is still owed.
 - Every cent of a charge is unpaid, waived, or paid by a payment that stands. Each payment that stands adds up, and a reversed one has no credit and never changes again. No credit sits beside an unpaid charge.
 - No charge, payment, share or waiver is deleted, and no share or waiver is changed.
 - Rent is charged once for each month, for the lease's amount and on its day. No month is skipped over, and none is charged after the lease ends.
@@ -122,6 +123,6 @@ The server also checks that a case's saved history kept its waits, before it add
 - **That a manager can't record a move-out during a lockout,** even one that's being saved at that moment (src/model.tests and src/races.tests).
 - **That nothing is saved with a token once it's revoked or replaced,** even by a request that had begun, and **that a manager's revocation ends the tokens they handed out,** even one that they were handing out then (src/accounts.tests, src/races.tests and test/race.py).
 - **That a tenant's replies don't depend on another tenant's account,** even through a refusal, a page's `next` or an id (src/access.tests). That leaves out how long a reply takes, and the ids of accounts and leases, which do show how many came before (NOTES.md).
-- **The upgrade** of older cases, notices, charges, tokens and labels (src/older_records.tests, src/mailings.tests, src/cures.tests, src/accounts.tests and src/units.tests).
+- **The upgrade** of older cases, notices, charges, tokens and labels (src/older_cases.tests, src/older_records.tests, src/mailings.tests, src/cures.tests, src/accounts.tests and src/units.tests).
 
 The scripts in test/ need Python 3 and psql.

@@ -1,4 +1,4 @@
-// A case closes once the sum that its latest step named has been paid.
+// A case closes once the sum that its latest notice named has been paid.
 import keys
 import sql
 import server/scenarios
@@ -77,13 +77,13 @@ test "goods aren't sold over a cent that no step named" {
 test "payments add up toward the named sum, and its last cent cures the case" {
   with_server(() => {
     lease = lease_with_lien()
-    pay_on("2027-02-20", lease, 15_000)
+    pay_on("2027-02-20", lease, 5_000)
     pay_on("2027-03-02", lease, 4_999)
-    expect balance_and_lockout(lease) == (10_001, true)
+    expect balance_and_lockout(lease) == (20_001, true)
     expect next_step(lease) == (5, "2027-03-13")
 
     pay_on("2027-03-03", lease, 1)
-    expect balance_and_lockout(lease) == (10_000, false)
+    expect balance_and_lockout(lease) == (20_000, false)
     expect case_statuses(lease) == List.filled(4, Text("cured"))
   })
 }
@@ -105,7 +105,7 @@ test "a payment counts even if it went to a later fee, and the rent that's left 
   })
 }
 
-test "each step names a new sum, and earlier payments don't count toward it" {
+test "each notice names a new sum, and earlier payments don't count toward it" {
   with_server(() => {
     lease = lease_from_january()
     expect step_on("2027-01-07", lease, 1) == 10_000
@@ -115,9 +115,9 @@ test "each step names a new sum, and earlier payments don't count toward it" {
     expect case_statuses(lease) == ["open", "open"]
     expect step_on("2027-02-02", lease, 3) == 10_100
 
-    pay_on("2027-02-03", lease, 100)
-    expect balance_and_lockout(lease) == (10_000, true)
-    _ = pay(owner(), lease, 10_000)
+    pay_on("2027-02-03", lease, 99)
+    expect balance_and_lockout(lease) == (10_001, true)
+    _ = pay(owner(), lease, 10_001)
     expect case_statuses(lease) == ["paid", "paid", "paid"]
   })
 }
@@ -142,7 +142,7 @@ test "what's left after a cure starts again under the policy of that day" {
 const last_release_rows: Sql = """
   do $$ declare event record; debt record; paid_by bigint; share bigint; begin
   insert into account (name, role, address) values ('Ann', 'tenant', '2 Elm Road');
-  insert into unit (label, rent_cents) select unnest('\{A1,a1,B,C,D}'::text[]), 10000;
+  insert into unit (label, rent_cents) select unnest('\{A1,a1,B,C,D,E,F,G}'::text[]), 10000;
   insert into policy (grace_days, payment_order) values (5, '\{rent,late_fee,lien_fee,other}');
   insert into policy_step values (1, 1, 'notice', 'Late notice', 10),
     (1, 2, 'notice', 'Final notice', 14), (1, 3, 'lockout', 'Lockout', 7),
@@ -151,6 +151,8 @@ const last_release_rows: Sql = """
   values (1, 2, 10000, '2027-01-01', 3, '2027-04-01');
   insert into lease (unit_id, tenant_id, rent_cents, starts_on, months_charged, next_rent_at)
   select generate_series(2, 5), 2, 10000, '2027-02-05', 1, '2027-03-05';
+  insert into lease (unit_id, tenant_id, rent_cents, starts_on, months_charged, next_rent_at)
+  select generate_series(6, 8), 2, 10000, '2027-01-05', 2, '2027-03-05';
 
   for event in select lease, ('2027-' || day)::date as day, kind, n from (values
     (1, '01-01', 'rent', 0), (1, '01-07', 'step', 1), (1, '01-18', 'step', 2),
@@ -162,7 +164,15 @@ const last_release_rows: Sql = """
     (4, '02-05', 'rent', 0), (4, '02-11', 'step', 1), (4, '02-11', 'fee', 2000),
     (4, '02-11', 'pay', 1000), (4, '02-11', 'pay', 9000),
     (5, '02-05', 'rent', 0), (5, '02-11', 'step', 1), (5, '02-11', 'fee', 10000),
-    (5, '02-11', 'pay', 10000)
+    (5, '02-11', 'pay', 10000),
+    (6, '01-05', 'rent', 0), (6, '01-11', 'step', 1), (6, '01-22', 'step', 2),
+    (6, '01-25', 'pay', 6000), (6, '02-05', 'rent', 1), (6, '02-06', 'step', 3),
+    (6, '02-07', 'pay', 4000),
+    (7, '01-05', 'rent', 0), (7, '01-11', 'step', 1), (7, '01-22', 'pay', 3000),
+    (7, '01-22', 'step', 2), (7, '01-22', 'pay', 2000), (7, '02-05', 'rent', 1),
+    (7, '02-06', 'step', 3),
+    (8, '01-05', 'rent', 0), (8, '01-11', 'step', 1), (8, '01-22', 'step', 2),
+    (8, '02-05', 'rent', 1), (8, '02-06', 'pay', 10000), (8, '02-11', 'step', 3)
   ) events (lease, day, kind, n) loop
     case event.kind
     when 'rent' then
@@ -206,7 +216,7 @@ test "a tenant whom the last release left locked out for one cent is let back in
   })
 }
 
-test "older payments count toward the latest step's sum, if they came after it" {
+test "older payments count toward the latest notice's sum, if they came after it" {
   after_upgrade(() => {
     _ = pay(owner(), "/leases/2", 1_999)
     expect case_statuses("/leases/2") == ["open", "open"]
@@ -222,5 +232,19 @@ test "an older payment on a step's own day counts only if the step's sum shows t
 
     // The notice would name the same sum if the fee and the payment had both come before it.
     expect case_statuses("/leases/5") == ["open"]
+  })
+}
+
+test "older payments from between the latest notice and the lockout count too" {
+  after_upgrade(() => {
+    for lease in ["/leases/6", "/leases/8"] {
+      expect case_statuses(lease)[0] == "cured" and balance_and_lockout(lease) == (10_000, false)
+    }
+
+    // Of the two payments on the notice's own day, its sum shows that just the $20 came later.
+    _ = pay(owner(), "/leases/7", 4_999)
+    expect case_statuses("/leases/7")[0] == "open"
+    _ = pay(owner(), "/leases/7", 1)
+    expect case_statuses("/leases/7")[0] == "cured"
   })
 }

@@ -697,5 +697,124 @@ pub Migrations is db.Schema {
               >= coalesce(later.mailed_on, later.taken_on))
         """,
     ),
+    // The sum to meet is now the latest notice's. An older build would go by the latest step's.
+    db_rules.drop("paid_step_closes_its_case_while_met").block_rollback(),
+    db_rules.drop("cured_case_met_its_sum_as_it_stands"),
+    // `cure_older_cases` only placed the payments that followed a latest step. This places the rest
+    // of those that followed a latest notice, in the same way. A notice that comes after a waiver
+    // or a reversal is too new to have any, and its balance would mislead.
+    db.step(
+      "place_older_payments_after_notices",
+      """
+        with latest as materialized (
+          select notice.id, notice.lease_id, notice.taken_on, (
+            select max(paid.id)
+            from (
+              select id, sum(cents - refunded_cents) over (order by id) as cents from payment
+              where lease_id = notice.lease_id and received_on <= notice.taken_on
+              union all select 0, 0
+            ) paid
+            join (
+              select sum(cents) over (order by id) as cents from charge
+              where lease_id = notice.lease_id and due_on <= notice.taken_on
+            ) charged on charged.cents = paid.cents + notice.balance_cents
+          ) as last_payment_before
+          from lease cross join lateral (
+            select step_taken.* from step_taken join policy_step using (policy_id, number)
+            where lease_id = lease.id and kind = 'notice' order by id desc limit 1
+          ) notice
+          where not exists (
+              select 1 from waiver where lease_id = lease.id and waived_on <= notice.taken_on)
+            and not exists (
+              select 1 from payment where lease_id = lease.id and reversed_on <= notice.taken_on))
+        update payment set after_step_id = latest.id from latest
+        where payment.lease_id = latest.lease_id
+          and payment.after_step_id is null and payment.reversed_on is null
+          and (payment.received_on > latest.taken_on
+            or (payment.received_on = latest.taken_on and payment.id > latest.last_payment_before))
+        """,
+    ),
+    // These cases close today. That's the day in UTC, unless a payment shows that it's later here.
+    db.step(
+      "cure_cases_with_met_notices",
+      """
+        update arrears_case set status = 'cured', can_reopen = true,
+          closed_on = greatest((now() at time zone 'UTC')::date,
+            (select max(received_on) from payment where lease_id = arrears_case.lease_id))
+        where status = 'open' and (
+          select notice.balance_cents <=
+            (select coalesce(sum(cents - refunded_cents), 0) from payment
+              where lease_id = notice.lease_id and after_step_id >= notice.id
+                and reversed_on is null)
+            + (select coalesce(sum(cents), 0) from waiver
+              where lease_id = notice.lease_id and after_step_id >= notice.id
+                and charge_id <= notice.last_charge_id)
+          from step_taken notice join policy_step using (policy_id, number)
+          where case_id = arrears_case.id and kind = 'notice' order by number desc limit 1)
+        """,
+    ),
+    // These three would be one `always` rule, but policy_step has no lease to tie it to, so every
+    // lease's changes would take turns.
+    db_rules.on_insert(
+      "payment_closes_a_met_case",
+      "payment",
+      """
+        not exists (
+          select 1 from arrears_case where lease_id = new.lease_id and status = 'open' and (
+            select notice.balance_cents <=
+              (select coalesce(sum(cents - refunded_cents), 0) from payment
+                where lease_id = new.lease_id and after_step_id >= notice.id
+                  and reversed_on is null)
+              + (select coalesce(sum(cents), 0) from waiver
+                where lease_id = new.lease_id and after_step_id >= notice.id
+                  and charge_id <= notice.last_charge_id)
+            from step_taken notice
+            join policy_step on policy_step.policy_id = notice.policy_id
+              and policy_step.number = notice.number
+            where notice.case_id = arrears_case.id and policy_step.kind = 'notice'
+            order by notice.number desc limit 1))
+        """,
+    ),
+    db_rules.on_insert(
+      "waiver_closes_a_met_case",
+      "waiver",
+      """
+        not exists (
+          select 1 from arrears_case where lease_id = new.lease_id and status = 'open' and (
+            select notice.balance_cents <=
+              (select coalesce(sum(cents - refunded_cents), 0) from payment
+                where lease_id = new.lease_id and after_step_id >= notice.id
+                  and reversed_on is null)
+              + (select coalesce(sum(cents), 0) from waiver
+                where lease_id = new.lease_id and after_step_id >= notice.id
+                  and charge_id <= notice.last_charge_id)
+            from step_taken notice
+            join policy_step on policy_step.policy_id = notice.policy_id
+              and policy_step.number = notice.number
+            where notice.case_id = arrears_case.id and policy_step.kind = 'notice'
+            order by notice.number desc limit 1))
+        """,
+    ),
+    db_rules.on_update(
+      "case_follows_its_notice",
+      "arrears_case",
+      """
+        new.status not in ('open', 'cured') or (
+          exists (select 1 from charge where lease_id = new.lease_id and unpaid_cents > 0)
+          and (new.status = 'cured') = (
+            select notice.balance_cents <=
+              (select coalesce(sum(cents - refunded_cents), 0) from payment
+                where lease_id = new.lease_id and after_step_id >= notice.id
+                  and reversed_on is null)
+              + (select coalesce(sum(cents), 0) from waiver
+                where lease_id = new.lease_id and after_step_id >= notice.id
+                  and charge_id <= notice.last_charge_id)
+            from step_taken notice
+            join policy_step on policy_step.policy_id = notice.policy_id
+              and policy_step.number = notice.number
+            where notice.case_id = new.id and policy_step.kind = 'notice'
+            order by notice.number desc limit 1))
+        """,
+    ),
   ]
 }

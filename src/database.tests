@@ -54,7 +54,7 @@ test "the database refuses a step that's early, out of order, repeated or after 
 
     _ = scenes.charge(owner(), lease, "other", 1)
     expect_refusal("closed_case_is_final", [close_case("cured")])
-    expect_refusal("paid_step_closes_its_case", [reopen_case()])
+    expect_refusal("case_follows_its_notice", [reopen_case()])
   })
 }
 
@@ -260,19 +260,20 @@ fn insert_payment(cents: Int, after_step_id: Int?) -> List<sql.Statement> {
   ]
 }
 
-test "the database has a case cured just when its latest step's sum is paid and more is owed" {
+test "the database has a case cured just when its latest notice's sum is paid and more is owed" {
   with_desk(() => {
     lease = new_lease(new_tenant("ann"), "A1")
     advance_through(lease, 2)
     (first, latest) = (scenes.id_in(lease, 1), scenes.id_in(lease, 2))
-    expect_refusal("cured_case_met_its_sum", insert_payment(10_000, latest) + [close_case("cured")])
+    (rule, cure) = ("case_follows_its_notice", close_case("cured"))
+    expect_refusal(rule, insert_payment(10_000, latest) + [copy cure])
 
     _ = scenes.charge(owner(), lease, "other", 1)
     expect_refusal("payment_follows_latest_step", insert_payment(1, none))
     expect_refusal("payment_follows_latest_step", insert_payment(1, first))
-    expect_refusal("paid_step_closes_its_case", insert_payment(10_000, latest))
-    expect_refusal("cured_case_met_its_sum", insert_payment(9_999, latest) + [close_case("cured")])
-    commit(insert_payment(10_000, latest) + [close_case("cured")])
+    expect_refusal("payment_closes_a_met_case", insert_payment(10_000, latest))
+    expect_refusal(rule, insert_payment(9_999, latest) + [copy cure])
+    commit(insert_payment(10_000, latest) + [cure])
   })
 }
 
@@ -290,7 +291,7 @@ fn insert_waiver(charge_id: Int, cents: Int, after_step_id: Int?) -> List<sql.St
   ]
 }
 
-test "the database counts a waiver toward a step's sum just if its charge came before the step" {
+test "the database counts a waiver toward a notice's sum just if its charge came before it" {
   with_desk(() => {
     lease = new_lease(new_tenant("ann"), "A1")
     advance_through(lease, 1)
@@ -306,11 +307,26 @@ test "the database counts a waiver toward a step's sum just if its charge came b
     ])
 
     expect_refusal("waiver_follows_latest_step", insert_waiver(rent, 1, none))
-    expect_refusal("paid_step_closes_its_case", insert_waiver(rent, 10_000, step))
+    expect_refusal("waiver_closes_a_met_case", insert_waiver(rent, 10_000, step))
     cure: List<sql.Statement> = [close_case("cured")]
-    expect_refusal("cured_case_met_its_sum", insert_waiver(fee, 10_000, step) + cure)
-    expect_refusal("cured_case_met_its_sum", insert_waiver(rent, 9_999, step) + cure)
+    expect_refusal("case_follows_its_notice", insert_waiver(fee, 10_000, step) + cure)
+    expect_refusal("case_follows_its_notice", insert_waiver(rent, 9_999, step) + cure)
     commit(insert_waiver(rent, 10_000, step) + cure)
+  })
+}
+
+test "the database goes by the latest notice's sum, whatever a lockout has named since" {
+  with_desk(() => {
+    lease = new_lease(new_tenant("ann"), "A1")
+    advance_through(lease, 2)
+    _ = pay(owner(), lease, 6_000)
+    expect scenes.step_on("2027-04-02", lease, 3) == 14_000
+    (april_rent, lockout) = (scenes.id_in(lease, 2), scenes.id_in(lease, 3))
+    (rule, cure) = ("case_follows_its_notice", close_case("cured"))
+    expect_refusal("payment_closes_a_met_case", insert_payment(4_000, lockout))
+    expect_refusal(rule, insert_payment(3_999, lockout) + [copy cure])
+    expect_refusal(rule, insert_waiver(april_rent, 10_000, lockout) + [copy cure])
+    commit(insert_payment(4_000, lockout) + [cure])
   })
 }
 

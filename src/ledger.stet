@@ -142,23 +142,27 @@ pub fn add_payment(
 
 data NamedSum is Row { id: Int, balance_cents: Int, last_charge_id: Int }
 
-// True if what has come since the lease's latest step adds up to the balance that it named. A
-// payment counts whichever charges it went to, except for what was refunded or reversed. A waiver
-// counts only on a charge from before the step, or adding a fee and waiving it would cure a case.
+// True if what has come since the lease's latest notice adds up to the balance that it named,
+// whatever steps came in between. A payment counts whichever charges it went to, except for what
+// was refunded or reversed. A waiver counts only on a charge from before the notice, or adding a
+// fee and waiving it would cure a case.
 fn has_met_named_sum(edit tx: Tx, lease: LockedLease) -> Bool {
-  latest = tx.one<NamedSum>(
-    "select id, balance_cents, last_charge_id from {lease.steps()} order by id desc limit 1"
-  ) else return false
+  notice = tx.one<NamedSum>("""
+    select id, balance_cents, last_charge_id
+    from {lease.steps()} join {access.policy_steps()} using (policy_id, number)
+    where kind = 'notice' order by id desc limit 1
+    """)
+    else return false
   met_cents = row.required(tx.one<Int>("""
     select
       (select coalesce(sum(payment.cents - payment.refunded_cents), 0) from {lease.payments()}
-        where payment.after_step_id = {latest.id} and payment.reversed_on is null)::bigint
+        where payment.after_step_id >= {notice.id} and payment.reversed_on is null)::bigint
       + (select coalesce(sum(waiver.cents), 0) from {lease.waivers()}
-        where waiver.after_step_id = {latest.id}
-          and waiver.charge_id <= {latest.last_charge_id})::bigint
+        where waiver.after_step_id >= {notice.id}
+          and waiver.charge_id <= {notice.last_charge_id})::bigint
     """))
 
-  met_cents >= latest.balance_cents
+  met_cents >= notice.balance_cents
 }
 
 // Gives back all that's left of a payment. Credit never grows, so that can only happen once.
@@ -276,7 +280,7 @@ fn save_split(edit tx: Tx, lease: LockedLease, payment_id: Int, shared: split.Sp
   )
 }
 
-// A case is cured if the sum that its latest step named was met, and something else is still owed.
+// A case is cured if its latest notice's sum was met, and something else is still owed.
 pub type CaseStatus = open | paid | cured | moved_out | sold
 pub CaseStatus is Json
 pub CaseStatus is Row

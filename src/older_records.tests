@@ -11,10 +11,10 @@ import ./scenes { balance_and_credit, case_statuses, lapsed_steps, owner, revers
 with scenarios
 with Keys, keys.KeyChecks = scenes.server_keys()
 
-// Three leases began on January 1, and each had a lien filed for $200.
-// 1. A check for $250 closed its case on February 15.
-// 2. Its lien was filed on February 10, and fees of $30 were added later that day and on the next.
-// 3. Its lien was filed on February 20, the day of the upgrade.
+// Three leases began on January 1.
+// 1. It had a lien filed, and a check for $250 closed its case on February 15.
+// 2. It has a lien filed. Fees of $30 were added later on its final notice's day, and on the next.
+// 3. Its final notice went out on February 20, the day of the upgrade.
 const older_rows: Sql = """
   do $$ begin
   insert into account (name, role, address) values ('Ann', 'tenant', '2 Elm Road');
@@ -26,16 +26,20 @@ const older_rows: Sql = """
   insert into lease (unit_id, tenant_id, rent_cents, starts_on, months_charged, next_rent_at)
   select generate_series(1, 3), 2, 10000, '2027-01-01', 2, '2027-03-01';
   insert into charge (lease_id, kind, cents, unpaid_cents, due_on, rent_month)
-  select id, 'rent', 10000, 10000, make_date(2027, month + 1, 1), month
-  from lease, generate_series(0, 1) month order by month;
+  select id, 'rent', 10000, 10000, '2027-01-01', 0 from lease;
+  insert into charge (lease_id, kind, cents, unpaid_cents, due_on)
+  values (2, 'late_fee', 3000, 3000, '2027-01-18'), (2, 'late_fee', 3000, 3000, '2027-01-19');
+  insert into charge (lease_id, kind, cents, unpaid_cents, due_on, rent_month)
+  select id, 'rent', 10000, 10000, '2027-02-01', 1 from lease;
   insert into arrears_case (lease_id, policy_id) select id, 1 from lease;
   insert into step_taken
     (lease_id, case_id, policy_id, number, taken_on, balance_cents, address, taken_by)
-  select lease_id, id, 1, number,
-    case when (lease_id, number) = (3, 4) then '2027-02-20' else day::date end, cents, '2 Elm Road', 1
-  from arrears_case, (values
-    (1, '2027-01-07', 10000), (2, '2027-01-18', 10000), (3, '2027-02-02', 20000),
-    (4, '2027-02-10', 20000)) steps (number, day, cents)
+  select lease_id, id, 1, number, ('2027-' || day)::date, cents, '2 Elm Road', 1
+  from arrears_case join (values
+    (1, 1, '01-07', 10000), (1, 2, '01-18', 10000), (1, 3, '02-02', 20000), (1, 4, '02-10', 20000),
+    (2, 1, '01-07', 10000), (2, 2, '01-18', 10000), (2, 3, '02-02', 26000), (2, 4, '02-10', 26000),
+    (3, 1, '01-07', 10000), (3, 2, '02-20', 20000)
+  ) steps (lease_id, number, day, cents) using (lease_id)
   order by number;
   set constraints all immediate;
   set constraints all deferred;
@@ -46,9 +50,6 @@ const older_rows: Sql = """
   select 1, 1000000001, id, cents from charge where lease_id = 1;
   update charge set unpaid_cents = 0 where lease_id = 1;
   update arrears_case set status = 'paid', closed_on = '2027-02-15' where lease_id = 1;
-
-  insert into charge (lease_id, kind, cents, unpaid_cents, due_on)
-  values (2, 'lien_fee', 3000, 3000, '2027-02-10'), (2, 'lien_fee', 3000, 3000, '2027-02-11');
   end $$
   """
 
@@ -84,18 +85,18 @@ test "an older case that closes after the upgrade can reopen" {
   })
 }
 
-test "an older charge counts as before a step of the same day, and not one of the day before" {
+test "an older charge counts as before a notice of the same day, and not one of the day before" {
   after_upgrade(() => {
     lease = "/leases/2"
-    for position in [3, 4] { _ = waive(owner(), lease, position, 3_000) }
-    _ = scenes.pay(owner(), lease, 16_999)
+    for position in [2, 3] { _ = waive(owner(), lease, position, 3_000) }
+    _ = scenes.pay(owner(), lease, 6_999)
     expect case_statuses(lease)[0] == "open"
     _ = scenes.pay(owner(), lease, 1)
     expect case_statuses(lease)[0] == "cured"
   })
 }
 
-test "a new charge comes after an older step, even on the same day" {
+test "a new charge comes after an older notice, even on the same day" {
   after_upgrade(() => {
     lease = "/leases/3"
     _ = scenes.charge(owner(), lease, "other", 20_000)

@@ -140,12 +140,12 @@ test "a payment in full closes the case of a step that's being saved, unless tha
   })
 }
 
-// Returns a lease whose step with this number is due today, and the sum that its latest step named.
+// Returns a lease whose step with this number is due today, and the sum that its notices named.
 // A fee has been added since, so paying that sum leaves overdue rent.
 fn lease_owing_more_than_named(number: Int) -> (Text, Int) {
   lease = lease_due_for(number)
   expect scenes.charge(owner(), lease, "late_fee", 2_000).status() == 201
-  named = owner().get("{lease}/steps").int_at("items.{number - 2}.balance_cents")
+  named = owner().get("{lease}/steps").int_at("items.{min(number - 2, 1)}.balance_cents")
   (lease, named)
 }
 
@@ -162,17 +162,28 @@ test "a payment of the named sum that's being saved stops any later step" {
   })
 }
 
-test "a step that's being saved becomes the latest, and a payment then counts toward its sum" {
-  number = each(2, 3, 4)
+test "a notice that's being saved becomes the latest, and a payment then counts toward its sum" {
+  with_desk(() => {
+    (lease, named) = lease_owing_more_than_named(2)
+    (notice, payment) = overlap(() => advance(owner(), lease, 2), () => pay(owner(), lease, named))
+
+    expect payment.status() == 201 and case_statuses(lease) == ["open", "open"]
+    _ = scenes.charge(owner(), lease, "other", 1)
+    _ = pay(owner(), lease, notice.int_at("balance_cents") - named)
+    expect case_statuses(lease) == ["cured", "cured"]
+  })
+}
+
+test "a payment of the notice's sum cures the case of a lockout or a lien that's being saved" {
+  number = each(3, 4, 5)
   with_desk(() => {
     (lease, named) = lease_owing_more_than_named(number)
     (step, payment) =
       overlap(() => advance(owner(), lease, number), () => pay(owner(), lease, named))
 
-    expect payment.status() == 201 and case_statuses(lease) == List.filled(number, Text("open"))
-    _ = scenes.charge(owner(), lease, "other", 1)
-    _ = pay(owner(), lease, step.int_at("balance_cents") - named)
+    expect step.int_at("balance_cents") > named and payment.status() == 201
     expect case_statuses(lease) == List.filled(number, Text("cured"))
+    expect owner().get(lease).json_at("is_locked_out") == "false"
   })
 }
 
@@ -273,7 +284,7 @@ test "a cent isn't both paid and waived" {
   })
 }
 
-test "a waiver of the named sum stops a lockout, unless the lockout is saved first" {
+test "a waiver of the named sum stops a lockout, or lifts one that's saved first" {
   is_waiver_first = each(true, false)
   with_desk(() => {
     (lease, named) = lease_owing_more_than_named(3)
@@ -285,7 +296,8 @@ test "a waiver of the named sum stops a lockout, unless the lockout is saved fir
 
     expect waiver.status() == 200
     expect step.status() == if is_waiver_first { 409 } else { 201 }
-    expect case_statuses(lease)[0] == if is_waiver_first { "cured" } else { "open" }
+    expect case_statuses(lease)[0] == "cured"
+    expect owner().get(lease).json_at("is_locked_out") == "false"
   })
 }
 

@@ -1,4 +1,4 @@
-// A reversal reopens the latest case, if its latest step's sum is no longer met.
+// A reversal reopens the latest case, if its latest notice's sum is no longer met.
 import keys
 import server/scenarios
 import ./policy { NamedWait, Policy }
@@ -51,13 +51,13 @@ test "a bounced check reopens its case, whose lockout and lien are taken again w
   })
 }
 
-test "a lapsed step's sum still cures its case, which can then reopen again" {
+test "its notice's sum cures a reopened case, which can then reopen again" {
   with_server(() => {
     lease = lease_with_bounced_check()
-    pay_on("2027-03-01", lease, 19_999)
+    pay_on("2027-03-01", lease, 9_999)
     expect case_statuses(lease)[0] == "open"
     _ = pay(owner(), lease, 1)
-    expect case_statuses(lease)[0] == "cured" and balance_and_credit(lease) == (10_000, 0)
+    expect case_statuses(lease)[0] == "cured" and balance_and_credit(lease) == (20_000, 0)
 
     reverse_on("2027-03-02", lease, 3)
     expect case_statuses(lease)[0] == "open" and due_steps() == [3]
@@ -84,7 +84,7 @@ test "a case stays closed if another payment meets its sum, unless that was refu
   })
 }
 
-test "a case stays closed if the reversed payment came before its latest step" {
+test "a case stays closed if the reversed payment came before its latest notice" {
   with_server(() => {
     lease = scenes.lease_from_january()
     pay_on("2027-01-02", lease, 4_000)

@@ -23,7 +23,10 @@ pub fn with_server(scene: fn()) { test_db.run(main.main, database.Migrations.ste
 // Starts on rows that were saved before payments named their step, tokens named who gave them, or
 // labels had to differ by more than case and spaces.
 pub fn with_upgraded_server(rows: Sql, scene: fn()) {
-  test_db.run(main.main, database.Migrations.steps[..46], inserts: [rows], scene)
+  test_db.run(main.main, database.Migrations.steps[..46], autostart: false, inserts: [rows], () => {
+    start_and_migrate()
+    scene()
+  })
 }
 
 // A scene only waits 10 s for its server, and each migration takes about 0.2 s of the test's time.

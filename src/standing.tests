@@ -43,18 +43,20 @@ test "the due list has each unit whose next step may be taken, with its balance 
   })
 }
 
-test "a tenant is locked out until the last cent is paid" {
+test "a tenant is locked out until the last cent that the notices named is paid" {
   with_desk(() => {
     ann = new_tenant("ann")
     lease = new_lease(ann, "A1")
     advance_through(lease, 4)
-    _ = pay(owner(), lease, 19_999)
+    _ = pay(owner(), lease, 9_999)
     locked = ann.client.get(lease)
     expect locked.json_at("is_locked_out") == "true"
     expect locked.text_at("last_notice") == "Final notice"
     expect locked.text_at("next_step_on") == "2027-05-11"
 
     _ = pay(owner(), lease, 1)
+    expect ann.client.get(lease).json_at("is_locked_out") == "false"
+    _ = pay(owner(), lease, 10_000)
     paid = ann.client.get(lease)
     expect paid.json_at("is_locked_out") == "false" and paid.json_at("next_step") == "null"
   })

@@ -1,6 +1,6 @@
 // Staff take an overdue lease through its notices, the lockout, the lien steps and the sale. The
-// first notice opens a case, and ledger.stet closes it once its latest step's sum is met. If a
-// reversal reopens it, the lockout and the lien steps lapse, and have to be taken again.
+// first notice opens a case, and ledger.stet closes it once its latest notice's sum is met. If
+// a reversal reopens it, the lockout and the lien steps lapse, and have to be taken again.
 import error
 import json { Json }
 import sql { Row }

@@ -56,13 +56,13 @@ test "a notice records its day, balance and address, and only that tenant sees i
   })
 }
 
-test "a case stays open until its last cent is paid, and a later debt starts from the first notice" {
+test "a case that's a cent short stays open, and once it's paid a later debt starts afresh" {
   with_desk(() => {
     lease = new_lease(new_tenant("ann"), "A1")
     advance_through(lease, 4)
-    _ = pay(owner(), lease, 19_999)
+    _ = pay(owner(), lease, 9_999)
     expect owner().get("{lease}/steps").text_at("items.3.case_status") == "open"
-    _ = pay(owner(), lease, 1)
+    _ = pay(owner(), lease, 10_001)
     expect owner().get("{lease}/steps").text_at("items.3.case_status") == "paid"
     expect refusal(lease, 5) == "nothing_owed"
 

@@ -66,9 +66,9 @@ test "waiving all that's owed closes the case, and the waivers outlast a reversa
   with_server(() => {
     lease = scenes.lease_with_lien()
     scenes.pay_on("2027-02-11", lease, 6_000)
-    _ = waive(owner(), lease, 1, 4_000)
-    expect balance_and_lockout(lease) == (10_000, true)
     _ = waive(owner(), lease, 2, 10_000)
+    expect balance_and_lockout(lease) == (4_000, true)
+    _ = waive(owner(), lease, 1, 4_000)
     expect case_statuses(lease)[0] == "paid" and balance_and_lockout(lease) == (0, false)
 
     skip_to("2027-02-16")
@@ -80,7 +80,7 @@ test "waiving all that's owed closes the case, and the waivers outlast a reversa
   })
 }
 
-test "a waiver counts toward a step's sum only on a charge that was added before the step" {
+test "a waiver counts toward a notice's sum only on a charge that was added before the notice" {
   with_server(() => {
     lease = scenes.lease_from_january()
     meg = new_manager("meg").client
@@ -111,7 +111,7 @@ test "a waiver counts toward a step's sum only on a charge that was added before
   })
 }
 
-test "a waiver from before the latest step doesn't count toward its sum, even on the same day" {
+test "a waiver from before the latest notice doesn't count toward its sum, even on the same day" {
   with_desk(() => {
     lease = new_lease(new_tenant("ann"), "A1")
     scenes.advance_through(lease, 1)
