@@ -8,8 +8,8 @@ import ./database
 import ./main
 import ./policy { NamedWait, Policy }
 import ./scenes {
-  advance, due_steps, next_step, balance_and_credit, case_statuses, mail, new_manager, owner, pay,
-  pay_on, skip_to, step_on, with_server,
+  advance, balance_and_credit, balance_and_lockout, case_statuses, due_steps, lapsed_steps,
+  next_step, mail, new_manager, owner, pay, pay_on, skip_to, step_on, with_server,
 }
 
 with scenarios
@@ -184,6 +184,39 @@ test "a mailing day is refused if the next notice went out inside its wait" {
     expect mail(owner(), lease, 1, "2027-01-09").status() == 200
     expect_bad_day(lease, 2, "2027-01-19")
     expect_first_allowed(lease, 3, "2027-02-04")
+  })
+}
+
+test "a postmark that shows the lockout came too soon lets the tenant in, and the steps start again" {
+  with_server(() => {
+    (lease, meg) = (scenes.lease_with_lien(), new_manager("meg").client)
+    skip_to("2027-02-11")
+    expect_bad_day(lease, 1, "2027-01-08")
+    expect mail(meg, lease, 2, "2027-01-20").status() == 200
+    expect lapsed_steps(lease) == [3, 4] and case_statuses(lease) == List.filled(4, Text("open"))
+    expect balance_and_lockout(lease) == (20_000, false)
+    expect due_steps() == [3] and next_step(lease) == (3, "2027-02-04")
+
+    expect advance(meg, lease, 3).status() == 201
+    expect_first_allowed(lease, 4, "2027-02-19")
+    expect_first_allowed(lease, 5, "2027-03-22")
+  })
+}
+
+test "a lockout lapses only once a day cuts its wait short, and then for good" {
+  with_server(() => {
+    (lease, meg) = (scenes.lease_with_notices(), new_manager("meg").client)
+    _ = step_on("2027-02-04", lease, 3)
+    expect mail(meg, lease, 2, "2027-01-20").status() == 200
+    expect lapsed_steps(lease) == [] and balance_and_lockout(lease) == (20_000, true)
+
+    expect mail(meg, lease, 2, "2027-01-21").status() == 200
+    expect lapsed_steps(lease) == [3] and next_step(lease) == (3, "2027-02-05")
+    expect advance(meg, lease, 3).text_at("code") == "still_waiting"
+
+    expect mail(owner(), lease, 2, "2027-01-20").status() == 200
+    expect lapsed_steps(lease) == [3] and balance_and_lockout(lease) == (20_000, false)
+    expect next_step(lease) == (3, "2027-02-04") and advance(meg, lease, 3).status() == 201
   })
 }
 
