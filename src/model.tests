@@ -351,6 +351,14 @@ fn Lease.mail(edit self, today: Int, back: Int, days_late: Int) {
 
   var changed = copy @history
   changed[at].mailed_day = day
+
+  // If an open case no longer gives every wait, it may have to go back to its notices.
+  if @history[at].status == "open" and not gives_every_wait(changed) {
+    for edit taken in changed {
+      if taken.status == "open" and taken.stage.kind != "notice" { taken.is_lapsed = true }
+    }
+  }
+
   if @history[at].stage.kind != "notice" {
     expect reply.text_at("code") == "not_a_notice"
   } else if days_late < 0 or day > today or not gives_every_wait(changed) {
@@ -671,4 +679,10 @@ test "they agree on mailing days in a case that has had two notices" (errands: E
   set_time_limit(5m)
   start: List<Action> = [:take_steps(:b, 1), :wait_days(2), :take_steps(:b, 1), :wait_days(2)]
   play(2, start + errands.map(errand => errand.action()))
+}
+
+test "they agree on mailing days once the tenant is locked out" (errands: Errands) {
+  set_time_limit(5m)
+  start: List<Action> = [:take_steps(:b, 2), :wait_days(2), :take_steps(:b, 2)]
+  play(0, start + errands.map(errand => errand.action()) + [:mail(:b, 2, 3)])
 }
