@@ -1,7 +1,7 @@
 # Notes
 
 ## Open questions for the owner
-- **What should happen when a postmark shows that the next step came too soon?** Say a notice with a 10-day wait is recorded on January 7, the next step is taken on January 18, and the receipt then says January 9. Recording that would leave a lockout, a lien or a sale resting on a wait that was cut short, against rule 1. So today that day is refused, and the case goes on from the days that it has. The other way is to accept it and have staff take the later steps again, which a sale doesn't allow.
+None.
 
 ## Rules that must always hold
 1. I'm never locked out until every required notice has gone out, in order, and each one's waiting period has passed. The same goes for each lien step, and for the sale.
@@ -18,6 +18,7 @@
 12. A reversal never locks me out by itself, and a lapsed step never counts toward the sale of my goods.
 13. Recording a mailing day never changes what I owe, a step's `taken_on`, the sum that it named, or what counts toward that sum.
 14. My lease is on the due list exactly when its next step may be taken.
+15. No lockout, lien step or sale rests on a wait that a recorded mailing day cuts short, even if it was being taken at that moment.
 
 ## Other rules
 - There's no policy until the owner sets one, and no unit can be rented until then. It needs 1 to 50 notices and 1 to 50 lien steps, and each wait is 0 to 3,650 days. Nothing checks it against the law.
@@ -25,7 +26,7 @@
 - A notice's own day doesn't count toward its wait, and nor does any other step's. A notice sent on March 1 with a 10-day wait allows the next step on March 12.
 - A manager records each notice, and mails it. The service sends no mail, and a notice still counts if its address is corrected afterward.
 - A notice's wait counts from its mailing day, or from its `taken_on` if it has none. A mailing day is from `taken_on` through today. It can be replaced but not removed, and only the latest one is kept, with who recorded it.
-- A mailing day is refused if it would put one of its case's steps inside the wait of the step before, even in a closed case. A lapsed step is left out, and a notice goes by its mailing day. So if two notices were both mailed late, the later one's day may have to be recorded first.
+- A mailing day that would put one notice inside the wait of the notice before is refused. So if two notices were both mailed late, the later one's day may have to be recorded first.
 - Among charges of one kind, the oldest is paid first.
 - An overpayment is credit on that lease alone, and never pays the same tenant's debt on another. It pays later charges as they come, the oldest payment's first, until staff record its refund.
 - Rent is due monthly on the day that the lease started, or on the last day of a shorter month. It's fixed for the lease, and isn't prorated. A fee is due on the day that it's added.
@@ -38,7 +39,7 @@
 - Unless a reversal reopens a closed case, whatever is owed then or later starts again from the first notice, under the current policy. Its grace counts from the day that it fell due, so that notice may be due at once.
 - The sale ends the lease. Staff record its proceeds as a payment, and any surplus is the tenant's credit.
 - A move-out is the staff's word that the unit is empty, so it needs no notices, but during a lockout only the owner may record it. It closes any case, and the debt stays. An ended lease still takes payments, fees, reversals, waivers and mailing days, but no steps.
-- A manager may record a payment that lifts a lockout, then a move-out, and then reverse the payment. The move-out stands, since a check can bounce after the tenant has left. The payment shows who recorded and reversed it.
+- A manager may record a payment that lifts a lockout, then a move-out, and then reverse the payment. The move-out stands, since a check can bounce after the tenant has left. The payment shows who recorded and reversed it. A manager may likewise record a move-out once a mailing day has lapsed the lockout.
 - A mistaken lease can only be ended, and even if it hadn't started, the unit's next lease can't start before that day.
 - A reversal or a waiver can't be undone. A payment that was reversed by mistake is recorded again, as a new one.
 - When a payment's credit pays a charge that a reversal made owed again, that's a new share. So a receipt can list one charge twice.

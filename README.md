@@ -37,7 +37,11 @@ Once they meet it, the case closes and any lockout is lifted. Its `case_status` 
 ## Recording a mailing day
 A notice's wait counts from its `taken_on`, unless staff record the day that it was really mailed. It then counts from `mailed_on`. Taking a step, `next_step_on` and the due list all follow that, and `last_notice_on` shows it for the lease's last notice. The step shows `mailed_on` and `mailing_recorded_by`, which are null until then. Sending another day replaces it. That works on any notice, even in a closed case or on an ended lease, and changes nothing about what's owed or the notice's sum.
 
-A day gets 409 `bad_mailing_day` if it's before the notice's `taken_on`, or after today. So does one that would put a step inside the wait of the step before it. A lapsed step is left out, and the next notice goes by its own mailing day. Say that a notice with a 10-day wait was recorded on January 7, and the next step came on January 19. January 8 is then accepted, and January 9 isn't. So record a late postmark before taking the next step.
+A day gets 409 `bad_mailing_day` if it's before the notice's `taken_on`, or after today.
+
+In an open case, a day for the policy's last notice is accepted even if it puts the lockout inside that notice's wait. The lockout and any lien steps then lapse at once, for good, and the tenant is let in. Staff take them again, each with its whole wait. A day that leaves the wait whole lapses nothing.
+
+**A clash between two notices, or any clash in a closed case, gets 409 `bad_mailing_day`.** A day clashes if it would put a step inside the wait of the step before it. A lapsed step is left out, and the next notice goes by its own mailing day. Say that a notice with a 10-day wait was recorded on January 7, and the next notice on January 19. January 8 is then accepted, and January 9 isn't. So record a late postmark before the next notice, and before the sale.
 
 ## Reversing a payment
 A reversal undoes a whole payment, such as a check that bounced. The payment stays in the history, with `reversed_on`, `reversed_by` and `reversal_reason`, and its receipt still lists its shares. Each share is owed again on its own charge, with the original due date. The payment's credit becomes 0, and any part that was refunded becomes an `other` charge, due today. Other payments' shares don't move, and their credit then pays what's owed.
@@ -87,22 +91,22 @@ A list is `{"items": […], "next": …}`, with up to 200 items. Pass `next` as 
 ## What's proved, and what's tested
 **Proved, for every input:**
 - The function that allows a step (src/arrears.stet) allows a lockout only after each of the policy's notices, in order and with its whole wait. A lien step also waits for the lockout, and the sale for each lien step. It allows nothing when nothing is owed or nothing is past its grace, and always allows the next step once that's due. For the waits between steps already taken, the proof relies on a check of the saved history, which runs on every call.
-- The function that fits a mailing day into a case (src/arrears.stet) accepts it exactly when each step would still come after the whole wait of the one before. That the day is from `taken_on` through today isn't proved.
+- The function that fits a mailing day into a case (src/arrears.stet) leaves the case as it is exactly when each step would still come after the whole wait of the one before. Otherwise it has the lockout lapse exactly when the case is open, the day is its last notice's, and the notices keep their waits. So it never refuses a later day for an open case's last notice. That the day is from `taken_on` through today isn't proved.
 - The function that splits a payment (src/split.stet) gives each cent to a charge or to credit, and no charge more than is owed on it. A charge gets nothing until those ahead of it in the owner's order are paid off.
 - What that split leaves owing is the balance less the payment. It leaves no debt exactly when the payment covers the balance.
 - The functions that charge rent, reopen a case and end a lease (src/ledger.stet) are only called for a lease that was read as active.
 
-**A wait is only as right as the days that staff recorded.** If a notice was mailed late, and its postmark was never recorded, was refused or was replaced by an earlier day, the tenant may get less than the whole wait. Refusing a postmark doesn't lift a lockout, or stop a lien or a sale.
+**A wait is only as right as the days that staff recorded.** If a notice was mailed late, and its postmark was never recorded, was refused or was replaced by an earlier day, the tenant may get less than the whole wait. A postmark that's refused for a clash between two notices doesn't lift a lockout, or stop a lien or a sale.
 
 The proofs stop at SQL, and at the calendar. So these aren't proved, and are left to the checks and tests below:
 - That those functions are given the right rows and today's date, and that their answers are saved.
-- That a notice's wait counts from its mailing day, and that lapsed steps are left out.
+- That a notice's wait counts from its mailing day, that the lockout and the lien steps are the ones that lapse, and that lapsed steps are left out.
 - That paying in full, or meeting a notice's sum, closes a case.
 - What a reversal or a waiver does.
 
 **Checked at run time.** Postgres refuses a commit that breaks one of these, whichever route or job made it (src/database.stet):
 - A policy goes from its notices to one lockout, its lien steps and one sale, and never changes once it's saved.
-- A step follows the one before it, which mustn't have lapsed, and its wait, which counts from any mailing day. It needs an unpaid charge that's past its grace. It's never deleted or changed, except that a lockout or a lien step may lapse, for good, and a notice's mailing day may be recorded or replaced.
+- A step follows the one before it, which mustn't have lapsed, and its wait, which counts from any mailing day. It needs an unpaid charge that's past its grace. It's never deleted or changed, except that a lockout or a lien step may lapse, for good and with every step after it, and a notice's mailing day may be recorded or replaced.
 - A mailing day isn't before its notice's `taken_on`, and puts no step that hasn't lapsed inside the wait of the one before.
 - A case is open only while something is owed and its lease is active, and is closed as paid only if nothing is owed. A sale, its case's closing and the end of its lease are saved together. An ended lease stays that way.
 - A closed case stays closed, unless it's the lease's latest and was paid or cured since reversals were added. It then reopens only with its lockout and lien steps lapsed.
@@ -117,8 +121,8 @@ Most of those look at a row only as it's added or closed. They don't check rows 
 The server also checks that a case's saved history kept its waits, before it adds a step or a mailing day.
 
 **Only tested:**
-- **Changes at the same moment.** A payment in full is overlapped with the first notice, the lockout, a lien step and the sale, in both orders. So is a payment of the named sum, with later steps, and the rent job, with a payment, a move-out and a sale. A reversal is overlapped with another, a refund, a fee and a sale, and a waiver with a payment and a lockout. A mailing day is overlapped with the next step, and with another notice's. Two spellings of a label are sent at once (src/races.tests). test/race.py races two real servers.
-- **The due list and `is_locked_out`,** which SQL works out a second time. They're compared with a plain model at every stage of a case (src/model.tests). So are the order in which saved charges are paid, refunds, move-outs, mailing days, that a reversal charges for its refund and reopens a case when it should, and that rent is charged when it falls due.
+- **Changes at the same moment.** A payment in full is overlapped with the first notice, the lockout, a lien step and the sale, in both orders. So is a payment of the named sum, with later steps, and the rent job, with a payment, a move-out and a sale. A reversal is overlapped with another, a refund, a fee and a sale, and a waiver with a payment and a lockout. A mailing day is overlapped with the next notice, the lockout, a lien step, the sale, and another notice's day. Two spellings of a label are sent at once (src/races.tests). test/race.py races two real servers.
+- **The due list and `is_locked_out`,** which SQL works out a second time. They're compared with a plain model at every stage of a case (src/model.tests). So are the order in which saved charges are paid, refunds, move-outs, mailing days and the steps that they lapse, that a reversal charges for its refund and reopens a case when it should, and that rent is charged when it falls due.
 - **Who may see and do what,** on every route (src/main.tests), and that only the owner waives rent (src/waivers.tests).
 - **That a manager can't record a move-out during a lockout,** even one that's being saved at that moment (src/model.tests and src/races.tests).
 - **That nothing is saved with a token once it's revoked or replaced,** even by a request that had begun, and **that a manager's revocation ends the tokens they handed out,** even one that they were handing out then (src/accounts.tests, src/races.tests and test/race.py).

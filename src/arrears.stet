@@ -93,21 +93,51 @@ proof fn waits_add_up(case: Case, at: Int, today: Date) {
   if at < last { waits_add_up(case, at + 1, today) }
 }
 
-// True if the step with this number could have been done on `day` instead. A later day shortens its
-// own wait, and an earlier one shortens the wait before it.
-pub fn Case.keeps_waits_if_moved(self, number: Int, day: Date) -> Bool {
+// What a notice's mailing day does to its case. The lien steps lapse with the lockout.
+pub type Fit = fits | lapses_lockout | clashes
+
+// True if the case's first `count` steps would each have their whole wait before the next, had the
+// one with this number been done on `day`.
+spec fn keeps_waits(case: Case, count: Int, number: Int, day: Date) -> Bool {
+  every i in 1..count {
+    whole_days_between(
+      if i == number { day } else { case.done_on[i - 1] },
+      if i + 1 == number { day } else { case.done_on[i] },
+    ) >= case.policy.step_after(i - 1).wait_days
+  }
+}
+
+// Tries `day` for the notice with this number. A later day shortens its own wait, and an earlier
+// one shortens the wait before it.
+pub fn Case.fit_mailing(self, number: Int, day: Date, is_open: Bool) -> Fit {
   require 1 <= number <= @done_on.size
 
-  // A day is refused just if some step of the case would then lose any of its wait.
-  claim result == every i in 1..@done_on.size {
-    whole_days_between(
-      if i == number { day } else { @done_on[i - 1] },
-      if i + 1 == number { day } else { @done_on[i] },
-    ) >= @policy.step_after(i - 1).wait_days
+  spec notices = @policy.notices.size
+
+  // The case is left as it is just if no step would lose any of its wait.
+  claim (result == :fits) == keeps_waits(self, @done_on.size, number, day)
+
+  // Otherwise, an open case goes back to its notices if the day is the last one's, and they fit.
+  claim (result == :lapses_lockout)
+    == (result != :fits
+      and is_open
+      and number == notices
+      and keeps_waits(self, notices, number, day))
+
+  // While the goods can still be sold, a later postmark for the last notice is never turned away.
+  claim if is_open and number == notices and day.day_number() >= @done_on[number - 1].day_number() {
+    result != :clashes
   }
 
   at = number - 1
-  (at == 0 or has_waited(@done_on[at - 1], @policy.step_after(at - 1).wait_days, day))
-    and (number == @done_on.size
-      or has_waited(day, @policy.step_after(at).wait_days, @done_on[at + 1]))
+  if at > 0 and not has_waited(@done_on[at - 1], @policy.step_after(at - 1).wait_days, day) {
+    return :clashes
+  }
+
+  if number == @done_on.size
+      or has_waited(day, @policy.step_after(at).wait_days, @done_on[at + 1]) {
+    return :fits
+  }
+
+  if is_open and number == @policy.notices.size { :lapses_lockout } else { :clashes }
 }

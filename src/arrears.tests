@@ -21,16 +21,25 @@ expect step_name(["9999-12-30"], 2, "9999-12-31") fails :still_waiting
 // The clock has been set back.
 expect step_name(["2027-06-01"], 2, "2027-05-01") fails :still_waiting
 
-fn can_move(done_on: [Str], number: Int, day: Str) -> Bool {
+fn fit(done_on: [Str], number: Int, day: Str, is_open: Bool = true) -> Fit {
   case = Case { policy: scenes.usual_policy(), done_on: done_on.map(on) }
-  case.keeps_waits_if_moved(number, on(day))
+  case.fit_mailing(number, on(day), is_open)
 }
 
-expect can_move(["2027-03-07"], 1, "9999-12-31")
-expect can_move(["2027-03-07", "2027-03-20"], 1, "2027-03-09")
-expect not can_move(["2027-03-07", "2027-03-20"], 1, "2027-03-10")
-expect can_move(["2027-03-07", "2027-03-20"], 2, "2027-03-18")
-expect not can_move(["2027-03-07", "2027-03-20"], 2, "2027-03-17")
+expect fit(["2027-03-07"], 1, "9999-12-31") == :fits
+expect fit(["2027-03-07", "2027-03-20"], 1, "2027-03-09") == :fits
+expect fit(["2027-03-07", "2027-03-20"], 1, "2027-03-10") == :clashes
+expect fit(["2027-03-07", "2027-03-20"], 2, "2027-03-18") == :fits
+expect fit(["2027-03-07", "2027-03-20"], 2, "2027-03-17") == :clashes
 
 // Two notices can't change places, however far apart that leaves them.
-expect not can_move(["2027-03-07", "2027-03-20"], 1, "9999-12-31")
+expect fit(["2027-03-07", "2027-03-20"], 1, "9999-12-31") == :clashes
+
+const locked_out: [Str; 3] = ["2027-03-07", "2027-03-20", "2027-04-05"]
+
+expect fit(locked_out, 2, "2027-03-21") == :fits
+expect fit(locked_out, 2, "2027-03-22") == :lapses_lockout
+expect fit(locked_out, 2, "9999-12-31") == :lapses_lockout
+expect fit(locked_out, 2, "2027-03-22", is_open: false) == :clashes
+expect fit(locked_out, 2, "2027-03-17") == :clashes
+expect fit(locked_out, 1, "2027-03-22") == :clashes

@@ -816,5 +816,15 @@ pub Migrations is db.Schema {
             order by notice.number desc limit 1))
         """,
     ),
+    // `mailing_keeps_each_wait` compares neighbors, so it would miss a lien whose lockout had
+    // lapsed.
+    db_rules.on_update(
+      "later_steps_lapse_too",
+      "step_taken",
+      """
+        not new.is_lapsed or not exists (
+          select 1 from step_taken where case_id = new.case_id and number > new.number and not is_lapsed)
+        """,
+    ),
   ]
 }

@@ -195,6 +195,20 @@ test "the database counts a wait from the mailing day, and lets no mailing day c
   })
 }
 
+test "the database lets a mailing day cut a wait short only if every later step lapses" {
+  with_desk(() => {
+    advance_through(new_lease(new_tenant("ann"), "A1"), 4)
+    late = set_mailing(2, "2027-03-19")
+    expect_refusal("mailing_keeps_each_wait", [copy late, lapse_from(4)])
+    expect_refusal("later_steps_lapse_too", [
+      copy late,
+      "update step_taken set is_lapsed = true where number = 3",
+    ])
+
+    commit([late, lapse_from(3)])
+  })
+}
+
 test "the database reopens no case but a lease's latest" {
   with_desk(() => {
     lease = new_lease(new_tenant("ann"), "A1")

@@ -303,6 +303,11 @@ fn reopen_latest_case(edit tx: Tx, lease: LockedLease) {
     """)
     else return
 
+  lapse_lockout(edit tx, lease, case_id)
+}
+
+// Takes a case back to its notices. Its lockout and its lien steps stay in the history.
+pub fn lapse_lockout(edit tx: Tx, lease: LockedLease, case_id: Int) {
   tx.execute("""
     update {lease.steps()} set is_lapsed = true
     where case_id = {case_id} and not is_lapsed and number in (

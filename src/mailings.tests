@@ -220,20 +220,20 @@ test "a lockout lapses only once a day cuts its wait short, and then for good" {
   })
 }
 
-type Ending = still_open | paid | moved_out | sold
+type Ending = paid | cured | moved_out | sold
 
 test "a mailing day is refused if the lockout came inside its wait, however the case ended" {
   ending = each(Ending.all)
   with_server(() => {
     lease = scenes.lease_with_lien()
     match ending {
-      :still_open => {}
       :paid => pay_on("2027-02-15", lease, 20_000)
+      :cured => pay_on("2027-02-15", lease, 10_000)
       :moved_out => expect owner().post("{lease}/move-out", "").status() == 200
       :sold => _ = step_on("2027-03-13", lease, 5)
     }
 
-    expect_bad_day(lease, 2, "2027-01-19")
+    for day in ["2027-01-19", "2027-01-20"] { expect_bad_day(lease, 2, day) }
     expect mail(owner(), lease, 2, "2027-01-18").status() == 200
   })
 }
@@ -246,7 +246,8 @@ test "a lapsed lockout doesn't stop a mailing day, and the next lockout waits fo
     expect mail(owner(), lease, 4, "2027-02-10").text_at("code") == "not_a_notice"
     expect mail(owner(), lease, 2, "2027-01-30").status() == 200
     expect_first_allowed(lease, 3, "2027-02-14")
-    expect_bad_day(lease, 2, "2027-01-31")
+    expect mail(owner(), lease, 2, "2027-01-31").status() == 200
+    expect lapsed_steps(lease) == [3, 4, 3]
   })
 }
 

@@ -318,21 +318,47 @@ test "a sale that's asked for during a reversal doesn't follow from the steps th
   })
 }
 
-test "a later mailing day that's being saved stops the next step, and is refused if it's second" {
-  number = each(2, 3)
+test "a later mailing day that's being saved stops the next notice, and is refused if it's second" {
   is_mailing_first = each(true, false)
   with_desk(() => {
-    lease = lease_due_for(number)
+    lease = lease_due_for(2)
     (mailing, step) = overlap_either_way(
       is_mailing_first,
-      () => scenes.mail(owner(), lease, number - 1, step_days[number - 1]),
-      () => advance(owner(), lease, number),
+      () => scenes.mail(owner(), lease, 1, step_days[1]),
+      () => advance(owner(), lease, 2),
     )
 
     if is_mailing_first {
       expect mailing.status() == 200 and step.text_at("code") == "still_waiting"
     } else {
       expect step.status() == 201 and mailing.text_at("code") == "bad_mailing_day"
+    }
+  })
+}
+
+test "a late postmark stops a lockout, a lien or a sale, or lapses any but a sale that's first" {
+  number = each(3, 4, 6)
+  is_mailing_first = each(true, false)
+  with_desk(() => {
+    lease = lease_due_for(number)
+    (mailing, step) = overlap_either_way(
+      is_mailing_first,
+      () => scenes.mail(owner(), lease, 2, "2027-03-19"),
+      () => advance(owner(), lease, number),
+    )
+
+    if is_mailing_first {
+      expect step.text_at("code") == if number == 3 { "still_waiting" } else { "not_next" }
+    } else {
+      expect step.status() == 201
+    }
+
+    if number == step_days.size and not is_mailing_first {
+      expect mailing.text_at("code") == "bad_mailing_day" and scenes.lapsed_steps(lease) == []
+    } else {
+      taken = if is_mailing_first { number - 1 } else { number }
+      expect mailing.status() == 200 and owner().get(lease).json_at("is_locked_out") == "false"
+      expect scenes.lapsed_steps(lease) == List.filled_by(taken - 2, i => i + 3)
     }
   })
 }

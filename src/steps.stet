@@ -1,6 +1,7 @@
 // Staff take an overdue lease through its notices, the lockout, the lien steps and the sale. The
 // first notice opens a case, and ledger.stet closes it once its latest notice's sum is met. If
-// a reversal reopens it, the lockout and the lien steps lapse, and have to be taken again.
+// a reversal reopens it, or a mailing day shows that the lockout came too soon, the lockout and the
+// lien steps lapse, and have to be taken again.
 import error
 import json { Json }
 import sql { Row }
@@ -148,12 +149,15 @@ fn record_mailing(staff: Staff, edit tx: Tx, id: Int, step_id: Int, mailing: Mai
     )
   }
 
-  // Otherwise a lockout, a lien or a sale could rest on a notice that didn't get its whole wait.
+  // No lockout, lien or sale may rest on a notice that didn't get its whole wait.
   saved = row.required(
     tx.one<SavedCase>("select id, policy_id from {lease.cases()} where id = {notice.case_id}")
   )
-  if not load_case(edit tx, lease, saved).keeps_waits_if_moved(notice.number, mailing.mailed_on) {
-    fail error.conflict(
+  case = load_case(edit tx, lease, saved)
+  match case.fit_mailing(notice.number, mailing.mailed_on, is_open: notice.case_status == :open) {
+    :fits => {}
+    :lapses_lockout => ledger.lapse_lockout(edit tx, lease, saved.id)
+    :clashes => fail error.conflict(
       "That day would put a step inside the wait of the one before it.",
       code: "bad_mailing_day",
     )

@@ -99,19 +99,29 @@ with desk.running() as server:
     assert server.call("GET", "/leases/9001/steps")["items"][0]["case_status"] == "paid"
     assert len(timed(server, "GET", "/leases/9001/waivers")["items"]) == 100
 
-    # The longest case has had every step but its sale. Once it's sold, its notices get mailing days.
-    longest = due[1]["id"]
-    desk.sql(f"""
-        insert into charge (lease_id, kind, cents, unpaid_cents, due_on)
-        values ({longest}, 'other', 100, 100, current_date - 103 * 3651);
-        insert into arrears_case (lease_id, policy_id) values ({longest}, 1);
-        insert into step_taken
-          (lease_id, case_id, policy_id, number, taken_on, balance_cents, address, taken_by,
-            last_charge_id)
-        select {longest}, {longest}000000001, 1, number, current_date - (102 - number) * 3651, 200,
-          '1 Elm', 1, {longest}000000002
-        from generate_series(1, 101) number order by number
-    """)
+    # The two longest cases have had every step but the sale.
+    longest, postmarked = due[1]["id"], due[2]["id"]
+    for lease in [longest, postmarked]:
+        desk.sql(f"""
+            insert into charge (lease_id, kind, cents, unpaid_cents, due_on)
+            values ({lease}, 'other', 100, 100, current_date - 103 * 3651);
+            insert into arrears_case (lease_id, policy_id) values ({lease}, 1);
+            insert into step_taken
+              (lease_id, case_id, policy_id, number, taken_on, balance_cents, address, taken_by,
+                last_charge_id)
+            select {lease}, {lease}000000001, 1, number, current_date - (102 - number) * 3651, 200,
+              '1 Elm', 1, {lease}000000002
+            from generate_series(1, 101) number order by number
+        """)
+
+    # In one, a late postmark lapses the lockout and all 50 lien steps.
+    path = f"/leases/{postmarked}/steps"
+    notice, lockout = server.call("GET", path)["items"][49:51]
+    timed(server, "POST", f"{path}/{notice['id']}/mailed", {"mailed_on": lockout["taken_on"]})
+    lapsed = [each["is_lapsed"] for each in server.call("GET", path)["items"]]
+    assert lapsed == [False] * 50 + [True] * 51
+
+    # Once the other is sold, its notices get mailing days.
     timed(server, "POST", f"/leases/{longest}/steps", {"number": 102})
     history = server.call("GET", f"/leases/{longest}/steps")["items"]
     for notice, following in [history[0:2], history[49:51]]:

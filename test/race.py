@@ -97,12 +97,13 @@ def race_mailings(first, second, pool):
             pool.submit(first.send, "POST", f"{lease}/steps/{id}000000001/mailed", {"mailed_on": today}),
             pool.submit(second.send, "POST", f"{lease}/steps", {"number": 2}),
         ]
-        codes = [each.result()[1].get("code") for each in sent]
+        (mailing, _), (status, step) = (each.result() for each in sent)
+        assert mailing == 200 and (status == 201 or step["code"] == "still_waiting"), (mailing, step)
+
         standing = first.call("GET", lease)
-        if standing["last_notice_on"] == today:
-            assert codes == [None, "still_waiting"] and not standing["is_locked_out"], (codes, standing)
-        else:
-            assert codes == ["bad_mailing_day", None] and standing["is_locked_out"], (codes, standing)
+        assert standing["last_notice_on"] == today and not standing["is_locked_out"], standing
+        lapsed = [each["is_lapsed"] for each in first.call("GET", f"{lease}/steps")["items"]]
+        assert lapsed == ([False, True] if status == 201 else [False]), lapsed
 
 
 def race_rent_jobs(servers, pool):
