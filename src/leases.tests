@@ -85,6 +85,21 @@ test "moving out stops the rent and the case, keeps the debt and frees the unit"
   })
 }
 
+test "a move-out takes no body or an empty object, and refuses a date" {
+  with_server(() => {
+    lease = scenes.lease_from_january()
+    other = new_lease(new_tenant("bo"), "B1", starts_on: "2027-01-01")
+    scenes.skip_to("2027-01-07")
+    for body in [`{"ended_on": "2027-02-01"}`, `{"ended_on": "2027-01-07"}`, "nonsense"] {
+      expect owner().post("{lease}/move-out", body).status() == 400
+      expect owner().get(lease).json_at("ended_on") == "null"
+    }
+
+    expect owner().post("{lease}/move-out", `{}`).text_at("ended_on") == "2027-01-07"
+    expect owner().post("{other}/move-out", "").text_at("ended_on") == "2027-01-07"
+  })
+}
+
 test "a lease that's ended before it starts is never charged" {
   with_desk(() => {
     lease = new_lease(new_tenant("ann"), "A1", starts_on: "2027-03-10")
