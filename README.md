@@ -82,7 +82,7 @@ Send a token as `Authorization: Bearer …`. Staff are the managers and the owne
 | `POST /leases/:id/payments/:payment_id/reverse` | Staff | `reason`. Undoes the whole payment, and returns its receipt. A second try gets 409 `already_reversed` |
 | `POST /leases/:id/steps` | Staff | `number`, which has to be the lease's `next_step_number` |
 | `POST /leases/:id/steps/:step_id/mailed` | Staff | `mailed_on`. Records or replaces a notice's mailing day, and returns the step. A lockout, a lien step or a sale gets 409 `not_a_notice` |
-| `POST /leases/:id/move-out` | Staff | Ends the lease. While it's locked out only the owner may, and a manager gets 403 |
+| `POST /leases/:id/move-out` | Staff | Ends the lease today. It takes no body or `{}`, and any other gets 400. While it's locked out only the owner may, and a manager gets 403 |
 | `GET /leases/:id/charges`, `/payments`, `/payments/:payment_id`, `/waivers`, `/steps` | Own | The lease's history, oldest first |
 | `GET /healthz` | Anyone | 200 while the server is up, even if the database isn't |
 
@@ -124,6 +124,7 @@ The server also checks that a case's saved history kept its waits, before it add
 - **Changes at the same moment.** A payment in full is overlapped with the first notice, the lockout, a lien step and the sale, in both orders. So is a payment of the named sum, with later steps, and the rent job, with a payment, a move-out and a sale. A reversal is overlapped with another, a refund, a fee and a sale, and a waiver with a payment and a lockout. A mailing day is overlapped with the next notice, the lockout, a lien step, the sale, and another notice's day. Two spellings of a label are sent at once (src/races.tests). test/race.py races two real servers.
 - **The due list and `is_locked_out`,** which SQL works out a second time. They're compared with a plain model at every stage of a case (src/model.tests). So are the order in which saved charges are paid, refunds, move-outs, mailing days and the steps that they lapse, that a reversal charges for its refund and reopens a case when it should, and that rent is charged when it falls due.
 - **Who may see and do what,** on every route (src/main.tests), and that only the owner waives rent (src/waivers.tests).
+- **That no change to a lease ignores a field in its body** (src/bodies.tests).
 - **That a manager can't record a move-out during a lockout,** even one that's being saved at that moment (src/model.tests and src/races.tests).
 - **That nothing is saved with a token once it's revoked or replaced,** even by a request that had begun, and **that a manager's revocation ends the tokens they handed out,** even one that they were handing out then (src/accounts.tests, src/races.tests and test/race.py).
 - **That a tenant's replies don't depend on another tenant's account,** even through a refusal, a page's `next` or an id (src/access.tests). That leaves out how long a reply takes, and the ids of accounts and leases, which do show how many came before (NOTES.md).

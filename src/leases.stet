@@ -87,9 +87,17 @@ fn rent_unit(staff: Staff, edit tx: Tx, new: NewLease) -> Created<Standing> {
   Created(standing.of_locked(edit tx, lease))
 }
 
+data NoFields is Json {}
+
 // Records that the tenant has emptied the unit. With no goods left, there's nothing to take a lien
 // on, so any case is closed.
-fn move_out(staff: Staff, edit tx: Tx, id: Int) -> Standing {
+fn move_out(staff: Staff, edit tx: Tx, id: Int, body: http.Body) -> Standing {
+  if not body.bytes.is_empty() {
+    _ = json.decode_strict<NoFields>(body.bytes) catch _ {
+      fail error.bad_request("A move-out ends the lease today. Send no body, or an empty object.")
+    }
+  }
+
   lease = ledger.open(edit tx, staff, id)
   ledger.check_active(lease)
   ledger.end_lease(edit tx, staff, lease, :moved_out)
