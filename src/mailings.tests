@@ -142,6 +142,31 @@ test "a notice's wait counts from its mailing day" {
   })
 }
 
+test "only the owner replaces a mailing day with an earlier one" {
+  with_server(() => {
+    (lease, meg) = (scenes.lease_with_notices(), new_manager("meg"))
+    skip_to("2027-02-02")
+    recorded = mail(owner(), lease, 2, "2027-01-28")
+    expect mail(meg.client, lease, 2, "2027-01-18").status() == 403
+    for day in ["2027-01-17", "2027-02-03"] {
+      refused = mail(meg.client, lease, 2, day)
+      expect refused.status() == 409 and refused.text_at("code") == "bad_mailing_day"
+    }
+
+    expect owner().get("{lease}/steps").json_at("items.1") == recorded.body
+    expect recorded.int_at("mailing_recorded_by") == 1 and next_step(lease) == (3, "2027-02-12")
+    expect advance(meg.client, lease, 3).text_at("code") == "still_waiting"
+
+    expect mail(meg.client, lease, 2, "2027-01-28").status() == 200
+    expect mail(meg.client, lease, 2, "2027-01-29").int_at("mailing_recorded_by") == meg.id
+    expect mail(meg.client, lease, 2, "2027-01-28").status() == 403  // Not even their own day.
+    expect next_step(lease) == (3, "2027-02-13")
+
+    expect mail(owner(), lease, 2, "2027-01-18").status() == 200
+    expect next_step(lease) == (3, "2027-02-02")
+  })
+}
+
 test "an earlier notice takes a mailing day, and only the latest one's moves the lockout" {
   with_server(() => {
     (lease, meg) = (lease_with_notice(), new_manager("meg").client)
