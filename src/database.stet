@@ -826,5 +826,13 @@ pub Migrations is db.Schema {
           select 1 from step_taken where case_id = new.case_id and number > new.number and not is_lapsed)
         """,
     ),
+    db_rules.on_update(
+      "only_owner_moves_mailing_earlier",
+      "step_taken",
+      """
+        (new.mailed_on < old.mailed_on) is not true
+          or (select role from account where id = new.mailing_recorded_by) = 'owner'
+        """,
+    ),
   ]
 }

@@ -142,9 +142,9 @@ test "the database reopens a case with only its notices, and lets no step follow
   })
 }
 
-fn set_mailing(number: Int, day: Str) -> sql.Statement {
+fn set_mailing(number: Int, day: Str, recorded_by: Int = 1) -> sql.Statement {
   """
-    update step_taken set mailed_on = {day}::text::date, mailing_recorded_by = 1
+    update step_taken set mailed_on = {day}::text::date, mailing_recorded_by = {recorded_by}
     where number = {number}
     """
 }
@@ -192,6 +192,16 @@ test "the database counts a wait from the mailing day, and lets no mailing day c
 
     commit([insert_step(3, "2027-04-05")])
     expect_refusal("mailing_keeps_each_wait", [set_mailing(2, "2027-03-22")])
+  })
+}
+
+test "the database lets only the owner move a mailing day earlier" {
+  with_desk(() => {
+    advance_through(new_lease(new_tenant("ann"), "A1"), 1)
+    meg = scenes.new_manager("meg").id
+    for day in ["2027-03-08", "2027-03-08", "2027-03-09"] { commit([set_mailing(1, day, meg)]) }
+    expect_refusal("only_owner_moves_mailing_earlier", [set_mailing(1, "2027-03-08", meg)])
+    commit([set_mailing(1, "2027-03-07")])
   })
 }
 

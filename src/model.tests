@@ -340,10 +340,10 @@ fn Lease.try_step(edit self, rules: Rules, today: Int) {
   if stage.kind == "sale" { @end(today, "sold") }
 }
 
-fn Lease.mail(edit self, today: Int, back: Int, days_late: Int) {
+fn Lease.mail(edit self, today: Int, rank: Rank, back: Int, days_late: Int) {
   at = @history.size - 1 - back
   day = (@history.get(at)?.day else today) + days_late
-  reply = scenes.mail(owner(), @path, at + 1, "{date_of(day)}")
+  reply = scenes.mail(rank.client(), @path, at + 1, "{date_of(day)}")
   if at < 0 {
     expect reply.status() == 404
     return
@@ -361,7 +361,11 @@ fn Lease.mail(edit self, today: Int, back: Int, days_late: Int) {
 
   if @history[at].stage.kind != "notice" {
     expect reply.text_at("code") == "not_a_notice"
-  } else if days_late < 0 or day > today or not gives_every_wait(changed) {
+  } else if days_late < 0 or day > today {
+    expect reply.text_at("code") == "bad_mailing_day"
+  } else if rank == :manager and day < @history[at].counts_from() {
+    expect reply.status() == 403
+  } else if not gives_every_wait(changed) {
     expect reply.text_at("code") == "bad_mailing_day"
   } else {
     expect reply.status() == 200
@@ -458,7 +462,7 @@ type Action =
   | waive(UnitName, Rank, FromLatest, Amount)
   | try_step(UnitName)
   | take_steps(UnitName, Count)  // Each is tried the day before it's due, and then on its day.
-  | mail(UnitName, FromLatest, DaysLate)
+  | mail(UnitName, Rank, FromLatest, DaysLate)
   | move_out(UnitName, Rank)
   | rent_again(UnitName, DaysFromToday)
   | set_policy(PolicyNumber)
@@ -495,7 +499,7 @@ fn Model.act(edit self, action: Action) {
         @lease(unit).try_step(rules, now)
       }
     }
-    :mail(unit, back, days_late) => @lease(unit).mail(today, back, days_late)
+    :mail(unit, rank, back, days_late) => @lease(unit).mail(today, rank, back, days_late)
     :move_out(unit, rank) => @lease(unit).move_out(today, rank)
     :rent_again(unit, days) => @rent(unit, today + days)
     :set_policy(number) => @set_rules(all_rules[number])
@@ -649,28 +653,33 @@ test "they agree when a notice is mailed late, before or after any later step" {
   play(2, [
     :take_steps(:b, each(1..=5)),
     :wait_days(2),
-    :mail(:b, 1, 1),
-    :mail(:b, 0, 3),
-    :mail(:b, 0, 2),
-    :mail(:b, 1, 2),
-    :mail(:b, 2, 1),
-    :mail(:b, 0, 1),
+    :mail(:b, :owner, 1, 1),
+    :mail(:b, :owner, 0, 3),
+    :mail(:b, :owner, 0, 2),
+    :mail(:b, :owner, 1, 2),
+    :mail(:b, :owner, 2, 1),
+    :mail(:b, :owner, 0, 1),
     :pay_in_full(:b),
     :reverse_payment(:b, 0),
-    :mail(:b, 2, 2),
+    :mail(:b, :owner, 2, 2),
     :take_steps(:b, 2),
   ])
 }
 
 // These all go to one lease too, so that its notices' mailing days get in each other's way.
-type Errand = mail(FromLatest, DaysLate) | wait_a_day | take_step | pay_in_full | reverse_payment
+type Errand =
+  | mail(Rank, FromLatest, DaysLate)
+  | wait_a_day
+  | take_step
+  | pay_in_full
+  | reverse_payment
 
 table Errand.action(self) -> Action {
-  :mail(back, days_late) => :mail(:b, back, days_late)
-  :wait_a_day            => :wait_days(1)
-  :take_step             => :take_steps(:b, 1)
-  :pay_in_full           => :pay_in_full(:b)
-  :reverse_payment       => :reverse_payment(:b, 0)
+  :mail(rank, back, days_late) => :mail(:b, rank, back, days_late)
+  :wait_a_day                  => :wait_days(1)
+  :take_step                   => :take_steps(:b, 1)
+  :pay_in_full                 => :pay_in_full(:b)
+  :reverse_payment             => :reverse_payment(:b, 0)
 }
 
 type Errands = List<Errand> where it.size <= 14
@@ -684,5 +693,11 @@ test "they agree on mailing days in a case that has had two notices" (errands: E
 test "they agree on mailing days once the tenant is locked out" (errands: Errands) {
   set_time_limit(5m)
   start: List<Action> = [:take_steps(:b, 2), :wait_days(2), :take_steps(:b, 2)]
-  play(0, start + errands.map(errand => errand.action()) + [:mail(:b, 2, 3)])
+  play(0, start + errands.map(errand => errand.action()) + [:mail(:b, :owner, 2, 3)])
+}
+
+test "they agree on who may replace a late postmark" (errands: Errands) {
+  set_time_limit(5m)
+  start: List<Action> = [:take_steps(:b, 1), :wait_days(3), :mail(:b, :owner, 0, 2)]
+  play(1, start + errands.map(errand => errand.action()) + [:mail(:b, :manager, 0, 1)])
 }

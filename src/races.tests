@@ -378,6 +378,19 @@ test "of two notices' mailing days that don't fit together, the second is refuse
   })
 }
 
+test "a manager can't move a day earlier than one that's being saved" {
+  with_desk(() => {
+    (meg, lease) = (scenes.new_manager("meg").client, lease_due_for(3))
+    (later, earlier) = overlap(
+      () => scenes.mail(owner(), lease, 2, "2027-03-28"),
+      () => scenes.mail(meg, lease, 2, "2027-03-18"),
+    )
+
+    expect later.status() == 200 and earlier.status() == 403
+    expect owner().get(lease).text_at("last_notice_on") == "2027-03-28"
+  })
+}
+
 test "revoking or replacing a token waits for its change that's being saved, and for no later one" {
   method = each("DELETE", "POST")
   with_desk(() => {
