@@ -19,6 +19,7 @@ None.
 13. Recording a mailing day never changes what I owe, a step's `taken_on`, the sum that it named, or what counts toward that sum.
 14. My lease is on the due list exactly when its next step may be taken.
 15. No lockout, lien step or sale rests on a wait that a recorded mailing day cuts short, even if it was being taken at that moment.
+16. No manager moves my notice's recorded mailing day earlier.
 
 ## Other rules
 - There's no policy until the owner sets one, and no unit can be rented until then. It needs 1 to 50 notices and 1 to 50 lien steps, and each wait is 0 to 3,650 days. Nothing checks it against the law.

@@ -37,7 +37,7 @@ Once they meet it, the case closes and any lockout is lifted. Its `case_status` 
 ## Recording a mailing day
 A notice's wait counts from its `taken_on`, unless staff record the day that it was really mailed. It then counts from `mailed_on`. Taking a step, `next_step_on` and the due list all follow that, and `last_notice_on` shows it for the lease's last notice. The step shows `mailed_on` and `mailing_recorded_by`, which are null until then. Sending another day replaces it. That works on any notice, even in a closed case or on an ended lease, and changes nothing about what's owed or the notice's sum.
 
-A day gets 409 `bad_mailing_day` if it's before the notice's `taken_on`, or after today.
+A day gets 409 `bad_mailing_day` if it's before the notice's `taken_on`, or after today, whoever sends it. Otherwise, only the owner may replace a recorded day with an earlier one, and a manager gets 403.
 
 In an open case, a day for the policy's last notice is accepted even if it puts the lockout inside that notice's wait. The lockout and any lien steps then lapse at once, for good, and the tenant is let in. Staff take them again, each with its whole wait. A day that leaves the wait whole lapses nothing.
 
@@ -81,7 +81,7 @@ Send a token as `Authorization: Bearer …`. Staff are the managers and the owne
 | `POST /leases/:id/payments/:payment_id/refund` | Staff | `cents`, which has to be that payment's `credit_cents` |
 | `POST /leases/:id/payments/:payment_id/reverse` | Staff | `reason`. Undoes the whole payment, and returns its receipt. A second try gets 409 `already_reversed` |
 | `POST /leases/:id/steps` | Staff | `number`, which has to be the lease's `next_step_number` |
-| `POST /leases/:id/steps/:step_id/mailed` | Staff | `mailed_on`. Records or replaces a notice's mailing day, and returns the step. A lockout, a lien step or a sale gets 409 `not_a_notice` |
+| `POST /leases/:id/steps/:step_id/mailed` | Staff, but only the owner for an earlier day | `mailed_on`. Records or replaces a notice's mailing day, and returns the step. A lockout, a lien step or a sale gets 409 `not_a_notice` |
 | `POST /leases/:id/move-out` | Staff | Ends the lease today. It takes no body or `{}`, and any other gets 400. While it's locked out only the owner may, and a manager gets 403 |
 | `GET /leases/:id/charges`, `/payments`, `/payments/:payment_id`, `/waivers`, `/steps` | Own | The lease's history, oldest first |
 | `GET /healthz` | Anyone | 200 while the server is up, even if the database isn't |
@@ -96,7 +96,7 @@ A list is `{"items": […], "next": …}`, with up to 200 items. Pass `next` as 
 - What that split leaves owing is the balance less the payment. It leaves no debt exactly when the payment covers the balance.
 - The functions that charge rent, reopen a case and end a lease (src/ledger.stet) are only called for a lease that was read as active.
 
-**A wait is only as right as the days that staff recorded.** If a notice was mailed late, and its postmark was never recorded, was refused or was replaced by an earlier day, the tenant may get less than the whole wait. A postmark that's refused for a clash between two notices doesn't lift a lockout, or stop a lien or a sale.
+**A wait is only as right as the days that staff recorded.** If a notice was mailed late, and its postmark was never recorded, was refused or was replaced by the owner with an earlier day, the tenant may get less than the whole wait. A postmark that's refused for a clash between two notices doesn't lift a lockout, or stop a lien or a sale.
 
 The proofs stop at SQL, and at the calendar. So these aren't proved, and are left to the checks and tests below:
 - That those functions are given the right rows and today's date, and that their answers are saved.
@@ -107,7 +107,7 @@ The proofs stop at SQL, and at the calendar. So these aren't proved, and are lef
 **Checked at run time.** Postgres refuses a commit that breaks one of these, whichever route or job made it (src/database.stet):
 - A policy goes from its notices to one lockout, its lien steps and one sale, and never changes once it's saved.
 - A step follows the one before it, which mustn't have lapsed, and its wait, which counts from any mailing day. It needs an unpaid charge that's past its grace. It's never deleted or changed, except that a lockout or a lien step may lapse, for good and with every step after it, and a notice's mailing day may be recorded or replaced.
-- A mailing day isn't before its notice's `taken_on`, and puts no step that hasn't lapsed inside the wait of the one before.
+- A mailing day isn't before its notice's `taken_on`, and puts no step that hasn't lapsed inside the wait of the one before. One that replaces a later day is recorded as the owner's.
 - A case is open only while something is owed and its lease is active, and is closed as paid only if nothing is owed. A sale, its case's closing and the end of its lease are saved together. An ended lease stays that way.
 - A closed case stays closed, unless it's the lease's latest and was paid or cured since reversals were added. It then reopens only with its lockout and lien steps lapsed.
 - A payment or a waiver records its lease's latest step, and a step its latest charge. A case can't be open while the payments and waivers that count meet its latest notice's sum, and is closed as cured only if they do and something is still owed.
@@ -121,7 +121,7 @@ Most of those look at a row only as it's added or closed. They don't check rows 
 The server also checks that a case's saved history kept its waits, before it adds a step or a mailing day.
 
 **Only tested:**
-- **Changes at the same moment.** A payment in full is overlapped with the first notice, the lockout, a lien step and the sale, in both orders. So is a payment of the named sum, with later steps, and the rent job, with a payment, a move-out and a sale. A reversal is overlapped with another, a refund, a fee and a sale, and a waiver with a payment and a lockout. A mailing day is overlapped with the next notice, the lockout, a lien step, the sale, and another notice's day. Two spellings of a label are sent at once (src/races.tests). test/race.py races two real servers.
+- **Changes at the same moment.** A payment in full is overlapped with the first notice, the lockout, a lien step and the sale, in both orders. So is a payment of the named sum, with later steps, and the rent job, with a payment, a move-out and a sale. A reversal is overlapped with another, a refund, a fee and a sale, and a waiver with a payment and a lockout. A mailing day is overlapped with the next notice, the lockout, a lien step, the sale, and another mailing day. Two spellings of a label are sent at once (src/races.tests). test/race.py races two real servers.
 - **The due list and `is_locked_out`,** which SQL works out a second time. They're compared with a plain model at every stage of a case (src/model.tests). So are the order in which saved charges are paid, refunds, move-outs, mailing days and the steps that they lapse, that a reversal charges for its refund and reopens a case when it should, and that rent is charged when it falls due.
 - **Who may see and do what,** on every route (src/main.tests), and that only the owner waives rent (src/waivers.tests).
 - **That no change to a lease ignores a field in its body** (src/bodies.tests).

@@ -149,6 +149,11 @@ fn record_mailing(staff: Staff, edit tx: Tx, id: Int, step_id: Int, mailing: Mai
     )
   }
 
+  // An earlier day takes back time that the tenant had been given.
+  if notice.mailed_on is some(recorded) and mailing.mailed_on < recorded and not staff.is_owner() {
+    fail error.new(403, "Only the owner may replace a mailing day with an earlier one.")
+  }
+
   // No lockout, lien or sale may rest on a notice that didn't get its whole wait.
   saved = row.required(
     tx.one<SavedCase>("select id, policy_id from {lease.cases()} where id = {notice.case_id}")
