@@ -124,3 +124,12 @@ test "the upgrade cures just the open cases whose notice's sum is met" {
     }
   })
 }
+
+test "a case that the upgrade cured can reopen for 60 days from the upgrade" {
+  (day, status) = each(("2027-04-21", "open"), ("2027-04-22", "cured"))
+  after_upgrade("2027-02-20", () => {
+    scenes.skip_to(day)
+    expect reverse_payment(owner(), "/leases/1", 1).status() == 200
+    expect case_statuses("/leases/1")[0] == status
+  })
+}

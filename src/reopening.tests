@@ -119,3 +119,28 @@ test "a case reopens under its own policy, and its last notice keeps its whole w
     expect advance(owner(), lease, 2).text_at("name") == "Final notice"
   })
 }
+
+test "a reversal reopens a case only through the 60th day after it closed" {
+  (day, status, number) = each(("2027-03-19", "open", 3), ("2027-03-20", "paid", 1))
+  with_server(() => {
+    lease = scenes.lease_with_notices()
+    _ = pay(owner(), lease, 120_000)
+    expect case_statuses(lease) == ["paid", "paid"]
+    reverse_on(day, lease, 1)
+    expect case_statuses(lease)[0] == status and due_steps() == [number]
+    expect balance_and_lockout(lease) == (30_000, false)
+    expect advance(owner(), lease, 3).status() == if number == 3 { 201 } else { 409 }
+  })
+}
+
+test "the 60 days count from the last time that a case closed, and not from any payment" {
+  (day, status) = each(("2027-04-30", "open"), ("2027-05-01", "cured"))
+  with_server(() => {
+    lease = lease_with_bounced_check()
+    pay_on("2027-02-21", lease, 9_000)
+    pay_on("2027-03-01", lease, 1_000)
+    pay_on("2027-04-15", lease, 1)
+    reverse_on(day, lease, 2)
+    expect case_statuses(lease)[0] == status
+  })
+}
