@@ -834,5 +834,14 @@ pub Migrations is db.Schema {
           or (select role from account where id = new.mailing_recorded_by) = 'owner'
         """,
     ),
+    // A case reopens in the transaction of its lease's latest reversal.
+    db_rules.on_update(
+      "case_reopens_within_60_days",
+      "arrears_case",
+      """
+        old.status = 'open' or not exists (
+          select 1 from payment where lease_id = new.lease_id and reversed_on > old.closed_on + 60)
+        """,
+    ),
   ]
 }

@@ -68,10 +68,10 @@ test "the database refuses a cent that's lost, made up or left unused" {
   })
 }
 
-fn mark_reversed() -> sql.Statement {
+fn mark_reversed(day: Str = "2027-06-01") -> sql.Statement {
   """
     update payment
-    set credit_cents = 0, reversed_on = '2027-06-01', reversed_by = 1, reversal_reason = 'x'
+    set credit_cents = 0, reversed_on = {day}::text::date, reversed_by = 1, reversal_reason = 'x'
     """
 }
 
@@ -216,6 +216,16 @@ test "the database lets a mailing day cut a wait short only if every later step 
     ])
 
     commit([late, lapse_from(3)])
+  })
+}
+
+test "the database reopens no case more than 60 days after it closed" {
+  with_desk(() => {
+    lease = new_lease(new_tenant("ann"), "A1")
+    _ = pay(owner(), lease, scenes.step_on("2027-03-07", lease, 1))
+    reopening: List<sql.Statement> = [owe_everything(), reopen_case()]
+    expect_refusal("case_reopens_within_60_days", reopening + [mark_reversed("2027-05-07")])
+    commit(reopening + [mark_reversed("2027-05-06")])
   })
 }
 

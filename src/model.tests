@@ -110,6 +110,7 @@ data Lease {
   history: List<Taken> = [],
   rules_of_cases: List<Rules> = [],
   waived_since_notice: Int = 0,
+  days_closed: Int = 0,  // It's how many days have begun since a case was last open.
 }
 
 fn Lease.balance(self) -> Int { @charges.sum(charge => charge.unpaid) }
@@ -134,7 +135,10 @@ fn Lease.left_of_named_sum(self) -> Int? {
 
 fn Lease.close_case(edit self, status: Str) {
   for edit taken in @history {
-    if taken.status == "open" { taken.status = status }
+    if taken.status == "open" {
+      taken.status = status
+      @days_closed = 0
+    }
   }
 }
 
@@ -144,7 +148,7 @@ fn Lease.cure_if_met(edit self) {
 
 fn Lease.reopen_if_unmet(edit self) {
   left = @left_of_named_sum() else return
-  if left <= 0 or @end_day is not none { return }
+  if left <= 0 or @end_day is not none or @days_closed > 60 { return }
   latest = @rules_of_cases.size
   for edit taken in @history {
     if taken.case_number == latest and taken.status is "paid" | "cured" {
@@ -182,6 +186,7 @@ fn Lease.charge(edit self, rules: Rules, kind: Str, day: Int, cents: Int) {
 }
 
 fn Lease.begin_day(edit self, rules: Rules, day: Int) {
+  @days_closed += 1
   (wanted, date) = (date_of(@start_day).day, date_of(day).day)
   is_rent_day = date == wanted or (date < wanted and date_of(day + 1).day == 1)
   if is_rent_day and day >= @start_day and @end_day is none { @charge(rules, "rent", day, @rent) }
@@ -640,6 +645,24 @@ test "they agree on reversals and waivers after a lockout that was paid off" (en
   set_time_limit(5m)
   start: List<Action> = [:pay(:b, 9), :take_steps(:b, 2), :pay(:b, 40), :pay(:b, 20)]
   play(1, start + entries.map(entry => entry.action()))
+}
+
+type AroundTwoMonths = Int where 58 <= it <= 63
+
+test "they agree on reversals about 60 days after a case closed" (
+  days: AroundTwoMonths,
+  entries: Entries,
+) {
+  set_time_limit(5m)
+  start: List<Action> = [
+    :take_steps(:b, 2),
+    :pay(:b, 40),
+    :pay_in_full(:b),
+    :wait_days(30),
+    :wait_days(days - 30),
+  ]
+
+  play(1, start + entries.map(entry => entry.action()) + [:reverse_payment(:b, 0), :try_step(:b)])
 }
 
 test "they agree on what meets a notice's sum, once a lockout has named more" (entries: Entries) {
