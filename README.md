@@ -48,9 +48,11 @@ A reversal undoes a whole payment, such as a check that bounced. The payment sta
 
 If that leaves the latest notice's sum unmet, the lease is active, and its latest case is `paid` or `cured`, that case is `open` again, under its own policy. Its notices stand. Any lockout and lien steps lapse, and stay in the history with `is_lapsed` true. Staff take them again from the lockout, each with its whole wait. No other case reopens, and a sale or a move-out stands.
 
+A case reopens only through the 60th day after the day that it last closed. After that it stays closed, and what's owed starts again from the first notice.
+
 ## Upgrading
 Stop every copy of the older build first. It doesn't keep the newer rules, and won't start again on an upgraded database.
-- An open case is cured at the upgrade if its latest notice's sum is already met, and can reopen like any other. Closed cases stay as they are.
+- An open case is cured at the upgrade if its latest notice's sum is already met. Its 60 days for reopening count from the day of the upgrade, in UTC. Closed cases stay as they are, and count theirs from the day that they closed.
 - Older notices have no mailing day, and can be given one.
 - A case that closed before reversals were added never reopens. If its payment is reversed, what's owed starts again from the first notice.
 - Where a charge and a notice from before waivers were added share a day, the charge is treated as added first. So waiving it counts toward that notice's sum.
@@ -109,7 +111,7 @@ The proofs stop at SQL, and at the calendar. So these aren't proved, and are lef
 - A step follows the one before it, which mustn't have lapsed, and its wait, which counts from any mailing day. It needs an unpaid charge that's past its grace. It's never deleted or changed, except that a lockout or a lien step may lapse, for good and with every step after it, and a notice's mailing day may be recorded or replaced.
 - A mailing day isn't before its notice's `taken_on`, and puts no step that hasn't lapsed inside the wait of the one before. One that replaces a later day is recorded as the owner's.
 - A case is open only while something is owed and its lease is active, and is closed as paid only if nothing is owed. A sale, its case's closing and the end of its lease are saved together. An ended lease stays that way.
-- A closed case stays closed, unless it's the lease's latest and was paid or cured since reversals were added. It then reopens only with its lockout and lien steps lapsed.
+- A closed case stays closed, unless it's the lease's latest and was paid or cured since reversals were added. It then reopens only with its notice's sum unmet, its lockout and lien steps lapsed, and no reversal dated more than 60 days after it closed.
 - A payment or a waiver records its lease's latest step, and a step its latest charge. A case can't be open while the payments and waivers that count meet its latest notice's sum, and is closed as cured only if they do and something is still owed.
 - Every cent of a charge is unpaid, waived, or paid by a payment that stands. Each payment that stands adds up, and a reversed one has no credit and never changes again. No credit sits beside an unpaid charge.
 - No charge, payment, share or waiver is deleted, and no share or waiver is changed.

@@ -293,13 +293,18 @@ fn close_case(edit tx: Tx, lease: LockedLease, status: CaseStatus) {
     """)
 }
 
+// After this many days closed, a case's notices are too old to lock anyone out on.
+const max_days_to_reopen = 60
+
 // Does nothing unless that case can reopen. The tenant was let back in, so only its notices stand.
 fn reopen_latest_case(edit tx: Tx, lease: LockedLease) {
   proved require lease.is_active
 
   case_id = tx.execute_one<Int>("""
     update {lease.cases()} set status = 'open', closed_on = null, can_reopen = false
-    where can_reopen and id = (select max(latest.id) from {lease.cases()} latest) returning id
+    where can_reopen and {lease.today}::date - closed_on <= {max_days_to_reopen}::bigint
+      and id = (select max(latest.id) from {lease.cases()} latest)
+    returning id
     """)
     else return
 

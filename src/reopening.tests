@@ -1,4 +1,4 @@
-// A reversal reopens the latest case, if its latest notice's sum is no longer met.
+// A reversal within 60 days reopens the latest case, if its latest notice's sum is no longer met.
 import keys
 import server/scenarios
 import ./policy { NamedWait, Policy }
