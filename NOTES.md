@@ -1,7 +1,8 @@
 # Notes
 
 ## Open questions for the owner
-None.
+- **When did a case close, if the upgrade cured it?** Today its 60 days for reopening count from the upgrade, since it was open until then. The other way is to count from the day that its sum was met, which is kinder to a tenant who paid long before.
+- **Should replacing or revoking a token refuse a body, as a move-out does?** Today both ignore one, so a date that's sent with either has no effect, and the change is made at once.
 
 ## Rules that must always hold
 1. I'm never locked out until every required notice has gone out, in order, and each one's waiting period has passed. The same goes for each lien step, and for the sale.
@@ -42,6 +43,8 @@ None.
 - A move-out is the staff's word that the unit is empty, so it needs no notices, but during a lockout only the owner may record it. It closes any case, and the debt stays. An ended lease still takes payments, fees, reversals, waivers and mailing days, but no steps.
 - A manager may record a payment that lifts a lockout, then a move-out, and then reverse the payment. The move-out stands, since a check can bounce after the tenant has left. The payment shows who recorded and reversed it. A manager may likewise record a move-out once a mailing day has lapsed the lockout.
 - A mistaken lease can only be ended, and even if it hadn't started, the unit's next lease can't start before that day.
+- What has been paid of a fee can't be waived, unless that payment is first reversed.
+- A payment counts toward a notice's sum even if it makes good an earlier one, such as a check from before the notice that bounced.
 - A reversal or a waiver can't be undone. A payment that was reversed by mistake is recorded again, as a new one.
 - When a payment's credit pays a charge that a reversal made owed again, that's a new share. So a receipt can list one charge twice.
 - A reopened case's waits count from its notices' own dates or mailing days, including the days that it was closed. So its next step's first day may be in the past.

@@ -1,4 +1,5 @@
 # Reviews
+The owner has settled every question from the reviews at 44c5c8a and 872cd2a. README.md and NOTES.md say what holds today.
 
 ## 2027-01-06, at 44c5c8a
 **No bug found.**
