@@ -93,7 +93,7 @@ A list is `{"items": […], "next": …}`, with up to 200 items. Pass `next` as 
 ## What's proved, and what's tested
 **Proved, for every input:**
 - The function that allows a step (src/arrears.stet) allows a lockout only after each of the policy's notices, in order and with its whole wait. A lien step also waits for the lockout, and the sale for each lien step. It allows nothing when nothing is owed or nothing is past its grace, and always allows the next step once that's due. For the waits between steps already taken, the proof relies on a check of the saved history, which runs on every call.
-- The function that fits a mailing day into a case (src/arrears.stet) leaves the case as it is exactly when each step would still come after the whole wait of the one before. Otherwise it has the lockout lapse exactly when the case is open, the day is its last notice's, and the notices keep their waits. So it never refuses a later day for an open case's last notice. That the day is from `taken_on` through today isn't proved.
+- The function that fits a mailing day into a case (src/arrears.stet) leaves the case as it is exactly when each step would still come after the whole wait of the one before. Otherwise it has the lockout lapse exactly when the case is open, the day is for the policy's last notice, and the notices keep their waits. So in an open case it never refuses to move that notice later. That the day is from `taken_on` through today isn't proved.
 - The function that splits a payment (src/split.stet) gives each cent to a charge or to credit, and no charge more than is owed on it. A charge gets nothing until those ahead of it in the owner's order are paid off.
 - What that split leaves owing is the balance less the payment. It leaves no debt exactly when the payment covers the balance.
 - The functions that charge rent, reopen a case and end a lease (src/ledger.stet) are only called for a lease that was read as active.
@@ -104,7 +104,8 @@ The proofs stop at SQL, and at the calendar. So these aren't proved, and are lef
 - That those functions are given the right rows and today's date, and that their answers are saved.
 - That a notice's wait counts from its mailing day, that the lockout and the lien steps are the ones that lapse, and that lapsed steps are left out.
 - That paying in full, or meeting a notice's sum, closes a case.
-- What a reversal or a waiver does.
+- What a reversal or a waiver does, including the 60 days for reopening.
+- Who may replace a mailing day.
 
 **Checked at run time.** Postgres refuses a commit that breaks one of these, whichever route or job made it (src/database.stet):
 - A policy goes from its notices to one lockout, its lien steps and one sale, and never changes once it's saved.
@@ -125,7 +126,7 @@ The server also checks that a case's saved history kept its waits, before it add
 **Only tested:**
 - **Changes at the same moment.** A payment in full is overlapped with the first notice, the lockout, a lien step and the sale, in both orders. So is a payment of the named sum, with later steps, and the rent job, with a payment, a move-out and a sale. A reversal is overlapped with another, a refund, a fee and a sale, and a waiver with a payment and a lockout. A mailing day is overlapped with the next notice, the lockout, a lien step, the sale, and another mailing day. Two spellings of a label are sent at once (src/races.tests). test/race.py races two real servers.
 - **The due list and `is_locked_out`,** which SQL works out a second time. They're compared with a plain model at every stage of a case (src/model.tests). So are the order in which saved charges are paid, refunds, move-outs, mailing days and the steps that they lapse, that a reversal charges for its refund and reopens a case when it should, and that rent is charged when it falls due.
-- **Who may see and do what,** on every route (src/main.tests), and that only the owner waives rent (src/waivers.tests).
+- **Who may see and do what,** on every route (src/main.tests), and that only the owner waives rent (src/waivers.tests) or moves a mailing day earlier (src/model.tests).
 - **That no change to a lease ignores a field in its body** (src/bodies.tests).
 - **That a manager can't record a move-out during a lockout,** even one that's being saved at that moment (src/model.tests and src/races.tests).
 - **That nothing is saved with a token once it's revoked or replaced,** even by a request that had begun, and **that a manager's revocation ends the tokens they handed out,** even one that they were handing out then (src/accounts.tests, src/races.tests and test/race.py).
