@@ -1,6 +1,6 @@
 # Storage unit arrears desk
 
-An HTTP service on Postgres where self-storage managers rent out units, record payments, and take overdue accounts through notices, lockout and lien steps. NOTES.md has the finer rules.
+An HTTP service on Postgres where self-storage managers rent out units, record payments, and take overdue accounts through notices, lockout and lien steps. A manager records each notice and mails it, since the service sends no mail. NOTES.md has the finer rules.
 
 ## Running it
 Build it with `stet build`, which writes tmp/main. It needs Postgres 14 or later, and makes its own tables. Any number of copies can share the database.
@@ -29,7 +29,7 @@ Days are counted in TIME_ZONE, which is UTC if it isn't set. It listens on HOST 
 A policy's steps are numbered from 1: its notices, the lockout, its lien steps, and last the sale. Each `wait_days` is how long the tenant has *after* that step.
 
 Each step shows the balance as it was taken, its `balance_cents`, which never changes. The sum to meet is that of the case's latest *notice*. A lockout's, a lien step's or a sale's decides nothing. These count toward it, whatever steps came in between:
-- Payments recorded after that notice and not reversed, less what was refunded of them, whichever charges they went to.
+- Payments recorded after that notice and not reversed, less what was refunded of them, whichever charges they went to. One counts even if it makes good an earlier check that bounced.
 - Waivers recorded after that notice, on charges that were added before it.
 
 Once they meet it, the case closes and any lockout is lifted. Its `case_status` is then `paid` if nothing is owed, and otherwise `cured`.
@@ -53,6 +53,7 @@ A case reopens only through the 60th day after the day that it last closed. Afte
 ## Upgrading
 Stop every copy of the older build first. It doesn't keep the newer rules, and won't start again on an upgraded database.
 - An open case is cured at the upgrade if its latest notice's sum is already met. Its 60 days for reopening count from the day of the upgrade, in UTC. Closed cases stay as they are, and count theirs from the day that they closed.
+- Rows that were saved before each lease numbered its own keep their ids.
 - Older notices have no mailing day, and can be given one.
 - A case that closed before reversals were added never reopens. If its payment is reversed, what's owed starts again from the first notice.
 - Where a charge and a notice from before waivers were added share a day, the charge is treated as added first. So waiving it counts toward that notice's sum.
@@ -78,7 +79,7 @@ Send a token as `Authorization: Bearer …`. Staff are the managers and the owne
 | `GET /leases?tenant_id=&unit_id=`, `/leases/:id` | Own | Balance, credit, `is_locked_out`, last notice, and the next step with its first day |
 | `GET /due` | Staff | The same, for each lease whose next step may be taken today |
 | `POST /leases/:id/charges` | Staff | `kind` (`late_fee`, `lien_fee` or `other`), `cents`, and optionally `memo`. Rent is charged by itself |
-| `POST /leases/:id/charges/:charge_id/waive` | Staff, but only the owner for rent | `cents`, `reason`. Forgives that much for good, and returns the charge with its total `waived_cents`. More than its `unpaid_cents` gets 409 `wrong_amount` |
+| `POST /leases/:id/charges/:charge_id/waive` | Staff, but only the owner for rent | `cents`, `reason`. Forgives that much for good, and returns the charge with its total `waived_cents`. More than its `unpaid_cents` gets 409 `wrong_amount`, so to waive what has been paid, first reverse that payment |
 | `POST /leases/:id/payments` | Staff | `cents`, and optionally `memo`. Returns a receipt with each charge's share |
 | `POST /leases/:id/payments/:payment_id/refund` | Staff | `cents`, which has to be that payment's `credit_cents` |
 | `POST /leases/:id/payments/:payment_id/reverse` | Staff | `reason`. Undoes the whole payment, and returns its receipt. A second try gets 409 `already_reversed` |
