@@ -21,6 +21,15 @@ test "rent is charged once for each month, even for those that the server was of
   })
 }
 
+test "rent from the 31st is due on February 29 in a leap year, and then on the 31st again" {
+  with_desk(() => {
+    lease = new_lease(new_tenant("ann"), "A1", starts_on: "2027-12-31")
+    skip_to("2028-03-31")
+    expect due_days(lease) == ["2027-12-31", "2028-01-31", "2028-02-29", "2028-03-31"]
+    expect owner().get(lease).int_at("balance_cents") == 40_000
+  })
+}
+
 test "a lease's first rent is charged as its day begins in the business's time zone" {
   with_desk(() => {
     start(["TIME_ZONE=America/Chicago"])

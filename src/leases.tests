@@ -131,6 +131,18 @@ test "a manager records the move-out of a tenant who has only had notices" {
   })
 }
 
+test "a manager records a move-out once a mailing day has lapsed the lockout" {
+  with_server(() => {
+    (lease, meg) = (scenes.lease_with_lien(), new_manager("meg").client)
+    scenes.skip_to("2027-02-11")
+    expect meg.post("{lease}/move-out", "").status() == 403
+    expect scenes.mail(meg, lease, 2, "2027-01-19").status() == 200
+    expect meg.post("{lease}/move-out", "").status() == 200
+    expect scenes.case_statuses(lease) == List.filled(4, Text("moved_out"))
+    expect scenes.lapsed_steps(lease) == [3, 4] and scenes.balance_and_credit(lease) == (20_000, 0)
+  })
+}
+
 test "a manager can still end a locked-out lease by the sale" {
   with_desk(() => {
     (meg, lease) = (new_manager("meg").client, new_lease(new_tenant("ann"), "A1"))

@@ -207,6 +207,7 @@ test "a mailing day is refused if the next notice went out inside its wait" {
     // The final notice was mailed late too, which leaves room. It then can't be moved back.
     expect mail(owner(), lease, 2, "2027-01-20").status() == 200
     expect mail(owner(), lease, 1, "2027-01-09").status() == 200
+    expect mail(new_manager("meg").client, lease, 2, "2027-01-19").status() == 403
     expect_bad_day(lease, 2, "2027-01-19")
     expect_first_allowed(lease, 3, "2027-02-04")
   })

@@ -1,3 +1,4 @@
+import json
 import keys
 import tasks
 import server/scenarios
@@ -58,6 +59,16 @@ test "only staff record a payment, and only that tenant sees it" {
     expect bo.client.get("{anns}/payments").status() == 404
     expect ann.client.get("{anns}/payments/{id_in(anns, 1)}").status() == 200
     expect bo.client.get("{bos}/payments/{id_in(anns, 1)}").status() == 404
+  })
+}
+
+test "a payment's memo has up to 1,000 characters, and may be empty" {
+  with_desk(() => {
+    lease = new_lease(new_tenant("ann"), "A1")
+    for (size, status) in [(0, 201), (1000, 201), (1001, 400)] {
+      body = json.object().put("cents", 1).put("memo", "é".repeat(size)).finish()
+      expect owner().post("{lease}/payments", body).status() == status
+    }
   })
 }
 

@@ -36,3 +36,21 @@ test "a policy needs a notice, a lien step, waits that aren't negative and each 
     }
   })
 }
+
+test "a policy has up to 50 notices, 50 lien steps and 3,650 days in a wait" {
+  with_server(() => {
+    usual = usual_policy()
+    step = `{"name":"Step","wait_days":1}`
+    for (extra, status) in [(0, 204), (1, 400)] {
+      steps = "[{List.filled(50 + extra, Text(step)).join(",")}]"
+      for (part, largest) in [
+        (json.encode(usual.notices), steps),
+        (json.encode(usual.lien_steps), steps),
+        (`"wait_days":10`, "\"wait_days\":{3650 + extra}"),
+        (`"lockout_wait_days":7`, "\"lockout_wait_days\":{3650 + extra}"),
+      ] {
+        expect owner().put("/policy", json.encode(usual).replace(part, largest)).status() == status
+      }
+    }
+  })
+}

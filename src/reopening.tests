@@ -95,6 +95,16 @@ test "a case stays closed if the reversed payment came before its latest notice"
   })
 }
 
+test "no step lapses if the reversed payment never closed the case" {
+  with_server(() => {
+    lease = lease_with_lien()
+    pay_on("2027-02-11", lease, 6_000)
+    reverse_on("2027-02-12", lease, 1)
+    expect case_statuses(lease)[0] == "open" and lapsed_steps(lease) == []
+    expect balance_and_lockout(lease) == (20_000, true) and next_step(lease) == (5, "2027-03-13")
+  })
+}
+
 test "a paid case doesn't reopen once the tenant has moved out" {
   with_server(() => {
     lease = lease_with_lien()

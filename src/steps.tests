@@ -56,6 +56,19 @@ test "a notice records its day, balance and address, and only that tenant sees i
   })
 }
 
+test "notices still count once their address is corrected, and the lockout shows the new one" {
+  scenes.with_server(() => {
+    lease = scenes.lease_with_notices()
+    skip_to("2027-01-20")
+    expect owner().put("/tenants/2", `{"name":"ann","address":"9 Oak"}`).status() == 200
+    expect scenes.step_on("2027-02-02", lease, 3) == 20_000
+
+    history = owner().get("{lease}/steps")
+    expect List.filled_by(3, i => history.text_at("items.{i}.address"))
+      == ["1 ann Street", "1 ann Street", "9 Oak"]
+  })
+}
+
 test "a case that's a cent short stays open, and once it's paid a later debt starts afresh" {
   with_desk(() => {
     lease = new_lease(new_tenant("ann"), "A1")

@@ -1,6 +1,7 @@
+import json
 import keys
 import server/scenarios
-import ./scenes { new_manager, new_tenant, with_server }
+import ./scenes { new_manager, new_tenant, owner, with_server }
 
 with scenarios
 with Keys, keys.KeyChecks = scenes.server_keys()
@@ -24,5 +25,19 @@ test "staff change a tenant's details, and nobody else's" {
     expect meg.client.put("/tenants/{ann.id}", `{"name":"Ann","address":" "}`).status() == 400
     expect meg.client.put("/tenants/{ann.id}", moved).status() == 200
     expect ann.client.get("/tenants/{ann.id}").text_at("address") == "2 Elm Road"
+  })
+}
+
+test "a name has up to 200 characters, and an address up to 1,000 that aren't all blank" {
+  with_server(() => {
+    for (name, address, status) in [
+      ("é".repeat(200), "é".repeat(1000), 201),
+      ("é".repeat(201), "1 Elm", 400),
+      ("Ann", "é".repeat(1001), 400),
+      ("Ann", " ", 400),
+    ] {
+      body = json.object().put("name", name).put("address", address).finish()
+      expect owner().post("/tenants", body).status() == status
+    }
   })
 }

@@ -51,6 +51,21 @@ test "a waiver needs the right rank, its own lease, a reason and an amount that'
   })
 }
 
+test "a mistyped fee that credit has paid is waived once that payment is reversed" {
+  with_server(() => {
+    lease = scenes.lease_from_january()
+    _ = pay(owner(), lease, 60_000)
+    _ = charge(owner(), lease, "other", 200_000)
+    refused = waive(owner(), lease, 2, 198_000)
+    expect refused.status() == 409 and refused.text_at("code") == "wrong_amount"
+
+    expect scenes.reverse_payment(owner(), lease, 1).status() == 200
+    expect waive(owner(), lease, 2, 198_000).status() == 200
+    expect pay(owner(), lease, 60_000).status() == 201
+    expect balance_and_credit(lease) == (0, 48_000)
+  })
+}
+
 test "a waiver on an ended lease is recorded once under its key, even if a reply is lost" {
   with_desk(() => {
     lease = new_lease(new_tenant("ann"), "A1")
