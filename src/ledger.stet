@@ -8,6 +8,7 @@ import server/row
 import server/row_ids { Id }
 import ./access { Charges, LockedLease, Staff }
 import ./calendar
+import ./cases { CaseStatus }
 import ./fields { Cents, Reason }
 import ./policies
 import ./policy { ChargeKind }
@@ -110,12 +111,7 @@ pub fn waive_charge(
     where id = {charge_id}
     """)
 
-  if not has_debt(edit tx, lease) {
-    close_case(edit tx, lease, :paid)
-  } else if has_met_named_sum(edit tx, lease) {
-    close_case(edit tx, lease, :cured)
-  }
-
+  cases.close_if_met(edit tx, lease, has_debt(edit tx, lease))
   row.required(tx.find<Charge>(lease.charges(), charge_id))
 }
 
@@ -135,34 +131,10 @@ pub fn add_payment(
     returning id
     """))
 
-  settle(edit tx, lease)  // If this leaves nothing owed, it closes the case as paid.
-  if has_met_named_sum(edit tx, lease) { close_case(edit tx, lease, :cured) }
+  credits = load_credits(edit tx, lease)
+  debts_left = spend(edit tx, lease, credits)
+  cases.close_if_met(edit tx, lease, has_debt: not debts_left.is_empty())
   id
-}
-
-data NamedSum is Row { id: Int, balance_cents: Int, last_charge_id: Int }
-
-// True if what has come since the lease's latest notice adds up to the balance that it named,
-// whatever steps came in between. A payment counts whichever charges it went to, except for what
-// was refunded or reversed. A waiver counts only on a charge from before the notice, or adding a
-// fee and waiving it would cure a case.
-fn has_met_named_sum(edit tx: Tx, lease: LockedLease) -> Bool {
-  notice = tx.one<NamedSum>("""
-    select id, balance_cents, last_charge_id
-    from {lease.steps()} join {access.policy_steps()} using (policy_id, number)
-    where kind = 'notice' order by id desc limit 1
-    """)
-    else return false
-  met_cents = row.required(tx.one<Int>("""
-    select
-      (select coalesce(sum(payment.cents - payment.refunded_cents), 0) from {lease.payments()}
-        where payment.after_step_id >= {notice.id} and payment.reversed_on is null)::bigint
-      + (select coalesce(sum(waiver.cents), 0) from {lease.waivers()}
-        where waiver.after_step_id >= {notice.id}
-          and waiver.charge_id <= {notice.last_charge_id})::bigint
-    """))
-
-  met_cents >= notice.balance_cents
 }
 
 // Gives back all that's left of a payment. Credit never grows, so that can only happen once.
@@ -227,8 +199,8 @@ pub fn reverse_payment(
     settle(edit tx, lease)
   }
 
-  if lease.is_active and has_debt(edit tx, lease) and not has_met_named_sum(edit tx, lease) {
-    reopen_latest_case(edit tx, lease)
+  if lease.is_active {
+    cases.reopen_if_unmet(edit tx, lease, has_debt(edit tx, lease))
   }
 }
 
@@ -239,14 +211,21 @@ fn has_debt(edit tx: Tx, lease: LockedLease) -> Bool {
 data Credit is Row { id: Int, credit_cents: Cents }
 data NewAllocation is Row { lease_id: Int, payment_id: Int, charge_id: Int, cents: Int }
 
-// Spends the lease's credit on its unpaid charges, the oldest payment's first, until one of the two
-// runs out.
+// Spends any credit that the lease has on its unpaid charges.
 fn settle(edit tx: Tx, lease: LockedLease) {
-  credits = tx.all<Credit>(
+  credits = load_credits(edit tx, lease)
+  if not credits.is_empty() { _ = spend(edit tx, lease, credits) }
+}
+
+// The oldest payment's comes first.
+fn load_credits(edit tx: Tx, lease: LockedLease) -> List<Credit> {
+  tx.all<Credit>(
     "select id, credit_cents from {lease.payments()} where credit_cents > 0 order by id"
   )
-  if credits.is_empty() { return }
+}
 
+// Spends each credit in turn, until they or the unpaid charges run out. Returns what's still owed.
+fn spend(edit tx: Tx, lease: LockedLease, credits: [Credit]) -> List<Debt> {
   order = policies.latest(edit tx).payment_order
   var debts = tx.all<Debt>(
     "select id, kind, due_on, unpaid_cents from {lease.charges()} where unpaid_cents > 0"
@@ -259,9 +238,7 @@ fn settle(edit tx: Tx, lease: LockedLease) {
     debts = shared.debts_left()
   }
 
-  // A step that hasn't been taken has no row, and only an open case locks a tenant out. So this
-  // cancels them all, in the payment's own transaction.
-  if debts.is_empty() { close_case(edit tx, lease, :paid) }
+  debts
 }
 
 fn save_split(edit tx: Tx, lease: LockedLease, payment_id: Int, shared: split.Split) {
@@ -278,47 +255,6 @@ fn save_split(edit tx: Tx, lease: LockedLease, payment_id: Int, shared: split.Sp
   tx.must_change(
     "update {lease.payments()} set credit_cents = {shared.credit_cents} where id = {payment_id}"
   )
-}
-
-// A case is cured if its latest notice's sum was met, and something else is still owed.
-pub type CaseStatus = open | paid | cured | moved_out | sold
-pub CaseStatus is Json
-pub CaseStatus is Row
-
-fn close_case(edit tx: Tx, lease: LockedLease, status: CaseStatus) {
-  tx.execute("""
-    update {lease.cases()} set status = {status}, closed_on = {lease.today},
-      can_reopen = {status is :paid | :cured}
-    where status = 'open'
-    """)
-}
-
-// After this many days closed, a case's notices are too old to lock anyone out on.
-const max_days_to_reopen = 60
-
-// Does nothing unless that case can reopen. The tenant was let back in, so only its notices stand.
-fn reopen_latest_case(edit tx: Tx, lease: LockedLease) {
-  proved require lease.is_active
-
-  case_id = tx.execute_one<Int>("""
-    update {lease.cases()} set status = 'open', closed_on = null, can_reopen = false
-    where can_reopen and {lease.today}::date - closed_on <= {max_days_to_reopen}::bigint
-      and id = (select max(latest.id) from {lease.cases()} latest)
-    returning id
-    """)
-    else return
-
-  lapse_lockout(edit tx, lease, case_id)
-}
-
-// Takes a case back to its notices. Its lockout and its lien steps stay in the history.
-pub fn lapse_lockout(edit tx: Tx, lease: LockedLease, case_id: Int) {
-  tx.execute("""
-    update {lease.steps()} set is_lapsed = true
-    where case_id = {case_id} and not is_lapsed and number in (
-      select step.number from {access.policy_steps()} step
-      where step.policy_id = step_taken.policy_id and step.kind <> 'notice')
-    """)
 }
 
 pub fn check_active(lease: LockedLease) {
@@ -339,5 +275,5 @@ pub fn end_lease(edit tx: Tx, staff: Staff, lease: LockedLease, reason: CaseStat
   tx.must_change(
     "update {lease.row()} set ended_on = {lease.today}, next_rent_at = null where id = {lease.id}"
   )
-  close_case(edit tx, lease, reason)
+  cases.close(edit tx, lease, reason)
 }

@@ -1,7 +1,5 @@
-// Staff take an overdue lease through its notices, the lockout, the lien steps and the sale. The
-// first notice opens a case, and ledger.stet closes it once its latest notice's sum is met. If
-// a reversal reopens it, or a mailing day shows that the lockout came too soon, the lockout and the
-// lien steps lapse, and have to be taken again.
+// Staff take an overdue lease through its notices, the lockout, the lien steps and the sale, and
+// record the day that each notice was mailed. arrears.stet decides what's allowed.
 import error
 import json { Json }
 import sql { Row }
@@ -12,10 +10,10 @@ import server/row
 import server/row_ids { Id }
 import server/verbs { Verbs }
 import ./access { Identity, Leases, LockedLease, Staff, StepsTaken }
-import ./arrears { Case, Refusal }
+import ./arrears { Refusal }
+import ./cases { CaseStatus }
 import ./fields { Paging }
-import ./ledger { CaseStatus }
-import ./policies
+import ./ledger
 import ./policy { StepKind }
 
 pub fn add_routes(edit router: http.Router<Identity>) {
@@ -64,7 +62,6 @@ fn list_steps(user: MaybeStaff<Identity>, edit tx: Tx, id: Int, paging: Paging) 
 // The request names the step, so that a manager with an old list can't take one by surprise.
 data WantedStep is Json { number: Int }
 
-data SavedCase is Row { id: Int, policy_id: Int }
 data Owed is Row { cents: Int, since: Date? }
 
 fn take_step(staff: Staff, edit tx: Tx, id: Int, wanted: WantedStep) -> Created<StepTaken> {
@@ -76,8 +73,8 @@ fn take_step(staff: Staff, edit tx: Tx, id: Int, wanted: WantedStep) -> Created<
     """))
 
   // If the step is refused, a case that was opened here is rolled back.
-  opened = find_or_open_case(edit tx, lease)
-  case = load_case(edit tx, lease, opened)
+  opened = cases.find_or_open(edit tx, lease)
+  case = cases.load(edit tx, lease, opened)
   step = case.allowed_step(wanted.number, owed.since, lease.today) catch refusal {
     fail explain(refusal)
   }
@@ -95,31 +92,6 @@ fn take_step(staff: Staff, edit tx: Tx, id: Int, wanted: WantedStep) -> Created<
 
   if step.kind == :sale { ledger.end_lease(edit tx, staff, lease, :sold) }
   Created(row.required(tx.find<StepTaken>(history(lease.row().read_only()), step_id)))
-}
-
-// A case keeps the policy that it was opened under, so a deadline that was given never moves.
-fn find_or_open_case(edit tx: Tx, lease: LockedLease) -> SavedCase {
-  found = tx.one<SavedCase>("select id, policy_id from {lease.cases()} where status = 'open'")
-  if found is some(opened) { return opened }
-
-  policy_id = policies.latest(edit tx).id
-  row.required(tx.execute_one<SavedCase>("""
-    insert into {lease.cases()} (lease_id, policy_id) values ({lease.id}, {policy_id})
-    returning id, policy_id
-    """))
-}
-
-// Leaves out the steps that have lapsed, and any sale.
-fn load_case(edit tx: Tx, lease: LockedLease, saved: SavedCase) -> Case {
-  case_policy = policies.load(edit tx, saved.policy_id)
-  done_on = tx.all<Date>("""
-    select coalesce(mailed_on, taken_on) from {lease.steps()}
-    where case_id = {saved.id} and not is_lapsed and number < {case_policy.step_count()}
-    order by number
-    """)
-
-  // allow(slow-guard): It checks the saved history, which has about a hundred steps at most.
-  Case { policy: case_policy, done_on }
 }
 
 fn explain(refusal: Refusal) -> error.Error {
@@ -155,13 +127,11 @@ fn record_mailing(staff: Staff, edit tx: Tx, id: Int, step_id: Int, mailing: Mai
   }
 
   // No lockout, lien or sale may rest on a notice that didn't get its whole wait.
-  saved = row.required(
-    tx.one<SavedCase>("select id, policy_id from {lease.cases()} where id = {notice.case_id}")
-  )
-  case = load_case(edit tx, lease, saved)
+  saved = cases.find(edit tx, lease, notice.case_id)
+  case = cases.load(edit tx, lease, saved)
   match case.fit_mailing(notice.number, mailing.mailed_on, is_open: notice.case_status == :open) {
     :fits => {}
-    :lapses_lockout => ledger.lapse_lockout(edit tx, lease, saved.id)
+    :lapses_lockout => cases.lapse_lockout(edit tx, lease, saved.id)
     :clashes => fail error.conflict(
       "That day would put a step inside the wait of the one before it.",
       code: "bad_mailing_day",
