@@ -97,7 +97,7 @@ A list is `{"items": […], "next": …}`, with up to 200 items. Pass `next` as 
 - The function that fits a mailing day into a case (src/arrears.stet) leaves the case as it is exactly when each step would still come after the whole wait of the one before. Otherwise it has the lockout lapse exactly when the case is open, the day is for the policy's last notice, and the notices keep their waits. So in an open case it never refuses to move that notice later. That the day is from `taken_on` through today isn't proved.
 - The function that splits a payment (src/split.stet) gives each cent to a charge or to credit, and no charge more than is owed on it. A charge gets nothing until those ahead of it in the owner's order are paid off.
 - What that split leaves owing is the balance less the payment. It leaves no debt exactly when the payment covers the balance.
-- The functions that charge rent, reopen a case and end a lease (src/ledger.stet) are only called for a lease that was read as active.
+- The functions that charge rent, reopen a case and end a lease (src/rent.stet, src/cases.stet and src/tenancy.stet) are only called for a lease that was read as active.
 
 **A wait is only as right as the days that staff recorded.** If a notice was mailed late, and its postmark was never recorded, was refused or was replaced by the owner with an earlier day, the tenant may get less than the whole wait. A postmark that's refused for a clash between two notices doesn't lift a lockout, or stop a lien or a sale.
 

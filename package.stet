@@ -7,7 +7,7 @@ limits src/main.stet
 
   // One file says which rows a statement can reach.
   only src/access may use server/tables
-  only src/ledger may use src/access.lock_lease
+  only src/tenancy may use src/access.lock_lease
   only src/rent_job may use src/access.lock_lease_for_job, src/access.leases_for_job
   nobody may use db.unchecked
 

@@ -87,9 +87,19 @@ fn has_met_notice(edit tx: Tx, lease: LockedLease) -> Bool {
   met_cents >= notice.balance_cents
 }
 
+// How a lease ends, and the status that any open case of it is left with.
+pub table Ending | status: CaseStatus {
+  move_out       | :moved_out
+  sale           | :sold
+}
+
+pub fn close_with_lease(edit tx: Tx, lease: LockedLease, ending: Ending) {
+  close(edit tx, lease, ending.status)
+}
+
 // A step that hasn't been taken has no row, and only an open case locks a tenant out. So this
 // cancels the rest of its steps and lifts any lockout, in the caller's own transaction.
-pub fn close(edit tx: Tx, lease: LockedLease, status: CaseStatus) {
+fn close(edit tx: Tx, lease: LockedLease, status: CaseStatus) {
   tx.execute("""
     update {lease.cases()} set status = {status}, closed_on = {lease.today},
       can_reopen = {status is :paid | :cured}

@@ -9,6 +9,7 @@ import ./access { Identity, Staff }
 import ./fields { Cents, Memo, Paging, Reason }
 import ./ledger { Charge }
 import ./policy { ChargeKind }
+import ./tenancy
 
 pub fn add_routes(edit router: http.Router<Identity>) {
   router.query("GET /leases/:id/charges", list_charges)
@@ -26,14 +27,14 @@ type FeeKind = ChargeKind where it != :rent, "has to be late_fee, lien_fee or ot
 data NewFee is Json { kind: FeeKind, cents: Cents, memo: Memo = "" }
 
 fn add_fee(staff: Staff, edit tx: Tx, id: Int, new: NewFee) -> Created<Charge> {
-  lease = ledger.open(edit tx, staff, id)
+  lease = tenancy.lock(edit tx, staff, id)
   Created(ledger.add_charge(edit tx, lease, new.kind, new.cents, new.memo))
 }
 
 data NewWaiver is Json { cents: Cents, reason: Reason }
 
 fn waive_charge(staff: Staff, edit tx: Tx, id: Int, charge_id: Int, new: NewWaiver) -> Charge {
-  lease = ledger.open(edit tx, staff, id)
+  lease = tenancy.lock(edit tx, staff, id)
   ledger.waive_charge(edit tx, staff, lease, charge_id, new.cents, new.reason)
 }
 

@@ -9,9 +9,9 @@ import server/verbs { Verbs }
 import ./access { Identity, Staff }
 import ./calendar
 import ./fields { Cents, Paging }
-import ./ledger
 import ./policies
 import ./standing { Standing }
+import ./tenancy
 import ./tenants { Tenant }
 import ./units { Unit }
 
@@ -83,7 +83,7 @@ fn rent_unit(staff: Staff, edit tx: Tx, new: NewLease) -> Created<Standing> {
     returning id
     """))
 
-  lease = ledger.open(edit tx, staff, id)
+  lease = tenancy.lock(edit tx, staff, id)
   Created(standing.of_locked(edit tx, lease))
 }
 
@@ -98,8 +98,14 @@ fn move_out(staff: Staff, edit tx: Tx, id: Int, body: http.Body) -> Standing {
     }
   }
 
-  lease = ledger.open(edit tx, staff, id)
-  ledger.check_active(lease)
-  ledger.end_lease(edit tx, staff, lease, :moved_out)
+  lease = tenancy.lock(edit tx, staff, id)
+  tenancy.check_active(lease)
+
+  // A tenant who is locked out can't have emptied the unit, so this would skip the lien steps.
+  if not staff.is_owner() and standing.of_locked(edit tx, lease).is_locked_out {
+    fail error.new(403, "Only the owner may record a move-out while the tenant is locked out.")
+  }
+
+  tenancy.end(edit tx, lease, :move_out)
   standing.of_locked(edit tx, lease)
 }

@@ -1,4 +1,5 @@
-// Every change to what a lease owes goes through here, under the lease's lock.
+// A lease's money: its fees, waivers, payments, refunds and reversals, and how its credit is spent.
+// Each change is made under the lease's lock, and tells cases.stet if it may have changed a case.
 import error
 import json { Json }
 import sql { Row }
@@ -7,52 +8,11 @@ import server/db { Tx }
 import server/row
 import server/row_ids { Id }
 import ./access { Charges, LockedLease, Staff }
-import ./calendar
-import ./cases { CaseStatus }
+import ./cases
 import ./fields { Cents, Reason }
 import ./policies
 import ./policy { ChargeKind }
 import ./split { Debt }
-import ./standing
-
-// Locks a lease for a change, and first charges any rent that has fallen due. So what a change
-// decides never depends on how far the rent job has got.
-pub fn open(edit tx: Tx, staff: Staff, lease_id: Int) -> LockedLease {
-  lease = access.lock_lease(edit tx, staff, lease_id)
-  if lease.is_active and rent_day(lease.starts_on, lease.months_charged) <= lease.today {
-    charge_rent(edit tx, lease)
-  }
-
-  lease
-}
-
-// Rent is due on the lease's day of the month, or on the last day of a month that's too short.
-fn rent_day(starts_on: Date, month: Int) -> Date {
-  starts_on.plus_months(month) else panic("rent is only charged up to today")
-}
-
-// Charges each month that has begun, and sets the time at which the rent job next looks.
-pub fn charge_rent(edit tx: Tx, lease: LockedLease) {
-  proved require lease.is_active
-
-  var month = lease.months_charged
-  while rent_day(lease.starts_on, month) <= lease.today {
-    tx.execute("""
-      insert into {lease.charges()} (lease_id, kind, cents, unpaid_cents, due_on, rent_month)
-      values ({lease.id}, {ChargeKind.rent}, {lease.rent_cents}, {lease.rent_cents},
-        {rent_day(lease.starts_on, month)}, {month})
-      """)
-    month += 1
-  }
-
-  settle(edit tx, lease)
-
-  next_rent_at = calendar.start_of(rent_day(lease.starts_on, month))
-  tx.must_change("""
-    update {lease.row()} set months_charged = {month}, next_rent_at = {next_rent_at}
-    where id = {lease.id}
-    """)
-}
 
 pub data Charge is Json, Row {
   id: Id<Charges>,
@@ -116,17 +76,11 @@ pub fn waive_charge(
 }
 
 // Returns the payment's id. It starts as credit, and is then spent like any other.
-pub fn add_payment(
-  edit tx: Tx,
-  lease: LockedLease,
-  cents: Cents,
-  memo: Str,
-  recorded_by: Int,
-) -> Int {
+pub fn add_payment(edit tx: Tx, staff: Staff, lease: LockedLease, cents: Cents, memo: Str) -> Int {
   id = row.required(tx.execute_one<Int>("""
     insert into {lease.payments()}
       (lease_id, cents, credit_cents, received_on, memo, recorded_by, after_step_id)
-    values ({lease.id}, {cents}, {cents}, {lease.today}, {memo}, {recorded_by},
+    values ({lease.id}, {cents}, {cents}, {lease.today}, {memo}, {staff.id},
       (select max(step_taken.id) from {lease.steps()}))
     returning id
     """))
@@ -138,13 +92,7 @@ pub fn add_payment(
 }
 
 // Gives back all that's left of a payment. Credit never grows, so that can only happen once.
-pub fn refund_credit(
-  edit tx: Tx,
-  lease: LockedLease,
-  payment_id: Int,
-  cents: Cents,
-  refunded_by: Int,
-) {
+pub fn refund_credit(edit tx: Tx, staff: Staff, lease: LockedLease, payment_id: Int, cents: Cents) {
   credit_cents =
     error.found(tx.one<Int>("select credit_cents from {lease.payments()} where id = {payment_id}"))
   if cents != credit_cents {
@@ -153,7 +101,7 @@ pub fn refund_credit(
 
   tx.must_change("""
     update {lease.payments()} set credit_cents = 0, refunded_cents = {cents},
-      refunded_on = {lease.today}, refunded_by = {refunded_by}
+      refunded_on = {lease.today}, refunded_by = {staff.id}
     where id = {payment_id}
     """)
 }
@@ -212,7 +160,7 @@ data Credit is Row { id: Int, credit_cents: Cents }
 data NewAllocation is Row { lease_id: Int, payment_id: Int, charge_id: Int, cents: Int }
 
 // Spends any credit that the lease has on its unpaid charges.
-fn settle(edit tx: Tx, lease: LockedLease) {
+pub fn settle(edit tx: Tx, lease: LockedLease) {
   credits = load_credits(edit tx, lease)
   if not credits.is_empty() { _ = spend(edit tx, lease, credits) }
 }
@@ -255,25 +203,4 @@ fn save_split(edit tx: Tx, lease: LockedLease, payment_id: Int, shared: split.Sp
   tx.must_change(
     "update {lease.payments()} set credit_cents = {shared.credit_cents} where id = {payment_id}"
   )
-}
-
-pub fn check_active(lease: LockedLease) {
-  if not lease.is_active {
-    fail error.conflict("This lease has ended.", code: "lease_ended")
-  }
-}
-
-// Stops the rent, frees the unit and closes any open case. The balance or the credit stays.
-pub fn end_lease(edit tx: Tx, staff: Staff, lease: LockedLease, reason: CaseStatus) {
-  proved require lease.is_active and reason is :moved_out | :sold
-
-  // A tenant who is locked out can't have emptied the unit, so this would skip the lien steps.
-  if reason != :sold and not staff.is_owner() and standing.of_locked(edit tx, lease).is_locked_out {
-    fail error.new(403, "Only the owner may record a move-out while the tenant is locked out.")
-  }
-
-  tx.must_change(
-    "update {lease.row()} set ended_on = {lease.today}, next_rent_at = null where id = {lease.id}"
-  )
-  cases.close(edit tx, lease, reason)
 }

@@ -11,6 +11,7 @@ import ./access { Identity, Leases, Payments, Staff }
 import ./fields { Cents, Memo, Paging, Reason }
 import ./ledger
 import ./policy { ChargeKind }
+import ./tenancy
 
 pub fn add_routes(edit router: http.Router<Identity>) {
   router.query("GET /leases/:id/payments", list_payments)
@@ -71,8 +72,8 @@ fn show_payment(user: MaybeStaff<Identity>, edit tx: Tx, id: Int, payment_id: In
 data NewPayment is Json { cents: Cents, memo: Memo = "" }
 
 fn record_payment(staff: Staff, edit tx: Tx, id: Int, new: NewPayment) -> Created<Receipt> {
-  lease = ledger.open(edit tx, staff, id)
-  payment_id = ledger.add_payment(edit tx, lease, new.cents, new.memo, staff.id)
+  lease = tenancy.lock(edit tx, staff, id)
+  payment_id = ledger.add_payment(edit tx, staff, lease, new.cents, new.memo)
   Created(receipt(edit tx, lease.row().read_only(), payment_id))
 }
 
@@ -80,8 +81,8 @@ fn record_payment(staff: Staff, edit tx: Tx, id: Int, new: NewPayment) -> Create
 data Refund is Json { cents: Cents }
 
 fn record_refund(staff: Staff, edit tx: Tx, id: Int, payment_id: Int, refund: Refund) -> Receipt {
-  lease = ledger.open(edit tx, staff, id)
-  ledger.refund_credit(edit tx, lease, payment_id, refund.cents, staff.id)
+  lease = tenancy.lock(edit tx, staff, id)
+  ledger.refund_credit(edit tx, staff, lease, payment_id, refund.cents)
   receipt(edit tx, lease.row().read_only(), payment_id)
 }
 
@@ -94,7 +95,7 @@ fn reverse_payment(
   payment_id: Int,
   reversal: Reversal,
 ) -> Receipt {
-  lease = ledger.open(edit tx, staff, id)
+  lease = tenancy.lock(edit tx, staff, id)
   ledger.reverse_payment(edit tx, staff, lease, payment_id, reversal.reason)
   receipt(edit tx, lease.row().read_only(), payment_id)
 }

@@ -2,7 +2,7 @@
 import server/db { Tx }
 import server/jobs_sql
 import ./access
-import ./ledger
+import ./rent
 
 pub fn run() {
   jobs_sql.times(access.leases_for_job(), "next_rent_at", key: "id").when_due(charge_rent)
@@ -12,5 +12,5 @@ fn charge_rent(_: Text, edit tx: Tx, key: Str) {
   lease = access.lock_lease_for_job(edit tx, key.to_int() else panic("a lease's id is a number"))
 
   // Ending a lease also clears its time, but a proof can't see that.
-  if lease.is_active { ledger.charge_rent(edit tx, lease) }
+  if lease.is_active { rent.charge(edit tx, lease) }
 }

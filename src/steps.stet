@@ -13,8 +13,8 @@ import ./access { Identity, Leases, LockedLease, Staff, StepsTaken }
 import ./arrears { Refusal }
 import ./cases { CaseStatus }
 import ./fields { Paging }
-import ./ledger
 import ./policy { StepKind }
+import ./tenancy
 
 pub fn add_routes(edit router: http.Router<Identity>) {
   router.query("GET /leases/:id/steps", list_steps)
@@ -65,8 +65,8 @@ data WantedStep is Json { number: Int }
 data Owed is Row { cents: Int, since: Date? }
 
 fn take_step(staff: Staff, edit tx: Tx, id: Int, wanted: WantedStep) -> Created<StepTaken> {
-  lease = ledger.open(edit tx, staff, id)
-  ledger.check_active(lease)
+  lease = tenancy.lock(edit tx, staff, id)
+  tenancy.check_active(lease)
   owed = row.required(tx.one<Owed>("""
     select coalesce(sum(unpaid_cents), 0)::bigint as cents, min(due_on) as since
     from {lease.charges()} where unpaid_cents > 0
@@ -90,7 +90,7 @@ fn take_step(staff: Staff, edit tx: Tx, id: Int, wanted: WantedStep) -> Created<
     returning id
     """))
 
-  if step.kind == :sale { ledger.end_lease(edit tx, staff, lease, :sold) }
+  if step.kind == :sale { tenancy.end(edit tx, lease, :sale) }
   Created(row.required(tx.find<StepTaken>(history(lease.row().read_only()), step_id)))
 }
 
@@ -107,7 +107,7 @@ data Mailing is Json { mailed_on: Date }
 
 // Postal receipts come back late, so the notice's case may be closed, and its lease ended.
 fn record_mailing(staff: Staff, edit tx: Tx, id: Int, step_id: Int, mailing: Mailing) -> StepTaken {
-  lease = ledger.open(edit tx, staff, id)
+  lease = tenancy.lock(edit tx, staff, id)
   steps = history(lease.row().read_only())
   notice = error.found(tx.find<StepTaken>(steps, step_id))
   if notice.kind != :notice {
