@@ -15,23 +15,33 @@ fn commit(statements: [sql.Statement]) {
   }
 }
 
-// Expects the statements to be refused by the rule or the constraint with this name.
+const not_in_a_name = ascii_set_where(c => c is not 'a'..='z' | '0'..='9' | '_')
+
+// Expects the statements to be refused by the rule or the constraint with just this name. Part of a
+// name won't do, since a rule's name often begins with that of the one that it replaced.
 fn expect_refusal(rule: Str, statements: [sql.Statement]) {
   commit(statements) catch e {
-    expect e.operator_message().contains(rule)
+    expect e.operator_message().split_in(not_in_a_name).has(rule)
     return
   }
 
   panic("{rule} allowed the write")
 }
 
-fn insert_step(number: Int, taken_on: Str) -> sql.Statement {
+// A step of the only case. Unless it's given another, it names the latest charge, as it should.
+fn insert_step(
+  number: Int,
+  taken_on: Str,
+  last_charge_id: Int? = none,
+  mailed_on: Text? = none,
+) -> sql.Statement {
   """
     insert into step_taken
       (lease_id, case_id, policy_id, number, taken_on, balance_cents, address, taken_by,
-        last_charge_id)
+        last_charge_id, mailed_on, mailing_recorded_by)
     values (1, (select id from arrears_case), 1, {number}, {taken_on}::text::date, 1, 'x', 1,
-      (select max(id) from charge))
+      coalesce({last_charge_id}, (select max(id) from charge)), {mailed_on}::text::date,
+      {mailed_on.map(_ => 1)})
     """
 }
 
@@ -39,10 +49,12 @@ test "the database refuses a step that's early, out of order, repeated or after 
   with_desk(() => {
     lease = new_lease(new_tenant("ann"), "A1")
     advance_through(lease, 1)
-    expect_refusal("step_follows_its_wait", [insert_step(2, "2027-03-17")])
-    expect_refusal("step_follows_its_wait", [insert_step(3, "2028-01-01")])
+    expect_refusal("step_follows_its_wait_as_mailed", [insert_step(2, "2027-03-17")])
+    expect_refusal("step_follows_its_wait_as_mailed", [insert_step(3, "2028-01-01")])
     expect_refusal("step_is_taken_once", [insert_step(1, "2028-01-01")])
-    expect_refusal("step_is_final", ["update step_taken set taken_on = '2027-01-01'"])
+    expect_refusal("step_is_final_unless_lapsed_or_mailed", [
+      "update step_taken set taken_on = '2027-01-01'",
+    ])
     expect_refusal("step_is_kept", ["delete from step_taken"])
     expect_refusal("policy_step_is_final", ["update policy_step set wait_days = 0"])
 
@@ -53,7 +65,7 @@ test "the database refuses a step that's early, out of order, repeated or after 
     ])
 
     _ = scenes.charge(owner(), lease, "other", 1)
-    expect_refusal("closed_case_is_final", [close_case("cured")])
+    expect_refusal("closed_case_is_final_unless_reopened", [close_case("cured")])
     expect_refusal("case_follows_its_notice", [reopen_case()])
   })
 }
@@ -61,9 +73,11 @@ test "the database refuses a step that's early, out of order, repeated or after 
 test "the database refuses a cent that's lost, made up or left unused" {
   with_desk(() => {
     _ = pay(owner(), new_lease(new_tenant("ann"), "A1"), 4_000)
-    expect_refusal("payment_adds_up", ["update payment set cents = cents + 1"])
-    expect_refusal("payment_adds_up", ["update payment set refunded_cents = 1"])
-    expect_refusal("charge_adds_up", ["update charge set unpaid_cents = unpaid_cents - 1"])
+    expect_refusal("payment_adds_up_until_reversed", ["update payment set cents = cents + 1"])
+    expect_refusal("payment_adds_up_until_reversed", ["update payment set refunded_cents = 1"])
+    expect_refusal("charge_adds_up_as_it_stands", [
+      "update charge set unpaid_cents = unpaid_cents - 1",
+    ])
     expect_refusal("credit_is_used", ["update payment set cents = cents + 1, credit_cents = 1"])
   })
 }
@@ -80,9 +94,12 @@ fn owe_everything() -> sql.Statement { "update charge set unpaid_cents = cents" 
 test "the database has a reversal take back just what its payment gave, for good" {
   with_desk(() => {
     _ = pay(owner(), new_lease(new_tenant("ann"), "A1"), 4_000)
-    expect_refusal("charge_adds_up", [mark_reversed()])
-    expect_refusal("charge_adds_up", [owe_everything()])
-    expect_refusal("charge_adds_up", [mark_reversed(), "update charge set unpaid_cents = 9999"])
+    expect_refusal("charge_adds_up_as_it_stands", [mark_reversed()])
+    expect_refusal("charge_adds_up_as_it_stands", [owe_everything()])
+    expect_refusal("charge_adds_up_as_it_stands", [
+      mark_reversed(),
+      "update charge set unpaid_cents = 9999",
+    ])
     expect_refusal("reversal_is_whole", ["update payment set reversed_on = '2027-06-01'"])
 
     commit([mark_reversed(), owe_everything()])
@@ -96,8 +113,10 @@ test "the database has a reversal take back just what its payment gave, for good
 test "the database has a charge's waived cents match its waivers, which are kept as they are" {
   with_desk(() => {
     _ = scenes.waive(owner(), new_lease(new_tenant("ann"), "A1"), 1, 500)
-    expect_refusal("charge_adds_up", ["update charge set waived_cents = 501, unpaid_cents = 9499"])
-    expect_refusal("charge_adds_up", [owe_everything()])
+    expect_refusal("charge_adds_up_as_it_stands", [
+      "update charge set waived_cents = 501, unpaid_cents = 9499",
+    ])
+    expect_refusal("charge_adds_up_as_it_stands", [owe_everything()])
     expect_refusal("waiver_is_final", ["update waiver set reason = 'x'"])
     expect_refusal("waiver_is_kept", [
       "delete from waiver",
@@ -124,13 +143,17 @@ test "the database reopens a case with only its notices, and lets no step follow
     _ = pay(owner(), lease, 30_000)
     reopening: List<sql.Statement> = [mark_reversed(), owe_everything(), reopen_case()]
     expect_refusal("reopening_leaves_only_notices", reopening + [lapse_from(4)])
-    expect_refusal("step_is_final", reopening + [lapse_from(2)])
+    expect_refusal("step_is_final_unless_lapsed_or_mailed", reopening + [lapse_from(2)])
     commit(reopening + [lapse_from(3)])
 
-    expect_refusal("step_is_final", ["update step_taken set is_lapsed = false where number = 3"])
-    expect_refusal("step_is_final", ["update step_taken set balance_cents = 1 where number = 5"])
-    expect_refusal("step_follows_its_wait", [insert_step(4, "2028-01-01")])
-    expect_refusal("step_follows_its_wait", [
+    expect_refusal("step_is_final_unless_lapsed_or_mailed", [
+      "update step_taken set is_lapsed = false where number = 3",
+    ])
+    expect_refusal("step_is_final_unless_lapsed_or_mailed", [
+      "update step_taken set balance_cents = 1 where number = 5",
+    ])
+    expect_refusal("step_follows_its_wait_as_mailed", [insert_step(4, "2028-01-01")])
+    expect_refusal("step_follows_its_wait_as_mailed", [
       insert_step(6, "2028-01-01"),
       close_case("sold"),
       end_lease(),
@@ -138,7 +161,7 @@ test "the database reopens a case with only its notices, and lets no step follow
 
     commit([insert_step(3, "2028-01-01")])
     expect_refusal("step_is_taken_once", [insert_step(3, "2028-01-02")])
-    expect_refusal("step_follows_its_wait", [insert_step(4, "2028-01-08")])
+    expect_refusal("step_follows_its_wait_as_mailed", [insert_step(4, "2028-01-08")])
   })
 }
 
@@ -155,27 +178,26 @@ test "the database keeps a mailing day only on a notice, and lets nothing else o
     advance_through(lease, 3)
     expect_refusal("mailing_is_whole", ["update step_taken set mailed_on = taken_on"])
     expect_refusal("mailing_follows_its_notice", [set_mailing(1, "2027-03-06")])
-    expect_refusal("step_is_final", [set_mailing(3, "2027-04-02")])
-    expect_refusal("step_is_final", [lapse_from(3), set_mailing(3, "2027-04-02")])
-    expect_refusal("step_begins_unmailed", [
-      """
-        insert into step_taken
-          (lease_id, case_id, policy_id, number, taken_on, balance_cents, address, taken_by,
-            last_charge_id, mailed_on, mailing_recorded_by)
-        select 1, case_id, 1, 4, '2027-04-10', 1, 'x', 1, last_charge_id, '2027-04-10', 1
-        from step_taken where number = 3
-        """,
+    expect_refusal("step_is_final_unless_lapsed_or_mailed", [set_mailing(3, "2027-04-02")])
+    expect_refusal("step_is_final_unless_lapsed_or_mailed", [
+      lapse_from(3),
+      set_mailing(3, "2027-04-02"),
     ])
+    expect_refusal("step_begins_unmailed", [insert_step(4, "2027-04-10", mailed_on: "2027-04-10")])
 
     commit([set_mailing(1, "2027-03-07")])
-    expect_refusal("step_is_final", [
+    expect_refusal("step_is_final_unless_lapsed_or_mailed", [
       "update step_taken set mailed_on = null, mailing_recorded_by = null where number = 1",
     ])
-    expect_refusal("step_is_final", [
+    expect_refusal("step_is_final_unless_lapsed_or_mailed", [
       "update step_taken set taken_on = '2027-03-06' where number = 1",
     ])
-    expect_refusal("step_is_final", ["update step_taken set balance_cents = 1 where number = 1"])
-    expect_refusal("step_is_final", ["update step_taken set is_lapsed = true where number = 1"])
+    expect_refusal("step_is_final_unless_lapsed_or_mailed", [
+      "update step_taken set balance_cents = 1 where number = 1",
+    ])
+    expect_refusal("step_is_final_unless_lapsed_or_mailed", [
+      "update step_taken set is_lapsed = true where number = 1",
+    ])
   })
 }
 
@@ -183,7 +205,7 @@ test "the database counts a wait from the mailing day, and lets no mailing day c
   with_desk(() => {
     advance_through(new_lease(new_tenant("ann"), "A1"), 1)
     commit([set_mailing(1, "2027-03-09")])
-    expect_refusal("step_follows_its_wait", [insert_step(2, "2027-03-19")])
+    expect_refusal("step_follows_its_wait_as_mailed", [insert_step(2, "2027-03-19")])
     commit([insert_step(2, "2027-03-20")])
 
     expect_refusal("mailing_keeps_each_wait", [set_mailing(1, "2027-03-10")])
@@ -236,7 +258,11 @@ test "the database reopens no case but a lease's latest" {
       _ = pay(owner(), lease, scenes.step_on(day, lease, 1))
     }
 
-    expect_refusal("closed_case_is_final", [mark_reversed(), owe_everything(), reopen_case()])
+    expect_refusal("closed_case_is_final_unless_reopened", [
+      mark_reversed(),
+      owe_everything(),
+      reopen_case(),
+    ])
   })
 }
 
@@ -332,14 +358,8 @@ test "the database counts a waiver toward a notice's sum just if its charge came
     (rent, step) = (scenes.id_in(lease, 1), scenes.id_in(lease, 1))
     fee = scenes.charge(owner(), lease, "other", 10_000).int_at("id")
     expect_refusal("step_follows_latest_charge", [
-      """
-        insert into step_taken
-          (lease_id, case_id, policy_id, number, taken_on, balance_cents, address, taken_by,
-            last_charge_id)
-        select 1, case_id, 1, 2, '2027-03-18', 1, 'x', 1, last_charge_id from step_taken
-        """,
+      insert_step(2, "2027-03-18", last_charge_id: rent),
     ])
-
     expect_refusal("waiver_follows_latest_step", insert_waiver(rent, 1, none))
     expect_refusal("waiver_closes_a_met_case", insert_waiver(rent, 10_000, step))
     cure: List<sql.Statement> = [close_case("cured")]
