@@ -108,7 +108,7 @@ The proofs stop at SQL, and at the calendar. So these aren't proved, and are lef
 - What a reversal or a waiver does, including the 60 days for reopening.
 - Who may replace a mailing day.
 
-**Checked at run time.** Postgres refuses a commit that breaks one of these, whichever route or job made it (src/database.stet):
+**Checked at run time.** Postgres refuses a commit that breaks one of these, whichever route or job made it (src/database_rules.stet):
 - A policy goes from its notices to one lockout, its lien steps and one sale, and never changes once it's saved.
 - A step follows the one before it, which mustn't have lapsed, and its wait, which counts from any mailing day. It needs an unpaid charge that's past its grace. It's never deleted or changed, except that a lockout or a lien step may lapse, for good and with every step after it, and a notice's mailing day may be recorded or replaced.
 - A mailing day isn't before its notice's `taken_on`, and puts no step that hasn't lapsed inside the wait of the one before. One that replaces a later day is recorded as the owner's.

@@ -1,8 +1,11 @@
-// The tables, and the rules that Postgres itself checks before each commit.
+// The migrations, which make the tables. This file is history: database_rules.stet has the rules
+// that Postgres checks today.
 import server/db
 import server/db_rules
 import server/idempotency_sql
 import server/jobs_sql
+import ./database_rules as rules
+import ./dropped_rules as dropped
 
 pub type Migrations {}
 
@@ -56,7 +59,7 @@ pub Migrations is db.Schema {
           primary key (policy_id, number))
         """,
     ),
-    db_rules.on_update("policy_step_is_final", "policy_step", "false"),
+    rules.policy_step_is_final,
     db.step(
       "create_lease",
       """
@@ -119,30 +122,9 @@ pub Migrations is db.Schema {
         create index allocation_by_charge on allocation (charge_id)
         """,
     ),
-    db_rules.always(
-      "payment_adds_up",
-      "payment",
-      """
-        cents = credit_cents
-          + (select coalesce(sum(cents), 0) from allocation where payment_id = payment.id)
-        """,
-    ),
-    db_rules.always(
-      "charge_adds_up",
-      "charge",
-      """
-        cents = unpaid_cents
-          + (select coalesce(sum(cents), 0) from allocation where charge_id = charge.id)
-        """,
-    ),
-    db_rules.always(
-      "credit_is_used",
-      "lease",
-      """
-        not exists (select 1 from payment where lease_id = lease.id and credit_cents > 0)
-          or not exists (select 1 from charge where lease_id = lease.id and unpaid_cents > 0)
-        """,
-    ),
+    dropped.payment_adds_up,
+    dropped.charge_adds_up,
+    rules.credit_is_used,
     db.step(
       "create_case",
       """
@@ -172,36 +154,11 @@ pub Migrations is db.Schema {
         create index step_by_lease on step_taken (lease_id, id)
         """,
     ),
-    db_rules.on_insert(
-      "step_follows_its_wait",
-      "step_taken",
-      """
-        new.number = 1 or exists (
-          select 1 from step_taken last
-          join policy_step on policy_step.policy_id = last.policy_id
-            and policy_step.number = last.number
-          where last.case_id = new.case_id and last.number = new.number - 1
-            and last.taken_on + policy_step.wait_days < new.taken_on)
-        """,
-    ),
-    // A sale closes its own case before the commit.
-    db_rules.on_insert(
-      "step_needs_an_open_case",
-      "step_taken",
-      """
-        exists (select 1 from arrears_case where id = new.case_id and status in ('open', 'sold'))
-        """,
-    ),
-    db_rules.always(
-      "open_case_needs_a_debt",
-      "arrears_case",
-      """
-        status <> 'open'
-          or exists (select 1 from charge where lease_id = arrears_case.lease_id and unpaid_cents > 0)
-        """,
-    ),
-    db_rules.on_update("closed_case_is_final", "arrears_case", "old.status = 'open'"),
-    db_rules.on_update("step_is_final", "step_taken", "false"),
+    dropped.step_follows_its_wait,
+    rules.step_needs_an_open_case,
+    rules.open_case_needs_a_debt,
+    dropped.closed_case_is_final,
+    dropped.step_is_final,
     db.step(
       "add_refunds",
       """
@@ -212,14 +169,7 @@ pub Migrations is db.Schema {
         """,
     ),
     db_rules.drop("payment_adds_up"),
-    db_rules.always(
-      "payment_adds_up_with_refund",
-      "payment",
-      """
-        cents = credit_cents + refunded_cents
-          + (select coalesce(sum(cents), 0) from allocation where payment_id = payment.id)
-        """,
-    ),
+    dropped.payment_adds_up_with_refund,
     db.step(
       "end_rent_with_lease",
       """
@@ -227,108 +177,23 @@ pub Migrations is db.Schema {
           add constraint rent_ends_with_lease check (ended_on is null or next_rent_at is null)
         """,
     ),
-    db_rules.on_insert("case_begins_open", "arrears_case", "new.status = 'open'"),
-    db_rules.on_update(
-      "paid_case_owes_nothing",
-      "arrears_case",
-      """
-        new.status <> 'paid'
-          or not exists (select 1 from charge where lease_id = new.lease_id and unpaid_cents > 0)
-        """,
-    ),
-    db_rules.on_update(
-      "sold_case_has_its_sale",
-      "arrears_case",
-      """
-        new.status <> 'sold' or exists (
-          select 1 from step_taken
-          join policy_step on policy_step.policy_id = step_taken.policy_id
-            and policy_step.number = step_taken.number
-          where step_taken.case_id = new.id and policy_step.kind = 'sale')
-        """,
-    ),
-    db_rules.on_insert(
-      "sale_closes_its_case",
-      "step_taken",
-      """
-        (select status from arrears_case where id = new.case_id) = 'sold'
-          or (select kind from policy_step where policy_id = new.policy_id and number = new.number)
-            <> 'sale'
-        """,
-    ),
-    db_rules.on_update(
-      "emptied_unit_ends_its_lease",
-      "arrears_case",
-      """
-        new.status not in ('sold', 'moved_out')
-          or (select ended_on from lease where id = new.lease_id) is not null
-        """,
-    ),
-    db_rules.always(
-      "ended_lease_has_no_open_case",
-      "lease",
-      """
-        ended_on is null
-          or not exists (select 1 from arrears_case where lease_id = lease.id and status = 'open')
-        """,
-    ),
-    db_rules.on_update("ended_lease_is_final", "lease", "old.ended_on is null"),
-    // Steps are taken in the order of their numbers, so this is what puts the notices first.
-    db_rules.always(
-      "policy_steps_are_in_order",
-      "policy",
-      """
-        exists (select 1 from policy_step where policy_id = policy.id and number = 1 and kind = 'notice')
-          and exists (select 1 from policy_step where policy_id = policy.id and kind = 'sale')
-          and not exists (
-            select 1 from policy_step step
-            where step.policy_id = policy.id and step.number > 1 and not exists (
-              select 1 from policy_step last
-              where last.policy_id = policy.id and last.number = step.number - 1
-                and last.kind || ', ' || step.kind in
-                  ('notice, notice', 'notice, lockout', 'lockout, lien', 'lien, lien', 'lien, sale')))
-        """,
-    ),
-    db_rules.on_update("policy_is_final", "policy", "false"),
-    db_rules.on_delete("policy_step_is_kept", "policy_step", "false"),
-    db_rules.on_insert(
-      "step_waits_for_grace",
-      "step_taken",
-      """
-        exists (
-          select 1 from charge
-          where lease_id = new.lease_id and unpaid_cents > 0
-            and due_on + (select grace_days from policy where id = new.policy_id) < new.taken_on)
-        """,
-    ),
-    db_rules.on_delete("step_is_kept", "step_taken", "false"),
-    db_rules.on_insert(
-      "rent_follows_its_lease",
-      "charge",
-      """
-        new.kind <> 'rent' or exists (
-          select 1 from lease
-          where id = new.lease_id and new.cents = rent_cents
-            and new.rent_month between 0 and months_charged - 1
-            and new.due_on = (starts_on + new.rent_month * interval '1 month')::date
-            and (ended_on is null or new.due_on <= ended_on))
-        """,
-    ),
-    db_rules.on_update(
-      "no_month_is_skipped",
-      "lease",
-      "new.months_charged = (select count(rent_month) from charge where lease_id = new.id)",
-    ),
-    db_rules.on_insert(
-      "lease_follows_the_last",
-      "lease",
-      """
-        not exists (
-          select 1 from lease where unit_id = new.unit_id and id <> new.id and ended_on > new.starts_on)
-        """,
-    ),
-    db_rules.on_delete("charge_is_kept", "charge", "false"),
-    db_rules.on_delete("payment_is_kept", "payment", "false"),
+    rules.case_begins_open,
+    rules.paid_case_owes_nothing,
+    rules.sold_case_has_its_sale,
+    rules.sale_closes_its_case,
+    rules.emptied_unit_ends_its_lease,
+    rules.ended_lease_has_no_open_case,
+    rules.ended_lease_is_final,
+    rules.policy_steps_are_in_order,
+    rules.policy_is_final,
+    rules.policy_step_is_kept,
+    rules.step_waits_for_grace,
+    rules.step_is_kept,
+    rules.rent_follows_its_lease,
+    rules.no_month_is_skipped,
+    rules.lease_follows_the_last,
+    rules.charge_is_kept,
+    rules.payment_is_kept,
     // A tenant sees these ids, and the gaps in a shared counter would count other tenants' fees,
     // payments and notices. So each lease has a billion ids of its own, all above the older ones.
     // Its lock keeps two changes from taking the same one.
@@ -370,22 +235,8 @@ pub Migrations is db.Schema {
         create index payment_by_step on payment (after_step_id)
         """,
     ).block_rollback(),
-    db_rules.on_insert(
-      "payment_follows_latest_step",
-      "payment",
-      """
-        new.after_step_id is not distinct from
-          (select max(id) from step_taken where lease_id = new.lease_id)
-        """,
-    ),
-    db_rules.always(
-      "paid_step_closes_its_case",
-      "step_taken",
-      """
-        balance_cents > (select coalesce(sum(cents), 0) from payment where after_step_id = step_taken.id)
-          or exists (select 1 from arrears_case where id = step_taken.case_id and status <> 'open')
-        """,
-    ),
+    rules.payment_follows_latest_step,
+    dropped.paid_step_closes_its_case,
     db.step(
       "add_cured_status",
       """
@@ -394,18 +245,7 @@ pub Migrations is db.Schema {
             check (status in ('open', 'paid', 'cured', 'moved_out', 'sold'))
         """,
     ),
-    db_rules.on_update(
-      "cured_case_met_its_sum",
-      "arrears_case",
-      """
-        new.status <> 'cured' or (
-          exists (select 1 from charge where lease_id = new.lease_id and unpaid_cents > 0)
-          and exists (
-            select 1 from step_taken
-            where case_id = new.id
-              and balance_cents <= (select sum(cents) from payment where after_step_id = step_taken.id)))
-        """,
-    ),
+    dropped.cured_case_met_its_sum,
     // An older payment has only its day. On a step's own day, the step's balance can still tell: it
     // was the charges up to some point, less the payments up to some point. A payment counts as
     // later only if it's past every such point that fits.
@@ -477,18 +317,11 @@ pub Migrations is db.Schema {
           add constraint reversal_leaves_no_credit check (reversed_on is null or credit_cents = 0)
         """,
     ).block_rollback(),
-    db_rules.on_update("reversed_payment_is_final", "payment", "old.reversed_on is null"),
-    db_rules.on_update("share_is_final", "allocation", "false"),
-    db_rules.on_delete("share_is_kept", "allocation", "false"),
+    rules.reversed_payment_is_final,
+    rules.share_is_final,
+    rules.share_is_kept,
     db_rules.drop("payment_adds_up_with_refund"),
-    db_rules.always(
-      "payment_adds_up_until_reversed",
-      "payment",
-      """
-        reversed_on is not null or cents = credit_cents + refunded_cents
-          + (select coalesce(sum(cents), 0) from allocation where payment_id = payment.id)
-        """,
-    ),
+    rules.payment_adds_up_until_reversed,
     db.step(
       "create_waiver",
       """
@@ -509,28 +342,11 @@ pub Migrations is db.Schema {
         create trigger set_id before insert on waiver for each row execute function set_id_in_lease()
         """,
     ),
-    db_rules.on_insert(
-      "waiver_follows_latest_step",
-      "waiver",
-      """
-        new.after_step_id is not distinct from
-          (select max(id) from step_taken where lease_id = new.lease_id)
-        """,
-    ),
-    db_rules.on_update("waiver_is_final", "waiver", "false"),
-    db_rules.on_delete("waiver_is_kept", "waiver", "false"),
+    rules.waiver_follows_latest_step,
+    rules.waiver_is_final,
+    rules.waiver_is_kept,
     db_rules.drop("charge_adds_up"),
-    db_rules.always(
-      "charge_adds_up_as_it_stands",
-      "charge",
-      """
-        waived_cents = (select coalesce(sum(cents), 0) from waiver where charge_id = charge.id)
-          and cents = unpaid_cents + waived_cents + (
-            select coalesce(sum(allocation.cents), 0) from allocation
-            join payment on payment.id = allocation.payment_id
-            where allocation.charge_id = charge.id and payment.reversed_on is null)
-        """,
-    ),
+    rules.charge_adds_up_as_it_stands,
     // `can_reopen` is set as a case is paid or cured, so it's false for one that closed earlier.
     db.step(
       "add_reopening",
@@ -549,39 +365,10 @@ pub Migrations is db.Schema {
         """,
     ),
     db_rules.drop("closed_case_is_final"),
-    db_rules.on_update(
-      "closed_case_is_final_unless_reopened",
-      "arrears_case",
-      """
-        old.status = 'open' or (old.can_reopen and new.status = 'open'
-          and not exists (select 1 from arrears_case where lease_id = new.lease_id and id > new.id))
-        """,
-    ),
-    db_rules.on_update(
-      "reopening_leaves_only_notices",
-      "arrears_case",
-      """
-        old.status = 'open' or not exists (
-          select 1 from step_taken
-          join policy_step on policy_step.policy_id = step_taken.policy_id
-            and policy_step.number = step_taken.number
-          where step_taken.case_id = new.id and policy_step.kind <> 'notice'
-            and not step_taken.is_lapsed)
-        """,
-    ),
+    rules.closed_case_is_final_unless_reopened,
+    rules.reopening_leaves_only_notices,
     db_rules.drop("step_follows_its_wait"),
-    db_rules.on_insert(
-      "step_follows_its_wait_unlapsed",
-      "step_taken",
-      """
-        new.number = 1 or exists (
-          select 1 from step_taken last
-          join policy_step on policy_step.policy_id = last.policy_id
-            and policy_step.number = last.number
-          where last.case_id = new.case_id and last.number = new.number - 1 and not last.is_lapsed
-            and last.taken_on + policy_step.wait_days < new.taken_on)
-        """,
-    ),
+    dropped.step_follows_its_wait_unlapsed,
     db_rules.drop("step_is_final"),
     db_rules.drop("paid_step_closes_its_case"),
     db_rules.drop("cured_case_met_its_sum"),
@@ -597,51 +384,10 @@ pub Migrations is db.Schema {
         alter table step_taken alter last_charge_id set not null
         """,
     ),
-    db_rules.on_insert(
-      "step_follows_latest_charge",
-      "step_taken",
-      "new.last_charge_id = (select max(id) from charge where lease_id = new.lease_id)",
-    ),
-    db_rules.on_update(
-      "step_is_final_unless_it_lapses",
-      "step_taken",
-      """
-        new.is_lapsed
-          and (new.id, new.lease_id, new.case_id, new.policy_id, new.number, new.taken_on,
-              new.balance_cents, new.address, new.taken_by, new.last_charge_id)
-            = (old.id, old.lease_id, old.case_id, old.policy_id, old.number, old.taken_on,
-              old.balance_cents, old.address, old.taken_by, old.last_charge_id)
-          and (select kind from policy_step where policy_id = new.policy_id and number = new.number)
-            in ('lockout', 'lien')
-        """,
-    ),
-    db_rules.always(
-      "paid_step_closes_its_case_while_met",
-      "step_taken",
-      """
-        exists (select 1 from arrears_case where id = step_taken.case_id and status <> 'open')
-          or balance_cents >
-            (select coalesce(sum(cents - refunded_cents), 0) from payment
-              where after_step_id = step_taken.id and reversed_on is null)
-            + (select coalesce(sum(cents), 0) from waiver
-              where after_step_id = step_taken.id and charge_id <= step_taken.last_charge_id)
-        """,
-    ),
-    db_rules.on_update(
-      "cured_case_met_its_sum_as_it_stands",
-      "arrears_case",
-      """
-        new.status <> 'cured' or (
-          exists (select 1 from charge where lease_id = new.lease_id and unpaid_cents > 0)
-          and exists (
-            select 1 from step_taken
-            where case_id = new.id and balance_cents <=
-              (select coalesce(sum(cents - refunded_cents), 0) from payment
-                where after_step_id = step_taken.id and reversed_on is null)
-              + (select coalesce(sum(cents), 0) from waiver
-                where after_step_id = step_taken.id and charge_id <= step_taken.last_charge_id)))
-        """,
-    ),
+    rules.step_follows_latest_charge,
+    dropped.step_is_final_unless_it_lapses,
+    dropped.paid_step_closes_its_case_while_met,
+    dropped.cured_case_met_its_sum_as_it_stands,
     // An older build would count a notice's wait from the day that it was taken.
     db.step(
       "add_mailing_day",
@@ -653,50 +399,12 @@ pub Migrations is db.Schema {
           add constraint mailing_follows_its_notice check (mailed_on >= taken_on)
         """,
     ).block_rollback(),
-    db_rules.on_insert("step_begins_unmailed", "step_taken", "new.mailed_on is null"),
+    rules.step_begins_unmailed,
     db_rules.drop("step_is_final_unless_it_lapses"),
-    db_rules.on_update(
-      "step_is_final_unless_lapsed_or_mailed",
-      "step_taken",
-      """
-        (new.id, new.lease_id, new.case_id, new.policy_id, new.number, new.taken_on,
-            new.balance_cents, new.address, new.taken_by, new.last_charge_id)
-          = (old.id, old.lease_id, old.case_id, old.policy_id, old.number, old.taken_on,
-            old.balance_cents, old.address, old.taken_by, old.last_charge_id)
-          and exists (
-            select 1 from policy_step where policy_id = new.policy_id and number = new.number
-              and ((kind = 'notice' and not new.is_lapsed and new.mailed_on is not null)
-                or (kind in ('lockout', 'lien') and new.is_lapsed and new.mailed_on is null)))
-        """,
-    ),
+    rules.step_is_final_unless_lapsed_or_mailed,
     db_rules.drop("step_follows_its_wait_unlapsed"),
-    db_rules.on_insert(
-      "step_follows_its_wait_as_mailed",
-      "step_taken",
-      """
-        new.number = 1 or exists (
-          select 1 from step_taken last
-          join policy_step on policy_step.policy_id = last.policy_id
-            and policy_step.number = last.number
-          where last.case_id = new.case_id and last.number = new.number - 1 and not last.is_lapsed
-            and coalesce(last.mailed_on, last.taken_on) + policy_step.wait_days < new.taken_on)
-        """,
-    ),
-    db_rules.on_update(
-      "mailing_keeps_each_wait",
-      "step_taken",
-      """
-        new.mailed_on is null or not exists (
-          select 1 from step_taken earlier
-          join policy_step on policy_step.policy_id = earlier.policy_id
-            and policy_step.number = earlier.number
-          join step_taken later on later.case_id = earlier.case_id
-            and later.number = earlier.number + 1
-          where earlier.case_id = new.case_id and not earlier.is_lapsed and not later.is_lapsed
-            and coalesce(earlier.mailed_on, earlier.taken_on) + policy_step.wait_days
-              >= coalesce(later.mailed_on, later.taken_on))
-        """,
-    ),
+    rules.step_follows_its_wait_as_mailed,
+    rules.mailing_keeps_each_wait,
     // The sum to meet is now the latest notice's. An older build would go by the latest step's.
     db_rules.drop("paid_step_closes_its_case_while_met").block_rollback(),
     db_rules.drop("cured_case_met_its_sum_as_it_stands"),
@@ -753,95 +461,11 @@ pub Migrations is db.Schema {
           where case_id = arrears_case.id and kind = 'notice' order by number desc limit 1)
         """,
     ),
-    // These three would be one `always` rule, but policy_step has no lease to tie it to, so every
-    // lease's changes would take turns.
-    db_rules.on_insert(
-      "payment_closes_a_met_case",
-      "payment",
-      """
-        not exists (
-          select 1 from arrears_case where lease_id = new.lease_id and status = 'open' and (
-            select notice.balance_cents <=
-              (select coalesce(sum(cents - refunded_cents), 0) from payment
-                where lease_id = new.lease_id and after_step_id >= notice.id
-                  and reversed_on is null)
-              + (select coalesce(sum(cents), 0) from waiver
-                where lease_id = new.lease_id and after_step_id >= notice.id
-                  and charge_id <= notice.last_charge_id)
-            from step_taken notice
-            join policy_step on policy_step.policy_id = notice.policy_id
-              and policy_step.number = notice.number
-            where notice.case_id = arrears_case.id and policy_step.kind = 'notice'
-            order by notice.number desc limit 1))
-        """,
-    ),
-    db_rules.on_insert(
-      "waiver_closes_a_met_case",
-      "waiver",
-      """
-        not exists (
-          select 1 from arrears_case where lease_id = new.lease_id and status = 'open' and (
-            select notice.balance_cents <=
-              (select coalesce(sum(cents - refunded_cents), 0) from payment
-                where lease_id = new.lease_id and after_step_id >= notice.id
-                  and reversed_on is null)
-              + (select coalesce(sum(cents), 0) from waiver
-                where lease_id = new.lease_id and after_step_id >= notice.id
-                  and charge_id <= notice.last_charge_id)
-            from step_taken notice
-            join policy_step on policy_step.policy_id = notice.policy_id
-              and policy_step.number = notice.number
-            where notice.case_id = arrears_case.id and policy_step.kind = 'notice'
-            order by notice.number desc limit 1))
-        """,
-    ),
-    db_rules.on_update(
-      "case_follows_its_notice",
-      "arrears_case",
-      """
-        new.status not in ('open', 'cured') or (
-          exists (select 1 from charge where lease_id = new.lease_id and unpaid_cents > 0)
-          and (new.status = 'cured') = (
-            select notice.balance_cents <=
-              (select coalesce(sum(cents - refunded_cents), 0) from payment
-                where lease_id = new.lease_id and after_step_id >= notice.id
-                  and reversed_on is null)
-              + (select coalesce(sum(cents), 0) from waiver
-                where lease_id = new.lease_id and after_step_id >= notice.id
-                  and charge_id <= notice.last_charge_id)
-            from step_taken notice
-            join policy_step on policy_step.policy_id = notice.policy_id
-              and policy_step.number = notice.number
-            where notice.case_id = new.id and policy_step.kind = 'notice'
-            order by notice.number desc limit 1))
-        """,
-    ),
-    // `mailing_keeps_each_wait` compares neighbors, so it would miss a lien whose lockout had
-    // lapsed.
-    db_rules.on_update(
-      "later_steps_lapse_too",
-      "step_taken",
-      """
-        not new.is_lapsed or not exists (
-          select 1 from step_taken where case_id = new.case_id and number > new.number and not is_lapsed)
-        """,
-    ),
-    db_rules.on_update(
-      "only_owner_moves_mailing_earlier",
-      "step_taken",
-      """
-        (new.mailed_on < old.mailed_on) is not true
-          or (select role from account where id = new.mailing_recorded_by) = 'owner'
-        """,
-    ),
-    // A case reopens in the transaction of its lease's latest reversal.
-    db_rules.on_update(
-      "case_reopens_within_60_days",
-      "arrears_case",
-      """
-        old.status = 'open' or not exists (
-          select 1 from payment where lease_id = new.lease_id and reversed_on > old.closed_on + 60)
-        """,
-    ),
+    rules.payment_closes_a_met_case,
+    rules.waiver_closes_a_met_case,
+    rules.case_follows_its_notice,
+    rules.later_steps_lapse_too,
+    rules.only_owner_moves_mailing_earlier,
+    rules.case_reopens_within_60_days,
   ]
 }

@@ -45,6 +45,17 @@ fn insert_step(
     """
 }
 
+const rules_source: Str = embed "database_rules.stet"
+
+test "database_rules.stet has just the rules that the database checks" {
+  with_desk(() => {
+    listed = rules_source.lines().filter_map(line => line.strip_prefix("pub const "))
+    checked = test_db.rows("select substr(proname, 9) from pg_proc where proname ~ '^st_rule_'")
+    expect checked.map(row => row[0] else panic("a function has a name")).sorted()
+      == listed.map(line => Text(line.cut(' ').0)).sorted()
+  })
+}
+
 test "the database refuses a step that's early, out of order, repeated or after payment" {
   with_desk(() => {
     lease = new_lease(new_tenant("ann"), "A1")
