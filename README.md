@@ -114,7 +114,7 @@ The proofs stop at SQL, and at the calendar. So these aren't proved, and are lef
 - A mailing day isn't before its notice's `taken_on`, and puts no step that hasn't lapsed inside the wait of the one before. One that replaces a later day is recorded as the owner's.
 - A case is open only while something is owed and its lease is active, and is closed as paid only if nothing is owed. A sale, its case's closing and the end of its lease are saved together. An ended lease stays that way.
 - A closed case stays closed, unless it's the lease's latest and was paid or cured since reversals were added. It then reopens only with its notice's sum unmet, its lockout and lien steps lapsed, and no reversal dated more than 60 days after it closed.
-- A payment or a waiver records its lease's latest step, and a step its latest charge. A case can't be open while the payments and waivers that count meet its latest notice's sum, and is closed as cured only if they do and something is still owed.
+- A payment or a waiver records its lease's latest step, and a step its latest charge. A case can't be open while the payments and waivers that count meet its latest notice's sum, even if a saved payment is edited by hand. It's closed as cured only if they do and something is still owed.
 - Every cent of a charge is unpaid, waived, or paid by a payment that stands. Each payment that stands adds up, and a reversed one has no credit and never changes again. No credit sits beside an unpaid charge.
 - No charge, payment, share or waiver is deleted, and no share or waiver is changed.
 - Rent is charged once for each month, for the lease's amount and on its day. No month is skipped over, and none is charged after the lease ends.

@@ -467,5 +467,6 @@ pub Migrations is db.Schema {
     rules.later_steps_lapse_too,
     rules.only_owner_moves_mailing_earlier,
     rules.case_reopens_within_60_days,
+    rules.payment_edit_closes_a_met_case,
   ]
 }

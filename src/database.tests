@@ -4,29 +4,11 @@ import sql
 import server/scenarios
 import server/test_db
 import ./main
+import ./raw_sql { commit, expect_refusal }
 import ./scenes { advance_through, new_lease, new_tenant, owner, pay, with_desk }
 
 with scenarios
 with Keys, keys.KeyChecks = scenes.server_keys()
-
-fn commit(statements: [sql.Statement]) {
-  with db.Pool = db.new_pool(), db.Db = test_db.of_scene() {
-    db.transaction(tx => for statement in statements { tx.execute(statement) })
-  }
-}
-
-const not_in_a_name = ascii_set_where(c => c is not 'a'..='z' | '0'..='9' | '_')
-
-// Expects the statements to be refused by the rule or the constraint with just this name. Part of a
-// name won't do, since a rule's name often begins with that of the one that it replaced.
-fn expect_refusal(rule: Str, statements: [sql.Statement]) {
-  commit(statements) catch e {
-    expect e.operator_message().split_in(not_in_a_name).has(rule)
-    return
-  }
-
-  panic("{rule} allowed the write")
-}
 
 // A step of the only case. Unless it's given another, it names the latest charge, as it should.
 fn insert_step(
@@ -50,7 +32,13 @@ const rules_source: Str = embed "database_rules.stet"
 test "database_rules.stet has just the rules that the database checks" {
   with_desk(() => {
     listed = rules_source.lines().filter_map(line => line.strip_prefix("pub const "))
-    checked = test_db.rows("select substr(proname, 9) from pg_proc where proname ~ '^st_rule_'")
+
+    // Each rule has a function, and the library begins the names of its own with "st_rule_".
+    checked = test_db.rows("""
+      select replace(proname, 'st_rule_', '') from pg_proc
+      where (proname ~ '^st_rule_'
+        or oid in (select tgfoid from pg_trigger where tgdeferrable and tgname !~ '^st_rule_'))
+      """)
     expect checked.map(row => row[0] else panic("a function has a name")).sorted()
       == listed.map(line => Text(line.cut(' ').0)).sorted()
   })
@@ -345,6 +333,47 @@ test "the database has a case cured just when its latest notice's sum is paid an
     expect_refusal("payment_closes_a_met_case", insert_payment(10_000, latest))
     expect_refusal(rule, insert_payment(9_999, latest) + [copy cure])
     commit(insert_payment(10_000, latest) + [cure])
+  })
+}
+
+fn count_payments_after(step_id: Int) -> sql.Statement {
+  "update payment set after_step_id = {step_id}"
+}
+
+test "the database refuses an edit of a saved payment that leaves a case open with its sum met" {
+  scenes.with_server(() => {
+    lease = scenes.lease_from_january()
+    scenes.pay_on("2027-03-01", lease, 20_000)
+    expect scenes.step_on("2027-03-07", lease, 1) == 10_000
+    edit_payment = count_payments_after(scenes.id_in(lease, 1))
+    expect_refusal("payment_edit_closes_a_met_case", [copy edit_payment])
+    expect scenes.case_statuses(lease) == ["open"]
+    expect scenes.balance_and_credit(lease) == (10_000, 0)
+
+    commit([edit_payment, close_case("cured")])
+  })
+}
+
+// Has the only payment give this many more cents to the lease's first charge.
+fn raise_payment(cents: Int) -> List<sql.Statement> {
+  [
+    "update payment set cents = cents + {cents}",
+    """
+      insert into allocation (lease_id, payment_id, charge_id, cents)
+      values (1, 1000000001, 1000000001, {cents})
+      """,
+    "update charge set unpaid_cents = unpaid_cents - {cents} where id = 1000000001",
+  ]
+}
+
+test "the database lets an edit of a payment come a cent short of the latest notice's sum" {
+  scenes.with_server(() => {
+    lease = scenes.lease_with_lien()
+    expect scenes.waive(owner(), lease, 1, 1_000).status() == 200
+    expect scenes.waive(owner(), lease, 2, 1_000).status() == 200  // This one doesn't count.
+    _ = pay(owner(), lease, 4_000)
+    commit(raise_payment(4_999))
+    expect_refusal("payment_edit_closes_a_met_case", raise_payment(1))
   })
 }
 

@@ -3,6 +3,7 @@
 //
 // Each rule is a migration that has run, so never edit one. To change it, move it to
 // dropped_rules.stet, and have database.stet drop it and add another under a new name.
+import server/db
 import server/db_rules
 
 // ## Policies
@@ -298,8 +299,9 @@ pub const waiver_follows_latest_step = db_rules.on_insert(
     """,
 )
 
-// These three would be one `always` rule, but policy_step has no lease to tie it to, so every
-// lease's changes would take turns.
+// This rule and the next three keep a case from being open while its latest notice's sum is met.
+// They would be one `always` rule, but policy_step has no lease to tie it to, so each write would
+// check every lease.
 pub const payment_closes_a_met_case = db_rules.on_insert(
   "payment_closes_a_met_case",
   "payment",
@@ -318,6 +320,41 @@ pub const payment_closes_a_met_case = db_rules.on_insert(
           and policy_step.number = notice.number
         where notice.case_id = arrears_case.id and policy_step.kind = 'notice'
         order by notice.number desc limit 1))
+    """,
+)
+
+// This is a trigger of our own, since db_rules has all leases take turns at a rule that reads
+// policy_step. It locks just the payment's lease, as a route does. It only runs for an edit that
+// could make a payment count for more, which no route makes.
+pub const payment_edit_closes_a_met_case = db.step(
+  "payment_edit_closes_a_met_case",
+  """
+    create function payment_edit_closes_a_met_case() returns trigger language plpgsql as $$
+    begin
+      perform from lease where id = new.lease_id for no key update;
+      if exists (
+        select 1 from arrears_case where lease_id = new.lease_id and status = 'open' and (
+          select notice.balance_cents <=
+            (select coalesce(sum(cents - refunded_cents), 0) from payment
+              where lease_id = new.lease_id and after_step_id >= notice.id
+                and reversed_on is null)
+            + (select coalesce(sum(cents), 0) from waiver
+              where lease_id = new.lease_id and after_step_id >= notice.id
+                and charge_id <= notice.last_charge_id)
+          from step_taken notice join policy_step using (policy_id, number)
+          where notice.case_id = arrears_case.id and policy_step.kind = 'notice'
+          order by notice.number desc limit 1))
+      then
+        raise check_violation using constraint = tg_name,
+          message = 'the transaction would break the rule ' || tg_name;
+      end if;
+      return null;
+    end $$;
+    create constraint trigger payment_edit_closes_a_met_case after update on payment
+      deferrable initially deferred for each row
+      when ((new.lease_id, new.after_step_id) is distinct from (old.lease_id, old.after_step_id)
+        or new.cents - new.refunded_cents > old.cents - old.refunded_cents)
+      execute function payment_edit_closes_a_met_case()
     """,
 )
 

@@ -1,10 +1,12 @@
 // Changes that overlap. Each test holds the first of them up partway through, starts the second,
 // and then lets both go. So the order is known, and each has one right outcome.
 import keys
+import sql
 import tasks
 import server/db { Tx }
 import server/scenarios { Checkpoint, Reply, checkpoint, wait }
 import server/test_db
+import ./raw_sql
 import ./scenes {
   advance, advance_through, case_statuses, new_lease, new_tenant, owner, pay, reverse_payment,
   skip_to, step_days, waive, with_desk,
@@ -388,6 +390,55 @@ test "a manager can't move a day earlier than one that's being saved" {
 
     expect later.status() == 200 and earlier.status() == 403
     expect owner().get(lease).text_at("last_notice_on") == "2027-03-28"
+  })
+}
+
+// Returns a lease whose notice named $60, since it had paid $40 just before. It also owes a fee.
+fn lease_paid_before_notice() -> Text {
+  lease = lease_due_for(1)
+  _ = pay(owner(), lease, 4_000)
+  expect advance(owner(), lease, 1).int_at("balance_cents") == 6_000
+  expect scenes.charge(owner(), lease, "other", 5_000).status() == 201
+  lease
+}
+
+// An edit by hand, after which that $40 counts toward the notice's sum.
+fn count_first_payment() -> sql.Statement {
+  "update payment set after_step_id = 1000000001 where id = 1000000001"
+}
+
+test "an edit of a payment is refused if it meets the sum along with one that's being saved" {
+  with_desk(() => {
+    lease = lease_paid_before_notice()
+    (payment, _) = overlap(
+      () => pay(owner(), lease, 2_000),
+      () => raw_sql.expect_refusal("payment_edit_closes_a_met_case", [count_first_payment()]),
+    )
+
+    expect payment.status() == 201 and case_statuses(lease) == ["open"]
+  })
+}
+
+test "the check on an edit of a payment holds up that lease's changes, and no other lease's" {
+  with_desk(() => {
+    (lease, other) = (lease_paid_before_notice(), new_lease(new_tenant("bo"), "B1"))
+    with db.Pool = db.new_pool(), db.Db = test_db.of_scene() {
+      _ = tasks.all(
+        () => db.read_committed(tx => {
+          tx.execute(count_first_payment())
+          tx.execute("set constraints payment_edit_closes_a_met_case immediate")
+          await_blocked(edit tx, 1, Clock.now())
+        }),
+        () => {
+          wait(100ms)  // The check has its lock by then, and keeps it until a session is waiting.
+          expect pay(owner(), other, 1).status() == 201
+          expect test_db.rows("select 1 from payment where after_step_id is not null") == []
+          expect pay(owner(), lease, 2_000).status() == 201
+        },
+      )
+    }
+
+    expect case_statuses(lease) == ["cured"]
   })
 }
 
