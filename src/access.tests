@@ -35,7 +35,7 @@ test "a tenant can't tell whether another was charged, paid, was sent a notice o
     (anns, bos) = (new_lease(ann, "A1", "2027-02-01"), new_lease(bo, "B1", "2027-02-01"))
     _ = worlds.secretly(owner: ann.client, outsiders: [bo.client, anonymous()], () => {
       payment = add_history(anns)
-      expect owner().post("{anns}/move-out", "").status() == 200
+      expect scenes.move_out(owner(), anns).status() == 200
       payment
     })
 

@@ -1,7 +1,9 @@
 import keys
 import tasks
 import server/scenarios { TestClient, wait }
-import ./scenes { new_lease, new_manager, new_tenant, owner, pay, with_desk, with_server }
+import ./scenes {
+  give_token, hand_token, new_lease, new_manager, new_tenant, owner, pay, with_desk, with_server,
+}
 
 with scenarios
 with Keys, keys.KeyChecks = scenes.server_keys()
@@ -20,14 +22,14 @@ test "staff hand out and revoke tokens only for those below them" {
   with_server(() => {
     (meg, max, ann) = (new_manager("meg").client, new_manager("max"), new_tenant("ann"))
     for id in [1, max.id] {
-      expect meg.post("/accounts/{id}/token", "").status() == 404
+      expect give_token(meg, id).status() == 404
       expect meg.delete("/accounts/{id}/token").status() == 404
     }
 
-    expect owner().post("/accounts/1/token", "").status() == 404
-    expect ann.client.post("/accounts/{ann.id}/token", "").status() == 403
+    expect give_token(owner(), 1).status() == 404
+    expect give_token(ann.client, ann.id).status() == 403
 
-    expect meg.post("/accounts/{ann.id}/token", "").status() == 201
+    expect give_token(meg, ann.id).status() == 201
     expect ann.client.get("/me").status() == 401
     expect owner().delete("/accounts/{max.id}/token").status() == 200
     expect max.client.get("/me").status() == 401
@@ -94,10 +96,6 @@ test "any change that's still being sent is refused once its token is revoked or
     expect megs == List.filled(managers_changes.size, 401)
     expect maxs == [201, 200, 201, 200, 201, 201, 201, 201, 201, 200, 200]
   })
-}
-
-fn hand_token(staff: TestClient, id: Int) -> TestClient {
-  scenes.with_token("account {id}", staff.post("/accounts/{id}/token", "").text_at("token"))
 }
 
 // Returns the JSON of those who were signed out.

@@ -2,7 +2,7 @@
 import keys
 import sql
 import server/scenarios
-import ./policy { NamedWait, Policy }
+import ./policy { Policy }
 import ./scenes {
   advance, balance_and_lockout, case_statuses, lease_from_january, lease_with_lien, next_step,
   owner, pay, pay_on, skip_to, step_on, with_server,
@@ -125,8 +125,7 @@ test "each notice names a new sum, and earlier payments don't count toward it" {
 test "what's left after a cure starts again under the policy of that day" {
   with_server(() => {
     lease = lease_with_lien()
-    notices: List<NamedWait> = [NamedWait { name: "Only notice", wait_days: 3 }]
-    scenes.set_policy(Policy { ..scenes.usual_policy(), grace_days: 9, notices })
+    scenes.set_policy(Policy { ..scenes.policy_with_one_notice(wait_days: 3), grace_days: 9 })
     pay_on("2027-03-01", lease, 20_000)
     expect next_step(lease) == (1, "2027-03-11")
 

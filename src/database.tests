@@ -435,7 +435,7 @@ test "the database keeps a sale, its case and the end of its lease together" {
     expect_refusal("emptied_unit_ends_its_lease", [close_case("moved_out")])
     expect_refusal("ended_lease_has_no_open_case", [end_lease()])
 
-    expect owner().post("{lease}/move-out", "").status() == 200
+    expect scenes.move_out(owner(), lease).status() == 200
     expect_refusal("ended_lease_is_final", ["update lease set ended_on = null"])
     expect_refusal("ended_lease_has_no_open_case", [
       "insert into arrears_case (lease_id, policy_id) values (1, 1)",
@@ -525,7 +525,7 @@ test "the database refuses rent of the wrong amount, on the wrong day or for the
 test "the database refuses a lease that starts before the unit's last one ended" {
   with_desk(() => {
     lease = new_lease(new_tenant("ann"), "A1", starts_on: "2027-02-01")
-    expect owner().post("{lease}/move-out", "").status() == 200
+    expect scenes.move_out(owner(), lease).status() == 200
     expect_refusal("lease_follows_the_last", [
       "insert into lease (unit_id, tenant_id, rent_cents, starts_on) values (1, 2, 1, '2027-02-28')",
     ])

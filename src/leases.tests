@@ -68,9 +68,9 @@ test "moving out stops the rent and the case, keeps the debt and frees the unit"
     scenes.advance_through(lease, 1)
     expect owner().get("/units?vacant=true").int_at("items.size") == 0
     expect owner().get("/units?vacant=false").int_at("items.size") == 1
-    expect ann.client.post("{lease}/move-out", "").status() == 403
-    expect owner().post("{lease}/move-out", "").text_at("ended_on") == "2027-03-07"
-    expect owner().post("{lease}/move-out", "").text_at("code") == "lease_ended"
+    expect scenes.move_out(ann.client, lease).status() == 403
+    expect scenes.move_out(owner(), lease).text_at("ended_on") == "2027-03-07"
+    expect scenes.move_out(owner(), lease).text_at("code") == "lease_ended"
 
     scenes.skip_to("2027-04-20")
     expect owner().get(lease).int_at("balance_cents") == 10_000
@@ -96,14 +96,14 @@ test "a move-out takes no body or an empty object, and refuses a date" {
     }
 
     expect owner().post("{lease}/move-out", `{}`).text_at("ended_on") == "2027-01-07"
-    expect owner().post("{other}/move-out", "").text_at("ended_on") == "2027-01-07"
+    expect scenes.move_out(owner(), other).text_at("ended_on") == "2027-01-07"
   })
 }
 
 test "a lease that's ended before it starts is never charged" {
   with_desk(() => {
     lease = new_lease(new_tenant("ann"), "A1", starts_on: "2027-03-10")
-    expect owner().post("{lease}/move-out", "").status() == 200
+    expect scenes.move_out(owner(), lease).status() == 200
     scenes.skip_to("2027-03-11")
     expect scenes.pay(owner(), lease, 1).int_at("payment.credit_cents") == 1
   })
@@ -115,10 +115,10 @@ test "only the owner records the move-out of a tenant who is locked out" {
     scenes.advance_through(lease, 4)
     before = owner().get(lease)
     expect before.json_at("is_locked_out") == "true" and before.json_at("ended_on") == "null"
-    expect meg.post("{lease}/move-out", "").status() == 403
+    expect scenes.move_out(meg, lease).status() == 403
     expect owner().get(lease).body == before.body
 
-    expect owner().post("{lease}/move-out", "").text_at("ended_on") == "2027-04-10"
+    expect scenes.move_out(owner(), lease).text_at("ended_on") == "2027-04-10"
     expect scenes.case_statuses(lease) == List.filled(4, Text("moved_out"))
   })
 }
@@ -127,7 +127,7 @@ test "a manager records the move-out of a tenant who has only had notices" {
   with_desk(() => {
     (meg, lease) = (new_manager("meg").client, new_lease(new_tenant("ann"), "A1"))
     scenes.advance_through(lease, 2)
-    expect meg.post("{lease}/move-out", "").text_at("ended_on") == "2027-03-18"
+    expect scenes.move_out(meg, lease).text_at("ended_on") == "2027-03-18"
   })
 }
 
@@ -135,9 +135,9 @@ test "a manager records a move-out once a mailing day has lapsed the lockout" {
   with_server(() => {
     (lease, meg) = (scenes.lease_with_lien(), new_manager("meg").client)
     scenes.skip_to("2027-02-11")
-    expect meg.post("{lease}/move-out", "").status() == 403
+    expect scenes.move_out(meg, lease).status() == 403
     expect scenes.mail(meg, lease, 2, "2027-01-19").status() == 200
-    expect meg.post("{lease}/move-out", "").status() == 200
+    expect scenes.move_out(meg, lease).status() == 200
     expect scenes.case_statuses(lease) == List.filled(4, Text("moved_out"))
     expect scenes.lapsed_steps(lease) == [3, 4] and scenes.balance_and_credit(lease) == (20_000, 0)
   })

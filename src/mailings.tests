@@ -2,11 +2,10 @@
 import keys
 import sql
 import server/db { Schema }
-import server/scenarios { TestClient }
+import server/scenarios
 import server/test_db
 import ./database
 import ./main
-import ./policy { NamedWait, Policy }
 import ./scenes {
   advance, balance_and_credit, balance_and_lockout, case_statuses, due_steps, lapsed_steps,
   next_step, mail, new_manager, owner, pay, pay_on, skip_to, step_on, with_server,
@@ -19,11 +18,6 @@ fn lease_with_notice() -> Text {
   lease = scenes.lease_from_january()
   expect step_on("2027-01-07", lease, 1) == 10_000
   lease
-}
-
-// The tenant of `lease_with_notice`.
-fn tenant() -> TestClient {
-  scenes.with_token("ann", owner().post("/accounts/2/token", "").text_at("token"))
 }
 
 fn expect_bad_day(lease: Str, position: Int, day: Str) {
@@ -90,7 +84,7 @@ test "only staff record a mailing day, and only for a notice of that lease" {
   with_server(() => {
     lease = scenes.lease_with_lien()
     expect mail(owner(), lease, 3, "2027-02-02").text_at("code") == "not_a_notice"
-    expect mail(tenant(), lease, 1, "2027-01-07").status() == 403
+    expect mail(scenes.tenant_of(lease), lease, 1, "2027-01-07").status() == 403
 
     other = scenes.new_lease(scenes.new_tenant("bo"), "B1")
     path = "{other}/steps/{scenes.id_in(lease, 1)}/mailed"
@@ -109,11 +103,11 @@ test "an ended lease takes a mailing day, and its tenant sees it" {
   with_server(() => {
     lease = lease_with_notice()
     skip_to("2027-01-09")
-    expect owner().post("{lease}/move-out", "").status() == 200
+    expect scenes.move_out(owner(), lease).status() == 200
     skip_to("2027-01-12")
     expect mail(new_manager("meg").client, lease, 1, "2027-01-08").status() == 200
 
-    expect tenant().get("{lease}/steps").text_at("items.0.mailed_on") == "2027-01-08"
+    expect scenes.tenant_of(lease).get("{lease}/steps").text_at("items.0.mailed_on") == "2027-01-08"
     expect balance_and_credit(lease) == (10_000, 0)
     expect owner().get(lease).json_at("next_step") == "null"
   })
@@ -255,7 +249,7 @@ test "a mailing day is refused if the lockout came inside its wait, however the 
     match ending {
       :paid => pay_on("2027-02-15", lease, 20_000)
       :cured => pay_on("2027-02-15", lease, 10_000)
-      :moved_out => expect owner().post("{lease}/move-out", "").status() == 200
+      :moved_out => expect scenes.move_out(owner(), lease).status() == 200
       :sold => _ = step_on("2027-03-13", lease, 5)
     }
 
@@ -282,8 +276,7 @@ test "a mailing day in an earlier case goes by that case alone, and by its polic
     lease = lease_with_notice()
     _ = step_on("2027-01-19", lease, 2)
     _ = pay(owner(), lease, 10_000)
-    notices: List<NamedWait> = [NamedWait { name: "Only notice", wait_days: 3 }]
-    scenes.set_policy(Policy { ..scenes.usual_policy(), notices })
+    scenes.set_policy(scenes.policy_with_one_notice(wait_days: 3))
     _ = step_on("2027-02-07", lease, 1)
 
     expect_bad_day(lease, 1, "2027-01-09")

@@ -35,7 +35,7 @@ fn set_up_tenant(name: Str) -> Customer {
   _ = scenes.reverse_payment(manager, leases[1], 1, "{name}'s check bounced")
   _ = scenes.waive(manager, leases[1], 3, 1, "{name}'s lock was ours")
   expect tenant.client.get("{leases[1]}/waivers").int_at("items.size") == 1
-  _ = manager.post("{leases[2]}/move-out", "")
+  _ = scenes.move_out(manager, leases[2])
 
   Customer {
     people: [tenant.client],

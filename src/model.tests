@@ -322,7 +322,7 @@ fn Lease.refund(edit self) {
 fn Lease.move_out(edit self, today: Int, rank: Rank) {
   is_forbidden = rank == :manager and @is_locked_out()
   status = if @end_day is not none { 409 } else if is_forbidden { 403 } else { 200 }
-  expect rank.client().post("{@path}/move-out", "").status() == status
+  expect scenes.move_out(rank.client(), @path).status() == status
   if status == 200 { @end(today, "moved_out") }
 }
 

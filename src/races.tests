@@ -8,8 +8,8 @@ import server/scenarios { Checkpoint, Reply, checkpoint, wait }
 import server/test_db
 import ./raw_sql
 import ./scenes {
-  advance, advance_through, case_statuses, new_lease, new_tenant, owner, pay, reverse_payment,
-  skip_to, step_days, waive, with_desk,
+  advance, advance_through, case_statuses, move_out, new_lease, new_tenant, owner, pay,
+  reverse_payment, skip_to, step_days, waive, with_desk,
 }
 
 with scenarios
@@ -207,10 +207,9 @@ test "a move-out that's being saved stops any step" {
   number = each_kind_of_step()
   with_desk(() => {
     lease = lease_due_for(number)
-    (move_out, step) =
-      overlap(() => owner().post("{lease}/move-out", ""), () => advance(owner(), lease, number))
+    (moved, step) = overlap(() => move_out(owner(), lease), () => advance(owner(), lease, number))
 
-    expect move_out.status() == 200 and step.text_at("code") == "lease_ended"
+    expect moved.status() == 200 and step.text_at("code") == "lease_ended"
     expect case_statuses(lease) == List.filled(number - 1, Text("moved_out"))
   })
 }
@@ -218,10 +217,9 @@ test "a move-out that's being saved stops any step" {
 test "a lockout that's being saved stops a manager's move-out" {
   with_desk(() => {
     (meg, lease) = (scenes.new_manager("meg").client, lease_due_for(3))
-    (step, move_out) =
-      overlap(() => advance(owner(), lease, 3), () => meg.post("{lease}/move-out", ""))
+    (step, moved) = overlap(() => advance(owner(), lease, 3), () => move_out(meg, lease))
 
-    expect step.status() == 201 and move_out.status() == 403
+    expect step.status() == 201 and moved.status() == 403
     expect owner().get(lease).json_at("ended_on") == "null"
   })
 }
@@ -467,15 +465,13 @@ test "revoking or replacing a token waits for its change that's being saved, and
   })
 }
 
-fn sign_in_status(handed: Reply) -> Int {
-  scenes.with_token("tenant", handed.text_at("token")).get("/me").status()
-}
+fn sign_in_status(handed: Reply) -> Int { scenes.holder_of(handed).get("/me").status() }
 
 test "a token that's being handed out ends when its manager's is revoked" {
   with_desk(() => {
     (meg, ann) = (scenes.new_manager("meg"), new_tenant("ann"))
     (handed, revoked) = overlap(
-      () => meg.client.post("/accounts/{ann.id}/token", ""),
+      () => scenes.give_token(meg.client, ann.id),
       () => owner().delete("/accounts/{meg.id}/token"),
       :accounts,
     )
@@ -489,7 +485,7 @@ test "a manager whose token is being revoked can't hand one out" {
     (meg, ann) = (scenes.new_manager("meg"), new_tenant("ann"))
     (revoked, handed) = overlap(
       () => owner().delete("/accounts/{meg.id}/token"),
-      () => meg.client.post("/accounts/{ann.id}/token", ""),
+      () => scenes.give_token(meg.client, ann.id),
       :accounts,
     )
 
@@ -501,9 +497,9 @@ test "a manager whose token is being revoked can't hand one out" {
 test "a token that another manager is handing out outlasts the revocation" {
   with_desk(() => {
     (meg, ned, ann) = (scenes.new_manager("meg"), scenes.new_manager("ned"), new_tenant("ann"))
-    megs = meg.client.post("/accounts/{ann.id}/token", "")
+    megs = scenes.give_token(meg.client, ann.id)
     (neds, _) = overlap(
-      () => ned.client.post("/accounts/{ann.id}/token", ""),
+      () => scenes.give_token(ned.client, ann.id),
       () => owner().delete("/accounts/{meg.id}/token"),
       :accounts,
     )
@@ -529,7 +525,7 @@ type Change = pay_may_balance | move_out | sell
 fn Change.send(self, lease: Str) -> Reply {
   match self {
     :pay_may_balance => pay(owner(), lease, 30_000)
-    :move_out => owner().post("{lease}/move-out", "")
+    :move_out => move_out(owner(), lease)
     :sell => advance(owner(), lease, step_days.size)
   }
 }

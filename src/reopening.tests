@@ -1,7 +1,6 @@
 // A reversal within 60 days reopens the latest case, if its latest notice's sum is no longer met.
 import keys
 import server/scenarios
-import ./policy { NamedWait, Policy }
 import ./scenes {
   advance, balance_and_credit, balance_and_lockout, case_statuses, debts, due_steps, lapsed_steps,
   lease_with_lien, next_step, owner, pay, pay_on, reverse_payment, skip_to, step_on, with_server,
@@ -109,7 +108,7 @@ test "a paid case doesn't reopen once the tenant has moved out" {
   with_server(() => {
     lease = lease_with_lien()
     pay_on("2027-02-15", lease, 20_000)
-    expect owner().post("{lease}/move-out", "").status() == 200
+    expect scenes.move_out(owner(), lease).status() == 200
     reverse_on("2027-02-20", lease, 1)
     expect balance_and_credit(lease) == (20_000, 0)
     expect case_statuses(lease)[0] == "paid" and lapsed_steps(lease) == [] and due_steps() == []
@@ -121,8 +120,7 @@ test "a case reopens under its own policy, and its last notice keeps its whole w
     lease = scenes.lease_from_january()
     _ = step_on("2027-01-07", lease, 1)
     pay_on("2027-01-08", lease, 10_000)
-    notices: List<NamedWait> = [NamedWait { name: "Only notice", wait_days: 0 }]
-    scenes.set_policy(Policy { ..scenes.usual_policy(), notices })
+    scenes.set_policy(scenes.policy_with_one_notice(wait_days: 0))
     reverse_on("2027-01-17", lease, 1)
     expect advance(owner(), lease, 2).text_at("code") == "still_waiting"
     skip_to("2027-01-18")

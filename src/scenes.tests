@@ -9,7 +9,7 @@ import server/scenarios { Reply, TestClient, as_user, becomes_true, kill, move_c
 import server/test_db
 import ./database
 import ./main
-import ./policy { NamedWait, Policy }
+import ./policy { Days, NamedWait, Policy }
 
 const owner_token: Str = "the owner's token for tests"
 
@@ -43,18 +43,35 @@ pub fn owner() -> TestClient { with_token("owner", owner_token) }
 
 pub data Person { id: Int, client: TestClient }
 
-fn signed_in(name: Str, added: Reply) -> Person {
-  id = added.int_at("id")
-  Person { id, client: with_token(name, owner().post("/accounts/{id}/token", "").text_at("token")) }
+// Asks for a new token for this account.
+pub fn give_token(staff: TestClient, id: Int) -> Reply { staff.post("/accounts/{id}/token", "") }
+
+// Signs in with the token in a reply of `give_token`.
+pub fn holder_of(given: Reply, name: Str = "holder") -> TestClient {
+  with_token(name, given.text_at("token"))
+}
+
+// Has staff hand this account a new token, and signs in with it.
+pub fn hand_token(staff: TestClient, id: Int) -> TestClient {
+  holder_of(give_token(staff, id), "account {id}")
+}
+
+pub fn tenant_of(lease: Str) -> TestClient {
+  hand_token(owner(), owner().get(lease).int_at("tenant_id"))
+}
+
+fn new_person(name: Str, path: Str, body: Str) -> Person {
+  id = owner().post(path, body).int_at("id")
+  Person { id, client: holder_of(give_token(owner(), id), name) }
 }
 
 pub fn new_manager(name: Str) -> Person {
-  signed_in(name, owner().post("/managers", json.object().put("name", name).finish()))
+  new_person(name, "/managers", json.object().put("name", name).finish())
 }
 
 pub fn new_tenant(name: Str) -> Person {
   body = json.object().put("name", name).put("address", "1 {name} Street").finish()
-  signed_in(name, owner().post("/tenants", body))
+  new_person(name, "/tenants", body)
 }
 
 // It rents for $100 a month.
@@ -81,6 +98,11 @@ pub fn usual_policy() -> Policy {
 
 pub fn set_policy(wanted: Policy) {
   expect owner().put("/policy", json.encode(wanted)).status() == 204
+}
+
+// The usual policy, but for having just one notice.
+pub fn policy_with_one_notice(wait_days: Days) -> Policy {
+  Policy { ..usual_policy(), notices: [NamedWait { name: "Only notice", wait_days }] }
 }
 
 // Like `with_server`, once the owner has set the usual policy.
@@ -138,6 +160,8 @@ pub fn refund(lease: Str, position: Int, cents: Int) -> Reply {
   body = json.object().put("cents", cents).finish()
   owner().post("{lease}/payments/{id_in(lease, position)}/refund", body)
 }
+
+pub fn move_out(client: TestClient, lease: Str) -> Reply { client.post("{lease}/move-out", "") }
 
 pub fn on(day: Str) -> Date { Date.parse(day) else panic("that isn't a date") }
 

@@ -1,7 +1,6 @@
 import keys
 import tasks
 import server/scenarios
-import ./policy { NamedWait, Policy }
 import ./scenes {
   advance, advance_through, new_lease, new_manager, new_tenant, owner, pay, skip_to, with_desk,
 }
@@ -87,8 +86,7 @@ test "a case that's a cent short stays open, and once it's paid a later debt sta
 
 test "a case waits while nothing that's still owed is past its grace" {
   with_desk(() => {
-    notices: List<NamedWait> = [NamedWait { name: "Only notice", wait_days: 0 }]
-    scenes.set_policy(Policy { ..scenes.usual_policy(), notices })
+    scenes.set_policy(scenes.policy_with_one_notice(wait_days: 0))
     lease = new_lease(new_tenant("ann"), "A1", starts_on: "2027-02-01")
     expect advance(owner(), lease, 1).int_at("balance_cents") == 20_000
     skip_to("2027-03-02")
@@ -104,8 +102,7 @@ test "a new policy doesn't shorten a case that's open" {
     ann = new_tenant("ann")
     (early, late) = (new_lease(ann, "A1"), new_lease(ann, "A2"))
     advance_through(early, 1)
-    notices: List<NamedWait> = [NamedWait { name: "Only notice", wait_days: 0 }]
-    scenes.set_policy(Policy { ..scenes.usual_policy(), notices })
+    scenes.set_policy(scenes.policy_with_one_notice(wait_days: 0))
     expect advance(owner(), late, 1).text_at("name") == "Only notice"
     expect refusal(late, 2) == "still_waiting"
 

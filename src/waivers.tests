@@ -69,7 +69,7 @@ test "a mistyped fee that credit has paid is waived once that payment is reverse
 test "a waiver on an ended lease is recorded once under its key, even if a reply is lost" {
   with_desk(() => {
     lease = new_lease(new_tenant("ann"), "A1")
-    expect owner().post("{lease}/move-out", "").status() == 200
+    expect scenes.move_out(owner(), lease).status() == 200
     client = owner().with_header("idempotency-key", "half of March")
     _ = simulate(only: [:lost_reply], () => waive(client, lease, 1, 5_000))
     expect waive(client, lease, 1, 5_000).status() == 200
@@ -117,8 +117,7 @@ test "a waiver counts toward a notice's sum only on a charge that was added befo
     too_much = waive(meg, lease, other, 1_001)
     expect too_much.status() == 409 and too_much.text_at("code") == "wrong_amount"
 
-    handed = owner().post("/accounts/{owner().get(lease).int_at("tenant_id")}/token", "")
-    ann = scenes.with_token("ann", handed.text_at("token"))
+    ann = scenes.tenant_of(lease)
     expect ann.get("{lease}/waivers").int_at("items.size") == 3
     expect waive(ann, lease, other, 1).status() == 403
     expect scenes.reverse_payment(ann, lease, 1).status() == 403
