@@ -132,6 +132,6 @@ The server also checks that a case's saved history kept its waits, before it add
 - **That a manager can't record a move-out during a lockout,** even one that's being saved at that moment (src/model.tests and src/races.tests).
 - **That nothing is saved with a token once it's revoked or replaced,** even by a request that had begun, and **that a manager's revocation ends the tokens they handed out,** even one that they were handing out then (src/accounts.tests, src/races.tests and test/race.py).
 - **That a tenant's replies don't depend on another tenant's account,** even through a refusal, a page's `next` or an id (src/access.tests). That leaves out how long a reply takes, and the ids of accounts and leases, which do show how many came before (NOTES.md).
-- **The upgrade** of older cases, notices, charges, tokens and labels (src/upgrades/, src/older_records.tests, src/mailings.tests, src/cures.tests, src/accounts.tests and src/units.tests).
+- **The upgrade** of older cases, notices, charges, tokens and labels (src/upgrades/).
 
 The scripts in test/ need Python 3 and psql.

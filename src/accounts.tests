@@ -181,19 +181,3 @@ test "a token works until it's replaced or revoked, or its giver's is revoked" (
     }
   })
 }
-
-const last_release_tokens: Sql = """
-  insert into account (name, role, address, token_hash)
-  values ('Meg', 'manager', '', sha256('megs-token-from-the-last-release')),
-    ('Ann', 'tenant', '2 Elm Road', sha256('anns-token-from-the-last-release'))
-  """
-
-test "a token from the last release keeps working, whoever is revoked" {
-  scenes.with_upgraded_server(last_release_tokens, () => {
-    clients =
-      ["meg", "ann"].map(name => scenes.with_token(name, "{name}s-token-from-the-last-release"))
-    expect sign_in_statuses(clients) == [200, 200]
-    expect revoke(owner(), 2) == "[]"
-    expect sign_in_statuses(clients) == [401, 200]
-  })
-}

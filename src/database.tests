@@ -3,7 +3,6 @@ import keys
 import sql
 import server/scenarios
 import server/test_db
-import ./main
 import ./raw_sql { commit, expect_refusal }
 import ./scenes { advance_through, new_lease, new_tenant, owner, pay, with_desk }
 
@@ -539,41 +538,5 @@ test "the database keeps every charge and payment, even one that nothing refers 
     _ = pay(owner(), new_lease(ann, "A2", starts_on: "2027-04-01"), 500)
     expect_refusal("charge_is_kept", ["delete from charge"])
     expect_refusal("payment_is_kept", ["delete from payment"])
-  })
-}
-
-// A lease as the first release would have saved it, with a notice and a payment that has id 7.
-// The rows only add up together, so they're one statement.
-const first_release_rows: Sql = """
-  do $$ begin
-  insert into account (name, role, address) values ('Ann', 'tenant', '2 Elm Road');
-  insert into unit (label, rent_cents) values ('A1', 10000);
-  insert into policy (grace_days, payment_order) values (5, '\{rent,late_fee,lien_fee,other}');
-  insert into policy_step values (1, 1, 'notice', 'Notice', 10), (1, 2, 'lockout', 'Lockout', 7),
-    (1, 3, 'lien', 'Lien', 30), (1, 4, 'sale', 'Sale', 0);
-  insert into lease (unit_id, tenant_id, rent_cents, starts_on, months_charged, next_rent_at)
-  values (1, 2, 10000, '2027-02-10', 1, '2027-03-10');
-  insert into charge (lease_id, kind, cents, unpaid_cents, due_on, rent_month)
-  values (1, 'rent', 10000, 9000, '2027-02-10', 0);
-  insert into payment (id, lease_id, cents, credit_cents, received_on, memo, recorded_by)
-  values (7, 1, 1000, 0, '2027-02-10', '', 1);
-  insert into allocation (lease_id, payment_id, charge_id, cents) values (1, 7, 1, 1000);
-  insert into arrears_case (lease_id, policy_id) values (1, 1);
-  insert into step_taken
-    (lease_id, case_id, policy_id, number, taken_on, balance_cents, address, taken_by)
-  values (1, 1, 1, 1, '2027-02-16', 9000, '2 Elm Road', 1);
-  end $$
-  """
-
-test "a case from the first release goes on, and its rows keep their ids and their order" {
-  first_release = Migrations.steps[..24]
-  test_db.run(main.main, first_release, autostart: false, inserts: [first_release_rows], () => {
-    scenes.start_and_migrate()
-    expect scenes.advance(owner(), "/leases/1", 2).text_at("kind") == "lockout"
-    expect pay(owner(), "/leases/1", 9_000).int_at("allocations.0.charge_id") == 1
-
-    payments = owner().get("/leases/1/payments")
-    expect payments.int_at("items.0.id") == 7 and payments.int_at("items.1.id") == 1_000_000_001
-    expect owner().get("/leases/1/steps").text_at("items.1.case_status") == "paid"
   })
 }

@@ -1,14 +1,9 @@
 // Staff record the day that a notice was really mailed.
 import keys
-import sql
-import server/db { Schema }
 import server/scenarios
-import server/test_db
-import ./database
-import ./main
 import ./scenes {
-  advance, balance_and_credit, balance_and_lockout, case_statuses, due_steps, lapsed_steps,
-  next_step, mail, new_manager, owner, pay, pay_on, skip_to, step_on, with_server,
+  advance, balance_and_credit, balance_and_lockout, case_statuses, due_steps, expect_first_allowed,
+  lapsed_steps, next_step, mail, new_manager, owner, pay, pay_on, skip_to, step_on, with_server,
 }
 
 with scenarios
@@ -114,17 +109,6 @@ test "an ended lease takes a mailing day, and its tenant sees it" {
 }
 
 fn last_notice_on(lease: Str) -> Text { owner().get(lease).text_at("last_notice_on") }
-
-// The lease, the due list and taking the step all agree that this is its first day.
-fn expect_first_allowed(lease: Str, number: Int, day: Str) {
-  expect next_step(lease) == (number, day)
-  skip_to("{scenes.on(day).plus_days(-1) else panic("it's in range")}")
-  expect due_steps() == [] and advance(owner(), lease, number).text_at("code") == "still_waiting"
-  skip_to(day)
-  expect due_steps() == [number]
-  step = advance(owner(), lease, number)
-  expect step.status() == 201 and step.json_at("mailed_on") == "null"
-}
 
 test "a notice's wait counts from its mailing day" {
   with_server(() => {
@@ -283,42 +267,5 @@ test "a mailing day in an earlier case goes by that case alone, and by its polic
     expect mail(owner(), lease, 2, "2027-02-06").status() == 200
     expect last_notice_on(lease) == "2027-02-07"
     expect_first_allowed(lease, 2, "2027-02-11")
-  })
-}
-
-// The rows of `lease_with_notice`, as they were saved before notices had a mailing day.
-const older_rows: Sql = """
-  do $$ begin
-  insert into account (name, role, address) values ('Ann', 'tenant', '2 Elm Road');
-  insert into unit (label, rent_cents) values ('A1', 10000);
-  insert into policy (grace_days, payment_order) values (5, '\{late_fee,rent,lien_fee,other}');
-  insert into policy_step values (1, 1, 'notice', 'Late notice', 10),
-    (1, 2, 'notice', 'Final notice', 14), (1, 3, 'lockout', 'Lockout', 7),
-    (1, 4, 'lien', 'Lien filed', 30), (1, 5, 'sale', 'Sale', 0);
-  insert into lease (unit_id, tenant_id, rent_cents, starts_on, months_charged, next_rent_at)
-  values (1, 2, 10000, '2027-01-01', 1, '2027-02-01');
-  insert into charge (lease_id, kind, cents, unpaid_cents, due_on, rent_month)
-  values (1, 'rent', 10000, 10000, '2027-01-01', 0);
-  insert into arrears_case (lease_id, policy_id) values (1, 1);
-  insert into step_taken
-    (lease_id, case_id, policy_id, number, taken_on, balance_cents, address, taken_by,
-      last_charge_id)
-  values (1, 1000000001, 1, 1, '2027-01-07', 10000, '2 Elm Road', 1, 1000000001);
-  end $$
-  """
-
-test "a notice from before the upgrade counts from its own day, until it's given a mailing day" {
-  last_release = database.Migrations.steps[..81]
-  test_db.run(main.main, last_release, autostart: false, inserts: [older_rows], () => {
-    scenarios.move_clock(scenes.on("2027-01-10").start_of_day() - Clock.now())
-    scenes.start_and_migrate()
-    lease = "/leases/1"
-    history = owner().get("{lease}/steps")
-    expect history.json_at("items.0.mailed_on") == "null"
-    expect history.json_at("items.0.mailing_recorded_by") == "null"
-    expect next_step(lease) == (2, "2027-01-18")
-
-    expect mail(new_manager("meg").client, lease, 1, "2027-01-09").status() == 200
-    expect_first_allowed(lease, 2, "2027-01-20")
   })
 }

@@ -2,10 +2,9 @@
 // simulated network and clock. The clock starts on 2027-03-01, just after 09:00 UTC.
 import json
 import keys { FakeKeys }
-import sql
 import time { Date }
 import server/db { Schema }
-import server/scenarios { Reply, TestClient, as_user, becomes_true, kill, move_clock, start, wait }
+import server/scenarios { Reply, TestClient, as_user, kill, move_clock, start, wait }
 import server/test_db
 import ./database
 import ./main
@@ -19,21 +18,6 @@ pub fn server_keys() -> FakeKeys {
 }
 
 pub fn with_server(scene: fn()) { test_db.run(main.main, database.Migrations.steps, scene) }
-
-// Starts on rows that were saved before payments named their step, tokens named who gave them, or
-// labels had to differ by more than case and spaces.
-pub fn with_upgraded_server(rows: Sql, scene: fn()) {
-  test_db.run(main.main, database.Migrations.steps[..46], autostart: false, inserts: [rows], () => {
-    start_and_migrate()
-    scene()
-  })
-}
-
-// A scene only waits 10 s for its server, and each migration takes about 0.2 s of the test's time.
-pub fn start_and_migrate() {
-  start([])
-  expect becomes_true(1m, () => owner().get("/healthz").end is :status(200))
-}
 
 pub fn with_token(name: Str, token: Str) -> TestClient {
   as_user(name).with_header("authorization", "Bearer {token}")
@@ -75,10 +59,11 @@ pub fn new_tenant(name: Str) -> Person {
 }
 
 // It rents for $100 a month.
-pub fn new_unit(label: Str) -> Int {
-  body = json.object().put("label", label).put("rent_cents", 10_000).finish()
-  owner().post("/units", body).int_at("id")
+pub fn post_unit(label: Str) -> Reply {
+  owner().post("/units", json.object().put("label", label).put("rent_cents", 10_000).finish())
 }
+
+pub fn new_unit(label: Str) -> Int { post_unit(label).int_at("id") }
 
 pub fn usual_policy() -> Policy {
   Policy {
@@ -293,4 +278,25 @@ pub fn lapsed_steps(lease: Str) -> List<Int> {
   }
 
   numbers
+}
+
+// The lease, the due list and taking the step all agree that this is its first day.
+pub fn expect_first_allowed(lease: Str, number: Int, day: Str) {
+  expect next_step(lease) == (number, day)
+  skip_to("{on(day).plus_days(-1) else panic("it's in range")}")
+  expect due_steps() == [] and advance(owner(), lease, number).text_at("code") == "still_waiting"
+  skip_to(day)
+  expect due_steps() == [number]
+  step = advance(owner(), lease, number)
+  expect step.status() == 201 and step.json_at("mailed_on") == "null"
+}
+
+// The case that had a lien is cured, and the cent that's left of March's rent is due a first
+// notice.
+pub fn expect_fresh_start_for_one_cent(lease: Str) {
+  expect balance_and_lockout(lease) == (1, false)
+  expect case_statuses(lease) == List.filled(4, Text("cured"))
+  expect next_step(lease) == (1, "2027-03-07")
+  skip_to("2027-03-13")
+  expect advance(owner(), lease, 5).text_at("code") == "not_next"
 }

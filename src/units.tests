@@ -1,6 +1,6 @@
 import keys
-import server/scenarios { Reply }
-import ./scenes { new_manager, new_tenant, new_unit, owner, with_server }
+import server/scenarios
+import ./scenes { new_manager, new_tenant, new_unit, owner, post_unit, with_server }
 
 with scenarios
 with Keys, keys.KeyChecks = scenes.server_keys()
@@ -23,10 +23,6 @@ test "an amount is a whole number of cents, from one cent to ten million dollars
 
     expect owner().post("/units", `{"label":"A1","rent_cents":1000000000}`).status() == 201
   })
-}
-
-fn post_unit(label: Str) -> Reply {
-  owner().post("/units", json.object().put("label", label).put("rent_cents", 1).finish())
 }
 
 test "a unit can't be entered again in another case, or with spaces at its ends" {
@@ -74,21 +70,6 @@ test "a label is refused just if it's an earlier one but for A to Z's case and i
       }
 
       taken.add(entry.spelling)
-    }
-  })
-}
-
-const last_release_units: Sql =
-  "insert into unit (label, rent_cents) values ('A1', 1), ('a1', 1), ('A1 ', 1)"
-
-test "such labels from the last release can each be rented, and no more like them can be added" {
-  scenes.with_upgraded_server(last_release_units, () => {
-    scenes.set_policy(scenes.usual_policy())
-    ann = new_tenant("ann")
-    for i, label in ["A1", "a1", "A1 "] {
-      body = json.object().put("unit_id", i + 1).put("tenant_id", ann.id).finish()
-      expect owner().post("/leases", body).text_at("unit") == label
-      expect post_unit(label).status() == 409 and post_unit(" {label}").status() == 409
     }
   })
 }

@@ -11,10 +11,15 @@ const lockout_after_paying_60: History =
   both_notices + [("01-20", :pay(6_000)), ("02-01", :rent), ("02-02", :step(3))]
 
 const leases: List<History> = [
-  lockout + [("02-02", :pay(10_000))],                 // Lease 1 paid what the notices named,
-  lockout_after_paying_60 + [("02-02", :pay(3_999))],  // and 2 is a cent short.
-  lockout + [("02-02", :waive(1))],                    // Lease 3 had January's rent waived,
-  lockout + [("02-02", :waive(2))],                    // and 4 had February's.
+  // Lease 1 paid what the notices named, and lease 2 is a cent short.
+  lockout + [("02-02", :pay(10_000))],
+  lockout_after_paying_60 + [("02-02", :pay(3_999))],
+
+  // Lease 3 had January's rent waived, and lease 4 had February's.
+  lockout + [("02-02", :waive(1))],
+  lockout + [("02-02", :waive(2))],
+
+  // Leases 5 and 6 had a payment reversed, and lease 7 has ended.
   lockout + [("02-02", :pay(10_000)), ("02-02", :reverse_payment)],
   lockout_after_paying_60 + [("02-02", :reverse_payment), ("02-02", :pay(4_000))],
   lockout + [("02-02", :pay(10_000)), ("02-02", :move_out)],
