@@ -11,7 +11,7 @@ with Keys, keys.KeyChecks = scenes.server_keys()
 // Gives a lease that began on February 1 two of each kind of row, so that each list has a `next`.
 fn add_history(lease: Str) -> Reply {
   expect advance(owner(), lease, 1).status() == 201
-  expect scenes.mail(owner(), lease, 1, "2027-03-01").status() == 200
+  expect scenes.mail(owner(), lease, 1, "2027-01-01").status() == 200
   payment_id = pay(owner(), lease, 20_005).int_at("payment.id")
   expect owner().post("{lease}/payments/{payment_id}/refund", `{"cents":5}`).status() == 200
   expect scenes.reverse_payment(owner(), lease, 1).status() == 200
@@ -32,7 +32,7 @@ test "a tenant can't tell whether another was charged, paid, was sent a notice o
   set_time_limit(5m)
   two_worlds.run(with_desk, worlds => {
     (ann, bo) = (new_tenant("ann"), new_tenant("bo"))
-    (anns, bos) = (new_lease(ann, "A1", "2027-02-01"), new_lease(bo, "B1", "2027-02-01"))
+    (anns, bos) = (new_lease(ann, "A1", "2026-12-01"), new_lease(bo, "B1", "2026-12-01"))
     _ = worlds.secretly(owner: ann.client, outsiders: [bo.client, anonymous()], () => {
       payment = add_history(anns)
       expect scenes.move_out(owner(), anns).status() == 200

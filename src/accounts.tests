@@ -2,7 +2,8 @@ import keys
 import tasks
 import server/scenarios { TestClient, wait }
 import ./scenes {
-  give_token, hand_token, new_lease, new_manager, new_tenant, owner, pay, with_desk, with_server,
+  give_token, hand_token, new_lease, new_manager, new_tenant, owner, pay, usual_lease, with_desk,
+  with_server,
 }
 
 with scenarios
@@ -38,7 +39,7 @@ test "staff hand out and revoke tokens only for those below them" {
 
 test "a payment that's still being sent when its manager's token is revoked isn't saved" {
   with_desk(() => {
-    (meg, lease) = (new_manager("meg"), new_lease(new_tenant("ann"), "A1"))
+    (meg, lease) = (new_manager("meg"), usual_lease())
     (payment, _) = tasks.all(
       () => pay(meg.client.with_slow_body(2s), lease, 10_000),
       () => {
@@ -80,7 +81,7 @@ test "any change that's still being sent is refused once its token is revoked or
   (method, status) = each(("DELETE", 200), ("POST", 201))
   with_desk(() => {
     (ann, meg, max) = (new_tenant("ann"), new_manager("meg"), new_manager("max"))
-    _ = new_lease(ann, "A1", starts_on: "2027-02-01")
+    _ = new_lease(ann, "A1", starts_on: "2026-12-01")
     _ = pay(owner(), new_lease(ann, "A2"), 10_005)
     _ = scenes.new_unit("A3")
 

@@ -2,7 +2,7 @@
 import json
 import keys
 import server/scenarios
-import ./scenes { id_in, new_lease, new_tenant, owner, with_desk }
+import ./scenes { id_in, new_lease, new_tenant, owner, usual_lease, with_desk }
 
 with scenarios
 with Keys, keys.KeyChecks = scenes.server_keys()
@@ -15,11 +15,11 @@ fn everything_about(lease: Str) -> List<Text> {
 test "no change to a lease ignores a field" (value: json.Sample) {
   set_time_limit(2m)
   with_desk(() => {
-    lease = new_lease(new_tenant("ann"), "A1", starts_on: "2027-02-01")
+    lease = new_lease(new_tenant("ann"), "A1", starts_on: "2026-12-01")
     first = id_in(lease, 1)
     changes: List<(Text, Text)> = [
       ("steps", `"number":1`),
-      ("steps/{first}/mailed", `"mailed_on":"2027-03-01"`),
+      ("steps/{first}/mailed", `"mailed_on":"2027-01-01"`),
       ("charges", `"kind":"other","cents":5`),
       ("charges/{first}/waive", `"cents":5,"reason":"x"`),
       ("payments", `"cents":20001`),
@@ -43,10 +43,10 @@ test "no change to a lease ignores a field" (value: json.Sample) {
 test "a move-out goes ahead just if its body is empty or an empty object" (value: json.Sample) {
   set_time_limit(2m)
   with_desk(() => {
-    lease = new_lease(new_tenant("ann"), "A1")
+    lease = usual_lease()
     seen_before = everything_about(lease)
     drawn = json.encode_deep(value.tree())
-    for body in [drawn, "\{}{drawn}", " ", "null", "[]", `""`, "\{", "ended_on=2027-04-01"] {
+    for body in [drawn, "\{}{drawn}", " ", "null", "[]", `""`, "\{", "ended_on=2027-02-01"] {
       if body == `{}` { continue }
       expect owner().post("{lease}/move-out", body).status() == 400
       expect owner().post("{lease}/move-out", body, :form).status() == 400

@@ -12,6 +12,7 @@ fn due_days(lease: Str) -> List<Text> {
 
 test "rent is charged once for each month, even for those that the server was off" {
   with_desk(() => {
+    scenes.set_date("2027-03-01")
     lease = new_lease(new_tenant("ann"), "A1", starts_on: "2027-01-31")
     expect due_days(lease) == ["2027-01-31", "2027-02-28"]
 
@@ -33,13 +34,13 @@ test "rent from the 31st is due on February 29 in a leap year, and then on the 3
 test "a lease's first rent is charged as its day begins in the business's time zone" {
   with_desk(() => {
     start(["TIME_ZONE=America/Chicago"])
-    lease = new_lease(new_tenant("ann"), "A1", starts_on: "2027-03-02")
+    lease = new_lease(new_tenant("ann"), "A1", starts_on: "2027-01-02")
     kill()
     wait(20h + 58m)  // It's now two minutes to midnight in Chicago.
     start([])
     wait(1m)
     expect due_days(lease).is_empty()
-    expect becomes_true(2m, () => due_days(lease) == ["2027-03-02"])
+    expect becomes_true(2m, () => due_days(lease) == ["2027-01-02"])
   })
 }
 

@@ -3,15 +3,15 @@ import keys
 import server/scenarios
 import ./policy { Policy }
 import ./scenes {
-  advance, balance_and_lockout, case_statuses, lease_from_january, lease_with_lien, next_step,
-  owner, pay, pay_on, skip_to, step_on, with_server,
+  advance, balance_and_lockout, case_statuses, lease_with_lien, next_step, owner, pay, pay_on,
+  skip_to, step_on, usual_lease, with_desk,
 }
 
 with scenarios
 with Keys, keys.KeyChecks = scenes.server_keys()
 
 test "paying what the notices named lifts a lockout that named more" {
-  with_server(() => {
+  with_desk(() => {
     lease = scenes.lease_with_notices()
     expect step_on("2027-02-02", lease, 3) == 20_000
     _ = pay(owner(), lease, 10_000)
@@ -27,7 +27,7 @@ test "paying what the notices named lifts a lockout that named more" {
 }
 
 test "payments count from the latest notice, whatever steps came or lapsed in between" {
-  with_server(() => {
+  with_desk(() => {
     lease = scenes.lease_with_notices()
     pay_on("2027-01-20", lease, 6_000)
     expect step_on("2027-02-02", lease, 3) == 14_000
@@ -49,7 +49,7 @@ test "payments count from the latest notice, whatever steps came or lapsed in be
 
 test "after a lien, waiving the rent that the notices named cures the case, and later rent doesn't" {
   (rent, status, is_locked_out) = each((1, "cured", false), (2, "open", true))
-  with_server(() => {
+  with_desk(() => {
     lease = lease_with_lien()
     expect scenes.waive(owner(), lease, rent, 10_000).status() == 200
     expect case_statuses(lease)[0] == status
@@ -58,7 +58,7 @@ test "after a lien, waiving the rent that the notices named cures the case, and 
 }
 
 test "goods aren't sold over a cent that no notice named" {
-  with_server(() => {
+  with_desk(() => {
     lease = lease_with_lien()
     pay_on("2027-03-01", lease, 29_999)
     scenes.expect_fresh_start_for_one_cent(lease)
@@ -66,7 +66,7 @@ test "goods aren't sold over a cent that no notice named" {
 }
 
 test "payments add up toward the named sum, and its last cent cures the case" {
-  with_server(() => {
+  with_desk(() => {
     lease = lease_with_lien()
     pay_on("2027-02-20", lease, 5_000)
     pay_on("2027-03-02", lease, 4_999)
@@ -80,8 +80,8 @@ test "payments add up toward the named sum, and its last cent cures the case" {
 }
 
 test "a payment counts even if it went to a later fee, and the rent that's left is due a notice" {
-  with_server(() => {
-    lease = lease_from_january()
+  with_desk(() => {
+    lease = usual_lease()
     expect step_on("2027-01-07", lease, 1) == 10_000
     expect scenes.charge(owner(), lease, "late_fee", 2_000).status() == 201
     skip_to("2027-01-08")
@@ -97,8 +97,8 @@ test "a payment counts even if it went to a later fee, and the rent that's left 
 }
 
 test "each notice names a new sum, and earlier payments don't count toward it" {
-  with_server(() => {
-    lease = lease_from_january()
+  with_desk(() => {
+    lease = usual_lease()
     expect step_on("2027-01-07", lease, 1) == 10_000
     pay_on("2027-01-10", lease, 6_000)
     expect step_on("2027-01-18", lease, 2) == 4_000
@@ -114,7 +114,7 @@ test "each notice names a new sum, and earlier payments don't count toward it" {
 }
 
 test "what's left after a cure starts again under the policy of that day" {
-  with_server(() => {
+  with_desk(() => {
     lease = lease_with_lien()
     scenes.set_policy(Policy { ..scenes.policy_with_one_notice(wait_days: 3), grace_days: 9 })
     pay_on("2027-03-01", lease, 20_000)

@@ -4,7 +4,7 @@ import sql
 import server/scenarios
 import server/test_db
 import ./raw_sql { commit, expect_refusal }
-import ./scenes { advance_through, new_lease, new_tenant, owner, pay, with_desk }
+import ./scenes { advance_through, new_lease, new_tenant, owner, pay, usual_lease, with_desk }
 
 with scenarios
 with Keys, keys.KeyChecks = scenes.server_keys()
@@ -45,9 +45,9 @@ test "database_rules.stet has just the rules that the database checks" {
 
 test "the database refuses a step that's early, out of order, repeated or after payment" {
   with_desk(() => {
-    lease = new_lease(new_tenant("ann"), "A1")
+    lease = usual_lease()
     advance_through(lease, 1)
-    expect_refusal("step_follows_its_wait_as_mailed", [insert_step(2, "2027-03-17")])
+    expect_refusal("step_follows_its_wait_as_mailed", [insert_step(2, "2027-01-17")])
     expect_refusal("step_follows_its_wait_as_mailed", [insert_step(3, "2028-01-01")])
     expect_refusal("step_is_taken_once", [insert_step(1, "2028-01-01")])
     expect_refusal("step_is_final_unless_lapsed_or_mailed", [
@@ -57,7 +57,7 @@ test "the database refuses a step that's early, out of order, repeated or after 
     expect_refusal("policy_step_is_final", ["update policy_step set wait_days = 0"])
 
     _ = pay(owner(), lease, 10_000)
-    expect_refusal("step_needs_an_open_case", [insert_step(2, "2027-03-18")])
+    expect_refusal("step_needs_an_open_case", [insert_step(2, "2027-01-18")])
     expect_refusal("open_case_needs_a_debt", [
       "insert into arrears_case (lease_id, policy_id) values (1, 1)",
     ])
@@ -70,7 +70,7 @@ test "the database refuses a step that's early, out of order, repeated or after 
 
 test "the database refuses a cent that's lost, made up or left unused" {
   with_desk(() => {
-    _ = pay(owner(), new_lease(new_tenant("ann"), "A1"), 4_000)
+    _ = pay(owner(), usual_lease(), 4_000)
     expect_refusal("payment_adds_up_until_reversed", ["update payment set cents = cents + 1"])
     expect_refusal("payment_adds_up_until_reversed", ["update payment set refunded_cents = 1"])
     expect_refusal("charge_adds_up_as_it_stands", [
@@ -80,7 +80,7 @@ test "the database refuses a cent that's lost, made up or left unused" {
   })
 }
 
-fn mark_reversed(day: Str = "2027-06-01") -> sql.Statement {
+fn mark_reversed(day: Str = "2027-04-01") -> sql.Statement {
   """
     update payment
     set credit_cents = 0, reversed_on = {day}::text::date, reversed_by = 1, reversal_reason = 'x'
@@ -91,14 +91,14 @@ fn owe_everything() -> sql.Statement { "update charge set unpaid_cents = cents" 
 
 test "the database has a reversal take back just what its payment gave, for good" {
   with_desk(() => {
-    _ = pay(owner(), new_lease(new_tenant("ann"), "A1"), 4_000)
+    _ = pay(owner(), usual_lease(), 4_000)
     expect_refusal("charge_adds_up_as_it_stands", [mark_reversed()])
     expect_refusal("charge_adds_up_as_it_stands", [owe_everything()])
     expect_refusal("charge_adds_up_as_it_stands", [
       mark_reversed(),
       "update charge set unpaid_cents = 9999",
     ])
-    expect_refusal("reversal_is_whole", ["update payment set reversed_on = '2027-06-01'"])
+    expect_refusal("reversal_is_whole", ["update payment set reversed_on = '2027-04-01'"])
 
     commit([mark_reversed(), owe_everything()])
     expect_refusal("reversal_leaves_no_credit", ["update payment set credit_cents = 1"])
@@ -110,7 +110,7 @@ test "the database has a reversal take back just what its payment gave, for good
 
 test "the database has a charge's waived cents match its waivers, which are kept as they are" {
   with_desk(() => {
-    _ = scenes.waive(owner(), new_lease(new_tenant("ann"), "A1"), 1, 500)
+    _ = scenes.waive(owner(), usual_lease(), 1, 500)
     expect_refusal("charge_adds_up_as_it_stands", [
       "update charge set waived_cents = 501, unpaid_cents = 9499",
     ])
@@ -135,8 +135,8 @@ fn lapse_from(number: Int) -> sql.Statement {
 }
 
 test "the database reopens a case with only its notices, and lets no step follow a lapsed one" {
-  with_desk(() => {
-    lease = new_lease(new_tenant("ann"), "A1")
+  scenes.with_two_liens(() => {
+    lease = usual_lease()
     advance_through(lease, 5)
     _ = pay(owner(), lease, 30_000)
     reopening: List<sql.Statement> = [mark_reversed(), owe_everything(), reopen_case()]
@@ -172,23 +172,23 @@ fn set_mailing(number: Int, day: Str, recorded_by: Int = 1) -> sql.Statement {
 
 test "the database keeps a mailing day only on a notice, and lets nothing else of it change" {
   with_desk(() => {
-    lease = new_lease(new_tenant("ann"), "A1")
+    lease = usual_lease()
     advance_through(lease, 3)
     expect_refusal("mailing_is_whole", ["update step_taken set mailed_on = taken_on"])
-    expect_refusal("mailing_follows_its_notice", [set_mailing(1, "2027-03-06")])
-    expect_refusal("step_is_final_unless_lapsed_or_mailed", [set_mailing(3, "2027-04-02")])
+    expect_refusal("mailing_follows_its_notice", [set_mailing(1, "2027-01-06")])
+    expect_refusal("step_is_final_unless_lapsed_or_mailed", [set_mailing(3, "2027-02-02")])
     expect_refusal("step_is_final_unless_lapsed_or_mailed", [
       lapse_from(3),
-      set_mailing(3, "2027-04-02"),
+      set_mailing(3, "2027-02-02"),
     ])
-    expect_refusal("step_begins_unmailed", [insert_step(4, "2027-04-10", mailed_on: "2027-04-10")])
+    expect_refusal("step_begins_unmailed", [insert_step(4, "2027-02-10", mailed_on: "2027-02-10")])
 
-    commit([set_mailing(1, "2027-03-07")])
+    commit([set_mailing(1, "2027-01-07")])
     expect_refusal("step_is_final_unless_lapsed_or_mailed", [
       "update step_taken set mailed_on = null, mailing_recorded_by = null where number = 1",
     ])
     expect_refusal("step_is_final_unless_lapsed_or_mailed", [
-      "update step_taken set taken_on = '2027-03-06' where number = 1",
+      "update step_taken set taken_on = '2027-01-06' where number = 1",
     ])
     expect_refusal("step_is_final_unless_lapsed_or_mailed", [
       "update step_taken set balance_cents = 1 where number = 1",
@@ -201,34 +201,34 @@ test "the database keeps a mailing day only on a notice, and lets nothing else o
 
 test "the database counts a wait from the mailing day, and lets no mailing day cut one short" {
   with_desk(() => {
-    advance_through(new_lease(new_tenant("ann"), "A1"), 1)
-    commit([set_mailing(1, "2027-03-09")])
-    expect_refusal("step_follows_its_wait_as_mailed", [insert_step(2, "2027-03-19")])
-    commit([insert_step(2, "2027-03-20")])
+    advance_through(usual_lease(), 1)
+    commit([set_mailing(1, "2027-01-09")])
+    expect_refusal("step_follows_its_wait_as_mailed", [insert_step(2, "2027-01-19")])
+    commit([insert_step(2, "2027-01-20")])
 
-    expect_refusal("mailing_keeps_each_wait", [set_mailing(1, "2027-03-10")])
-    commit([set_mailing(2, "2027-03-21"), set_mailing(1, "2027-03-10")])
-    expect_refusal("mailing_keeps_each_wait", [set_mailing(2, "2027-03-20")])
+    expect_refusal("mailing_keeps_each_wait", [set_mailing(1, "2027-01-10")])
+    commit([set_mailing(2, "2027-01-21"), set_mailing(1, "2027-01-10")])
+    expect_refusal("mailing_keeps_each_wait", [set_mailing(2, "2027-01-20")])
 
-    commit([insert_step(3, "2027-04-05")])
-    expect_refusal("mailing_keeps_each_wait", [set_mailing(2, "2027-03-22")])
+    commit([insert_step(3, "2027-02-05")])
+    expect_refusal("mailing_keeps_each_wait", [set_mailing(2, "2027-01-22")])
   })
 }
 
 test "the database lets only the owner move a mailing day earlier" {
   with_desk(() => {
-    advance_through(new_lease(new_tenant("ann"), "A1"), 1)
+    advance_through(usual_lease(), 1)
     meg = scenes.new_manager("meg").id
-    for day in ["2027-03-08", "2027-03-08", "2027-03-09"] { commit([set_mailing(1, day, meg)]) }
-    expect_refusal("only_owner_moves_mailing_earlier", [set_mailing(1, "2027-03-08", meg)])
-    commit([set_mailing(1, "2027-03-07")])
+    for day in ["2027-01-08", "2027-01-08", "2027-01-09"] { commit([set_mailing(1, day, meg)]) }
+    expect_refusal("only_owner_moves_mailing_earlier", [set_mailing(1, "2027-01-08", meg)])
+    commit([set_mailing(1, "2027-01-07")])
   })
 }
 
 test "the database lets a mailing day cut a wait short only if every later step lapses" {
   with_desk(() => {
-    advance_through(new_lease(new_tenant("ann"), "A1"), 4)
-    late = set_mailing(2, "2027-03-19")
+    advance_through(usual_lease(), 4)
+    late = set_mailing(2, "2027-01-19")
     expect_refusal("mailing_keeps_each_wait", [copy late, lapse_from(4)])
     expect_refusal("later_steps_lapse_too", [
       copy late,
@@ -241,18 +241,18 @@ test "the database lets a mailing day cut a wait short only if every later step 
 
 test "the database reopens no case more than 60 days after it closed" {
   with_desk(() => {
-    lease = new_lease(new_tenant("ann"), "A1")
-    _ = pay(owner(), lease, scenes.step_on("2027-03-07", lease, 1))
+    lease = usual_lease()
+    _ = pay(owner(), lease, scenes.step_on("2027-01-07", lease, 1))
     reopening: List<sql.Statement> = [owe_everything(), reopen_case()]
-    expect_refusal("case_reopens_within_60_days", reopening + [mark_reversed("2027-05-07")])
-    commit(reopening + [mark_reversed("2027-05-06")])
+    expect_refusal("case_reopens_within_60_days", reopening + [mark_reversed("2027-03-09")])
+    commit(reopening + [mark_reversed("2027-03-08")])
   })
 }
 
 test "the database reopens no case but a lease's latest" {
   with_desk(() => {
-    lease = new_lease(new_tenant("ann"), "A1")
-    for day in ["2027-03-07", "2027-04-07"] {
+    lease = usual_lease()
+    for day in ["2027-01-07", "2027-02-07"] {
       _ = pay(owner(), lease, scenes.step_on(day, lease, 1))
     }
 
@@ -266,38 +266,38 @@ test "the database reopens no case but a lease's latest" {
 
 test "the database refuses a second lease on a unit, and rent that's repeated or outlasts a lease" {
   with_desk(() => {
-    _ = new_lease(new_tenant("ann"), "A1")
+    _ = usual_lease()
     expect_refusal("unit_is_rented_once", [
-      "insert into lease (unit_id, tenant_id, rent_cents, starts_on) values (1, 2, 1, '2027-03-01')",
+      "insert into lease (unit_id, tenant_id, rent_cents, starts_on) values (1, 2, 1, '2027-01-01')",
     ])
     expect_refusal("rent_is_charged_once", [
       """
         insert into charge (lease_id, kind, cents, unpaid_cents, due_on, rent_month)
-        values (1, 'rent', 1, 1, '2027-03-02', 0)
+        values (1, 'rent', 1, 1, '2027-01-02', 0)
         """,
     ])
-    expect_refusal("rent_ends_with_lease", ["update lease set ended_on = '2027-03-01'"])
+    expect_refusal("rent_ends_with_lease", ["update lease set ended_on = '2027-01-01'"])
   })
 }
 
 fn close_case(status: Str) -> sql.Statement {
-  "update arrears_case set status = {status}, closed_on = '2027-06-01'"
+  "update arrears_case set status = {status}, closed_on = '2027-04-01'"
 }
 
 fn end_lease() -> sql.Statement {
-  "update lease set ended_on = '2027-06-01', next_rent_at = null"
+  "update lease set ended_on = '2027-04-01', next_rent_at = null"
 }
 
 test "the database refuses to close a case as paid while a cent is owed" {
   with_desk(() => {
-    lease = new_lease(new_tenant("ann"), "A1")
+    lease = usual_lease()
     advance_through(lease, 1)
     _ = pay(owner(), lease, 9_999)
     expect_refusal("paid_case_owes_nothing", [close_case("paid")])
     expect_refusal("case_begins_open", [
       """
         insert into arrears_case (lease_id, policy_id, status, closed_on)
-        values (1, 1, 'paid', '2027-03-07')
+        values (1, 1, 'paid', '2027-01-07')
         """,
     ])
   })
@@ -308,7 +308,7 @@ fn insert_payment(cents: Int, after_step_id: Int?) -> List<sql.Statement> {
   [
     """
       insert into payment (lease_id, cents, credit_cents, received_on, memo, recorded_by, after_step_id)
-      values (1, {cents}, 0, '2027-03-18', '', 1, {after_step_id})
+      values (1, {cents}, 0, '2027-01-18', '', 1, {after_step_id})
       """,
     """
       insert into allocation (lease_id, payment_id, charge_id, cents)
@@ -320,7 +320,7 @@ fn insert_payment(cents: Int, after_step_id: Int?) -> List<sql.Statement> {
 
 test "the database has a case cured just when its latest notice's sum is paid and more is owed" {
   with_desk(() => {
-    lease = new_lease(new_tenant("ann"), "A1")
+    lease = usual_lease()
     advance_through(lease, 2)
     (first, latest) = (scenes.id_in(lease, 1), scenes.id_in(lease, 2))
     (rule, cure) = ("case_follows_its_notice", close_case("cured"))
@@ -340,8 +340,8 @@ fn count_payments_after(step_id: Int) -> sql.Statement {
 }
 
 test "the database refuses an edit of a saved payment that leaves a case open with its sum met" {
-  scenes.with_server(() => {
-    lease = scenes.lease_from_january()
+  with_desk(() => {
+    lease = usual_lease()
     scenes.pay_on("2027-03-01", lease, 20_000)
     expect scenes.step_on("2027-03-07", lease, 1) == 10_000
     edit_payment = count_payments_after(scenes.id_in(lease, 1))
@@ -366,7 +366,7 @@ fn raise_payment(cents: Int) -> List<sql.Statement> {
 }
 
 test "the database lets an edit of a payment come a cent short of the latest notice's sum" {
-  scenes.with_server(() => {
+  with_desk(() => {
     lease = scenes.lease_with_lien()
     expect scenes.waive(owner(), lease, 1, 1_000).status() == 200
     expect scenes.waive(owner(), lease, 2, 1_000).status() == 200  // This one doesn't count.
@@ -381,7 +381,7 @@ fn insert_waiver(charge_id: Int, cents: Int, after_step_id: Int?) -> List<sql.St
   [
     """
       insert into waiver (lease_id, charge_id, cents, reason, waived_on, waived_by, after_step_id)
-      values (1, {charge_id}, {cents}, 'x', '2027-03-18', 1, {after_step_id})
+      values (1, {charge_id}, {cents}, 'x', '2027-01-18', 1, {after_step_id})
       """,
     """
       update charge set unpaid_cents = unpaid_cents - {cents}, waived_cents = {cents}
@@ -392,12 +392,12 @@ fn insert_waiver(charge_id: Int, cents: Int, after_step_id: Int?) -> List<sql.St
 
 test "the database counts a waiver toward a notice's sum just if its charge came before it" {
   with_desk(() => {
-    lease = new_lease(new_tenant("ann"), "A1")
+    lease = usual_lease()
     advance_through(lease, 1)
     (rent, step) = (scenes.id_in(lease, 1), scenes.id_in(lease, 1))
     fee = scenes.charge(owner(), lease, "other", 10_000).int_at("id")
     expect_refusal("step_follows_latest_charge", [
-      insert_step(2, "2027-03-18", last_charge_id: rent),
+      insert_step(2, "2027-01-18", last_charge_id: rent),
     ])
     expect_refusal("waiver_follows_latest_step", insert_waiver(rent, 1, none))
     expect_refusal("waiver_closes_a_met_case", insert_waiver(rent, 10_000, step))
@@ -410,10 +410,10 @@ test "the database counts a waiver toward a notice's sum just if its charge came
 
 test "the database goes by the latest notice's sum, whatever a lockout has named since" {
   with_desk(() => {
-    lease = new_lease(new_tenant("ann"), "A1")
+    lease = usual_lease()
     advance_through(lease, 2)
     _ = pay(owner(), lease, 6_000)
-    expect scenes.step_on("2027-04-02", lease, 3) == 14_000
+    expect scenes.step_on("2027-02-02", lease, 3) == 14_000
     (april_rent, lockout) = (scenes.id_in(lease, 2), scenes.id_in(lease, 3))
     (rule, cure) = ("case_follows_its_notice", close_case("cured"))
     expect_refusal("payment_closes_a_met_case", insert_payment(4_000, lockout))
@@ -424,10 +424,10 @@ test "the database goes by the latest notice's sum, whatever a lockout has named
 }
 
 test "the database keeps a sale, its case and the end of its lease together" {
-  with_desk(() => {
-    lease = new_lease(new_tenant("ann"), "A1")
+  scenes.with_two_liens(() => {
+    lease = usual_lease()
     advance_through(lease, 5)
-    sale = insert_step(6, "2027-05-27")
+    sale = insert_step(6, "2027-03-29")
     expect_refusal("sold_case_has_its_sale", [close_case("sold"), end_lease()])
     expect_refusal("sale_closes_its_case", [sale])
     expect_refusal("emptied_unit_ends_its_lease", [sale, close_case("sold")])
@@ -444,11 +444,11 @@ test "the database keeps a sale, its case and the end of its lease together" {
 
 test "the database refuses a step unless an unpaid charge is past its grace" {
   with_desk(() => {
-    lease = new_lease(new_tenant("ann"), "A1", starts_on: "2027-02-01")
-    _ = pay(owner(), lease, 10_000)  // This leaves only the rent of March 1.
+    lease = new_lease(new_tenant("ann"), "A1", starts_on: "2026-12-01")
+    _ = pay(owner(), lease, 10_000)  // This leaves only the rent of January 1.
     open_case: sql.Statement = "insert into arrears_case (lease_id, policy_id) values (1, 1)"
-    expect_refusal("step_waits_for_grace", [copy open_case, insert_step(1, "2027-03-06")])
-    commit([open_case, insert_step(1, "2027-03-07")])
+    expect_refusal("step_waits_for_grace", [copy open_case, insert_step(1, "2027-01-06")])
+    commit([open_case, insert_step(1, "2027-01-07")])
   })
 }
 
@@ -506,6 +506,7 @@ fn count_months(months: Int) -> sql.Statement { "update lease set months_charged
 
 test "the database refuses rent of the wrong amount, on the wrong day or for the wrong month" {
   with_desk(() => {
+    scenes.set_date("2027-03-01")
     _ = new_lease(new_tenant("ann"), "A1", starts_on: "2027-01-31")
     rule = "rent_follows_its_lease"
     expect_refusal(rule, [insert_rent(2, 10_001, "2027-03-31"), count_months(3)])
@@ -523,10 +524,10 @@ test "the database refuses rent of the wrong amount, on the wrong day or for the
 
 test "the database refuses a lease that starts before the unit's last one ended" {
   with_desk(() => {
-    lease = new_lease(new_tenant("ann"), "A1", starts_on: "2027-02-01")
+    lease = new_lease(new_tenant("ann"), "A1", starts_on: "2026-12-01")
     expect scenes.move_out(owner(), lease).status() == 200
     expect_refusal("lease_follows_the_last", [
-      "insert into lease (unit_id, tenant_id, rent_cents, starts_on) values (1, 2, 1, '2027-02-28')",
+      "insert into lease (unit_id, tenant_id, rent_cents, starts_on) values (1, 2, 1, '2026-12-31')",
     ])
   })
 }
@@ -535,7 +536,7 @@ test "the database keeps every charge and payment, even one that nothing refers 
   with_desk(() => {
     ann = new_tenant("ann")
     _ = new_lease(ann, "A1")
-    _ = pay(owner(), new_lease(ann, "A2", starts_on: "2027-04-01"), 500)
+    _ = pay(owner(), new_lease(ann, "A2", starts_on: "2027-02-01"), 500)
     expect_refusal("charge_is_kept", ["delete from charge"])
     expect_refusal("payment_is_kept", ["delete from payment"])
   })

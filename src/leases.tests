@@ -2,12 +2,14 @@ import json
 import keys
 import tasks
 import server/scenarios { Reply, TestClient }
-import ./scenes { new_lease, new_manager, new_tenant, new_unit, owner, with_desk, with_server }
+import ./scenes {
+  new_lease, new_manager, new_tenant, new_unit, owner, usual_lease, with_desk, with_server,
+}
 
 with scenarios
 with Keys, keys.KeyChecks = scenes.server_keys()
 
-fn rent(client: TestClient, unit_id: Int, tenant_id: Int, starts_on: Str = "2027-03-01") -> Reply {
+fn rent(client: TestClient, unit_id: Int, tenant_id: Int, starts_on: Str = "2027-01-01") -> Reply {
   body = json.object().put("unit_id", unit_id).put("tenant_id", tenant_id)
   client.post("/leases", body.put("starts_on", starts_on).finish())
 }
@@ -16,7 +18,7 @@ test "a lease starts today at the unit's rent, unless it says otherwise" {
   with_desk(() => {
     (ann, _, _) = (new_tenant("ann"), new_unit("A1"), new_unit("A2"))
     plain = owner().post("/leases", `{"unit_id":1,"tenant_id":2}`)
-    expect plain.text_at("starts_on") == "2027-03-01" and plain.int_at("rent_cents") == 10_000
+    expect plain.text_at("starts_on") == "2027-01-01" and plain.int_at("rent_cents") == 10_000
     expect plain.text_at("unit") == "A1" and plain.text_at("tenant") == "ann"
 
     _ = owner().post("/leases", `{"unit_id":2,"tenant_id":2,"rent_cents":750}`)
@@ -33,11 +35,11 @@ test "a lease needs a policy, a unit, a tenant and a start within a year" {
     expect rent(ann.client, unit_id, ann.id).status() == 403
     expect rent(meg.client, 99, ann.id).status() == 404
     expect rent(meg.client, unit_id, meg.id).status() == 404
-    for starts_on in ["2026-02-27", "2028-03-02", "9999-12-31"] {
+    for starts_on in ["2025-12-30", "2028-01-03", "9999-12-31"] {
       expect rent(meg.client, unit_id, ann.id, starts_on).text_at("code") == "bad_start"
     }
 
-    expect rent(meg.client, unit_id, ann.id, "2026-02-28").status() == 201
+    expect rent(meg.client, unit_id, ann.id, "2025-12-31").status() == 201
   })
 }
 
@@ -69,26 +71,26 @@ test "moving out stops the rent and the case, keeps the debt and frees the unit"
     expect owner().get("/units?vacant=true").int_at("items.size") == 0
     expect owner().get("/units?vacant=false").int_at("items.size") == 1
     expect scenes.move_out(ann.client, lease).status() == 403
-    expect scenes.move_out(owner(), lease).text_at("ended_on") == "2027-03-07"
+    expect scenes.move_out(owner(), lease).text_at("ended_on") == "2027-01-07"
     expect scenes.move_out(owner(), lease).text_at("code") == "lease_ended"
 
-    scenes.skip_to("2027-04-20")
+    scenes.skip_to("2027-02-20")
     expect owner().get(lease).int_at("balance_cents") == 10_000
     expect owner().get("/due").int_at("items.size") == 0
     expect scenes.advance(owner(), lease, 2).text_at("code") == "lease_ended"
     expect owner().get("{lease}/steps").text_at("items.0.case_status") == "moved_out"
 
     expect owner().get("/units?vacant=true").text_at("items.0.label") == "A1"
-    expect rent(owner(), 1, bo.id, "2027-03-06").text_at("code") == "unit_taken"
-    expect rent(owner(), 1, bo.id, "2027-03-07").status() == 201
+    expect rent(owner(), 1, bo.id, "2027-01-06").text_at("code") == "unit_taken"
+    expect rent(owner(), 1, bo.id, "2027-01-07").status() == 201
     expect bo.client.get(lease).status() == 404
   })
 }
 
 test "a move-out takes no body or an empty object, and refuses a date" {
-  with_server(() => {
-    lease = scenes.lease_from_january()
-    other = new_lease(new_tenant("bo"), "B1", starts_on: "2027-01-01")
+  with_desk(() => {
+    lease = usual_lease()
+    other = new_lease(new_tenant("bo"), "B1")
     scenes.skip_to("2027-01-07")
     for body in [`{"ended_on": "2027-02-01"}`, `{"ended_on": "2027-01-07"}`, "nonsense"] {
       expect owner().post("{lease}/move-out", body).status() == 400
@@ -102,37 +104,37 @@ test "a move-out takes no body or an empty object, and refuses a date" {
 
 test "a lease that's ended before it starts is never charged" {
   with_desk(() => {
-    lease = new_lease(new_tenant("ann"), "A1", starts_on: "2027-03-10")
+    lease = new_lease(new_tenant("ann"), "A1", starts_on: "2027-01-10")
     expect scenes.move_out(owner(), lease).status() == 200
-    scenes.skip_to("2027-03-11")
+    scenes.skip_to("2027-01-11")
     expect scenes.pay(owner(), lease, 1).int_at("payment.credit_cents") == 1
   })
 }
 
 test "only the owner records the move-out of a tenant who is locked out" {
   with_desk(() => {
-    (meg, lease) = (new_manager("meg").client, new_lease(new_tenant("ann"), "A1"))
+    (meg, lease) = (new_manager("meg").client, usual_lease())
     scenes.advance_through(lease, 4)
     before = owner().get(lease)
     expect before.json_at("is_locked_out") == "true" and before.json_at("ended_on") == "null"
     expect scenes.move_out(meg, lease).status() == 403
     expect owner().get(lease).body == before.body
 
-    expect scenes.move_out(owner(), lease).text_at("ended_on") == "2027-04-10"
+    expect scenes.move_out(owner(), lease).text_at("ended_on") == "2027-02-10"
     expect scenes.case_statuses(lease) == List.filled(4, Text("moved_out"))
   })
 }
 
 test "a manager records the move-out of a tenant who has only had notices" {
   with_desk(() => {
-    (meg, lease) = (new_manager("meg").client, new_lease(new_tenant("ann"), "A1"))
+    (meg, lease) = (new_manager("meg").client, usual_lease())
     scenes.advance_through(lease, 2)
-    expect scenes.move_out(meg, lease).text_at("ended_on") == "2027-03-18"
+    expect scenes.move_out(meg, lease).text_at("ended_on") == "2027-01-18"
   })
 }
 
 test "a manager records a move-out once a mailing day has lapsed the lockout" {
-  with_server(() => {
+  with_desk(() => {
     (lease, meg) = (scenes.lease_with_lien(), new_manager("meg").client)
     scenes.skip_to("2027-02-11")
     expect scenes.move_out(meg, lease).status() == 403
@@ -145,9 +147,9 @@ test "a manager records a move-out once a mailing day has lapsed the lockout" {
 
 test "a manager can still end a locked-out lease by the sale" {
   with_desk(() => {
-    (meg, lease) = (new_manager("meg").client, new_lease(new_tenant("ann"), "A1"))
-    scenes.advance_through(lease, 5)
-    scenes.skip_to("2027-05-27")
-    expect scenes.advance(meg, lease, 6).text_at("case_status") == "sold"
+    (meg, lease) = (new_manager("meg").client, usual_lease())
+    scenes.advance_through(lease, 4)
+    scenes.skip_to("2027-03-13")
+    expect scenes.advance(meg, lease, 5).text_at("case_status") == "sold"
   })
 }

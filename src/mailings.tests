@@ -3,15 +3,16 @@ import keys
 import server/scenarios
 import ./scenes {
   advance, balance_and_credit, balance_and_lockout, case_statuses, due_steps, expect_first_allowed,
-  lapsed_steps, next_step, mail, new_manager, owner, pay, pay_on, skip_to, step_on, with_server,
+  lapsed_steps, mail, new_manager, next_step, owner, pay, pay_on, skip_to, step_on, usual_lease,
+  with_desk,
 }
 
 with scenarios
 with Keys, keys.KeyChecks = scenes.server_keys()
 
 fn lease_with_notice() -> Text {
-  lease = scenes.lease_from_january()
-  expect step_on("2027-01-07", lease, 1) == 10_000
+  lease = usual_lease()
+  scenes.advance_through(lease, 1)
   lease
 }
 
@@ -23,7 +24,7 @@ fn expect_bad_day(lease: Str, position: Int, day: Str) {
 }
 
 test "a notice shows its mailing day and who recorded it, which are null until then" {
-  with_server(() => {
+  with_desk(() => {
     (lease, meg) = (lease_with_notice(), new_manager("meg"))
     history = owner().get("{lease}/steps")
     expect history.json_at("items.0.mailed_on") == "null"
@@ -39,7 +40,7 @@ test "a notice shows its mailing day and who recorded it, which are null until t
 }
 
 test "a mailing day is from the notice's own day through today, and can be corrected" {
-  with_server(() => {
+  with_desk(() => {
     (lease, meg) = (lease_with_notice(), new_manager("meg"))
     skip_to("2027-01-10")
     for day in ["2027-01-06", "2027-01-11", "0001-01-01", "9999-12-31"] {
@@ -62,7 +63,7 @@ test "a mailing day is from the notice's own day through today, and can be corre
 }
 
 test "a payment from before the mailing day still counts toward the notice's sum" {
-  with_server(() => {
+  with_desk(() => {
     (lease, meg) = (lease_with_notice(), new_manager("meg").client)
     pay_on("2027-01-08", lease, 6_000)
     skip_to("2027-01-10")
@@ -76,7 +77,7 @@ test "a payment from before the mailing day still counts toward the notice's sum
 }
 
 test "only staff record a mailing day, and only for a notice of that lease" {
-  with_server(() => {
+  with_desk(() => {
     lease = scenes.lease_with_lien()
     expect mail(owner(), lease, 3, "2027-02-02").text_at("code") == "not_a_notice"
     expect mail(scenes.tenant_of(lease), lease, 1, "2027-01-07").status() == 403
@@ -95,7 +96,7 @@ test "only staff record a mailing day, and only for a notice of that lease" {
 }
 
 test "an ended lease takes a mailing day, and its tenant sees it" {
-  with_server(() => {
+  with_desk(() => {
     lease = lease_with_notice()
     skip_to("2027-01-09")
     expect scenes.move_out(owner(), lease).status() == 200
@@ -111,7 +112,7 @@ test "an ended lease takes a mailing day, and its tenant sees it" {
 fn last_notice_on(lease: Str) -> Text { owner().get(lease).text_at("last_notice_on") }
 
 test "a notice's wait counts from its mailing day" {
-  with_server(() => {
+  with_desk(() => {
     lease = lease_with_notice()
     skip_to("2027-01-10")
     expect mail(new_manager("meg").client, lease, 1, "2027-01-09").status() == 200
@@ -121,7 +122,7 @@ test "a notice's wait counts from its mailing day" {
 }
 
 test "only the owner replaces a mailing day with an earlier one" {
-  with_server(() => {
+  with_desk(() => {
     (lease, meg) = (scenes.lease_with_notices(), new_manager("meg"))
     skip_to("2027-02-02")
     recorded = mail(owner(), lease, 2, "2027-01-28")
@@ -146,7 +147,7 @@ test "only the owner replaces a mailing day with an earlier one" {
 }
 
 test "an earlier notice takes a mailing day, and only the latest one's moves the lockout" {
-  with_server(() => {
+  with_desk(() => {
     (lease, meg) = (lease_with_notice(), new_manager("meg").client)
     _ = step_on("2027-01-25", lease, 2)
     skip_to("2027-01-27")
@@ -160,7 +161,7 @@ test "an earlier notice takes a mailing day, and only the latest one's moves the
 }
 
 test "a closed case takes a mailing day, which counts if it reopens" {
-  with_server(() => {
+  with_desk(() => {
     (lease, meg) = (lease_with_notice(), new_manager("meg").client)
     _ = step_on("2027-01-18", lease, 2)
     pay_on("2027-01-20", lease, 10_000)
@@ -175,7 +176,7 @@ test "a closed case takes a mailing day, which counts if it reopens" {
 }
 
 test "a mailing day is refused if the next notice went out inside its wait" {
-  with_server(() => {
+  with_desk(() => {
     lease = lease_with_notice()
     _ = step_on("2027-01-19", lease, 2)
     skip_to("2027-01-22")
@@ -192,7 +193,7 @@ test "a mailing day is refused if the next notice went out inside its wait" {
 }
 
 test "a postmark that shows the lockout came too soon lets the tenant in, and the steps start again" {
-  with_server(() => {
+  with_desk(() => {
     (lease, meg) = (scenes.lease_with_lien(), new_manager("meg").client)
     skip_to("2027-02-11")
     expect_bad_day(lease, 1, "2027-01-08")
@@ -208,7 +209,7 @@ test "a postmark that shows the lockout came too soon lets the tenant in, and th
 }
 
 test "a lockout lapses only once a day cuts its wait short, and then for good" {
-  with_server(() => {
+  with_desk(() => {
     (lease, meg) = (scenes.lease_with_notices(), new_manager("meg").client)
     _ = step_on("2027-02-04", lease, 3)
     expect mail(meg, lease, 2, "2027-01-20").status() == 200
@@ -228,7 +229,7 @@ type Ending = paid | cured | moved_out | sold
 
 test "a mailing day is refused if the lockout came inside its wait, however the case ended" {
   ending = each(Ending.all)
-  with_server(() => {
+  with_desk(() => {
     lease = scenes.lease_with_lien()
     match ending {
       :paid => pay_on("2027-02-15", lease, 20_000)
@@ -243,7 +244,7 @@ test "a mailing day is refused if the lockout came inside its wait, however the 
 }
 
 test "a lapsed lockout doesn't stop a mailing day, and the next lockout waits for it" {
-  with_server(() => {
+  with_desk(() => {
     lease = scenes.lease_with_lien()
     _ = pay(owner(), lease, 20_000)
     expect scenes.reverse_payment(owner(), lease, 1).status() == 200
@@ -256,7 +257,7 @@ test "a lapsed lockout doesn't stop a mailing day, and the next lockout waits fo
 }
 
 test "a mailing day in an earlier case goes by that case alone, and by its policy" {
-  with_server(() => {
+  with_desk(() => {
     lease = lease_with_notice()
     _ = step_on("2027-01-19", lease, 2)
     _ = pay(owner(), lease, 10_000)

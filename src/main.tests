@@ -18,10 +18,10 @@ test "the owner signs in by their token, and a stranger doesn't" {
 // A tenant with a case that was paid with credit to spare, one that's open, and a lease that ended.
 fn set_up_tenant(name: Str) -> Customer {
   (tenant, manager) = (scenes.new_tenant(name), scenes.new_manager("manager of {name}").client)
-  leases = ["A", "B", "C"].map(label => scenes.new_lease(tenant, "{name} {label}", "2027-02-01"))
+  leases = ["A", "B", "C"].map(label => scenes.new_lease(tenant, "{name} {label}", "2026-12-01"))
   for lease in leases[..2] {
     _ = scenes.advance(owner(), lease, 1)
-    _ = scenes.mail(manager, lease, 1, "2027-03-01")
+    _ = scenes.mail(manager, lease, 1, "2027-01-01")
     _ = manager.post(
       "{lease}/charges",
       "\{\"kind\":\"other\",\"cents\":5,\"memo\":\"{name}'s lock\"}",

@@ -55,7 +55,7 @@ fn Rules.stages(self) -> List<Stage> {
   stages
 }
 
-// Days count from March 1, when the test starts.
+// Days count from March 1, so that a lease can have begun on January 31.
 fn date_of(day: Int) -> Date {
   scenes.on("2027-03-01").plus_days(day) else panic("it's in range")
 }
@@ -514,6 +514,7 @@ fn Model.act(edit self, action: Action) {
 // Unit A's lease starts on March 1, and unit B's on January 31.
 fn play(policy: PolicyNumber, actions: [Action]) {
   scenes.with_server(() => {
+    scenes.set_date("{date_of(0)}")
     var model = Model { rules: all_rules[policy], tenant_id: scenes.new_tenant("ann").id }
     model.set_rules(all_rules[policy])
     for unit in UnitName.all { _ = scenes.new_unit(unit.name) }

@@ -5,7 +5,7 @@ import server/scenarios
 import ./policy { Policy }
 import ./scenes {
   balance_and_credit, charge, get_receipt, id_in, new_lease, new_manager, new_tenant, owner, pay,
-  shares, skip_to, with_desk,
+  shares, skip_to, usual_lease, with_desk,
 }
 
 with scenarios
@@ -13,7 +13,7 @@ with Keys, keys.KeyChecks = scenes.server_keys()
 
 test "a partial payment is split in the order that the owner has set by then" {
   with_desk(() => {
-    lease = new_lease(new_tenant("ann"), "A1", starts_on: "2027-02-01")
+    lease = new_lease(new_tenant("ann"), "A1", starts_on: "2026-12-01")
     (february, march) = (id_in(lease, 1), id_in(lease, 2))
     other = charge(owner(), lease, "other", 700).int_at("id")
     late_fee = charge(owner(), lease, "late_fee", 2_000).int_at("id")
@@ -32,17 +32,17 @@ test "a partial payment is split in the order that the owner has set by then" {
 
 test "an overpayment is credit, and later charges use the oldest credit first" {
   with_desk(() => {
-    lease = new_lease(new_tenant("ann"), "A1")
+    lease = usual_lease()
     expect pay(owner(), lease, 13_000).int_at("payment.credit_cents") == 3_000
     expect shares(pay(owner(), lease, 9_000)).is_empty()
     expect charge(owner(), lease, "other", 500).int_at("unpaid_cents") == 0
     expect balance_and_credit(lease) == (0, 11_500)
 
-    skip_to("2027-04-01")
+    skip_to("2027-02-01")
     (march, fee, april) = (id_in(lease, 1), id_in(lease, 2), id_in(lease, 3))
     expect shares(get_receipt(lease, 1)) == [(march, 10_000), (fee, 500), (april, 2_500)]
     expect shares(get_receipt(lease, 2)) == [(april, 7_500)]
-    skip_to("2027-05-01")
+    skip_to("2027-03-01")
     expect balance_and_credit(lease) == (8_500, 0)
   })
 }
@@ -64,7 +64,7 @@ test "only staff record a payment, and only that tenant sees it" {
 
 test "a payment's memo has up to 1,000 characters, and may be empty" {
   with_desk(() => {
-    lease = new_lease(new_tenant("ann"), "A1")
+    lease = usual_lease()
     for (size, status) in [(0, 201), (1000, 201), (1001, 400)] {
       body = json.object().put("cents", 1).put("memo", "é".repeat(size)).finish()
       expect owner().post("{lease}/payments", body).status() == status
@@ -74,7 +74,7 @@ test "a payment's memo has up to 1,000 characters, and may be empty" {
 
 test "payments and a fee that arrive at once lose no cent" {
   with_desk(() => {
-    lease = new_lease(new_tenant("ann"), "A1")
+    lease = usual_lease()
     statuses = simulate(only: [], () => tasks.map_index(4, i => {
       if i == 0 { return charge(owner(), lease, "late_fee", 1_500).status() }
       pay(owner(), lease, 4_000).status()
@@ -87,7 +87,7 @@ test "payments and a fee that arrive at once lose no cent" {
 
 test "a payment that's sent again under its key is recorded once, even if a reply is lost" {
   with_desk(() => {
-    lease = new_lease(new_tenant("ann"), "A1")
+    lease = usual_lease()
     client = owner().with_header("idempotency-key", "check 1041")
     _ = simulate(only: [:lost_reply], () => pay(client, lease, 4_000))
     expect pay(client, lease, 4_000).status() == 201

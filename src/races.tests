@@ -9,7 +9,7 @@ import server/test_db
 import ./raw_sql
 import ./scenes {
   advance, advance_through, case_statuses, move_out, new_lease, new_tenant, owner, pay,
-  reverse_payment, skip_to, step_days, waive, with_desk,
+  reverse_payment, skip_to, step_days, usual_lease, waive, with_desk,
 }
 
 with scenarios
@@ -93,12 +93,14 @@ fn overlap_either_way(
   (second, first)
 }
 
-// The usual policy's first notice, its lockout, its first lien step and its sale.
+// The first notice, the lockout, the first lien step and the sale.
 fn each_kind_of_step() -> Int { each(1, 3, 4, 6) }
 
-// Returns a lease whose step with this number is due today.
+// Returns a lease whose step with this number is due today. It has two lien steps, so the sale
+// is 6.
 fn lease_due_for(number: Int) -> Text {
-  lease = new_lease(new_tenant("ann"), "A1")
+  scenes.set_policy(scenes.policy_with_two_liens())
+  lease = usual_lease()
   advance_through(lease, number - 1)
   skip_to(step_days[number - 1])
   lease
@@ -226,7 +228,7 @@ test "a lockout that's being saved stops a manager's move-out" {
 
 test "a reversal that's being saved isn't made again" {
   with_desk(() => {
-    lease = new_lease(new_tenant("ann"), "A1")
+    lease = usual_lease()
     for cents in [6_000, 4_000] { _ = pay(owner(), lease, cents) }
     (first, second) =
       overlap(() => reverse_payment(owner(), lease, 2), () => reverse_payment(owner(), lease, 2))
@@ -239,7 +241,7 @@ test "a reversal that's being saved isn't made again" {
 test "a reversal takes back a refund that's being saved, and stops one that comes second" {
   is_refund_first = each(true, false)
   with_desk(() => {
-    lease = new_lease(new_tenant("ann"), "A1")
+    lease = usual_lease()
     _ = pay(owner(), lease, 15_000)
     (refund, reversal) = overlap_either_way(
       is_refund_first,
@@ -257,7 +259,7 @@ test "a reversal takes back a refund that's being saved, and stops one that come
 test "a fee that's added during a reversal isn't left paid by that payment's credit" {
   is_fee_first = each(true, false)
   with_desk(() => {
-    lease = new_lease(new_tenant("ann"), "A1")
+    lease = usual_lease()
     _ = pay(owner(), lease, 15_000)
     _ = overlap_either_way(
       is_fee_first,
@@ -272,7 +274,7 @@ test "a fee that's added during a reversal isn't left paid by that payment's cre
 test "a cent isn't both paid and waived" {
   is_waiver_first = each(true, false)
   with_desk(() => {
-    lease = new_lease(new_tenant("ann"), "A1")
+    lease = usual_lease()
     (waiver, _) = overlap_either_way(
       is_waiver_first,
       () => waive(owner(), lease, 1, 6_000),
@@ -343,7 +345,7 @@ test "a late postmark stops a lockout, a lien or a sale, or lapses any but a sal
     lease = lease_due_for(number)
     (mailing, step) = overlap_either_way(
       is_mailing_first,
-      () => scenes.mail(owner(), lease, 2, "2027-03-19"),
+      () => scenes.mail(owner(), lease, 2, "2027-01-19"),
       () => advance(owner(), lease, number),
     )
 
@@ -367,11 +369,11 @@ test "of two notices' mailing days that don't fit together, the second is refuse
   is_in_order = each(true, false)
   with_desk(() => {
     lease = lease_due_for(3)
-    expect scenes.mail(owner(), lease, 2, "2027-03-20").status() == 200
+    expect scenes.mail(owner(), lease, 2, "2027-01-20").status() == 200
     (earlier, later) = overlap_either_way(
       is_in_order,
-      () => scenes.mail(owner(), lease, 1, "2027-03-09"),
-      () => scenes.mail(owner(), lease, 2, "2027-03-19"),
+      () => scenes.mail(owner(), lease, 1, "2027-01-09"),
+      () => scenes.mail(owner(), lease, 2, "2027-01-19"),
     )
 
     expect (earlier.status(), later.status()) == if is_in_order { (200, 409) } else { (409, 200) }
@@ -382,12 +384,12 @@ test "a manager can't move a day earlier than one that's being saved" {
   with_desk(() => {
     (meg, lease) = (scenes.new_manager("meg").client, lease_due_for(3))
     (later, earlier) = overlap(
-      () => scenes.mail(owner(), lease, 2, "2027-03-28"),
-      () => scenes.mail(meg, lease, 2, "2027-03-18"),
+      () => scenes.mail(owner(), lease, 2, "2027-01-28"),
+      () => scenes.mail(meg, lease, 2, "2027-01-18"),
     )
 
     expect later.status() == 200 and earlier.status() == 403
-    expect owner().get(lease).text_at("last_notice_on") == "2027-03-28"
+    expect owner().get(lease).text_at("last_notice_on") == "2027-01-28"
   })
 }
 
@@ -443,7 +445,7 @@ test "the check on an edit of a payment holds up that lease's changes, and no ot
 test "revoking or replacing a token waits for its change that's being saved, and for no later one" {
   method = each("DELETE", "POST")
   with_desk(() => {
-    (meg, lease) = (scenes.new_manager("meg"), new_lease(new_tenant("ann"), "A1"))
+    (meg, lease) = (scenes.new_manager("meg"), usual_lease())
     (earlier, balance_then, later) = with_writes_held(
       sessions: 3,
       () => tasks.all(
@@ -520,21 +522,21 @@ test "of two spellings of a label that are sent at once, just one is accepted" {
   })
 }
 
-type Change = pay_may_balance | move_out | sell
+type Change = pay_march_balance | move_out | sell
 
 fn Change.send(self, lease: Str) -> Reply {
   match self {
-    :pay_may_balance => pay(owner(), lease, 30_000)
+    :pay_march_balance => pay(owner(), lease, 30_000)
     :move_out => move_out(owner(), lease)
     :sell => advance(owner(), lease, step_days.size)
   }
 }
 
-// Returns a lease that's due for its sale, a moment before June's rent falls due.
-fn lease_at_end_of_may() -> Text {
+// Returns a lease that's due for its sale, a moment before April's rent falls due.
+fn lease_at_end_of_march() -> Text {
   lease = lease_due_for(step_days.size)
-  skip_to("2027-05-31", at: 24h - 5s)
-  wait(scenes.on("2027-06-01").start_of_day() - Clock.now() - 100ms)
+  skip_to("2027-03-31", at: 24h - 5s)
+  wait(scenes.on("2027-04-01").start_of_day() - Clock.now() - 100ms)
   lease
 }
 
@@ -554,16 +556,16 @@ fn expect_no_errors(since: Checkpoint) {
 test "the rent job takes its turn after a change that began before midnight" {
   change = each(Change.all)
   with_desk(() => {
-    lease = lease_at_end_of_may()
+    lease = lease_at_end_of_march()
     since = checkpoint()
 
     // The job looks every half second, and passes over a lease that's locked.
     _ = with_writes_held(sessions: 1, at_least: 1s, () => change.send(lease))
 
     expect outcome(lease) == match change {
-      :pay_may_balance => (10_000, 4, "paid", "null")
-      :move_out => (30_000, 3, "moved_out", `"2027-05-31"`)
-      :sell => (30_000, 3, "sold", `"2027-05-31"`)
+      :pay_march_balance => (10_000, 4, "paid", "null")
+      :move_out => (30_000, 3, "moved_out", `"2027-03-31"`)
+      :sell => (30_000, 3, "sold", `"2027-03-31"`)
     }
 
     expect_no_errors(since)
@@ -573,14 +575,14 @@ test "the rent job takes its turn after a change that began before midnight" {
 test "a change takes its turn after the rent job, and doesn't charge the month again" {
   change = each(Change.all)
   with_desk(() => {
-    lease = lease_at_end_of_may()
+    lease = lease_at_end_of_march()
     since = checkpoint()
     _ = overlap(() => {}, () => change.send(lease))  // The job starts by itself.
 
     expect outcome(lease) == match change {
-      :pay_may_balance => (10_000, 4, "cured", "null")
-      :move_out => (40_000, 4, "moved_out", `"2027-06-01"`)
-      :sell => (40_000, 4, "sold", `"2027-06-01"`)
+      :pay_march_balance => (10_000, 4, "cured", "null")
+      :move_out => (40_000, 4, "moved_out", `"2027-04-01"`)
+      :sell => (40_000, 4, "sold", `"2027-04-01"`)
     }
 
     expect_no_errors(since)

@@ -3,7 +3,8 @@ import keys
 import server/scenarios
 import ./scenes {
   advance, balance_and_credit, balance_and_lockout, case_statuses, debts, due_steps, lapsed_steps,
-  lease_with_lien, next_step, owner, pay, pay_on, reverse_payment, skip_to, step_on, with_server,
+  lease_with_lien, next_step, owner, pay, pay_on, reverse_payment, skip_to, step_on, usual_lease,
+  with_desk,
 }
 
 with scenarios
@@ -23,7 +24,7 @@ fn lease_with_bounced_check() -> Text {
 }
 
 test "a bounced check reopens its case, whose lockout and lien are taken again with whole waits" {
-  with_server(() => {
+  with_desk(() => {
     lease = lease_with_bounced_check()
     expect debts(lease) == ["10000 rent 2027-01-01", "10000 rent 2027-02-01"]
     expect balance_and_credit(lease) == (20_000, 0)
@@ -51,7 +52,7 @@ test "a bounced check reopens its case, whose lockout and lien are taken again w
 }
 
 test "its notice's sum cures a reopened case, which can then reopen again" {
-  with_server(() => {
+  with_desk(() => {
     lease = lease_with_bounced_check()
     pay_on("2027-03-01", lease, 9_999)
     expect case_statuses(lease)[0] == "open"
@@ -65,7 +66,7 @@ test "its notice's sum cures a reopened case, which can then reopen again" {
 
 test "a case stays closed if another payment meets its sum, unless that was refunded" {
   is_refunded = each(false, true)
-  with_server(() => {
+  with_desk(() => {
     lease = lease_with_lien()
     pay_on("2027-02-15", lease, 20_000)
     pay_on("2027-02-18", lease, 20_000)
@@ -84,8 +85,8 @@ test "a case stays closed if another payment meets its sum, unless that was refu
 }
 
 test "a case stays closed if the reversed payment came before its latest notice" {
-  with_server(() => {
-    lease = scenes.lease_from_january()
+  with_desk(() => {
+    lease = usual_lease()
     pay_on("2027-01-02", lease, 4_000)
     expect step_on("2027-01-07", lease, 1) == 6_000
     pay_on("2027-01-08", lease, 6_000)
@@ -95,7 +96,7 @@ test "a case stays closed if the reversed payment came before its latest notice"
 }
 
 test "no step lapses if the reversed payment never closed the case" {
-  with_server(() => {
+  with_desk(() => {
     lease = lease_with_lien()
     pay_on("2027-02-11", lease, 6_000)
     reverse_on("2027-02-12", lease, 1)
@@ -105,7 +106,7 @@ test "no step lapses if the reversed payment never closed the case" {
 }
 
 test "a paid case doesn't reopen once the tenant has moved out" {
-  with_server(() => {
+  with_desk(() => {
     lease = lease_with_lien()
     pay_on("2027-02-15", lease, 20_000)
     expect scenes.move_out(owner(), lease).status() == 200
@@ -116,8 +117,8 @@ test "a paid case doesn't reopen once the tenant has moved out" {
 }
 
 test "a case reopens under its own policy, and its last notice keeps its whole wait" {
-  with_server(() => {
-    lease = scenes.lease_from_january()
+  with_desk(() => {
+    lease = usual_lease()
     _ = step_on("2027-01-07", lease, 1)
     pay_on("2027-01-08", lease, 10_000)
     scenes.set_policy(scenes.policy_with_one_notice(wait_days: 0))
@@ -130,7 +131,7 @@ test "a case reopens under its own policy, and its last notice keeps its whole w
 
 test "a reversal reopens a case only through the 60th day after it closed" {
   (day, status, number) = each(("2027-03-19", "open", 3), ("2027-03-20", "paid", 1))
-  with_server(() => {
+  with_desk(() => {
     lease = scenes.lease_with_notices()
     _ = pay(owner(), lease, 120_000)
     expect case_statuses(lease) == ["paid", "paid"]
@@ -143,7 +144,7 @@ test "a reversal reopens a case only through the 60th day after it closed" {
 
 test "the 60 days count from the last time that a case closed, and not from any payment" {
   (day, status) = each(("2027-04-30", "open"), ("2027-05-01", "cured"))
-  with_server(() => {
+  with_desk(() => {
     lease = lease_with_bounced_check()
     pay_on("2027-02-21", lease, 9_000)
     pay_on("2027-03-01", lease, 1_000)

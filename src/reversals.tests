@@ -4,9 +4,9 @@ import tasks
 import server/scenarios
 import ./policy { Policy }
 import ./scenes {
-  balance_and_credit, case_statuses, debts, due_steps, get_receipt, id_in, lease_from_january,
-  new_lease, new_manager, new_tenant, next_step, owner, pay, refund, reverse_payment, shares,
-  skip_to, step_on, with_desk, with_server,
+  balance_and_credit, case_statuses, debts, due_steps, get_receipt, id_in, new_lease, new_manager,
+  new_tenant, next_step, owner, pay, refund, reverse_payment, shares, skip_to, step_on, usual_lease,
+  with_desk,
 }
 
 with scenarios
@@ -21,14 +21,14 @@ test "a reversed payment stays in the history, with its shares and who reversed 
       expect paid.json_at("payment.{field}") == "null"
     }
 
-    skip_to("2027-03-04")
+    skip_to("2027-01-04")
     reversed = reverse_payment(meg.client, lease, 1, "No funds")
     expect reversed.status() == 200 and reversed.body == get_receipt(lease, 1).body
     expect shares(reversed) == shares(paid)
 
     seen = ann.client.get("{lease}/payments")
     expect seen.int_at("items.0.cents") == 13_000
-    expect seen.text_at("items.0.reversed_on") == "2027-03-04"
+    expect seen.text_at("items.0.reversed_on") == "2027-01-04"
     expect seen.int_at("items.0.reversed_by") == meg.id
     expect seen.text_at("items.0.reversal_reason") == "No funds"
 
@@ -56,8 +56,8 @@ test "only staff reverse a payment, on its own lease and with a reason" {
 }
 
 test "the part that was refunded is owed as a new charge" {
-  with_server(() => {
-    lease = lease_from_january()
+  with_desk(() => {
+    lease = usual_lease()
     _ = pay(owner(), lease, 15_000)
     skip_to("2027-01-02")
     expect refund(lease, 1, 5_000).status() == 200
@@ -75,7 +75,7 @@ test "other credit pays what's owed again in the owner's order, including the re
       payment_order: [:other, :late_fee, :lien_fee, :rent],
     })
 
-    lease = new_lease(new_tenant("ann"), "A1")
+    lease = usual_lease()
     for cents in [15_000, 6_000] { _ = pay(owner(), lease, cents) }
     _ = refund(lease, 1, 5_000)
     _ = reverse_payment(owner(), lease, 1)
@@ -85,7 +85,7 @@ test "other credit pays what's owed again in the owner's order, including the re
 
 test "a payment that has two shares of one charge gives both back" {
   with_desk(() => {
-    lease = new_lease(new_tenant("ann"), "A1")
+    lease = usual_lease()
     for cents in [4_000, 9_000] { _ = pay(owner(), lease, cents) }
     _ = reverse_payment(owner(), lease, 1)
     expect balance_and_credit(lease) == (1_000, 0)
@@ -97,8 +97,8 @@ test "a payment that has two shares of one charge gives both back" {
 }
 
 test "a reversal changes no notice's sum or wait, and reopens no case but the latest" {
-  with_server(() => {
-    lease = lease_from_january()
+  with_desk(() => {
+    lease = usual_lease()
     _ = pay(owner(), lease, 10_000)
     expect step_on("2027-02-07", lease, 1) == 10_000
     skip_to("2027-02-08")
@@ -122,7 +122,7 @@ test "a reversal changes no notice's sum or wait, and reopens no case but the la
 
 test "a sale's proceeds are reversed once, even if two managers ask at once, and the sale stands" {
   set_time_limit(2m)
-  with_server(() => {
+  with_desk(() => {
     lease = scenes.lease_with_lien()
     expect step_on("2027-03-13", lease, 5) == 30_000
     expect pay(owner(), lease, 50_000).int_at("payment.credit_cents") == 20_000
@@ -139,7 +139,7 @@ test "a sale's proceeds are reversed once, even if two managers ask at once, and
 
 test "a reversal that's sent again under its key gets its receipt, even if a reply is lost" {
   with_desk(() => {
-    lease = new_lease(new_tenant("ann"), "A1")
+    lease = usual_lease()
     _ = pay(owner(), lease, 15_000)
     _ = refund(lease, 1, 5_000)
     client = owner().with_header("idempotency-key", "check 1041 bounced")

@@ -17,25 +17,25 @@ test "the due list has each unit whose next step may be taken, with its balance 
     (meg, ann) = (new_manager("meg").client, new_tenant("ann"))
     (noticed, paid, _) = (new_lease(ann, "A1"), new_lease(ann, "A2"), new_lease(ann, "A3"))
     _ = pay(meg, paid, 10_000)
-    skip_to("2027-03-06")
+    skip_to("2027-01-06")
     expect due_units().is_empty()
-    skip_to("2027-03-07")
+    skip_to("2027-01-07")
     expect due_units() == ["A1", "A3"]
 
     _ = advance(meg, noticed, 1)
     _ = pay(meg, noticed, 2_500)
-    skip_to("2027-03-17")
+    skip_to("2027-01-17")
     expect due_units() == ["A3"]
 
-    skip_to("2027-03-18")
+    skip_to("2027-01-18")
     due = meg.get("/due")
     expect due.int_at("items.0.balance_cents") == 7_500
     expect due.text_at("items.0.last_notice") == "Late notice"
-    expect due.text_at("items.0.last_notice_on") == "2027-03-07"
+    expect due.text_at("items.0.last_notice_on") == "2027-01-07"
     expect due.text_at("items.0.next_step") == "Final notice"
     expect due.int_at("items.0.next_step_number") == 2
     expect due.json_at("items.1.last_notice") == "null"
-    expect due.text_at("items.1.next_step_on") == "2027-03-07"
+    expect due.text_at("items.1.next_step_on") == "2027-01-07"
 
     second_page = meg.get("/due?after={meg.get("/due?limit=1").text_at("next")}")
     expect second_page.text_at("items.0.unit") == "A3"
@@ -52,7 +52,7 @@ test "a tenant is locked out until the last cent that the notices named is paid"
     locked = ann.client.get(lease)
     expect locked.json_at("is_locked_out") == "true"
     expect locked.text_at("last_notice") == "Final notice"
-    expect locked.text_at("next_step_on") == "2027-05-11"
+    expect locked.text_at("next_step_on") == "2027-03-13"
 
     _ = pay(owner(), lease, 1)
     expect ann.client.get(lease).json_at("is_locked_out") == "false"

@@ -2,7 +2,8 @@ import keys
 import tasks
 import server/scenarios
 import ./scenes {
-  advance, advance_through, new_lease, new_manager, new_tenant, owner, pay, skip_to, with_desk,
+  advance, advance_through, new_lease, new_manager, new_tenant, owner, pay, skip_to, usual_lease,
+  with_desk,
 }
 
 with scenarios
@@ -11,15 +12,15 @@ with Keys, keys.KeyChecks = scenes.server_keys()
 fn refusal(lease: Str, number: Int) -> Text { advance(owner(), lease, number).text_at("code") }
 
 test "each step is refused until its day, and none can be skipped or repeated" {
-  with_desk(() => {
-    lease = new_lease(new_tenant("ann"), "A1")
+  scenes.with_two_liens(() => {
+    lease = usual_lease()
     for i, (day_before, name) in [
-      ("2027-03-06", "Late notice"),
-      ("2027-03-17", "Final notice"),
-      ("2027-04-01", "Lockout"),
-      ("2027-04-09", "Lien filed"),
-      ("2027-05-10", "Sale advertised"),
-      ("2027-05-26", "Sale"),
+      ("2027-01-06", "Late notice"),
+      ("2027-01-17", "Final notice"),
+      ("2027-02-01", "Lockout"),
+      ("2027-02-09", "Lien filed"),
+      ("2027-03-12", "Sale advertised"),
+      ("2027-03-28", "Sale"),
     ] {
       skip_to(day_before)
       expect refusal(lease, i + 1) == if i == 0 { "not_overdue" } else { "still_waiting" }
@@ -30,9 +31,9 @@ test "each step is refused until its day, and none can be skipped or repeated" {
 
     // The sale ends the lease, and its rent. The proceeds are recorded as a payment.
     expect refusal(lease, 7) == "lease_ended"
-    skip_to("2027-06-02")
+    skip_to("2027-04-02")
     expect pay(owner(), lease, 45_000).int_at("payment.credit_cents") == 15_000
-    expect owner().get(lease).text_at("ended_on") == "2027-05-27"
+    expect owner().get(lease).text_at("ended_on") == "2027-03-29"
     expect owner().get("{lease}/steps").text_at("items.5.case_status") == "sold"
   })
 }
@@ -40,14 +41,14 @@ test "each step is refused until its day, and none can be skipped or repeated" {
 test "a notice records its day, balance and address, and only that tenant sees it" {
   with_desk(() => {
     (meg, ann, bo) = (new_manager("meg"), new_tenant("ann"), new_tenant("bo"))
-    lease = new_lease(ann, "A1", starts_on: "2027-02-01")
+    lease = new_lease(ann, "A1", starts_on: "2026-12-01")
     expect advance(ann.client, lease, 1).status() == 403
     expect advance(meg.client, lease, 1).status() == 201
     _ = pay(owner(), lease, 500)
     _ = owner().put("/tenants/{ann.id}", `{"name":"ann","address":"2 Elm Road"}`)
 
     seen = ann.client.get("{lease}/steps")
-    expect seen.text_at("items.0.taken_on") == "2027-03-01"
+    expect seen.text_at("items.0.taken_on") == "2027-01-01"
     expect seen.int_at("items.0.balance_cents") == 20_000
     expect seen.text_at("items.0.address") == "1 ann Street"
     expect seen.int_at("items.0.taken_by") == meg.id
@@ -56,7 +57,7 @@ test "a notice records its day, balance and address, and only that tenant sees i
 }
 
 test "notices still count once their address is corrected, and the lockout shows the new one" {
-  scenes.with_server(() => {
+  with_desk(() => {
     lease = scenes.lease_with_notices()
     skip_to("2027-01-20")
     expect owner().put("/tenants/2", `{"name":"ann","address":"9 Oak"}`).status() == 200
@@ -70,7 +71,7 @@ test "notices still count once their address is corrected, and the lockout shows
 
 test "a case that's a cent short stays open, and once it's paid a later debt starts afresh" {
   with_desk(() => {
-    lease = new_lease(new_tenant("ann"), "A1")
+    lease = usual_lease()
     advance_through(lease, 4)
     _ = pay(owner(), lease, 9_999)
     expect owner().get("{lease}/steps").text_at("items.3.case_status") == "open"
@@ -78,7 +79,7 @@ test "a case that's a cent short stays open, and once it's paid a later debt sta
     expect owner().get("{lease}/steps").text_at("items.3.case_status") == "paid"
     expect refusal(lease, 5) == "nothing_owed"
 
-    skip_to("2027-05-11")
+    skip_to("2027-03-13")
     expect refusal(lease, 5) == "not_next"
     expect advance(owner(), lease, 1).text_at("name") == "Late notice"
   })
@@ -87,12 +88,12 @@ test "a case that's a cent short stays open, and once it's paid a later debt sta
 test "a case waits while nothing that's still owed is past its grace" {
   with_desk(() => {
     scenes.set_policy(scenes.policy_with_one_notice(wait_days: 0))
-    lease = new_lease(new_tenant("ann"), "A1", starts_on: "2027-02-01")
+    lease = new_lease(new_tenant("ann"), "A1", starts_on: "2026-12-01")
     expect advance(owner(), lease, 1).int_at("balance_cents") == 20_000
-    skip_to("2027-03-02")
+    skip_to("2027-01-02")
     _ = pay(owner(), lease, 10_000)  // This leaves only yesterday's rent.
     expect refusal(lease, 2) == "not_overdue"
-    skip_to("2027-03-07")
+    skip_to("2027-01-07")
     expect advance(owner(), lease, 2).text_at("kind") == "lockout"
   })
 }
@@ -106,7 +107,7 @@ test "a new policy doesn't shorten a case that's open" {
     expect advance(owner(), late, 1).text_at("name") == "Only notice"
     expect refusal(late, 2) == "still_waiting"
 
-    skip_to("2027-03-08")
+    skip_to("2027-01-08")
     expect advance(owner(), late, 2).text_at("kind") == "lockout"
     expect refusal(early, 2) == "still_waiting"
   })
@@ -117,7 +118,7 @@ test "paying in full closes the case, even as two managers take its next step" {
   payment_delay = each(0ms, 1ms, 20ms)  // With no delay, the payment nearly always comes first.
   with_desk(() => {
     managers = [new_manager("meg").client, new_manager("max").client]
-    lease = new_lease(new_tenant("ann"), "A1")
+    lease = usual_lease()
     advance_through(lease, 3)
     skip_to(scenes.step_days[3])
 

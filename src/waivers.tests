@@ -3,7 +3,7 @@ import keys
 import server/scenarios
 import ./scenes {
   balance_and_credit, balance_and_lockout, case_statuses, charge, id_in, new_lease, new_manager,
-  new_tenant, owner, pay, skip_to, waive, with_desk, with_server,
+  new_tenant, owner, pay, skip_to, usual_lease, waive, with_desk,
 }
 
 with scenarios
@@ -14,7 +14,7 @@ test "a charge shows its total waived, and only its tenant and staff see each wa
     (meg, ann, bo) = (new_manager("meg"), new_tenant("ann"), new_tenant("bo"))
     lease = new_lease(ann, "A1")
     _ = charge(owner(), lease, "late_fee", 2_000)
-    skip_to("2027-03-02")
+    skip_to("2027-01-02")
     _ = waive(meg.client, lease, 2, 500, "First time")
     waived = waive(owner(), lease, 2, 300)
     expect waived.status() == 200 and waived.int_at("cents") == 2_000
@@ -25,7 +25,7 @@ test "a charge shows its total waived, and only its tenant and staff see each wa
     expect seen.int_at("items.0.charge_id") == id_in(lease, 2)
     expect seen.int_at("items.0.cents") == 500 and seen.int_at("items.1.cents") == 300
     expect seen.text_at("items.0.reason") == "First time"
-    expect seen.text_at("items.0.waived_on") == "2027-03-02"
+    expect seen.text_at("items.0.waived_on") == "2027-01-02"
     expect seen.int_at("items.0.waived_by") == meg.id
     expect bo.client.get("{lease}/waivers").status() == 404
   })
@@ -52,8 +52,8 @@ test "a waiver needs the right rank, its own lease, a reason and an amount that'
 }
 
 test "a mistyped fee that credit has paid is waived once that payment is reversed" {
-  with_server(() => {
-    lease = scenes.lease_from_january()
+  with_desk(() => {
+    lease = usual_lease()
     _ = pay(owner(), lease, 60_000)
     _ = charge(owner(), lease, "other", 200_000)
     refused = waive(owner(), lease, 2, 198_000)
@@ -68,9 +68,9 @@ test "a mistyped fee that credit has paid is waived once that payment is reverse
 
 test "a waiver on an ended lease is recorded once under its key, even if a reply is lost" {
   with_desk(() => {
-    lease = new_lease(new_tenant("ann"), "A1")
+    lease = usual_lease()
     expect scenes.move_out(owner(), lease).status() == 200
-    client = owner().with_header("idempotency-key", "half of March")
+    client = owner().with_header("idempotency-key", "half of January")
     _ = simulate(only: [:lost_reply], () => waive(client, lease, 1, 5_000))
     expect waive(client, lease, 1, 5_000).status() == 200
     expect balance_and_credit(lease) == (5_000, 0)
@@ -78,7 +78,7 @@ test "a waiver on an ended lease is recorded once under its key, even if a reply
 }
 
 test "waiving all that's owed closes the case, and the waivers outlast a reversal" {
-  with_server(() => {
+  with_desk(() => {
     lease = scenes.lease_with_lien()
     scenes.pay_on("2027-02-11", lease, 6_000)
     _ = waive(owner(), lease, 2, 10_000)
@@ -96,8 +96,8 @@ test "waiving all that's owed closes the case, and the waivers outlast a reversa
 }
 
 test "a waiver counts toward a notice's sum only on a charge that was added before the notice" {
-  with_server(() => {
-    lease = scenes.lease_from_january()
+  with_desk(() => {
+    lease = usual_lease()
     meg = new_manager("meg").client
     skip_to("2027-01-07")
     _ = charge(meg, lease, "late_fee", 2_000)
@@ -127,9 +127,9 @@ test "a waiver counts toward a notice's sum only on a charge that was added befo
 
 test "a waiver from before the latest notice doesn't count toward its sum, even on the same day" {
   with_desk(() => {
-    lease = new_lease(new_tenant("ann"), "A1")
+    lease = usual_lease()
     scenes.advance_through(lease, 1)
-    skip_to("2027-03-18")
+    skip_to("2027-01-18")
     _ = waive(owner(), lease, 1, 6_000)
     expect scenes.advance(owner(), lease, 2).int_at("balance_cents") == 4_000
     _ = pay(owner(), lease, 3_999)

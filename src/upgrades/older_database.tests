@@ -2,7 +2,7 @@
 // from just before one release.
 import sql
 import time { Date }
-import server/scenarios { becomes_true, move_clock, start }
+import server/scenarios { becomes_true, start }
 import server/test_db
 import ../database { Release }
 import ../main
@@ -41,7 +41,7 @@ pub fn upgrade(
   test_db.run(main.main, migrations, autostart: false, inserts: [tenant_and_policy], () => {
     for i, history in leases { OlderLease { id: i + 1, before }.save(history) }
     commit(rows)
-    move_clock(scenes.on(day).start_of_day() - Clock.now())
+    scenes.set_date(day)
 
     // A scene only waits 10 s for its server, and each migration takes about 0.2 s of its time.
     start([])
