@@ -126,10 +126,10 @@ The server also checks that a case's saved history kept its waits, before it add
 
 **Only tested:**
 - **Changes at the same moment.** A payment in full is overlapped with the first notice, the lockout, a lien step and the sale, in both orders. So is a payment of the named sum, with later steps, and the rent job, with a payment, a move-out and a sale. A reversal is overlapped with another, a refund, a fee and a sale, and a waiver with a payment and a lockout. A mailing day is overlapped with the next notice, the lockout, a lien step, the sale, and another mailing day. Two spellings of a label are sent at once (src/races.tests). test/race.py races two real servers.
-- **The due list and `is_locked_out`,** which SQL works out a second time. They're compared with a plain model at every stage of a case (src/model.tests). So are the order in which saved charges are paid, refunds, move-outs, mailing days and the steps that they lapse, that a reversal charges for its refund and reopens a case when it should, and that rent is charged when it falls due.
-- **Who may see and do what,** on every route (src/main.tests), and that only the owner waives rent (src/waivers.tests) or moves a mailing day earlier (src/model.tests).
+- **The due list and `is_locked_out`,** which SQL works out a second time. They're compared with a plain model at every stage of a case (src/model/). So are the order in which saved charges are paid, refunds, move-outs, mailing days and the steps that they lapse, that a reversal charges for its refund and reopens a case when it should, and that rent is charged when it falls due.
+- **Who may see and do what,** on every route (src/main.tests), and that only the owner waives rent (src/waivers.tests) or moves a mailing day earlier (src/model/).
 - **That no change to a lease ignores a field in its body** (src/bodies.tests).
-- **That a manager can't record a move-out during a lockout,** even one that's being saved at that moment (src/model.tests and src/races.tests).
+- **That a manager can't record a move-out during a lockout,** even one that's being saved at that moment (src/model/ and src/races.tests).
 - **That nothing is saved with a token once it's revoked or replaced,** even by a request that had begun, and **that a manager's revocation ends the tokens they handed out,** even one that they were handing out then (src/accounts.tests, src/races.tests and test/race.py).
 - **That a tenant's replies don't depend on another tenant's account,** even through a refusal, a page's `next` or an id (src/access.tests). That leaves out how long a reply takes, and the ids of accounts and leases, which do show how many came before (NOTES.md).
 - **The upgrade** of older cases, notices, charges, tokens and labels (src/upgrades/).
