@@ -54,25 +54,30 @@ test "a payment that's still being sent when its manager's token is revoked isn'
   })
 }
 
-// Each change that a manager can make. Lease 1 is overdue, lease 2 has credit and unit 3 is vacant.
-const managers_changes: List<(Text, Text, Text)> = [
-  ("POST", "/tenants", `{"name":"Bo","address":"2 Elm Road"}`),
-  ("PUT", "/tenants/2", `{"name":"Ann","address":"2 Elm Road"}`),
-  ("POST", "/accounts/2/token", `{}`),
-  ("DELETE", "/accounts/2/token", `{}`),
-  ("POST", "/units", `{"label":"B1","rent_cents":1}`),
-  ("POST", "/leases", `{"unit_id":3,"tenant_id":2}`),
-  ("POST", "/leases/1/charges", `{"kind":"other","cents":1}`),
-  ("POST", "/leases/1/payments", `{"cents":1}`),
-  ("POST", "/leases/1/steps", `{"number":1}`),
-  ("POST", "/leases/2/payments/2000000001/refund", `{"cents":5}`),
-  ("POST", "/leases/2/move-out", `{}`),
+// Each change that a manager can make, with the status that it gets when it goes through. Lease 1
+// is overdue, lease 2 has credit, lease 3 has had a notice, a payment and a fee, and unit 4 is
+// vacant.
+const managers_changes: List<(Text, Text, Text, Int)> = [
+  ("POST", "/tenants", `{"name":"Bo","address":"2 Elm Road"}`, 201),
+  ("PUT", "/tenants/2", `{"name":"Ann","address":"2 Elm Road"}`, 200),
+  ("POST", "/accounts/2/token", `{}`, 201),
+  ("DELETE", "/accounts/2/token", `{}`, 200),
+  ("POST", "/units", `{"label":"B1","rent_cents":1}`, 201),
+  ("POST", "/leases", `{"unit_id":4,"tenant_id":2}`, 201),
+  ("POST", "/leases/1/charges", `{"kind":"other","cents":1}`, 201),
+  ("POST", "/leases/1/payments", `{"cents":1}`, 201),
+  ("POST", "/leases/1/steps", `{"number":1}`, 201),
+  ("POST", "/leases/2/payments/2000000001/refund", `{"cents":5}`, 200),
+  ("POST", "/leases/2/move-out", `{}`, 200),
+  ("POST", "/leases/3/steps/3000000001/mailed", `{"mailed_on":"2027-01-01"}`, 200),
+  ("POST", "/leases/3/payments/3000000001/reverse", `{"reason":"Bounced"}`, 200),
+  ("POST", "/leases/3/charges/3000000003/waive", `{"cents":1,"reason":"Goodwill"}`, 200),
 ]
 
 // Sends them all at once, and returns their statuses.
 fn send_each_change(manager: TestClient) -> List<Int> {
   tasks.map_index(managers_changes.size, i => {
-    (method, path, body) = managers_changes[i]
+    (method, path, body, _) = managers_changes[i]
     manager.call(method, path, body).status()
   })
 }
@@ -83,7 +88,11 @@ test "any change that's still being sent is refused once its token is revoked or
     (ann, meg, max) = (new_tenant("ann"), new_manager("meg"), new_manager("max"))
     _ = new_lease(ann, "A1", starts_on: "2026-12-01")
     _ = pay(owner(), new_lease(ann, "A2"), 10_005)
-    _ = scenes.new_unit("A3")
+    noticed = new_lease(ann, "A3", starts_on: "2026-12-01")
+    _ = scenes.advance(owner(), noticed, 1)
+    _ = pay(owner(), noticed, 1)
+    _ = scenes.charge(owner(), noticed, "other", 1)
+    _ = scenes.new_unit("A4")
 
     (megs, maxs, _) = tasks.all(
       () => send_each_change(meg.client.with_slow_body(1s)),
@@ -95,7 +104,7 @@ test "any change that's still being sent is refused once its token is revoked or
     )
 
     expect megs == List.filled(managers_changes.size, 401)
-    expect maxs == [201, 200, 201, 200, 201, 201, 201, 201, 201, 200, 200]
+    expect maxs == managers_changes.map(change => change.3)
   })
 }
 
