@@ -414,11 +414,11 @@ test "the database goes by the latest notice's sum, whatever a lockout has named
     advance_through(lease, 2)
     _ = pay(owner(), lease, 6_000)
     expect scenes.step_on("2027-02-02", lease, 3) == 14_000
-    (april_rent, lockout) = (scenes.id_in(lease, 2), scenes.id_in(lease, 3))
+    (february_rent, lockout) = (scenes.id_in(lease, 2), scenes.id_in(lease, 3))
     (rule, cure) = ("case_follows_its_notice", close_case("cured"))
     expect_refusal("payment_closes_a_met_case", insert_payment(4_000, lockout))
     expect_refusal(rule, insert_payment(3_999, lockout) + [copy cure])
-    expect_refusal(rule, insert_waiver(april_rent, 10_000, lockout) + [copy cure])
+    expect_refusal(rule, insert_waiver(february_rent, 10_000, lockout) + [copy cure])
     commit(insert_payment(4_000, lockout) + [cure])
   })
 }

@@ -14,18 +14,18 @@ with Keys, keys.KeyChecks = scenes.server_keys()
 test "a partial payment is split in the order that the owner has set by then" {
   with_desk(() => {
     lease = new_lease(new_tenant("ann"), "A1", starts_on: "2026-12-01")
-    (february, march) = (id_in(lease, 1), id_in(lease, 2))
+    (december, january) = (id_in(lease, 1), id_in(lease, 2))
     other = charge(owner(), lease, "other", 700).int_at("id")
     late_fee = charge(owner(), lease, "late_fee", 2_000).int_at("id")
     expect shares(pay(owner(), lease, 12_501))
-      == [(late_fee, 2_000), (february, 10_000), (march, 501)]
+      == [(late_fee, 2_000), (december, 10_000), (january, 501)]
 
     scenes.set_policy(Policy {
       ..scenes.usual_policy(),
       payment_order: [:other, :late_fee, :lien_fee, :rent],
     })
 
-    expect shares(pay(owner(), lease, 701)) == [(other, 700), (march, 1)]
+    expect shares(pay(owner(), lease, 701)) == [(other, 700), (january, 1)]
     expect balance_and_credit(lease) == (9_498, 0)
   })
 }
@@ -39,9 +39,9 @@ test "an overpayment is credit, and later charges use the oldest credit first" {
     expect balance_and_credit(lease) == (0, 11_500)
 
     skip_to("2027-02-01")
-    (march, fee, april) = (id_in(lease, 1), id_in(lease, 2), id_in(lease, 3))
-    expect shares(get_receipt(lease, 1)) == [(march, 10_000), (fee, 500), (april, 2_500)]
-    expect shares(get_receipt(lease, 2)) == [(april, 7_500)]
+    (january, fee, february) = (id_in(lease, 1), id_in(lease, 2), id_in(lease, 3))
+    expect shares(get_receipt(lease, 1)) == [(january, 10_000), (fee, 500), (february, 2_500)]
+    expect shares(get_receipt(lease, 2)) == [(february, 7_500)]
     skip_to("2027-03-01")
     expect balance_and_credit(lease) == (8_500, 0)
   })
